@@ -1,0 +1,89 @@
+// The state of the interface, and what the tester can do to it. Nothing here draws or uses a port.
+import ./deck { Deck }
+
+// A cell of a table of ballots. `row` is an index into the deck's positions.
+pub data Cursor { ballot: Size = 0, row: Size = 0 }
+
+// Moves the cursor, and stops at the edges of a table of this size.
+pub fn Cursor.moved(self, right: Int, down: Int, ballot_count: Size, row_count: Size) -> Cursor {
+  Cursor {
+    ballot: (@ballot + right).clamp(0, max(ballot_count - 1, 0)),
+    row: (@row + down).clamp(0, max(row_count - 1, 0)),
+  }
+}
+
+// An earlier state, which undo goes back to.
+data Version { deck: Frozen<Deck>, cursor: Cursor }
+
+// The whole of this is copied at each key, so whatever can be large is frozen.
+pub type App {
+  pub readonly deck: Frozen<Deck>,
+  history: List<Version> = [],
+  pub cursor: Cursor = Cursor {},
+  // A message for the tester, which lasts until the next key.
+  pub notice: Text = "",
+}
+
+pub fn App.new(take deck: Deck) -> App { App { deck: Frozen.of(deck) } }
+
+// Every change to the deck goes through here, so that it can be undone.
+pub fn App.change(edit self, apply: fn(edit Deck)) {
+  var changed = copy @deck.value
+  apply(edit changed)
+  if changed == @deck.value { return }
+
+  @history.push(Version { deck: @deck, cursor: @cursor })
+  @show_deck(Frozen.of(changed))
+}
+
+pub fn App.undo(edit self) {
+  earlier = @history.pop() else return @notify("There's nothing to undo.")
+  @cursor = earlier.cursor
+  @show_deck(earlier.deck)
+}
+
+fn App.show_deck(edit self, take deck: Frozen<Deck>) {
+  @deck = deck
+  @cursor = @cursor.moved(0, 0, @deck.ballots.size, @deck.value.positions().size)
+}
+
+pub fn App.notify(edit self, message: Str) { @notice = message }
+
+// Adds a blank ballot of the selected ballot's style.
+pub fn App.add_blank_ballot(edit self) {
+  style = if @deck.ballots.is_empty() { 0 } else { @deck.ballots[@cursor.ballot].style }
+  @change(deck => deck.add_ballot(deck.blank_ballot(style)))
+  @cursor.ballot = @deck.ballots.size - 1
+}
+
+pub fn App.copy_ballot(edit self) {
+  index = @cursor.ballot
+  @change(deck => deck.add_ballot(deck.ballots[index].value))
+  @cursor.ballot = @deck.ballots.size - 1
+}
+
+pub fn App.remove_ballot(edit self) {
+  index = @cursor.ballot
+  @change(deck => deck.remove_ballot(index))
+  @notify("Ballot {index + 1} was deleted. Press u to undo.")
+}
+
+pub fn App.toggle_mark(edit self) {
+  index = @cursor.ballot
+  position = @deck.value.positions().get(@cursor.row) else return
+  var is_allowed = false
+  @change(deck => is_allowed = deck.toggle_mark(index, position))
+  if not is_allowed {
+    style = @deck.styles[@deck.ballots[index].style]
+    @notify("{@deck.contests[position.contest].name} isn't on a {style.name} ballot.")
+  }
+}
+
+pub fn App.use_next_style(edit self) {
+  index = @cursor.ballot
+  before = @deck.ballots[index]
+  @change(deck => deck.set_style(index, (before.style + 1) % deck.styles.size))
+  if @deck.ballots[index].marks != before.marks {
+    @notify("Marks in contests outside the new style were erased. Press u to undo.")
+  }
+}

@@ -1,0 +1,124 @@
+// An election, and the stack of test ballots that's marked against it.
+
+pub type Name = Text where not it.is_blank(), "can't be blank"
+
+// How many candidates a voter may mark in one contest.
+pub type VoteLimit = Size where it >= 1
+
+pub data Contest { name: Name, vote_for: VoteLimit = 1, candidates: List<Name> = [] }
+
+// A kind of ballot paper. `has_contest` has an entry for each contest of the election.
+pub data Style { name: Name, has_contest: List<Bool> }
+
+// A voting position, which is one candidate's place in one contest.
+pub data Position { contest: Size, candidate: Size }
+
+// `marks` has a list for each contest of the election, with an entry for each of its candidates.
+pub data Ballot { style: Size, marks: List<List<Bool>> }
+
+pub fn Ballot.is_marked(self, position: Position) -> Bool {
+  @marks[position.contest][position.candidate]
+}
+
+pub fn Ballot.mark_count(self, contest: Size) -> Int { @marks[contest].count(mark => mark) }
+
+// The ballots are frozen so that the versions of a deck that are kept for undo can share them.
+pub type Deck {
+  pub readonly contests: List<Contest>,
+  pub readonly styles: List<Style>,
+  pub readonly ballots: List<Frozen<Ballot>>,
+}
+  claim @styles.size >= 1
+  claim every style in @styles { style.has_contest.size == @contests.size }
+  claim every ballot in @ballots { fits(ballot.value, @contests, @styles) }
+
+// Whether the ballot has a place for each candidate, and no mark in a contest outside its style.
+pub fn fits(ballot: Ballot, contests: [Contest], styles: [Style]) -> Bool {
+  ballot.style < styles.size
+    and styles[ballot.style].has_contest.size == contests.size
+    and ballot.marks.size == contests.size
+    and every contest in 0..contests.size {
+      ballot.marks[contest].size == contests[contest].candidates.size
+        and (styles[ballot.style].has_contest[contest] or not ballot.marks[contest].has(true))
+    }
+}
+
+// An invented election, with no ballots yet.
+pub fn Deck.sample() -> Deck {
+  Deck {
+    contests: [
+      Contest { name: "Mayor", candidates: ["Ada Alder", "Ben Birch", "Cleo Cedar"] },
+      Contest {
+        name: "Council",
+        vote_for: 2,
+        candidates: ["Dev Dogwood", "Eva Elm", "Finn Fir", "Gia Ginkgo"],
+      },
+      Contest { name: "Harbor Warden", candidates: ["Hal Hazel", "Ida Ivy"] },
+      Contest { name: "Farm Board", candidates: ["Jo Juniper", "Kit Kapok"] },
+    ],
+    styles: [
+      Style { name: "Town", has_contest: [true, true, false, false] },
+      Style { name: "Port", has_contest: [true, true, true, false] },
+      Style { name: "Farm", has_contest: [true, false, false, true] },
+    ],
+    ballots: [],
+  }
+}
+
+pub fn Deck.has_position(self, position: Position) -> Bool {
+  position.contest < @contests.size
+    and position.candidate < @contests[position.contest].candidates.size
+}
+
+// Every voting position, in the order of the ballot paper.
+pub fn Deck.positions(self) -> List<Position> {
+  var positions = List<Position>()
+  for contest in 0..@contests.size {
+    for candidate in 0..@contests[contest].candidates.size {
+      positions.push(Position { contest, candidate })
+    }
+  }
+
+  positions
+}
+
+pub fn Deck.candidate_name(self, position: Position) -> Str {
+  @contests[position.contest].candidates[position.candidate]
+}
+
+pub fn Deck.blank_ballot(self, style: Size) -> Ballot {
+  require style < @styles.size
+  claim result.style == style and fits(result, @contests, @styles)
+
+  Ballot { style, marks: @contests.map(contest => List.filled(contest.candidates.size, false)) }
+}
+
+pub fn Deck.add_ballot(edit self, take ballot: Ballot) {
+  require fits(ballot, @contests, @styles)
+
+  @ballots.push(Frozen.of(ballot))
+}
+
+pub fn Deck.remove_ballot(edit self, index: Size) { _ = @ballots.remove(index) }
+
+// Makes or erases a mark. Returns false if the contest isn't in the ballot's style.
+pub fn Deck.toggle_mark(edit self, index: Size, position: Position) -> Bool {
+  var ballot = copy @ballots[index].value
+  if not @styles[ballot.style].has_contest[position.contest] { return false }
+
+  ballot.marks[position.contest][position.candidate] = not ballot.is_marked(position)
+  @ballots[index] = Frozen.of(ballot)
+  true
+}
+
+// The ballot keeps its marks in the contests that the new style has, and loses the others.
+pub fn Deck.set_style(edit self, index: Size, style: Size) {
+  var ballot = @blank_ballot(style)
+  for contest in 0..@contests.size {
+    if @styles[style].has_contest[contest] {
+      ballot.marks[contest] = @ballots[index].marks[contest]
+    }
+  }
+
+  @ballots[index] = Frozen.of(ballot)
+}

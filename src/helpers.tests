@@ -1,0 +1,33 @@
+// Short ways for tests to write positions and ballots.
+import ./deck { Deck, Position }
+
+pub const town = 0
+pub const port = 1
+pub const farm = 2
+
+// The candidate whose name starts with this letter. The sample's run from A to K.
+pub fn position_of(deck: Deck, initial: Char) -> Position {
+  found = deck.positions().first_where(at => deck.candidate_name(at).starts_with("{initial}"))
+  found else panic("no candidate's name starts with {initial}")
+}
+
+// The sample election with these ballots, each given as its style and the initials that it marks.
+pub fn sample_with(ballots: [(Int, Str)]) -> Deck {
+  var deck = Deck.sample()
+  for index, (style, initials) in ballots {
+    deck.add_ballot(deck.blank_ballot(style))
+    for initial in initials.chars {
+      if not deck.toggle_mark(index, position_of(deck, initial)) { panic("it's not in the style") }
+    }
+  }
+
+  deck
+}
+
+// The initials that each ballot marks.
+pub fn marked_initials(deck: Deck) -> List<Text> {
+  deck.ballots.map(ballot => {
+    marked = deck.positions().filter(at => ballot.value.is_marked(at))
+    marked.map(at => copy deck.candidate_name(at)[..1]).join("")
+  })
+}

@@ -1,0 +1,107 @@
+// A table with a column for each ballot, and a row for each contest and each candidate.
+import unicode
+import extra/term_ui as ui
+import extra/tui { Frame, Style }
+import ../app { Cursor }
+import ../deck { Ballot, Deck, Position }
+import ./look
+
+const name_width = 28
+const cell_width = 5
+const header_rows = 2
+const rows_per_page = 10
+
+type Row = contest(Size) | candidate(Position)
+
+// Draws the ballots, numbered from `first_number`, and returns where the keys moved the cursor.
+pub fn show(deck: Deck, ballots: [Frozen<Ballot>], first_number: Int, cursor: Cursor) -> Cursor {
+  ui.canvas((edit frame) => draw(edit frame, deck, ballots, first_number, cursor))
+
+  var right = 0, down = 0
+  if ui.is_pressed(:left) { right = -1 }
+  if ui.is_pressed(:right) { right = 1 }
+  if ui.is_pressed(:home) { right = -ballots.size }
+  if ui.is_pressed(:end) { right = ballots.size }
+  if ui.is_pressed(:up) { down = -1 }
+  if ui.is_pressed(:down) { down = 1 }
+  if ui.is_pressed(:page_up) { down = -rows_per_page }
+  if ui.is_pressed(:page_down) { down = rows_per_page }
+  cursor.moved(right, down, ballots.size, deck.positions().size)
+}
+
+fn draw(
+  edit frame: Frame,
+  deck: Deck,
+  ballots: [Frozen<Ballot>],
+  first_number: Int,
+  cursor: Cursor,
+) {
+  rows = rows_of(deck)
+  selected = deck.positions().get(cursor.row)
+  selected_row = rows.find_where(row => row is :candidate(position) and selected == position)
+  (top, bottom) = window(rows.size, frame.rows - header_rows, selected_row else 0)
+  (left, right) = window(ballots.size, (frame.columns - name_width) / cell_width, cursor.ballot)
+
+  frame.put(0, 0, "Ballot", look.heading)
+  frame.put(0, 1, "Style", look.muted)
+  for line, row in rows[top..bottom] {
+    (name, style) = row_name(deck, row)
+    frame.put(0, header_rows + line, unicode.truncate(name, name_width - 1), style)
+  }
+
+  // These arrows say where there's more of the table.
+  if left > 0 { frame.put(name_width - 2, 0, "<", look.warning) }
+  if right < ballots.size { frame.put(frame.columns - 1, 0, ">", look.warning) }
+  if top > 0 { frame.put(name_width - 1, header_rows, "^", look.warning) }
+  if bottom < rows.size { frame.put(name_width - 1, frame.rows - 1, "v", look.warning) }
+
+  for index in left..right {
+    ballot = ballots[index].value
+    column = name_width + (index - left) * cell_width
+    style_name = unicode.truncate(deck.styles[ballot.style].name, cell_width - 1)
+    number_style = if index == cursor.ballot { look.selected } else { look.heading }
+    frame.put(column, 0, unicode.center("{first_number + index}", 3), number_style)
+    frame.put(column, 1, unicode.center(style_name, 3), look.muted)
+    for line, row in rows[top..bottom] {
+      (text, style) = cell(deck, ballot, row)
+      is_selected = index == cursor.ballot and selected_row == top + line
+      frame.put(column, header_rows + line, text, Style { ..style, reverse: is_selected })
+    }
+  }
+}
+
+fn rows_of(deck: Deck) -> List<Row> {
+  var rows = List<Row>()
+  for contest in 0..deck.contests.size {
+    rows.push(:contest(contest))
+    for candidate in 0..deck.contests[contest].candidates.size {
+      rows.push(:candidate(Position { contest, candidate }))
+    }
+  }
+
+  rows
+}
+
+// Returns the range of `count` items to show in `room`, with `selected` near its middle.
+fn window(count: Size, room: Int, selected: Size) -> (Int, Int) {
+  shown = room.clamp(0, count)
+  first = (selected - shown / 2).clamp(0, count - shown)
+  (first, first + shown)
+}
+
+fn row_name(deck: Deck, row: Row) -> (Text, Style) {
+  match row {
+    :contest(index) => (look.contest_title(deck.contests[index]), look.heading)
+    :candidate(position) => ("  {deck.candidate_name(position)}", look.plain)
+  }
+}
+
+fn cell(deck: Deck, ballot: Ballot, row: Row) -> (Str, Style) {
+  has_contest = deck.styles[ballot.style].has_contest
+  match row {
+    :contest(_) => ("", look.plain)
+    :candidate(position) if not has_contest[position.contest] => (" · ", look.muted)
+    :candidate(position) if ballot.is_marked(position) => ("[X]", look.good)
+    :candidate(_) => ("[ ]", look.plain)
+  }
+}

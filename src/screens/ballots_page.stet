@@ -1,0 +1,24 @@
+// The page on which the tester marks ballots.
+import extra/term_ui as ui
+import ../app { App }
+import ./ballot_table
+import ./look
+
+pub fn show(edit app: App) {
+  ballots = app.deck.ballots
+  if ballots.is_empty() {
+    ui.label("The deck is empty. Press n for a blank ballot.", style: look.warning)
+  } else {
+    style = app.deck.styles[ballots[app.cursor.ballot].style]
+    ui.label("Ballot {app.cursor.ballot + 1} of {ballots.size}, style {style.name}")
+  }
+
+  app.cursor = ballot_table.show(app.deck.value, ballots, 1, app.cursor)
+
+  if ui.is_pressed(:char('n'), help: "new") { app.add_blank_ballot() }
+  if app.deck.ballots.is_empty() { return }
+  if ui.is_pressed(:char(' '), help: "mark") { app.toggle_mark() }
+  if ui.is_pressed(:char('t'), help: "style") { app.use_next_style() }
+  if ui.is_pressed(:char('c'), help: "copy") { app.copy_ballot() }
+  if ui.is_pressed(:char('d'), help: "delete") { app.remove_ballot() }
+}

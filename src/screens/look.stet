@@ -1,0 +1,13 @@
+// The styles and wording that the screens share.
+import extra/tui { Style }
+import ../deck { Contest }
+
+pub const plain = Style {}
+pub const heading = Style { bold: true }
+pub const muted = Style { dim: true }
+pub const selected = Style { reverse: true }
+pub const good = Style { color: :green, bold: true }
+pub const warning = Style { color: :yellow, bold: true }
+pub const bad = Style { color: :red, bold: true }
+
+pub fn contest_title(contest: Contest) -> Text { "{contest.name} (vote for {contest.vote_for})" }

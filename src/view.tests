@@ -1,0 +1,66 @@
+// A Session runs the view with no terminal.
+import extra/tui
+import ./deck { Deck }
+import ./helpers { marked_initials, port, sample_with, town }
+
+const up = "\x1b[A"
+const down = "\x1b[B"
+const right = "\x1b[C"
+const left = "\x1b[D"
+const home = "\x1b[H"
+const end = "\x1b[F"
+
+type Tester { app: App, session: ui.Session }
+
+fn Tester.new(take deck: Deck, size: (Int, Int) = (80, 24)) -> Tester {
+  Tester { app: App.new(deck), session: ui.Session.new(size) }
+}
+
+fn Tester.frame(edit self) -> tui.Frame {
+  @session.render((edit provider) => with ui.View = edit provider { show(edit @app) })
+}
+
+// Returns the rows of the screen after these keys, with single spaces between their words.
+fn Tester.press(edit self, keys: Str) -> List<Text> {
+  @session.send_keys(keys)
+  @frame().text().lines().map(line => line.words().list().join(" "))
+}
+
+fn Tester.marks(self) -> List<Text> { marked_initials(@app.deck.value) }
+
+test "votes are marked in the table" {
+  var tester = Tester(Deck.sample())
+  expect tester.press("").has("The deck is empty. Press n for a blank ballot.")
+  screen = tester.press("n nt{down} {up}{left}{right}")
+  expect tester.marks() == ["A", "B"]
+  expect screen.has("Ballot 2 of 2, style Port") and screen.has("Style Town Port")
+  expect screen.has("Ada Alder [X] [ ]") and screen.has("Ben Birch [ ] [X]")
+  expect screen.has("Hal Hazel · [ ]")
+}
+
+test "a mark outside the ballot's style is refused, with a notice that lasts for one key" {
+  var tester = Tester(sample_with([(town, "")]))
+  notice = "Harbor Warden isn't on a Town ballot."
+  expect tester.press("{down.repeat(7)} ").has(notice) and tester.marks() == [""]
+  expect not tester.press(up).has(notice)
+}
+
+test "copying, restyling and deleting can each be undone" {
+  var tester = Tester(sample_with([(port, "AH")]))
+  _ = tester.press("c")
+  expect tester.marks() == ["AH", "AH"]
+  expect tester.press("t").any(line => line.contains("were erased"))
+  expect tester.marks() == ["AH", "A"]
+  _ = tester.press("{left}dd")
+  expect tester.marks().is_empty()
+  _ = tester.press("uu")
+  expect tester.marks() == ["AH", "A"]
+  expect tester.press("uuu").has("There's nothing to undo.") and tester.marks() == ["AH"]
+}
+
+test "the table scrolls to the cursor" {
+  var tester = Tester(Deck.sample(), (45, 12))
+  screen = tester.press("{"n".repeat(30)}{home}{down.repeat(20)}")
+  expect screen.has("Ballot 1 2 3 >") and screen.has("Kit Kapok · · ·")
+  expect tester.press(end).has("Ballot < 28 29 30")
+}
