@@ -1,5 +1,11 @@
 // The state of the interface, and what the tester can do to it. Nothing here draws or uses a port.
 import ./deck { Deck }
+import ./report { Line }
+
+pub table Page | key: Char | title: Str {
+  ballots      | 'b'       | "Ballots"
+  report       | 'r'       | "Report"
+}
 
 // A cell of a table of ballots. `row` is an index into the deck's positions.
 pub data Cursor { ballot: Size = 0, row: Size = 0 }
@@ -18,13 +24,27 @@ data Version { deck: Frozen<Deck>, cursor: Cursor }
 // The whole of this is copied at each key, so whatever can be large is frozen.
 pub type App {
   pub readonly deck: Frozen<Deck>,
+  pub readonly report: Frozen<List<Line>>,
+  pub readonly page: Page = :ballots,
   history: List<Version> = [],
   pub cursor: Cursor = Cursor {},
   // A message for the tester, which lasts until the next key.
   pub notice: Text = "",
 }
+  // What's worked out from the deck is never out of date.
+  claim @report.value == report.expected_report(@deck.value)
 
-pub fn App.new(take deck: Deck) -> App { App { deck: Frozen.of(deck) } }
+pub fn App.new(take deck: Deck) -> App {
+  lines = report.expected_report(deck)
+  App { deck: Frozen.of(deck), report: Frozen.of(lines) }
+}
+
+pub fn App.open(edit self, page: Page) { @page = page }
+
+// Opens the page that's this many tabs to the right, going round at either end.
+pub fn App.turn_page(edit self, step: Int) {
+  @open(Page.all[(Int(@page) + step).floor_mod(Page.all.size)])
+}
 
 // Every change to the deck goes through here, so that it can be undone.
 pub fn App.change(edit self, apply: fn(edit Deck)) {
@@ -44,7 +64,8 @@ pub fn App.undo(edit self) {
 
 fn App.show_deck(edit self, take deck: Frozen<Deck>) {
   @deck = deck
-  @cursor = @cursor.moved(0, 0, @deck.ballots.size, @deck.value.positions().size)
+  @report = Frozen.of(report.expected_report(@deck.value))
+  @cursor = @cursor.moved(0, 0, @deck.ballots.size, @report.value.size)
 }
 
 pub fn App.notify(edit self, message: Str) { @notice = message }

@@ -72,9 +72,20 @@ pub fn Deck.has_position(self, position: Position) -> Bool {
 
 // Every voting position, in the order of the ballot paper.
 pub fn Deck.positions(self) -> List<Position> {
+  claim every position: Position { result.has(position) == @has_position(position) }
+
   var positions = List<Position>()
   for contest in 0..@contests.size {
+    invariant every at: Position {
+      positions.has(at) == (@has_position(at) and at.contest < contest)
+    }
+
     for candidate in 0..@contests[contest].candidates.size {
+      invariant every at: Position {
+        positions.has(at)
+          == (@has_position(at) and (at.contest, at.candidate) < (contest, candidate))
+      }
+
       positions.push(Position { contest, candidate })
     }
   }

@@ -1,8 +1,10 @@
 // The frame around the pages, and the keys that work on all of them.
 import extra/term_ui as ui
-import ./app { App }
+import extra/tui { Run, Style }
+import ./app { App, Page }
 import ./screens/ballots_page
 import ./screens/look
+import ./screens/report_page
 
 // This runs again after every key, so the state changes only inside a handler.
 pub fn show(edit app: App) {
@@ -11,10 +13,33 @@ pub fn show(edit app: App) {
     false
   })
 
-  ui.column(height: :fill, () => ballots_page.show(edit app))
+  tab_bar(edit app)
+  ui.separator()
+  ui.column(height: :fill, () => match app.page {
+    :ballots => ballots_page.show(edit app)
+    :report => report_page.show(app)
+  })
 
   if ui.is_pressed(:char('u'), help: "undo") { app.undo() }
   if ui.is_pressed(:char('q'), help: "quit") { ui.quit() }
   ui.label(app.notice, style: look.warning)
   ui.key_help()
+}
+
+fn tab_bar(edit app: App) {
+  var runs = List<Run>()
+  for page in Page.all {
+    if ui.is_pressed(:char(page.key)) { app.open(page) }
+    is_open = page == app.page
+    runs.push(Run {
+      text: " {page.key}",
+      style: Style { color: :cyan, bold: true, reverse: is_open },
+    })
+
+    runs.push(Run { text: " {page.title} ", style: Style { reverse: is_open } })
+  }
+
+  ui.styled_text(runs, wraps: false)
+  if ui.is_pressed(:tab) { app.turn_page(1) }
+  if ui.is_pressed(:tab, mods: :shift) { app.turn_page(-1) }
 }

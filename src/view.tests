@@ -64,3 +64,32 @@ test "the table scrolls to the cursor" {
   expect screen.has("Ballot 1 2 3 >") and screen.has("Kit Kapok · · ·")
   expect tester.press(end).has("Ballot < 28 29 30")
 }
+
+test "blank contests and those with too many marks are labeled, and the report follows the deck" {
+  var tester = Tester(sample_with([(port, "ABD"), (town, "A")]))
+  table_rows = tester.press("")
+  expect table_rows.has("Mayor (vote for 1) OVER") and table_rows.has("Council (vote for 2) none")
+  screen = tester.press("r")
+  expect screen[2..8] == [
+    "Expected report for 2 ballots",
+    "Mayor (vote for 1)",
+    "Ada Alder 1",
+    "Ben Birch 0",
+    "Cleo Cedar 0",
+    "Left blank on 0, too many marks on 1",
+  ]
+  expect screen.has("Dev Dogwood 1")
+  expect tester.press("b r").has("Ben Birch 1")
+  expect tester.press("u").has("Ben Birch 0")
+}
+
+test "Tab and Shift-Tab go round the pages" {
+  var tester = Tester(Deck.sample())
+  for page in Page.all {
+    expect tester.app.page == page
+    _ = tester.press("\t")
+  }
+
+  _ = tester.press("\x1b[Z")
+  expect Page.all.last() == tester.app.page
+}

@@ -4,6 +4,7 @@ import extra/term_ui as ui
 import extra/tui { Frame, Style }
 import ../app { Cursor }
 import ../deck { Ballot, Deck, Position }
+import ../report
 import ./look
 
 const name_width = 28
@@ -99,9 +100,19 @@ fn row_name(deck: Deck, row: Row) -> (Text, Style) {
 fn cell(deck: Deck, ballot: Ballot, row: Row) -> (Str, Style) {
   has_contest = deck.styles[ballot.style].has_contest
   match row {
-    :contest(_) => ("", look.plain)
+    :contest(contest) if not has_contest[contest] => ("", look.plain)
+    :contest(contest) => marking_label(report.marking(deck, ballot, contest))
     :candidate(position) if not has_contest[position.contest] => (" · ", look.muted)
-    :candidate(position) if ballot.is_marked(position) => ("[X]", look.good)
-    :candidate(_) => ("[ ]", look.plain)
+    :candidate(position) if not ballot.is_marked(position) => ("[ ]", look.plain)
+    :candidate(position) => {
+      counts = report.marking(deck, ballot, position.contest) is :valid
+      ("[X]", if counts { look.good } else { look.bad })
+    }
   }
+}
+
+table marking_label(marking: report.Marking) -> (Str, Style) {
+  :blank    => ("none", look.muted)
+  :valid    => ("", look.plain)
+  :too_many => ("OVER", look.bad)
 }

@@ -11,3 +11,9 @@ pub const warning = Style { color: :yellow, bold: true }
 pub const bad = Style { color: :red, bold: true }
 
 pub fn contest_title(contest: Contest) -> Text { "{contest.name} (vote for {contest.vote_for})" }
+
+// The columns of the pages that list candidates beside numbers.
+pub const name_width = 30
+pub const number_width = 9
+
+pub fn number_column(number: Int) -> Text { "{number}".pad_start(number_width) }

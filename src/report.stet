@@ -1,0 +1,68 @@
+// The report that a correctly set up machine would print for a deck.
+import ./deck { Ballot, Deck, Position }
+
+// How one ballot has marked one of its style's contests.
+pub type Marking = blank | valid | too_many
+
+pub fn marking(deck: Deck, ballot: Ballot, contest: Size) -> Marking {
+  marks = ballot.mark_count(contest)
+  if marks == 0 {
+    :blank
+  } else if marks <= deck.contests[contest].vote_for {
+    :valid
+  } else {
+    :too_many
+  }
+}
+
+// How many of the ballots that have this contest have marked it in this way.
+pub fn count_marked(deck: Deck, contest: Size, how: Marking) -> Int {
+  deck.ballots.count(ballot => {
+    deck.styles[ballot.style].has_contest[contest] and marking(deck, ballot.value, contest) == how
+  })
+}
+
+pub fn expected_total(deck: Deck, position: Position) -> Size {
+  require deck.has_position(position)
+  claim result == deck.ballots.count(ballot => is_valid_vote(deck, ballot.value, position))
+
+  deck.ballots.count(ballot => {
+    ballot.value.is_marked(position) and marking(deck, ballot.value, position.contest) is :valid
+  })
+}
+
+pub data Line { position: Position, total: Size }
+
+// Returns a line for each candidate, in the order of the ballot paper.
+pub fn expected_report(deck: Deck) -> List<Line> {
+  claim result.map(line => line.position) == deck.positions()
+  claim every line in result { line.total == expected_total(deck, line.position) }
+
+  deck.positions().map(position => Line { position, total: expected_total(deck, position) })
+}
+
+spec fn is_valid_vote(deck: Deck, ballot: Ballot, position: Position) -> Bool {
+  marks = ballot.marks.get(position.contest) else return false
+  contest = deck.contests.get(position.contest) else return false
+  marks.get(position.candidate) == true and marks.count(mark => mark) <= contest.vote_for
+}
+
+// What one more ballot does to a total depends only on its marks in that candidate's contest. So a
+// contest with too many marks adds nothing to its candidates, and leaves the others alone.
+pub proof fn one_more_ballot(
+  before: Deck,
+  after: Deck,
+  ballot: Frozen<Ballot>,
+  position: Position,
+) {
+  require after.contests == before.contests and after.ballots == before.ballots + [ballot]
+  require before.has_position(position)
+
+  spec marks = ballot.marks[position.contest]
+  spec added = expected_total(after, position) - expected_total(before, position)
+  claim if marks.count(mark => mark) > before.contests[position.contest].vote_for {
+    added == 0
+  } else {
+    added == if marks[position.candidate] { 1 } else { 0 }
+  }
+}
