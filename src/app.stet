@@ -1,10 +1,12 @@
 // The state of the interface, and what the tester can do to it. Nothing here draws or uses a port.
+import ./blind_spots { BlindSpot }
 import ./deck { Deck }
 import ./report { Line }
 
 pub table Page | key: Char | title: Str {
   ballots      | 'b'       | "Ballots"
   report       | 'r'       | "Report"
+  blind_spots  | 's'       | "Blind spots"
 }
 
 // A cell of a table of ballots. `row` is an index into the deck's positions.
@@ -25,6 +27,7 @@ data Version { deck: Frozen<Deck>, cursor: Cursor }
 pub type App {
   pub readonly deck: Frozen<Deck>,
   pub readonly report: Frozen<List<Line>>,
+  pub readonly blind_spots: Frozen<List<BlindSpot>>,
   pub readonly page: Page = :ballots,
   history: List<Version> = [],
   pub cursor: Cursor = Cursor {},
@@ -33,10 +36,12 @@ pub type App {
 }
   // What's worked out from the deck is never out of date.
   claim @report.value == report.expected_report(@deck.value)
+  claim @blind_spots.value == blind_spots.find(@deck.value)
 
 pub fn App.new(take deck: Deck) -> App {
   lines = report.expected_report(deck)
-  App { deck: Frozen.of(deck), report: Frozen.of(lines) }
+  spots = blind_spots.find(deck)
+  App { deck: Frozen.of(deck), report: Frozen.of(lines), blind_spots: Frozen.of(spots) }
 }
 
 pub fn App.open(edit self, page: Page) { @page = page }
@@ -65,6 +70,7 @@ pub fn App.undo(edit self) {
 fn App.show_deck(edit self, take deck: Frozen<Deck>) {
   @deck = deck
   @report = Frozen.of(report.expected_report(@deck.value))
+  @blind_spots = Frozen.of(blind_spots.find(@deck.value))
   @cursor = @cursor.moved(0, 0, @deck.ballots.size, @report.value.size)
 }
 

@@ -31,3 +31,17 @@ pub fn marked_initials(deck: Deck) -> List<Text> {
     marked.map(at => copy deck.candidate_name(at)[..1]).join("")
   })
 }
+
+// A generated ballot. Bit n of `marks` marks position n, if the style has its contest.
+pub data Drawn { style: u8, marks: u16 }
+
+pub fn with_drawn_ballots(take deck: Deck, ballots: [Drawn]) -> Deck {
+  for drawn in ballots {
+    deck.add_ballot(deck.blank_ballot(drawn.style % deck.styles.size))
+    for bit, position in deck.positions().first_items(16) {
+      if ((drawn.marks >> bit) & 1) == 1 { _ = deck.toggle_mark(deck.ballots.size - 1, position) }
+    }
+  }
+
+  deck
+}

@@ -3,6 +3,7 @@ import extra/term_ui as ui
 import extra/tui { Run, Style }
 import ./app { App, Page }
 import ./screens/ballots_page
+import ./screens/blind_spots_page
 import ./screens/look
 import ./screens/report_page
 
@@ -18,6 +19,7 @@ pub fn show(edit app: App) {
   ui.column(height: :fill, () => match app.page {
     :ballots => ballots_page.show(edit app)
     :report => report_page.show(app)
+    :blind_spots => blind_spots_page.show(app)
   })
 
   if ui.is_pressed(:char('u'), help: "undo") { app.undo() }
@@ -31,12 +33,13 @@ fn tab_bar(edit app: App) {
   for page in Page.all {
     if ui.is_pressed(:char(page.key)) { app.open(page) }
     is_open = page == app.page
+    count = if page is :blind_spots { " ({app.blind_spots.value.size})" } else { "" }
     runs.push(Run {
       text: " {page.key}",
       style: Style { color: :cyan, bold: true, reverse: is_open },
     })
 
-    runs.push(Run { text: " {page.title} ", style: Style { reverse: is_open } })
+    runs.push(Run { text: " {page.title}{count} ", style: Style { reverse: is_open } })
   }
 
   ui.styled_text(runs, wraps: false)

@@ -93,3 +93,14 @@ test "Tab and Shift-Tab go round the pages" {
   _ = tester.press("\x1b[Z")
   expect Page.all.last() == tester.app.page
 }
+
+test "the blind spots are listed by name, and counted in their tab" {
+  var tester = Tester(sample_with([(town, "AD"), (town, "BD")]), (100, 40))
+  screen = tester.press("s")
+  expect screen[0].contains("Blind spots (23)")
+  expect screen.has("Undetectable swap Both have 1 vote: Ada Alder (Mayor), Ben Birch (Mayor)")
+  expect screen.has("Ignored Cleo Cedar (Mayor) has no valid vote")
+  expect screen.has("Double-counted Cleo Cedar (Mayor) has no valid vote")
+  expect screen.has("Limit too high No ballot marks exactly 2 in Mayor (vote for 1)")
+  expect screen.has("Limit too low No ballot marks exactly 2 in Council (vote for 2)")
+}

@@ -1,6 +1,6 @@
 // The styles and wording that the screens share.
 import extra/tui { Style }
-import ../deck { Contest }
+import ../deck { Contest, Deck, Position }
 
 pub const plain = Style {}
 pub const heading = Style { bold: true }
@@ -11,6 +11,10 @@ pub const warning = Style { color: :yellow, bold: true }
 pub const bad = Style { color: :red, bold: true }
 
 pub fn contest_title(contest: Contest) -> Text { "{contest.name} (vote for {contest.vote_for})" }
+
+pub fn full_name(deck: Deck, position: Position) -> Text {
+  "{deck.candidate_name(position)} ({deck.contests[position.contest].name})"
+}
 
 // The columns of the pages that list candidates beside numbers.
 pub const name_width = 30

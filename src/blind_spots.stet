@@ -1,0 +1,129 @@
+// The setup mistakes that would leave every total as expected, so that the deck wouldn't show them.
+import ./deck { Deck, Position }
+import ./report { Line, expected_total }
+
+// Candidates with one expected total. Any two of them could be swapped unnoticed.
+pub data Tie { total: Size, positions: List<Position> }
+
+pub type BlindSpot =
+  | swap(Tie)
+  | ignored(Position)
+  | double_counted(Position)
+  // The machine allows one mark more in this contest than it should, or one fewer.
+  | limit_too_high(Size)
+  | limit_too_low(Size)
+
+pub fn find(deck: Deck) -> List<BlindSpot> {
+  // Two candidates are flagged as a swap exactly when their expected totals are equal.
+  claim every a: Position, b: Position {
+    if deck.has_position(a) and deck.has_position(b) and a != b {
+      flags_swap(result, a, b) == (expected_total(deck, a) == expected_total(deck, b))
+    }
+  }
+
+  claim every at: Position {
+    if deck.has_position(at) {
+      result.has(:ignored(at)) == (expected_total(deck, at) == 0)
+        and result.has(:double_counted(at)) == (expected_total(deck, at) == 0)
+    }
+  }
+
+  lines = report.expected_report(deck)
+  prove every at: Position {
+    if deck.has_position(at) {
+      lines.has(Line { position: at, total: expected_total(deck, at) })
+    }
+  }
+
+  swaps(lines) + unvoted_positions(lines) + untested_limits(deck)
+}
+
+spec fn flags_swap(spots: [BlindSpot], a: Position, b: Position) -> Bool {
+  any spot in spots {
+    spot is :swap(tie) and tie.positions.has(a) and tie.positions.has(b)
+  }
+}
+
+fn swaps(lines: [Line]) -> List<BlindSpot> {
+  claim every spot in result {
+    spot is :swap(tie)
+      and every position in tie.positions { lines.has(Line { position, total: tie.total }) }
+  }
+
+  claim every a in lines, b in lines {
+    if a.position != b.position and a.total == b.total {
+      flags_swap(result, a.position, b.position)
+    }
+  }
+
+  var spots = List<BlindSpot>()
+  totals = Set.of(lines.map(line => line.total)).keys()
+  for index, total in totals {
+    invariant every a in lines, b in lines {
+      if a.position != b.position and a.total == b.total and totals[..index].has(a.total) {
+        flags_swap(spots, a.position, b.position)
+      }
+    }
+
+    positions = lines.filter(line => line.total == total).map(line => line.position)
+    prove every line in lines {
+      if line.total == total { positions.has(line.position) }
+    }
+
+    if positions.size >= 2 { spots.push(:swap(Tie { total, positions })) }
+  }
+
+  spots
+}
+
+// A total of 0 stays 0 whether its votes are dropped or doubled.
+fn unvoted_positions(lines: [Line]) -> List<BlindSpot> {
+  claim every spot in result {
+    spot is :ignored(position) | :double_counted(position)
+      and lines.has(Line { position, total: 0 })
+  }
+
+  claim every line in lines {
+    if line.total == 0 {
+      result.has(:ignored(line.position)) and result.has(:double_counted(line.position))
+    }
+  }
+
+  var spots = List<BlindSpot>()
+  for line in lines {
+    if line.total == 0 {
+      spots.extend([:ignored(line.position), :double_counted(line.position)])
+    }
+  }
+
+  spots
+}
+
+fn untested_limits(deck: Deck) -> List<BlindSpot> {
+  claim every spot in result { spot is :limit_too_high(_) | :limit_too_low(_) }
+
+  var spots = List<BlindSpot>()
+  for contest in 0..deck.contests.size {
+    if hides_high_limit(deck, contest) { spots.push(:limit_too_high(contest)) }
+    if hides_low_limit(deck, contest) { spots.push(:limit_too_low(contest)) }
+  }
+
+  spots
+}
+
+// Only a ballot with exactly one mark too many would count differently.
+pub fn hides_high_limit(deck: Deck, contest: Size) -> Bool {
+  lacks_ballot_with(deck, contest, deck.contests[contest].vote_for + 1)
+}
+
+// Only a ballot that uses all its votes would count differently. A limit of 1 can't be set lower.
+pub fn hides_low_limit(deck: Deck, contest: Size) -> Bool {
+  limit = deck.contests[contest].vote_for
+  limit >= 2 and lacks_ballot_with(deck, contest, limit)
+}
+
+// Whether a voter could make this many marks in the contest, but no ballot of the deck does.
+fn lacks_ballot_with(deck: Deck, contest: Size, marks: Int) -> Bool {
+  marks <= deck.contests[contest].candidates.size
+    and not deck.ballots.any(ballot => ballot.value.mark_count(contest) == marks)
+}

@@ -1,0 +1,49 @@
+import ./helpers { Drawn, farm, port, position_of, sample_with, town, with_drawn_ballots }
+import ./machine { Setup }
+
+// The wrong setups that the blind spots stand for.
+fn flagged_setups(deck: Deck) -> List<Setup> {
+  var setups = List<Setup>()
+  for spot in find(deck) {
+    match spot {
+      :swap(tie) => for index, position in tie.positions {
+        for other in tie.positions[..index] { setups.push(:swapped(other, position)) }
+      }
+      :ignored(position) => setups.push(:ignoring(position))
+      :double_counted(position) => setups.push(:doubling(position))
+      :limit_too_high(at) => setups.push(:allowing(at, deck.contests[at].vote_for + 1))
+      :limit_too_low(at) => setups.push(:allowing(at, deck.contests[at].vote_for - 1))
+    }
+  }
+
+  setups
+}
+
+test "a mistake is flagged exactly when a machine that has it would pass" (ballots: List<Drawn>) {
+  deck = with_drawn_ballots(Deck.sample(), ballots)
+  expect report.expected_report(deck).map(line => Int(line.total)) == machine.count(deck, :correct)
+  flagged = flagged_setups(deck)
+  unnoticed = machine.unnoticed_mistakes(deck)
+  expect Set.of(flagged) == Set.of(unnoticed) and flagged.size == unnoticed.size
+}
+
+test "an empty deck reveals nothing" {
+  deck = Deck.sample()
+  expect Set.of(flagged_setups(deck)) == Set.of(machine.mistakes(deck))
+}
+
+test "equal totals are flagged within a contest and across contests" {
+  deck = sample_with([(town, "A"), (farm, "BK")])
+  positions = "ABK".char_list().map(initial => position_of(deck, initial))
+  expect find(deck).has(:swap(Tie { total: 1, positions }))
+}
+
+test "a candidate who is marked only among too many could still be ignored" {
+  deck = sample_with([(port, "HI")])
+  expect find(deck).has(:ignored(position_of(deck, 'H')))
+  expect not find(deck).has(:limit_too_high(2))
+}
+
+test "two marks too many don't reveal a limit that's one too high" {
+  expect find(sample_with([(town, "ABC")])).has(:limit_too_high(0))
+}

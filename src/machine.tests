@@ -1,0 +1,65 @@
+// A counting machine for tests, which can be set up wrongly. It's written from the spec's words,
+// and uses none of the program's counting.
+import ./deck { Deck, Position }
+
+pub type Setup =
+  | correct
+  | swapped(Position, Position)
+  | ignoring(Position)
+  | doubling(Position)
+  | allowing(contest: Size, marks: Int)
+
+// Feeds the deck through, and returns the totals in the order of the ballot paper.
+pub fn count(deck: Deck, setup: Setup) -> List<Int> {
+  var counters = Map.of(deck.positions(), position => (position, 0))
+  for ballot in deck.ballots {
+    for contest, marks in ballot.marks {
+      var marked = List<Position>(), limit: Int = deck.contests[contest].vote_for
+      for candidate, is_marked in marks {
+        if is_marked { marked.push(Position { contest, candidate }) }
+      }
+
+      if setup is :allowing(wrong, allowed) and wrong == contest { limit = allowed }
+      if marked.size > limit { continue }
+      for position in marked {
+        for counter in counters_for(position, setup) { counters.increment(counter) }
+      }
+    }
+  }
+
+  counters.values()
+}
+
+fn counters_for(position: Position, setup: Setup) -> List<Position> {
+  match setup {
+    :swapped(a, b) if position == a => [b]
+    :swapped(a, b) if position == b => [a]
+    :ignoring(wrong) if position == wrong => []
+    :doubling(wrong) if position == wrong => [position, position]
+    else => [position]
+  }
+}
+
+// Every single mistake that some voter's ballot could be miscounted by.
+pub fn mistakes(deck: Deck) -> List<Setup> {
+  positions = deck.positions()
+  var setups = List<Setup>()
+  for index, position in positions {
+    setups.extend([:ignoring(position), :doubling(position)])
+    for other in positions[..index] { setups.push(:swapped(other, position)) }
+  }
+
+  for index, contest in deck.contests {
+    limit = contest.vote_for
+    if limit < contest.candidates.size { setups.push(:allowing(index, limit + 1)) }
+    if 2 <= limit <= contest.candidates.size { setups.push(:allowing(index, limit - 1)) }
+  }
+
+  setups
+}
+
+// The mistakes with which the machine still prints the right totals.
+pub fn unnoticed_mistakes(deck: Deck) -> List<Setup> {
+  right = count(deck, :correct)
+  mistakes(deck).filter(setup => count(deck, setup) == right)
+}

@@ -1,0 +1,44 @@
+// The page that lists the mistakes that the deck would fail to reveal.
+import extra/term_ui as ui
+import ../app { App }
+import ../blind_spots { BlindSpot }
+import ../deck { Deck }
+import ./look
+
+pub fn show(app: App) {
+  spots = app.blind_spots.value
+  if spots.is_empty() {
+    ui.label("This deck has no blind spots.", style: look.good)
+    ui.text("Any one swapped, ignored or double-counted position would change the totals.")
+    return
+  }
+
+  ui.label("A machine with any of these mistakes would still print the expected totals.")
+  ui.scroll_list("blind spots", spots.size, index => {
+    (kind, details) = describe(app.deck.value, spots[index])
+    ui.row(() => {
+      ui.label(kind, style: look.warning, width: :fixed(19))
+      ui.text(details, width: :fill)
+    })
+  })
+}
+
+fn describe(deck: Deck, spot: BlindSpot) -> (Str, Text) {
+  match spot {
+    :swap(tie) => {
+      names = tie.positions.map(position => look.full_name(deck, position)).join(", ")
+      who = if tie.positions.size == 2 { "Both" } else { "All {tie.positions.size}" }
+      ("Undetectable swap", "{who} have {tie.total.with_noun("vote", "votes")}: {names}")
+    }
+    :ignored(position) => ("Ignored", "{look.full_name(deck, position)} has no valid vote")
+    :double_counted(position) =>
+      ("Double-counted", "{look.full_name(deck, position)} has no valid vote")
+    :limit_too_high(contest) => ("Limit too high", missing_ballot(deck, contest, 1))
+    :limit_too_low(contest) => ("Limit too low", missing_ballot(deck, contest, 0))
+  }
+}
+
+fn missing_ballot(deck: Deck, index: Size, extra_marks: Int) -> Text {
+  contest = deck.contests[index]
+  "No ballot marks exactly {contest.vote_for + extra_marks} in {look.contest_title(contest)}"
+}
