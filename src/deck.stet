@@ -97,6 +97,11 @@ pub fn Deck.candidate_name(self, position: Position) -> Str {
   @contests[position.contest].candidates[position.candidate]
 }
 
+// A contest that no style has can't be marked on any ballot.
+pub fn Deck.is_on_a_style(self, contest: Size) -> Bool {
+  @styles.any(style => style.has_contest[contest])
+}
+
 pub fn Deck.blank_ballot(self, style: Size) -> Ballot {
   require style < @styles.size
   claim result.style == style and fits(result, @contests, @styles)
