@@ -1,12 +1,14 @@
 // The state of the interface, and what the tester can do to it. Nothing here draws or uses a port.
 import ./blind_spots { BlindSpot }
-import ./deck { Deck }
+import ./deck { Ballot, Deck }
+import ./proposal
 import ./report { Line }
 
 pub table Page | key: Char | title: Str {
   ballots      | 'b'       | "Ballots"
   report       | 'r'       | "Report"
   blind_spots  | 's'       | "Blind spots"
+  proposal     | 'p'       | "Proposal"
 }
 
 // A cell of a table of ballots. `row` is an index into the deck's positions.
@@ -28,9 +30,12 @@ pub type App {
   pub readonly deck: Frozen<Deck>,
   pub readonly report: Frozen<List<Line>>,
   pub readonly blind_spots: Frozen<List<BlindSpot>>,
+  // This takes the longest to work out, so it's empty unless its page is open.
+  pub readonly proposal: Frozen<List<Frozen<Ballot>>> = Frozen.of([]),
   pub readonly page: Page = :ballots,
   history: List<Version> = [],
   pub cursor: Cursor = Cursor {},
+  pub proposal_cursor: Cursor = Cursor {},
   // A message for the tester, which lasts until the next key.
   pub notice: Text = "",
 }
@@ -44,7 +49,16 @@ pub fn App.new(take deck: Deck) -> App {
   App { deck: Frozen.of(deck), report: Frozen.of(lines), blind_spots: Frozen.of(spots) }
 }
 
-pub fn App.open(edit self, page: Page) { @page = page }
+pub fn App.open(edit self, page: Page) {
+  @page = page
+  @refresh_proposal()
+}
+
+fn App.refresh_proposal(edit self) {
+  ballots = if @page is :proposal { proposal.propose(@deck.value) } else { [] }
+  @proposal = Frozen.of(ballots.map(ballot => Frozen.of(ballot)))
+  @proposal_cursor = Cursor {}
+}
 
 // Opens the page that's this many tabs to the right, going round at either end.
 pub fn App.turn_page(edit self, step: Int) {
@@ -72,6 +86,7 @@ fn App.show_deck(edit self, take deck: Frozen<Deck>) {
   @report = Frozen.of(report.expected_report(@deck.value))
   @blind_spots = Frozen.of(blind_spots.find(@deck.value))
   @cursor = @cursor.moved(0, 0, @deck.ballots.size, @report.value.size)
+  @refresh_proposal()
 }
 
 pub fn App.notify(edit self, message: Str) { @notice = message }
@@ -113,4 +128,14 @@ pub fn App.use_next_style(edit self) {
   if @deck.ballots[index].marks != before.marks {
     @notify("Marks in contests outside the new style were erased. Press u to undo.")
   }
+}
+
+// Adds the proposed ballots, and shows the first of them in the table.
+pub fn App.accept_proposal(edit self) {
+  ballots = @proposal
+  first = @deck.ballots.size
+  @change(deck => for ballot in ballots.value { deck.add_ballot(ballot.value) })
+  @open(:ballots)
+  @cursor.ballot = first
+  @notify("Added {ballots.value.size.with_noun("ballot", "ballots")}. Press u to undo.")
 }

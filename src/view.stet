@@ -5,6 +5,7 @@ import ./app { App, Page }
 import ./screens/ballots_page
 import ./screens/blind_spots_page
 import ./screens/look
+import ./screens/proposal_page
 import ./screens/report_page
 
 // This runs again after every key, so the state changes only inside a handler.
@@ -20,6 +21,7 @@ pub fn show(edit app: App) {
     :ballots => ballots_page.show(edit app)
     :report => report_page.show(app)
     :blind_spots => blind_spots_page.show(app)
+    :proposal => proposal_page.show(edit app)
   })
 
   if ui.is_pressed(:char('u'), help: "undo") { app.undo() }

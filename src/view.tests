@@ -104,3 +104,18 @@ test "the blind spots are listed by name, and counted in their tab" {
   expect screen.has("Limit too high No ballot marks exactly 2 in Mayor (vote for 1)")
   expect screen.has("Limit too low No ballot marks exactly 2 in Council (vote for 2)")
 }
+
+test "the proposal is added after the tester's own ballots, in one step of undo" {
+  var tester = Tester(sample_with([(town, "AB")]))
+  screen = tester.press("p")
+  proposed = tester.app.proposal.value.size
+  expect screen.any(line => line.starts_with("Ballot 2 3 4")) and tester.marks() == ["AB"]
+
+  expect tester.press("\r").has("Added {proposed} ballots. Press u to undo.")
+  expect tester.marks().size == 1 + proposed and tester.marks()[0] == "AB"
+  expect tester.press("s").has("This deck has no blind spots.")
+  expect tester.press("p\r").has("No more ballots are needed.")
+
+  expect not tester.press("u").has("No more ballots are needed.")
+  expect tester.marks() == ["AB"] and tester.app.proposal.value.size == proposed
+}
