@@ -3,12 +3,14 @@ import ./blind_spots { BlindSpot }
 import ./deck { Ballot, Deck }
 import ./proposal
 import ./report { Line }
+import ./tally_sheet { TallySheet }
 
 pub table Page | key: Char | title: Str {
   ballots      | 'b'       | "Ballots"
   report       | 'r'       | "Report"
   blind_spots  | 's'       | "Blind spots"
   proposal     | 'p'       | "Proposal"
+  machine      | 'm'       | "Machine"
 }
 
 // A cell of a table of ballots. `row` is an index into the deck's positions.
@@ -36,6 +38,7 @@ pub type App {
   history: List<Version> = [],
   pub cursor: Cursor = Cursor {},
   pub proposal_cursor: Cursor = Cursor {},
+  pub sheet: TallySheet,
   // A message for the tester, which lasts until the next key.
   pub notice: Text = "",
 }
@@ -46,7 +49,12 @@ pub type App {
 pub fn App.new(take deck: Deck) -> App {
   lines = report.expected_report(deck)
   spots = blind_spots.find(deck)
-  App { deck: Frozen.of(deck), report: Frozen.of(lines), blind_spots: Frozen.of(spots) }
+  App {
+    sheet: TallySheet.new(lines.size),
+    deck: Frozen.of(deck),
+    report: Frozen.of(lines),
+    blind_spots: Frozen.of(spots),
+  }
 }
 
 pub fn App.open(edit self, page: Page) {
@@ -79,6 +87,7 @@ pub fn App.undo(edit self) {
   earlier = @history.pop() else return @notify("There's nothing to undo.")
   @cursor = earlier.cursor
   @show_deck(earlier.deck)
+  @notify("The last change to the deck was undone.")
 }
 
 fn App.show_deck(edit self, take deck: Frozen<Deck>) {

@@ -5,6 +5,7 @@ import ./app { App, Page }
 import ./screens/ballots_page
 import ./screens/blind_spots_page
 import ./screens/look
+import ./screens/machine_page
 import ./screens/proposal_page
 import ./screens/report_page
 
@@ -22,9 +23,11 @@ pub fn show(edit app: App) {
     :report => report_page.show(app)
     :blind_spots => blind_spots_page.show(app)
     :proposal => proposal_page.show(edit app)
+    :machine => machine_page.show(edit app)
   })
 
-  if ui.is_pressed(:char('u'), help: "undo") { app.undo() }
+  // Someone who's typing totals would expect undo to apply to those, and not to the deck.
+  if app.page is not :machine and ui.is_pressed(:char('u'), help: "undo") { app.undo() }
   if ui.is_pressed(:char('q'), help: "quit") { ui.quit() }
   ui.label(app.notice, style: look.warning)
   ui.key_help()

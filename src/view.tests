@@ -1,7 +1,8 @@
 // A Session runs the view with no terminal.
 import extra/tui
 import ./deck { Deck }
-import ./helpers { marked_initials, port, sample_with, town }
+import ./helpers { marked_initials, port, position_of, sample_with, town }
+import ./machine
 
 const up = "\x1b[A"
 const down = "\x1b[B"
@@ -118,4 +119,37 @@ test "the proposal is added after the tester's own ballots, in one step of undo"
 
   expect not tester.press("u").has("No more ballots are needed.")
   expect tester.marks() == ["AB"] and tester.app.proposal.value.size == proposed
+}
+
+// The keys that type in what a machine with this setup prints.
+fn Tester.printout(self, setup: machine.Setup) -> Text {
+  machine.count(@app.deck.value, setup).map(total => "{total}\r").join("")
+}
+
+test "a right machine passes, and the next one starts afresh and fails" {
+  var tester = Tester(Deck.sample())
+  expect tester.press("p\rm").has("Type in the machine's totals: 11 to go.")
+  expect tester.press(tester.printout(:correct)).has("PASS: every total matches.")
+  expect tester.press("n").has("Type in the machine's totals: 11 to go.")
+
+  deck = tester.app.deck.value
+  screen = tester.press(tester.printout(:swapped(position_of(deck, 'A'), position_of(deck, 'K'))))
+  expect screen.has("FAIL: 2 totals differ.")
+  expect screen.any(line => line.starts_with("Ada") and line.ends_with("swap with Kit Kapok?"))
+}
+
+test "matching totals aren't called a pass while the deck has blind spots" {
+  var tester = Tester(Deck.sample())
+  screen = tester.press("m{tester.printout(:correct)}")
+  expect screen.has("Every total matches, but the deck has 28 blind spots. Press s.")
+}
+
+test "a typed total can be erased or typed over, and is compared with the deck as it is now" {
+  var tester = Tester(sample_with([(town, "A")]))
+  expect tester.press("m23").has("Ada Alder 1 23 WRONG")
+  expect tester.press("\x7f").has("Ada Alder 1 2 WRONG: double-counted?")
+  expect tester.press("\x7f").has("Ada Alder 1 _")
+  expect tester.press("7{down}{up}0").has("Ada Alder 1 0 WRONG: ignored?")
+  expect tester.press("b mu").has("Ada Alder 0 0 ok")
+  expect tester.press("9".repeat(30)).has("That number is too large.")
 }

@@ -3,16 +3,14 @@ import unicode
 import extra/term_ui as ui
 import extra/tui { Frame, Style }
 import ../app { Cursor }
-import ../deck { Ballot, Deck, Position }
+import ../deck { Ballot, Deck }
 import ../report
 import ./look
+import ./rows { Row, rows_of, rows_per_page, window }
 
 const name_width = 28
 const cell_width = 5
 const header_rows = 2
-const rows_per_page = 10
-
-type Row = contest(Size) | candidate(Position)
 
 // Draws the ballots, numbered from `first_number`, and returns where the keys moved the cursor.
 pub fn show(deck: Deck, ballots: [Frozen<Ballot>], first_number: Int, cursor: Cursor) -> Cursor {
@@ -69,25 +67,6 @@ fn draw(
       frame.put(column, header_rows + line, text, Style { ..style, reverse: is_selected })
     }
   }
-}
-
-fn rows_of(deck: Deck) -> List<Row> {
-  var rows = List<Row>()
-  for contest in 0..deck.contests.size {
-    rows.push(:contest(contest))
-    for candidate in 0..deck.contests[contest].candidates.size {
-      rows.push(:candidate(Position { contest, candidate }))
-    }
-  }
-
-  rows
-}
-
-// Returns the range of `count` items to show in `room`, with `selected` near its middle.
-fn window(count: Size, room: Int, selected: Size) -> (Int, Int) {
-  shown = room.clamp(0, count)
-  first = (selected - shown / 2).clamp(0, count - shown)
-  (first, first + shown)
 }
 
 fn row_name(deck: Deck, row: Row) -> (Text, Style) {

@@ -17,7 +17,7 @@ pub fn full_name(deck: Deck, position: Position) -> Text {
 }
 
 // The columns of the pages that list candidates beside numbers.
-pub const name_width = 30
+pub const name_width = 24
 pub const number_width = 9
 
 pub fn number_column(number: Int) -> Text { "{number}".pad_start(number_width) }

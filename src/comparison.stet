@@ -1,0 +1,37 @@
+// Compares a machine's totals with the expected report. Throughout, `typed` has an entry for each
+// line of the report, which is none until that total has been typed in.
+import ./deck { Position }
+import ./report { Line }
+
+// One wrong total fails the machine, even if others are still missing.
+pub type Verdict = passes | differs(wrong: Int) | incomplete(missing: Int)
+
+pub fn verdict(expected: [Line], typed: [Size?]) -> Verdict {
+  require typed.size == expected.size
+  claim (result is :passes) == every i in 0..expected.size { typed[i] == expected[i].total }
+  claim (result is :differs(_))
+    == any i in 0..expected.size { typed[i] is some(total) and total != expected[i].total }
+
+  var wrong = 0, missing = 0
+  for index, line in expected {
+    if typed[index] is none { missing += 1 } else if typed[index] != line.total { wrong += 1 }
+  }
+
+  if wrong > 0 { :differs(wrong) } else if missing > 0 { :incomplete(missing) } else { :passes }
+}
+
+pub type Suspect = swapped_with(Position) | ignored | double_counted
+
+// Returns a simple mistake that would explain a wrong total. A swap comes first, since it explains
+// two.
+pub fn suspect(expected: [Line], typed: [Size?], index: Size) -> Suspect? {
+  total = try typed[index]
+  right = expected[index].total
+  if total == right { return none }
+
+  for other, line in expected {
+    if line.total == total and typed[other] == right { return :swapped_with(line.position) }
+  }
+
+  if total == 0 { :ignored } else if total == 2 * right { :double_counted } else { none }
+}

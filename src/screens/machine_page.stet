@@ -1,0 +1,108 @@
+// The page on which a machine's totals are typed in and compared.
+import unicode
+import extra/term_ui as ui
+import extra/tui { Run, Style }
+import ../app { App }
+import ../comparison
+import ../tally_sheet { TallySheet }
+import ./look
+import ./rows { Row, rows_of, rows_per_page, window }
+
+pub fn show(edit app: App) {
+  line_count = app.report.value.size
+  if line_count == 0 {
+    return ui.label("The election has no candidates.", style: look.warning)
+  }
+
+  (verdict, style) = verdict_line(app)
+  ui.text(verdict, style: style)
+  headings = "Expected".pad_start(look.number_width) + "Machine".pad_start(look.number_width)
+  ui.label(" ".repeat(2 + look.name_width) + headings, style: look.muted)
+  ui.with_size((_, height) => {
+    rows = rows_of(app.deck.value)
+    selected = app.report.value[app.sheet.selected].position
+    selected_row = rows.find(:candidate(selected)) else panic("each candidate has a row")
+    (top, bottom) = window(rows.size, height, selected_row)
+    for row in rows[top..bottom] { show_row(app, row) }
+  })
+
+  handle_keys(edit app, line_count)
+}
+
+fn handle_keys(edit app: App, line_count: Size) {
+  for digit in 0..10 {
+    if ui.is_pressed(:char(Char(u8('0' + digit)))) and not app.sheet.type_digit(u8(digit)) {
+      app.notify("That number is too large.")
+    }
+  }
+
+  selected = app.sheet.selected
+  if ui.is_pressed(:enter, help: "next line") or ui.is_pressed(:down) {
+    app.sheet.select(selected + 1)
+  }
+
+  if ui.is_pressed(:up) { app.sheet.select(selected - 1) }
+  if ui.is_pressed(:page_down) { app.sheet.select(selected + rows_per_page) }
+  if ui.is_pressed(:page_up) { app.sheet.select(selected - rows_per_page) }
+  if ui.is_pressed(:home) { app.sheet.select(0) }
+  if ui.is_pressed(:end) { app.sheet.select(line_count - 1) }
+  if ui.is_pressed(:backspace, help: "erase") { app.sheet.erase_digit() }
+  if ui.is_pressed(:char('n'), help: "next machine") { app.sheet = TallySheet.new(line_count) }
+}
+
+fn verdict_line(app: App) -> (Text, Style) {
+  spot_count = app.blind_spots.value.size
+  match comparison.verdict(app.report.value, app.sheet.totals) {
+    :incomplete(missing) => ("Type in the machine's totals: {missing} to go.", look.plain)
+    :differs(1) => ("FAIL: 1 total differs.", look.bad)
+    :differs(wrong) => ("FAIL: {wrong} totals differ.", look.bad)
+    :passes if spot_count == 0 => ("PASS: every total matches.", look.good)
+    :passes => (
+      "Every total matches, but the deck has {spot_count.with_noun("blind spot", "blind spots")}. Press s.",
+      look.warning,
+    )
+  }
+}
+
+fn show_row(app: App, row: Row) {
+  match row {
+    :contest(index) => ui.label(app.deck.contests[index].name, style: look.heading)
+    :candidate(position) => {
+      index = app.report.value.find_where(line => line.position == position)
+      show_total(app, index else panic("each candidate has a line in the report"))
+    }
+  }
+}
+
+fn show_total(app: App, index: Size) {
+  line = app.report.value[index]
+  name = unicode.fit(app.deck.value.candidate_name(line.position), look.name_width)
+  typed = if app.sheet.totals[index] is some(total) { "{total}" } else { "_" }
+  (remark, remark_style) = remark_for(app, index)
+  ui.styled_text(
+    [
+      Run { text: "  {name}{look.number_column(line.total)} " },
+      Run {
+        text: typed.pad_start(look.number_width - 1),
+        style: Style { reverse: index == app.sheet.selected },
+      },
+      Run { text: " {remark}", style: remark_style },
+    ],
+    wraps: false,
+  )
+}
+
+fn remark_for(app: App, index: Size) -> (Text, Style) {
+  total = app.sheet.totals[index] else return ("", look.plain)
+  if total == app.report.value[index].total { return ("ok", look.good) }
+
+  suspect =
+    comparison.suspect(app.report.value, app.sheet.totals, index) else return ("WRONG", look.bad)
+  guess = match suspect {
+    :swapped_with(other) => "swap with {app.deck.value.candidate_name(other)}"
+    :ignored => "ignored"
+    :double_counted => "double-counted"
+  }
+
+  ("WRONG: {guess}?", look.bad)
+}
