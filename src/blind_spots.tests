@@ -1,4 +1,7 @@
-import ./helpers { Drawn, farm, port, position_of, sample_with, town, with_drawn_ballots }
+import ./helpers {
+  Drawn, DrawnContest, drawn_election, farm, port, position_of, sample_with, town,
+  with_drawn_ballots,
+}
 import ./machine { Setup }
 
 // The wrong setups that the blind spots stand for.
@@ -19,12 +22,19 @@ fn flagged_setups(deck: Deck) -> List<Setup> {
   setups
 }
 
-test "a mistake is flagged exactly when a machine that has it would pass" (ballots: List<Drawn>) {
-  deck = with_drawn_ballots(Deck.sample(), ballots)
+fn expect_exact_flags(deck: Deck) {
   expect report.expected_report(deck).map(line => Int(line.total)) == machine.count(deck, :correct)
   flagged = flagged_setups(deck)
   unnoticed = machine.unnoticed_mistakes(deck)
   expect Set.of(flagged) == Set.of(unnoticed) and flagged.size == unnoticed.size
+}
+
+test "a mistake is flagged exactly when a machine that has it would pass" (ballots: List<Drawn>) {
+  expect_exact_flags(with_drawn_ballots(Deck.sample(), ballots))
+}
+
+test "the flags are exact in any election" (contests: List<DrawnContest>, ballots: List<Drawn>) {
+  expect_exact_flags(with_drawn_ballots(drawn_election(contests), ballots))
 }
 
 test "an empty deck reveals nothing" {

@@ -1,4 +1,5 @@
 // An election, and the stack of test ballots that's marked against it.
+part election_edits
 
 pub type Name = Text where not it.is_blank(), "can't be blank"
 

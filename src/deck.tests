@@ -28,3 +28,29 @@ test "a ballot fits only with a known style, the right shape and no stray mark" 
   expect not fits(Ballot { ..ballot, style: 3 }, deck.contests, deck.styles)
   expect not fits(Ballot { style: port, marks: [[], [], [], []] }, deck.contests, deck.styles)
 }
+
+test "marks stay with their candidates as others come and go" {
+  var deck = sample_with([(port, "ACEI"), (farm, "BK")])
+  deck.remove_candidate(position_of(deck, 'A'))
+  expect marked_initials(deck) == ["CEI", "BK"]
+  deck.remove_contest(1)
+  expect marked_initials(deck) == ["CI", "BK"]
+  deck.add_candidate(0, "Lou Larch")
+  deck.add_contest("Sheriff")
+  deck.add_candidate(3, "Mo Maple")
+  expect deck.toggle_mark(1, position_of(deck, 'M'))
+  expect marked_initials(deck) == ["CI", "BKM"]
+}
+
+test "taking a contest off a style erases its marks on that style only" {
+  var deck = sample_with([(town, "AD"), (port, "AD")])
+  deck.toggle_contest(town, 1)
+  expect marked_initials(deck) == ["A", "AD"]
+}
+
+test "only an unused style can be removed, and the ballots keep theirs" {
+  var deck = sample_with([(town, ""), (farm, "K")])
+  expect not deck.can_remove_style(town)
+  deck.remove_style(port)
+  expect deck.ballots.map(ballot => deck.styles[ballot.style].name) == ["Town", "Farm"]
+}

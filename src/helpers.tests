@@ -45,3 +45,23 @@ pub fn with_drawn_ballots(take deck: Deck, ballots: [Drawn]) -> Deck {
 
   deck
 }
+
+// A generated contest. Bit n of `styles` puts it on style n, so it may be on none.
+pub data DrawnContest { candidates: Few, vote_for: Few, styles: u8 }
+pub type Few = Int where 0 <= it <= 4
+
+// An election with the sample's three styles, and up to four of these contests.
+pub fn drawn_election(contests: [DrawnContest]) -> Deck {
+  var deck = Deck.sample()
+  while not deck.contests.is_empty() { deck.remove_contest(0) }
+  for index, drawn in contests.first_items(4) {
+    deck.add_contest("Contest {index}")
+    deck.set_vote_for(index, drawn.vote_for + 1)
+    for candidate in 0..drawn.candidates { deck.add_candidate(index, "Candidate {candidate}") }
+    for style in 0..3 {
+      if ((drawn.styles >> style) & 1) == 0 { deck.toggle_contest(style, index) }
+    }
+  }
+
+  deck
+}

@@ -1,4 +1,6 @@
-import ./helpers { Drawn, port, sample_with, town, with_drawn_ballots }
+import ./helpers {
+  Drawn, DrawnContest, drawn_election, port, sample_with, town, with_drawn_ballots,
+}
 import ./machine
 
 fn completed(take deck: Deck) -> Deck {
@@ -9,6 +11,25 @@ fn completed(take deck: Deck) -> Deck {
 test "with the proposed ballots, no wrongly set up machine passes" (ballots: List<Drawn>) {
   deck = completed(with_drawn_ballots(Deck.sample(), ballots))
   expect machine.unnoticed_mistakes(deck).is_empty()
+  expect propose(deck).is_empty()
+}
+
+test "in any election, only mistakes in contests that no style has are left" (
+  contests: List<DrawnContest>,
+  ballots: List<Drawn>,
+) {
+  deck = completed(with_drawn_ballots(drawn_election(contests), ballots))
+  for setup in machine.unnoticed_mistakes(deck) {
+    involved: List<Size> = match setup {
+      :swapped(a, b) => [a.contest, b.contest]
+      :ignoring(position) | :doubling(position) => [position.contest]
+      :allowing(contest, _) => [contest]
+      :correct => []
+    }
+
+    expect involved.all(contest => deck.styles.all(style => not style.has_contest[contest]))
+  }
+
   expect propose(deck).is_empty()
 }
 
