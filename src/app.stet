@@ -1,6 +1,7 @@
 // The state of the interface, and what the tester can do to it. Nothing here draws or uses a port.
 import ./blind_spots { BlindSpot }
 import ./deck { Ballot, Deck }
+import ./outline { Naming }
 import ./proposal
 import ./report { Line }
 import ./tally_sheet { TallySheet }
@@ -11,6 +12,7 @@ pub table Page | key: Char | title: Str {
   blind_spots  | 's'       | "Blind spots"
   proposal     | 'p'       | "Proposal"
   machine      | 'm'       | "Machine"
+  election     | 'e'       | "Election"
 }
 
 // A cell of a table of ballots. `row` is an index into the deck's positions.
@@ -39,6 +41,9 @@ pub type App {
   pub cursor: Cursor = Cursor {},
   pub proposal_cursor: Cursor = Cursor {},
   pub sheet: TallySheet,
+  // An index into the election's outline.
+  pub selected_entry: Size = 0,
+  pub naming: Naming? = none,
   // A message for the tester, which lasts until the next key.
   pub notice: Text = "",
 }
@@ -91,6 +96,10 @@ pub fn App.undo(edit self) {
 }
 
 fn App.show_deck(edit self, take deck: Frozen<Deck>) {
+  // Totals that were typed for another list of candidates would be on the wrong lines.
+  positions = deck.value.positions()
+  if positions != @deck.value.positions() { @sheet = TallySheet.new(positions.size) }
+
   @deck = deck
   @report = Frozen.of(report.expected_report(@deck.value))
   @blind_spots = Frozen.of(blind_spots.find(@deck.value))
@@ -147,4 +156,20 @@ pub fn App.accept_proposal(edit self) {
   @open(:ballots)
   @cursor.ballot = first
   @notify("Added {ballots.value.size.with_noun("ballot", "ballots")}. Press u to undo.")
+}
+
+pub fn App.remove_style(edit self, style: Size) {
+  if @deck.value.can_remove_style(style) {
+    @change(deck => deck.remove_style(style))
+  } else {
+    @notify("A style can't be deleted while a ballot has it, or if it's the only one.")
+  }
+}
+
+pub fn App.toggle_contest(edit self, style: Size, contest: Size) {
+  before = @deck
+  @change(deck => deck.toggle_contest(style, contest))
+  if @deck.ballots != before.ballots {
+    @notify("That style's marks in the contest were erased. Press u to undo.")
+  }
 }

@@ -4,6 +4,7 @@ import extra/tui { Run, Style }
 import ./app { App, Page }
 import ./screens/ballots_page
 import ./screens/blind_spots_page
+import ./screens/election_page
 import ./screens/look
 import ./screens/machine_page
 import ./screens/proposal_page
@@ -24,6 +25,7 @@ pub fn show(edit app: App) {
     :blind_spots => blind_spots_page.show(app)
     :proposal => proposal_page.show(edit app)
     :machine => machine_page.show(edit app)
+    :election => election_page.show(edit app)
   })
 
   // Someone who's typing totals would expect undo to apply to those, and not to the deck.

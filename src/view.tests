@@ -21,10 +21,10 @@ fn Tester.frame(edit self) -> tui.Frame {
   @session.render((edit provider) => with ui.View = edit provider { show(edit @app) })
 }
 
-// Returns the rows of the screen after these keys, with single spaces between their words.
+// Returns the rows of the screen after these keys, with single spaces and no scrollbar.
 fn Tester.press(edit self, keys: Str) -> List<Text> {
   @session.send_keys(keys)
-  @frame().text().lines().map(line => line.words().list().join(" "))
+  @frame().text().lines().map(line => line.trim_suffix("┃").words().list().join(" "))
 }
 
 fn Tester.marks(self) -> List<Text> { marked_initials(@app.deck.value) }
@@ -152,4 +152,65 @@ test "a typed total can be erased or typed over, and is compared with the deck a
   expect tester.press("7{down}{up}0").has("Ada Alder 1 0 WRONG: ignored?")
   expect tester.press("b mu").has("Ada Alder 0 0 ok")
   expect tester.press("9".repeat(30)).has("That number is too large.")
+}
+
+test "a contest is invented, and can be marked on the ballots that are already there" {
+  var tester = Tester(sample_with([(town, "A")]))
+  _ = tester.press("e{down.repeat(19)}\rSheriff\r{down}\r Quinn Quince \r{down}\rRue Rowan\r")
+  expect tester.press("{up}{up}++").has("Sheriff (vote for 2)")
+  _ = tester.press("b{down.repeat(11)} {down} ")
+  expect tester.marks() == ["AQR"]
+  expect tester.press("r{end}").has("Quinn Quince 1")
+}
+
+test "a blank or repeated name is refused, and Escape keeps the old one" {
+  var tester = Tester(Deck.sample())
+  expect tester.press("e{down}\r\x15 \r").any(line => line.contains("A name can't be blank."))
+  expect tester.press("ben birch\r").any(line => line.contains("That name is taken."))
+  _ = tester.press("\x1b")
+  expect tester.app.naming is none and tester.app.deck.value == Deck.sample()
+}
+
+test "typed totals outlast a renaming, but not a change in the list of candidates" {
+  var tester = Tester(Deck.sample())
+  expect tester.press("m7e{down}\r Jr\rm").has("Ada Alder Jr 0 7 WRONG")
+  expect tester.press("edm").has("Type in the machine's totals: 10 to go.")
+}
+
+test "a style that's in use can't be deleted, and losing marks is announced" {
+  var tester = Tester(sample_with([(town, "AD")]))
+  expect tester.press("e{down.repeat(20)}d").any(line => line.starts_with("A style can't be"))
+  expect tester.press("{down} ").any(line => line.contains("were erased"))
+  expect tester.marks() == ["D"]
+}
+
+test "the proposal says which contest no ballot can test" {
+  var deck = Deck.sample()
+  deck.toggle_contest(port, 2)
+  expect Tester(deck).press("p").has("No ballot can test Harbor Warden until a style has it.")
+}
+
+test "every page works with no contests" {
+  var tester = Tester(Deck.sample())
+  _ = tester.press("edddd")
+  expect tester.app.deck.contests.is_empty()
+  expect tester.press("bn trsp\rm1\r").has("The election has no candidates.")
+}
+
+test "no keys panic at any size, and undo leads back to the start" (
+  choices: List<u8>,
+  columns: u8,
+  rows: u8,
+) {
+  var tester = Tester(sample_with([(port, "ABD")]), (Int(columns), Int(rows)))
+  start = tester.app.deck
+  for choice in choices.first_items(60) {
+    _ = tester.frame()
+    events = tester.session.active_events().filter(event => event is not :key(:char('q'), _))
+    tester.session.send_event(events[choice % events.size])
+  }
+
+  _ = tester.frame()
+  for _ in 0..60 { tester.app.undo() }
+  expect tester.app.deck.value == start.value
 }
