@@ -1,6 +1,8 @@
 // An election, and the stack of test ballots that's marked against it.
 part election_edits
 
+import json { Json }
+
 pub type Name = Text where not it.is_blank(), "can't be blank"
 
 // How many candidates a voter may mark in one contest.
@@ -32,6 +34,8 @@ pub type Deck {
   claim @styles.size >= 1
   claim every style in @styles { style.has_contest.size == @contests.size }
   claim every ballot in @ballots { fits(ballot.value, @contests, @styles) }
+
+pub Deck is Json { is_saved = true }
 
 // Whether the ballot has a place for each candidate, and no mark in a contest outside its style.
 pub fn fits(ballot: Ballot, contests: [Contest], styles: [Style]) -> Bool {

@@ -1,26 +1,57 @@
-// ballotdeck
+// ballotdeck [FILE]
 //
-// Builds a deck of test ballots for a counting machine, on a full terminal screen.
+// Builds a deck of test ballots on a full terminal screen, and saves it in FILE as it changes.
 import cli
 import io
+import json
 import screen_io { ScreenIo }
 import terminal
 import extra/term_ui as ui
 import ./app { App }
 import ./deck { Deck }
+import ./deck_file { DeckFile }
+import ./screens/look
 import ./view
 
 // Builds a deck of test ballots, and checks a counting machine's totals against it.
-data Options is cli.Cli {}
+data Options {
+  file: cli.File?,  // where the deck is kept (default: ballot-deck.json)
+}
+
+Options is cli.Cli { file as "FILE" }
 
 // How long the program has to finish after a signal such as SIGTERM.
 const time_to_stop = 5s
+const save_interval = 500ms
+
+// `saved` is the deck that opening the file again would give, or none if a failed save has left
+// that in doubt.
+type State { app: App, file: DeckFile, saved: Frozen<Deck>?, save_problem: Text = "" }
+
+fn State.save_changes(edit self) {
+  if @saved == @app.deck { return }
+
+  @saved = none
+  @file.save(@app.deck.value)
+  @saved = @app.deck
+  @save_problem.clear()
+}
+
+// The tester can work on after a failure, and the save is tried again.
+fn autosave(edit state: State) {
+  if ui.every("save", save_interval) {
+    state.save_changes() catch e { state.save_problem = "Not saved: {e}" }
+  }
+
+  if not state.save_problem.is_empty() { ui.text(state.save_problem, style: look.bad) }
+}
 
 // Takes over the terminal, runs the view until it ends, and then puts the terminal back.
-fn run_on_screen(edit app: App) -> ui.Ending {
+fn run_on_screen(edit state: State) -> ui.Ending {
   (ending, received) = terminal.full_screen(time_to_stop, screen => with ScreenIo = screen.io() {
-    ui.run(edit app, (edit draft, edit provider) => with ui.View = edit provider {
-      view.show(edit draft)
+    ui.run(edit state, (edit draft, edit provider) => with ui.View = edit provider {
+      view.show(edit draft.app)
+      autosave(edit draft)
     })
   })
 
@@ -30,14 +61,27 @@ fn run_on_screen(edit app: App) -> ui.Ending {
 }
 
 fn main() -> u8 {
-  _ = cli.read<Options>("ballotdeck") catch e { return cli.report(e) }
-  var app = App.new(Deck.sample())
-  ending = run_on_screen(edit app) catch e {
-    return io.report(1, "ballotdeck: can't use the terminal: {e}")
+  options = cli.read<Options>("ballotdeck") catch e { return cli.report(e) }
+  path: Path = if options.file is some(named) { named.path() } else { "ballot-deck.json" }
+  (file, deck) = deck_file.open(path) catch e {
+    return io.report(1, "ballotdeck: can't open the deck: {e}")
+  }
+
+  app = App.new(deck)
+  var state = State { saved: app.deck, app, file }
+  ending = run_on_screen(edit state) catch e {
+    _ = io.report(1, "ballotdeck: can't use the terminal: {e}")
+    none
+  }
+
+  state.save_changes() catch e {
+    Console.print(json.encode(state.app.deck.value))
+    return io.report(1, "ballotdeck: can't save the deck, so it's printed above: {e}")
   }
 
   match ending {
-    :quit => 0
-    :interrupted => 130  // as a shell reports Ctrl-C
+    some(:quit) => 0
+    some(:interrupted) => 130  // as a shell reports Ctrl-C
+    none => 1
   }
 }

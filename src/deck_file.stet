@@ -1,0 +1,46 @@
+// Keeps a deck in a JSON file, without overwriting what anyone else has saved there.
+import io
+import json
+import ./deck { Deck }
+
+pub type DeckFile {
+  path: Path,
+  // What this program last found in the file, or none if the file was missing.
+  seen: Frozen<List<u8>>?,
+  // What it last tried to write. A save that fails may still have replaced the file.
+  written: Frozen<List<u8>>? = none,
+}
+
+// Returns the sample election if there's no file yet. The file is made by the first save.
+pub fn open(path: Path) -> (DeckFile, Deck) {
+  contents = io.read(path) catch io.Error { reason: :missing, .. } {
+    return (DeckFile { path, seen: none }, Deck.sample())
+  }
+
+  deck = json.decode_saved<Deck>(contents)
+  (DeckFile { path, seen: Frozen.of(contents) }, deck)
+}
+
+// Fails with `changed` if another program has saved something else in the file.
+pub fn DeckFile.save(edit self, deck: Deck) {
+  path = @path
+  io.update(path, current => {
+    if current is some(contents) {
+      if not holds(@seen, contents) and not holds(@written, contents) {
+        fail io.error(path, :changed)
+      }
+
+      @seen = Frozen.of(copy contents)
+    }
+
+    encoded = json.encode(deck).into_bytes()
+    @written = Frozen.of(encoded)
+    encoded
+  })
+
+  @seen = @written
+}
+
+fn holds(known: Frozen<List<u8>>?, contents: [u8]) -> Bool {
+  known is some(bytes) and bytes.value == contents
+}

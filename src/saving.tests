@@ -1,0 +1,103 @@
+// These tests run the real main on a simulated machine, so waiting takes no time.
+import json
+import extra/tui
+import server/scenarios {
+  HostProcess, becomes_true, read_file, run_command, set_disk_fault, start_command, wait,
+  write_file,
+}
+import ./deck { Deck }
+import ./helpers { marked_initials }
+import ./main
+
+fn with_program(scene: fn()) { scenarios.run(main.main, autostart: false, scene) }
+
+fn screen(program: HostProcess) -> Text {
+  var pane = tui.Pane.new(80, 24, 0)
+  _ = pane.push(program.terminal_output().bytes)
+  pane.frame(0).text()
+}
+
+// Types the keys, and waits for the screen to show the text.
+fn press(program: HostProcess, keys: Str, expected: Str) {
+  program.type_text(keys)
+  expect becomes_true(2s, () => screen(program).contains(expected))
+}
+
+fn launch(arguments: Str = "deck.json") -> HostProcess {
+  program = start_command(arguments, has_terminal: true)
+  press(program, "", "Ada Alder")
+  program
+}
+
+fn quit(program: HostProcess) -> Int? {
+  program.type_text("q")
+  program.wait_for_exit(10s)
+}
+
+fn saved_marks(name: Str = "deck.json") -> List<Text> {
+  marked_initials(json.decode_saved<Deck>(read_file(name) else panic("nothing was saved")))
+}
+
+test "the deck is saved at a quit, and is there at the next start" with scenarios {
+  with_program(() => {
+    first = launch("")
+    first.type_text("n ")
+    expect quit(first) == 0 and saved_marks("ballot-deck.json") == ["A"]
+    press(launch(""), "", "[X]")
+  })
+}
+
+test "just looking makes no file" with scenarios {
+  with_program(() => expect quit(launch()) == 0 and read_file("deck.json") is none)
+}
+
+test "changes are saved without quitting" with scenarios {
+  with_program(() => {
+    program = launch()
+    press(program, "n ", "[X]")
+    wait(1s)
+    program.signal(:kill)
+    expect saved_marks() == ["A"]
+  })
+}
+
+test "of two copies that change one file at once, one saves and the other says so" with scenarios {
+  with_program(() => {
+    copies = [launch(), launch()]
+    copies[0].type_text("n q")
+    copies[1].type_text("nn q")
+    codes = [copies[0].wait_for_exit(10s), copies[1].wait_for_exit(10s)]
+    expect codes == [0, 1] or codes == [1, 0]
+    expect saved_marks() == if codes[0] == 0 { ["A"] } else { ["", "A"] }
+  })
+}
+
+test "a full disk is reported, and the deck is saved once there's room" with scenarios {
+  with_program(() => {
+    program = launch()
+    set_disk_fault(:full)
+    press(program, "n ", "Not saved")
+    set_disk_fault(:ok)
+    expect becomes_true(2s, () => not screen(program).contains("Not saved"))
+    expect saved_marks() == ["A"]
+  })
+}
+
+test "a deck that can't be saved is printed at the end" with scenarios {
+  with_program(() => {
+    program = launch()
+    write_file("deck.json", "someone else's")
+    press(program, "n ", "Not saved")
+    expect quit(program) == 1 and read_file("deck.json") == "someone else's"
+    expect program.terminal_output().contains(`"marks":[[true,false,false]`)
+  })
+}
+
+test "a file that isn't a deck is left alone" with scenarios {
+  with_program(() => {
+    write_file("deck.json", "shopping list")
+    result = run_command("deck.json")
+    expect result.exit_code == 1 and result.stderr.contains("can't open the deck")
+    expect read_file("deck.json") == "shopping list"
+  })
+}
