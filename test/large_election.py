@@ -1,0 +1,80 @@
+#!/usr/bin/env python3
+"""Runs the built program on a long ballot paper: 50 contests, 300 candidates and 20 styles.
+
+It accepts the proposal, recounts the saved deck here, and types that count in as a machine's.
+"""
+import fcntl
+import json
+import os
+import pty
+import select
+import struct
+import subprocess
+import termios
+import time
+
+CONTESTS, CANDIDATES, STYLES = 50, 6, 20
+
+
+def run_with_keys(keys, expected):
+    """Types the keys into the program, waits for it to draw the expected word, and quits it."""
+    terminal, program_side = pty.openpty()
+    fcntl.ioctl(terminal, termios.TIOCSWINSZ, struct.pack("HHHH", 24, 80, 0, 0))
+    program = subprocess.Popen(
+        [os.environ["PROGRAM"], "deck.json"],
+        stdin=program_side, stdout=program_side, stderr=program_side,
+        env={**os.environ, "TERM": "xterm"}, start_new_session=True,
+    )
+    os.close(program_side)
+    output, deadline = b"", time.monotonic() + 50
+    try:
+        for text, answer in [("", b"Ballot"), (keys, expected), ("q", None)]:
+            os.write(terminal, text.encode())
+            while answer is None or answer not in output:
+                assert time.monotonic() < deadline, f"it didn't show {answer}"
+                if select.select([terminal], [], [], 1)[0]:
+                    piece = read_or_end(terminal)
+                    if not piece:
+                        assert answer is None, f"it ended before it showed {answer}"
+                        break
+                    output += piece
+        assert program.wait(10) == 0
+    finally:
+        program.kill()
+        os.close(terminal)
+
+
+def read_or_end(terminal):
+    try:
+        return os.read(terminal, 65536)
+    except OSError:  # Linux reports the end of a terminal's output as an error.
+        return b""
+
+
+contests = [
+    {"name": f"Contest {c}", "vote_for": 1 + c % 3,
+     "candidates": [f"Candidate {c}.{n}" for n in range(CANDIDATES)]}
+    for c in range(CONTESTS)
+]
+styles = [
+    {"name": f"S{s}", "has_contest": [c < 10 or c % 4 == s % 4 or c % 5 == s % 5 for c in range(CONTESTS)]}
+    for s in range(STYLES)
+]
+with open("deck.json", "w") as file:
+    json.dump({"contests": contests, "styles": styles, "ballots": []}, file)
+
+run_with_keys("p\r", b"Added")
+with open("deck.json") as file:
+    ballots = json.load(file)["ballots"]
+
+totals = [[0] * CANDIDATES for _ in contests]
+for ballot in ballots:
+    for c, marks in enumerate(ballot["marks"]):
+        assert styles[ballot["style"]]["has_contest"][c] or not any(marks)
+        if sum(marks) <= contests[c]["vote_for"]:
+            totals[c] = [total + mark for total, mark in zip(totals[c], marks)]
+
+printout = [total for contest in totals for total in contest]
+assert sorted(printout) == list(range(1, CONTESTS * CANDIDATES + 1))
+run_with_keys("m" + "".join(f"{total}\r" for total in printout), b"PASS")
+print(f"{len(ballots)} ballots")
