@@ -214,3 +214,11 @@ test "no keys panic at any size, and undo leads back to the start" (
   for _ in 0..60 { tester.app.undo() }
   expect tester.app.deck.value == start.value
 }
+
+test "deleting a candidate is announced, and undo brings their marks back" {
+  var tester = Tester(sample_with([(town, "AD")]))
+  expect tester.press("e{down}d").has("Ada Alder was deleted from every ballot. Press u to undo.")
+  expect tester.marks() == ["D"]
+  _ = tester.press("u")
+  expect tester.marks() == ["AD"]
+}

@@ -39,15 +39,11 @@ fn handle_keys(edit app: App, entry: Entry) {
     :contest(contest) => {
       offer_naming(edit app, entry, "rename")
       offer_limits(edit app, contest)
-      if ui.is_pressed(:char('d'), help: "delete") {
-        app.change(deck => deck.remove_contest(contest))
-      }
+      offer_deletion(edit app, entry, deck => deck.remove_contest(contest))
     }
     :candidate(position) => {
       offer_naming(edit app, entry, "rename")
-      if ui.is_pressed(:char('d'), help: "delete") {
-        app.change(deck => deck.remove_candidate(position))
-      }
+      offer_deletion(edit app, entry, deck => deck.remove_candidate(position))
     }
     :style(style) => {
       offer_naming(edit app, entry, "rename")
@@ -64,6 +60,14 @@ fn handle_keys(edit app: App, entry: Entry) {
 fn offer_naming(edit app: App, entry: Entry, help: Str) {
   if ui.is_pressed(:enter, help: help) {
     app.naming = Naming { entry, text: entry.current_name(app.deck.value) }
+  }
+}
+
+fn offer_deletion(edit app: App, entry: Entry, remove: fn(edit Deck)) {
+  if ui.is_pressed(:char('d'), help: "delete") {
+    name = entry.current_name(app.deck.value)
+    app.change(remove)
+    app.notify("{name} was deleted from every ballot. Press u to undo.")
   }
 }
 
