@@ -13,3 +13,18 @@
 5. Adding the proposed ballots exposes every flagged mistake that any ballot could expose.
 6. A machine passes only if every total has been typed in and equals the expected one.
 7. My saved deck is never lost or overwritten without my knowing.
+
+## Other rules
+- A swapped, ignored or double-counted position is taken to misdirect valid votes. So a mark in a contest with too many marks doesn't count as testing its position.
+- Mistakes are considered one at a time. Two together might cancel out.
+- Candidates who share a total are listed together, as one blind spot.
+- Matching totals are called a PASS only if the deck has no blind spots. One wrong total is a FAIL, even while others are missing.
+- Typed totals aren't saved, so that one machine's can't pass for the next one's. They're cleared when the list of candidates changes, and otherwise are compared with the deck as it is now.
+- A new or copied ballot goes at the end. A new one has the selected ballot's style.
+- Changing a ballot's style, or taking a contest off a style, erases the marks that no longer belong, and says so.
+- A new contest is on every style, and a new style has every contest. A style can't be deleted while a ballot has it, or if it's the only one.
+- A contest's limit can't be raised above its number of candidates, but stays as it is when one is deleted.
+- A typed name can't be blank, or the same apart from case as another contest's, another style's or a rival candidate's.
+- Undo goes back as far as the start of the run.
+- The file is made at the first change, and saved within about half a second of each, and at the end. A file that isn't a valid deck is refused and left alone.
+- If a save fails, or another program has changed the file, the screen says "Not saved". If that's still so at the end, the deck is printed as JSON and the exit code is 1.
