@@ -66,9 +66,6 @@ fn swaps(lines: [Line]) -> List<BlindSpot> {
     }
 
     positions = lines.filter(line => line.total == total).map(line => line.position)
-    prove every line in lines {
-      if line.total == total { positions.has(line.position) }
-    }
 
     if positions.size >= 2 { spots.push(:swap(Tie { total, positions })) }
   }

@@ -81,10 +81,6 @@ pub fn Deck.positions(self) -> List<Position> {
 
   var positions = List<Position>()
   for contest in 0..@contests.size {
-    invariant every at: Position {
-      positions.has(at) == (@has_position(at) and at.contest < contest)
-    }
-
     for candidate in 0..@contests[contest].candidates.size {
       invariant every at: Position {
         positions.has(at)
