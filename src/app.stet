@@ -40,7 +40,7 @@ pub type App {
   history: List<Version> = [],
   pub cursor: Cursor = Cursor {},
   pub proposal_cursor: Cursor = Cursor {},
-  pub sheet: TallySheet,
+  pub readonly sheet: TallySheet,
   // An index into the election's outline.
   pub selected_entry: Size = 0,
   pub naming: Naming? = none,
@@ -50,8 +50,16 @@ pub type App {
   // What's worked out from the deck is never out of date.
   claim @report.value == report.expected_report(@deck.value)
   claim @blind_spots.value == blind_spots.find(@deck.value)
+  claim @report.value.map(line => line.position) == @deck.value.positions()
+  // The sheet has a line for each line of the report, and no total outlasts a change to those.
+  claim @sheet.totals.size == @report.value.size
+  claim every method {
+    @deck.value.positions() == (old @deck).value.positions() or @sheet.is_blank()
+  }
 
 pub fn App.new(take deck: Deck) -> App {
+  claim result.deck.value == deck and result.sheet.is_blank()
+
   lines = report.expected_report(deck)
   spots = blind_spots.find(deck)
   App {
@@ -96,6 +104,9 @@ pub fn App.undo(edit self) {
 }
 
 fn App.show_deck(edit self, take deck: Frozen<Deck>) {
+  claim @deck == deck
+  claim if deck.value.positions() == (old @deck).value.positions() { @sheet == old @sheet }
+
   // Totals that were typed for another list of candidates would be on the wrong lines.
   positions = deck.value.positions()
   if positions != @deck.value.positions() { @sheet = TallySheet.new(positions.size) }
@@ -108,6 +119,20 @@ fn App.show_deck(edit self, take deck: Frozen<Deck>) {
 }
 
 pub fn App.notify(edit self, message: Str) { @notice = message }
+
+pub fn App.select_total(edit self, line: Int) { @sheet.select(line) }
+
+pub fn App.type_digit(edit self, digit: u8) {
+  if not @sheet.type_digit(digit) { @notify("That number is too large.") }
+}
+
+pub fn App.erase_digit(edit self) { @sheet.erase_digit() }
+
+pub fn App.start_next_machine(edit self) {
+  claim @sheet.is_blank()
+
+  @sheet = TallySheet.new(@report.value.size)
+}
 
 // Adds a blank ballot of the selected ballot's style.
 pub fn App.add_blank_ballot(edit self) {

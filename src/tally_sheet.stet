@@ -6,14 +6,26 @@ pub type TallySheet {
   // The first digit that's typed on a line replaces what was there.
   is_typing: Bool = false,
 }
+  claim @selected < @totals.size or @selected == 0
+  // Only the selected line's total ever changes.
+  claim every method {
+    @totals.size == old @totals.size
+      and every line, total in @totals { line == old @selected or total == (old @totals)[line] }
+  }
+
+pub spec fn TallySheet.is_blank(self) -> Bool {
+  every total in @totals { total is none }
+}
 
 pub fn TallySheet.new(line_count: Size) -> TallySheet {
-  claim result.totals.size == line_count
+  claim result.totals.size == line_count and result.is_blank()
 
   TallySheet { totals: List.filled(line_count, none) }
 }
 
 pub fn TallySheet.select(edit self, line: Int) {
+  claim @totals == old @totals
+
   @selected = line.clamp(0, max(@totals.size - 1, 0))
   @is_typing = false
 }

@@ -177,6 +177,15 @@ test "typed totals outlast a renaming, but not a change in the list of candidate
   expect tester.press("edm").has("Type in the machine's totals: 10 to go.")
 }
 
+test "typed totals are cleared when one candidate is added, or comes back by undo" {
+  var tester = Tester(Deck.sample())
+  _ = tester.press("m7e{down.repeat(4)}\rLou Larch\r")
+  expect tester.press("m").has("Type in the machine's totals: 12 to go.")
+  expect tester.press("7e{home}{down}dm7").has("Ben Birch 0 7 WRONG")
+  screen = tester.press("eum")
+  expect screen.has("Type in the machine's totals: 12 to go.") and screen.has("Ada Alder 0 _")
+}
+
 test "a style that's in use can't be deleted, and losing marks is announced" {
   var tester = Tester(sample_with([(town, "AD")]))
   expect tester.press("e{down.repeat(20)}d").any(line => line.starts_with("A style can't be"))

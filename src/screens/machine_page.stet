@@ -4,7 +4,6 @@ import extra/term_ui as ui
 import extra/tui { Run, Style }
 import ../app { App }
 import ../comparison
-import ../tally_sheet { TallySheet }
 import ./look
 import ./rows { Row, rows_of, rows_per_page, window }
 
@@ -31,23 +30,21 @@ pub fn show(edit app: App) {
 
 fn handle_keys(edit app: App, line_count: Size) {
   for digit in 0..10 {
-    if ui.is_pressed(:char(Char(u8('0' + digit)))) and not app.sheet.type_digit(u8(digit)) {
-      app.notify("That number is too large.")
-    }
+    if ui.is_pressed(:char(Char(u8('0' + digit)))) { app.type_digit(u8(digit)) }
   }
 
   selected = app.sheet.selected
   if ui.is_pressed(:enter, help: "next line") or ui.is_pressed(:down) {
-    app.sheet.select(selected + 1)
+    app.select_total(selected + 1)
   }
 
-  if ui.is_pressed(:up) { app.sheet.select(selected - 1) }
-  if ui.is_pressed(:page_down) { app.sheet.select(selected + rows_per_page) }
-  if ui.is_pressed(:page_up) { app.sheet.select(selected - rows_per_page) }
-  if ui.is_pressed(:home) { app.sheet.select(0) }
-  if ui.is_pressed(:end) { app.sheet.select(line_count - 1) }
-  if ui.is_pressed(:backspace, help: "erase") { app.sheet.erase_digit() }
-  if ui.is_pressed(:char('n'), help: "next machine") { app.sheet = TallySheet.new(line_count) }
+  if ui.is_pressed(:up) { app.select_total(selected - 1) }
+  if ui.is_pressed(:page_down) { app.select_total(selected + rows_per_page) }
+  if ui.is_pressed(:page_up) { app.select_total(selected - rows_per_page) }
+  if ui.is_pressed(:home) { app.select_total(0) }
+  if ui.is_pressed(:end) { app.select_total(line_count - 1) }
+  if ui.is_pressed(:backspace, help: "erase") { app.erase_digit() }
+  if ui.is_pressed(:char('n'), help: "next machine") { app.start_next_machine() }
 }
 
 fn verdict_line(app: App) -> (Text, Style) {
