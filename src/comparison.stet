@@ -6,11 +6,18 @@ import ./report { Line }
 // One wrong total fails the machine, even if others are still missing.
 pub type Verdict = passes | differs(wrong: Int) | incomplete(missing: Int)
 
+pub spec fn all_match(expected: [Line], typed: [Size?]) -> Bool {
+  every i, line in expected { typed.get(i) is some(entry) and entry == line.total }
+}
+
+pub spec fn any_differs(expected: [Line], typed: [Size?]) -> Bool {
+  any i, line in expected { typed.get(i) is some(some(total)) and total != line.total }
+}
+
 pub fn verdict(expected: [Line], typed: [Size?]) -> Verdict {
   require typed.size == expected.size
-  claim (result is :passes) == every i in 0..expected.size { typed[i] == expected[i].total }
-  claim (result is :differs(_))
-    == any i in 0..expected.size { typed[i] is some(total) and total != expected[i].total }
+  claim (result is :passes) == all_match(expected, typed)
+  claim (result is :differs(_)) == any_differs(expected, typed)
 
   var wrong = 0, missing = 0
   for index, line in expected {

@@ -1,5 +1,6 @@
 // Short ways for tests to write positions and ballots.
 import ./deck { Deck, Position }
+import ./report
 
 pub const town = 0
 pub const port = 1
@@ -30,6 +31,16 @@ pub fn marked_initials(deck: Deck) -> List<Text> {
     marked = deck.positions().filter(at => ballot.value.is_marked(at))
     marked.map(at => copy deck.candidate_name(at)[..1]).join("")
   })
+}
+
+// Adds a vote for the candidate who has the second highest total.
+pub fn with_one_tie(take deck: Deck) -> Deck {
+  runner_up = report.expected_report(deck).sorted_by(line => -line.total)[1].position
+  style = deck.styles.find_where(each_style => each_style.has_contest[runner_up.contest])
+    else panic("no style has it")
+  deck.add_ballot(deck.blank_ballot(style))
+  expect deck.toggle_mark(deck.ballots.size - 1, runner_up)
+  deck
 }
 
 // A generated ballot. Bit n of `marks` marks position n, if the style has its contest.

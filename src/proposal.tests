@@ -1,5 +1,5 @@
 import ./helpers {
-  Drawn, DrawnContest, drawn_election, port, sample_with, town, with_drawn_ballots,
+  Drawn, DrawnContest, drawn_election, port, sample_with, town, with_drawn_ballots, with_one_tie,
 }
 import ./machine
 
@@ -44,13 +44,7 @@ test "an empty deck gets the totals 1 to 11" {
 }
 
 test "one tie is broken by one ballot" {
-  var deck = completed(Deck.sample())
-  lines = report.expected_report(deck).sorted_by(line => -line.total)
-  runner_up = lines[1].position
-  style = deck.styles.find_where(each_style => each_style.has_contest[runner_up.contest])
-    else panic("no style has it")
-  deck.add_ballot(deck.blank_ballot(style))
-  expect deck.toggle_mark(deck.ballots.size - 1, runner_up)
+  deck = with_one_tie(completed(Deck.sample()))
   expect blind_spots.find(deck).size == 1 and propose(deck).size == 1
 }
 

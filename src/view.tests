@@ -1,7 +1,7 @@
 // A Session runs the view with no terminal.
 import extra/tui
 import ./deck { Deck }
-import ./helpers { marked_initials, port, position_of, sample_with, town }
+import ./helpers { marked_initials, port, position_of, sample_with, town, with_one_tie }
 import ./machine
 
 const up = "\x1b[A"
@@ -142,6 +142,28 @@ test "matching totals aren't called a pass while the deck has blind spots" {
   var tester = Tester(Deck.sample())
   screen = tester.press("m{tester.printout(:correct)}")
   expect screen.has("Every total matches, but the deck has 28 blind spots. Press s.")
+}
+
+fn complete_tester() -> Tester {
+  var tester = Tester(Deck.sample())
+  _ = tester.press("p\r")
+  tester
+}
+
+test "any one wrong or missing total stops a pass" {
+  var tester = complete_tester()
+  line = each(0..11)
+  total = machine.count(tester.app.deck.value, :correct)[line]
+  _ = tester.press("m{tester.printout(:correct)}{home}{down.repeat(line)}")
+  expect tester.press("{total + 1}")[2] == "FAIL: 1 total differs."
+  expect tester.press("\x7f\x7f")[2] == "Type in the machine's totals: 1 to go."
+  expect tester.press("{total}")[2] == "PASS: every total matches."
+}
+
+test "one blind spot stops a pass" {
+  var tester = Tester(with_one_tie(complete_tester().app.deck.value))
+  screen = tester.press("m{tester.printout(:correct)}")
+  expect screen[2] == "Every total matches, but the deck has 1 blind spot. Press s."
 }
 
 test "a typed total can be erased or typed over, and is compared with the deck as it is now" {

@@ -8,6 +8,10 @@ import ./look
 import ./rows { Row, rows_of, rows_per_page, window }
 
 pub fn show(edit app: App) {
+  // The verdict is drawn as it was worked out.
+  claim before ui.text(text, style, _, _) { (text, style) == verdict_line(old app) }
+  claim (old app).report.value.is_empty() or ui.text called
+
   line_count = app.report.value.size
   if line_count == 0 {
     return ui.label("The election has no candidates.", style: look.warning)
@@ -48,6 +52,11 @@ fn handle_keys(edit app: App, line_count: Size) {
 }
 
 fn verdict_line(app: App) -> (Text, Style) {
+  spec passes =
+    comparison.all_match(app.report.value, app.sheet.totals) and app.blind_spots.value.is_empty()
+  claim result.0.starts_with("PASS") == passes and (result.1 == look.good) == passes
+  claim result.0.starts_with("FAIL") == comparison.any_differs(app.report.value, app.sheet.totals)
+
   spot_count = app.blind_spots.value.size
   match comparison.verdict(app.report.value, app.sheet.totals) {
     :incomplete(missing) => ("Type in the machine's totals: {missing} to go.", look.plain)
@@ -90,6 +99,10 @@ fn show_total(app: App, index: Size) {
 }
 
 fn remark_for(app: App, index: Size) -> (Text, Style) {
+  claim (result.0 == "ok") == (app.sheet.totals[index] == app.report.value[index].total)
+  claim result.0.starts_with("WRONG")
+    == (app.sheet.totals[index] is some(total) and total != app.report.value[index].total)
+
   total = app.sheet.totals[index] else return ("", look.plain)
   if total == app.report.value[index].total { return ("ok", look.good) }
 
