@@ -1,7 +1,9 @@
 // A Session runs the view with no terminal.
 import extra/tui
-import ./deck { Deck }
-import ./helpers { marked_initials, port, position_of, sample_with, town, with_one_tie }
+import ./deck { Contest, Deck, Position }
+import ./helpers {
+  Drawn, with_drawn_ballots, marked_initials, port, position_of, sample_with, town, with_one_tie,
+}
 import ./machine
 
 const up = "\x1b[A"
@@ -104,6 +106,57 @@ test "the blind spots are listed by name, and counted in their tab" {
   expect screen.has("Double-counted Cleo Cedar (Mayor) has no valid vote")
   expect screen.has("Limit too high No ballot marks exactly 2 in Mayor (vote for 1)")
   expect screen.has("Limit too low No ballot marks exactly 2 in Council (vote for 2)")
+}
+
+test "a deck's only blind spot is listed" {
+  var tester = Tester(with_one_tie(complete_tester().app.deck.value), (100, 24))
+  screen = tester.press("s")
+  expect screen[0].contains("Blind spots (1)") and not screen.has("This deck has no blind spots.")
+  expect screen[3].starts_with("Undetectable swap Both have 11 votes: ")
+}
+
+// The blind spots page's lines, worked out from what a wrongly set up machine gets away with.
+fn expected_blind_spots(deck: Deck) -> Set<Text> {
+  var totals = Map<Position, Int>()
+  for index, total in machine.count(deck, :correct) { totals[deck.positions()[index]] = total }
+  Set.of(machine.unnoticed_mistakes(deck).map(setup => match setup {
+    :swapped(a, _) => {
+      tied = deck.positions().filter(other => totals[other] == totals[a])
+      who = if tied.size == 2 { "Both" } else { "All {tied.size}" }
+      names = tied.map(position => name_of(deck, position)).join(", ")
+      "Undetectable swap {who} have {totals[a].with_noun("vote", "votes")}: {names}"
+    }
+    :ignoring(position) => "Ignored {name_of(deck, position)} has no valid vote"
+    :doubling(position) => "Double-counted {name_of(deck, position)} has no valid vote"
+    :allowing(index, marks) => {
+      Contest { name, vote_for, .. } = deck.contests[index]
+      kind = if marks > vote_for { "high" } else { "low" }
+      "Limit too {kind} No ballot marks exactly {max(marks, vote_for)} in {name} (vote for {vote_for})"
+    }
+    :correct => panic("that isn't a mistake")
+  }))
+}
+
+fn name_of(deck: Deck, position: Position) -> Text {
+  contest = deck.contests[position.contest]
+  "{contest.candidates[position.candidate]} ({contest.name})"
+}
+
+test "the page lists just what a wrongly set up machine gets away with" (ballots: List<Drawn>) {
+  deck = with_drawn_ballots(Deck.sample(), ballots)
+  var tester = Tester(deck, (320, 40))
+  listed = tester.press("s")[3..38].filter(line => not line.is_empty())
+  expect listed.sorted() == expected_blind_spots(deck).keys().sorted()
+}
+
+test "scrolling reaches every name in a swap that's taller than the screen, and the last spot" {
+  deck = Deck.sample()
+  var tester = Tester(deck, (40, 9)), seen = tester.press("s")
+  for _ in 0..100 { seen.append(tester.press(down)) }
+  words = seen.flat_map(line => line.split(' ').map(word => copy word))
+  swap = words[..words.find("Ignored") else panic("it didn't scroll past the swap")]
+  expect deck.positions().all(at => deck.candidate_name(at).words().all(word => swap.has(word)))
+  expect seen.last_items(9)[3..7].join(" ").ends_with("in Farm Board (vote for 1)")
 }
 
 test "the proposal is added after the tester's own ballots, in one step of undo" {

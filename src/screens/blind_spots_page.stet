@@ -5,16 +5,30 @@ import ../blind_spots { BlindSpot }
 import ../deck { Deck }
 import ./look
 
+const all_clear = "This deck has no blind spots."
+
 pub fn show(app: App) {
+  // The all-clear is given exactly when there are no blind spots. Otherwise each has an item.
+  claim before ui.label(text, _, _, _, _) { text != all_clear or app.blind_spots.value.is_empty() }
+  claim before ui.scroll_list(_, count, _, _, _, _, _) { count == app.blind_spots.value.size }
+  claim if app.blind_spots.value.is_empty() {
+    any ui.label(text, _, _, _, _) returned _ { text == all_clear }
+  } else {
+    ui.scroll_list called
+  }
+
   spots = app.blind_spots.value
   if spots.is_empty() {
-    ui.label("This deck has no blind spots.", style: look.good)
+    ui.label(all_clear, style: look.good)
     ui.text("Any one swapped, ignored or double-counted position would change the totals.")
     return
   }
 
   ui.label("A machine with any of these mistakes would still print the expected totals.")
   ui.scroll_list("blind spots", spots.size, index => {
+    claim before ui.text(text, _, _, _) { text == describe(app.deck.value, spots[index]).1 }
+    claim ui.text called
+
     (kind, details) = describe(app.deck.value, spots[index])
     ui.row(() => {
       ui.label(kind, style: look.warning, width: :fixed(19))
@@ -24,6 +38,16 @@ pub fn show(app: App) {
 }
 
 fn describe(deck: Deck, spot: BlindSpot) -> (Str, Text) {
+  // A swap names everyone who shares the total.
+  claim if spot is :swap(tie) {
+    result.0 == "Undetectable swap"
+      and every position in tie.positions { result.1.contains(look.full_name(deck, position)) }
+  }
+
+  claim if spot is :ignored(position) | :double_counted(position) {
+    result.1.contains(look.full_name(deck, position))
+  }
+
   match spot {
     :swap(tie) => {
       names = tie.positions.map(position => look.full_name(deck, position)).join(", ")

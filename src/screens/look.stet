@@ -13,6 +13,8 @@ pub const bad = Style { color: :red, bold: true }
 pub fn contest_title(contest: Contest) -> Text { "{contest.name} (vote for {contest.vote_for})" }
 
 pub fn full_name(deck: Deck, position: Position) -> Text {
+  claim result.starts_with(deck.contests[position.contest].candidates[position.candidate])
+
   "{deck.candidate_name(position)} ({deck.contests[position.contest].name})"
 }
 
