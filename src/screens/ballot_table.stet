@@ -3,7 +3,7 @@ import unicode
 import extra/term_ui as ui
 import extra/tui { Frame, Style }
 import ../app { Cursor }
-import ../deck { Ballot, Deck }
+import ../deck { Ballot, Deck, Position, fits }
 import ../report
 import ./look
 import ./rows { Row, rows_of, rows_per_page, window }
@@ -77,6 +77,9 @@ fn row_name(deck: Deck, row: Row) -> (Text, Style) {
 }
 
 fn cell(deck: Deck, ballot: Ballot, row: Row) -> (Str, Style) {
+  // The tester copies this onto paper, so a mark is drawn whether or not it counts.
+  claim if fits(ballot, deck.contests, deck.styles) { result.0 == cell_text(deck, ballot, row) }
+
   has_contest = deck.styles[ballot.style].has_contest
   match row {
     :contest(contest) if not has_contest[contest] => ("", look.plain)
@@ -87,6 +90,23 @@ fn cell(deck: Deck, ballot: Ballot, row: Row) -> (Str, Style) {
       counts = report.marking(deck, ballot, position.contest) is :valid
       ("[X]", if counts { look.good } else { look.bad })
     }
+  }
+}
+
+spec fn cell_text(deck: Deck, ballot: Ballot, row: Row) -> Str {
+  contest = match row {
+    :contest(contest) | :candidate(Position { contest, .. }) => contest
+  }
+
+  marks = ballot.marks.get(contest) else return ""
+  is_in_style = deck.styles.get(ballot.style)?.has_contest.get(contest) == true
+  match row {
+    :candidate(position) if marks.get(position.candidate) == true => "[X]"
+    :candidate(_) => if is_in_style { "[ ]" } else { " · " }
+    :contest(_)
+      if deck.contests.get(contest) is some(rules) and marks.count(mark => mark) > rules.vote_for =>
+        "OVER"
+    :contest(_) => if is_in_style and not marks.has(true) { "none" } else { "" }
   }
 }
 
