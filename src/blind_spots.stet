@@ -1,5 +1,6 @@
 // The setup mistakes that would leave every total as expected, so that the deck wouldn't show them.
 import ./deck { Deck, Position }
+import ./mistakes { Mistake, exposes, has_ballot_with, is_possible, is_tested }
 import ./report { Line, expected_total }
 
 // Candidates with one expected total. Any two of them could be swapped unnoticed.
@@ -28,6 +29,8 @@ pub fn find(deck: Deck) -> List<BlindSpot> {
     }
   }
 
+  claim flags_all_hidden(result, deck)
+
   lines = report.expected_report(deck)
   prove every at: Position {
     if deck.has_position(at) {
@@ -35,7 +38,36 @@ pub fn find(deck: Deck) -> List<BlindSpot> {
     }
   }
 
-  swaps(lines) + unvoted_positions(lines) + untested_limits(deck)
+  spots = swaps(lines) + unvoted_positions(lines) + untested_limits(deck)
+  prove every mistake: Mistake {
+    if is_possible(deck, mistake) {
+      flags(spots, mistake) != exposes(deck, deck.ballots, mistake)
+    }
+  } by {
+    mistakes.tested_is_exposed(deck, deck.ballots, mistake)
+    prove flags(spots, mistake) != is_tested(deck, deck.ballots, mistake) by { cases mistake }
+  }
+
+  spots
+}
+
+// A mistake is flagged exactly when a machine that has it would still print the expected totals.
+pub spec fn flags_all_hidden(spots: [BlindSpot], deck: Deck) -> Bool {
+  every mistake: Mistake {
+    if is_possible(deck, mistake) {
+      flags(spots, mistake) != exposes(deck, deck.ballots, mistake)
+    }
+  }
+}
+
+pub spec fn flags(spots: [BlindSpot], mistake: Mistake) -> Bool {
+  match mistake {
+    :swapped(a, b) => flags_swap(spots, a, b)
+    :ignoring(at) => spots.has(:ignored(at))
+    :doubling(at) => spots.has(:double_counted(at))
+    :allowing_more(contest) => spots.has(:limit_too_high(contest))
+    :allowing_fewer(contest) => spots.has(:limit_too_low(contest))
+  }
 }
 
 spec fn flags_swap(spots: [BlindSpot], a: Position, b: Position) -> Bool {
@@ -98,9 +130,20 @@ fn unvoted_positions(lines: [Line]) -> List<BlindSpot> {
 
 fn untested_limits(deck: Deck) -> List<BlindSpot> {
   claim every spot in result { spot is :limit_too_high(_) | :limit_too_low(_) }
+  claim every contest: Size {
+    result.has(:limit_too_high(contest)) == is_untested(deck, :allowing_more(contest))
+      and result.has(:limit_too_low(contest)) == is_untested(deck, :allowing_fewer(contest))
+  }
 
   var spots = List<BlindSpot>()
   for contest in 0..deck.contests.size {
+    invariant every done: Size {
+      spots.has(:limit_too_high(done))
+          == (done < contest and is_untested(deck, :allowing_more(done)))
+        and spots.has(:limit_too_low(done))
+          == (done < contest and is_untested(deck, :allowing_fewer(done)))
+    }
+
     if hides_high_limit(deck, contest) { spots.push(:limit_too_high(contest)) }
     if hides_low_limit(deck, contest) { spots.push(:limit_too_low(contest)) }
   }
@@ -108,13 +151,21 @@ fn untested_limits(deck: Deck) -> List<BlindSpot> {
   spots
 }
 
+pub spec fn is_untested(deck: Deck, mistake: Mistake) -> Bool {
+  is_possible(deck, mistake) and not is_tested(deck, deck.ballots, mistake)
+}
+
 // Only a ballot with exactly one mark too many would count differently.
 pub fn hides_high_limit(deck: Deck, contest: Size) -> Bool {
+  claim result == is_untested(deck, :allowing_more(contest))
+
   lacks_ballot_with(deck, contest, deck.contests[contest].vote_for + 1)
 }
 
 // Only a ballot that uses all its votes would count differently. A limit of 1 can't be set lower.
 pub fn hides_low_limit(deck: Deck, contest: Size) -> Bool {
+  claim result == is_untested(deck, :allowing_fewer(contest))
+
   limit = deck.contests[contest].vote_for
   limit >= 2 and lacks_ballot_with(deck, contest, limit)
 }

@@ -24,7 +24,7 @@ pub fn count_marked(deck: Deck, contest: Size, how: Marking) -> Int {
 
 pub fn expected_total(deck: Deck, position: Position) -> Size {
   require deck.has_position(position)
-  claim result == deck.ballots.count(ballot => is_valid_vote(deck, ballot.value, position))
+  claim result == valid_votes(deck, deck.ballots, position)
 
   deck.ballots.count(ballot => {
     ballot.value.is_marked(position) and marking(deck, ballot.value, position.contest) is :valid
@@ -41,10 +41,23 @@ pub fn expected_report(deck: Deck) -> List<Line> {
   deck.positions().map(position => Line { position, total: expected_total(deck, position) })
 }
 
-spec fn is_valid_vote(deck: Deck, ballot: Ballot, position: Position) -> Bool {
+// How many of the ballots validly vote for a candidate of the deck's election.
+pub spec fn valid_votes(deck: Deck, ballots: [Frozen<Ballot>], position: Position) -> Int {
+  votes_within(ballots, position, limit_of(deck, position.contest))
+}
+
+pub spec fn limit_of(deck: Deck, contest: Int) -> Int {
+  deck.contests.get(contest)?.vote_for else 0
+}
+
+pub spec fn votes_within(ballots: [Frozen<Ballot>], position: Position, limit: Int) -> Int {
+  ballots.count(ballot => is_counted(ballot.value, position, limit))
+}
+
+// Whether the ballot marks the candidate, and has at most `limit` marks in that contest.
+pub spec fn is_counted(ballot: Ballot, position: Position, limit: Int) -> Bool {
   marks = ballot.marks.get(position.contest) else return false
-  contest = deck.contests.get(position.contest) else return false
-  marks.get(position.candidate) == true and marks.count(mark => mark) <= contest.vote_for
+  marks.get(position.candidate) == true and marks.count(mark => mark) <= limit
 }
 
 // What one more ballot does to a total depends only on its marks in that candidate's contest. So a

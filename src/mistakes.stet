@@ -1,0 +1,108 @@
+// What a machine with one setup mistake prints. This is only a model for claims to use, so that
+// they can speak of the machine and not of the program's own shortcuts.
+import ./deck { Ballot, Deck, Position, fits }
+import ./report { is_counted, limit_of, valid_votes, votes_within }
+
+pub type Mistake =
+  | swapped(Position, Position)
+  | ignoring(Position)
+  | doubling(Position)
+  | allowing_more(contest: Size)
+  | allowing_fewer(contest: Size)
+
+// A wrong limit is only a mistake if some way of marking the contest would be miscounted by it.
+pub spec fn is_possible(deck: Deck, mistake: Mistake) -> Bool {
+  match mistake {
+    :swapped(a, b) => deck.has_position(a) and deck.has_position(b) and a != b
+    :ignoring(at) | :doubling(at) => deck.has_position(at)
+    :allowing_more(index) =>
+      deck.contests.get(index) is some(contest) and contest.vote_for < contest.candidates.size
+    :allowing_fewer(index) =>
+      deck.contests.get(index) is some(contest) and 2 <= contest.vote_for <= contest.candidates.size
+  }
+}
+
+// The total that the machine prints for one candidate, after it's fed these ballots.
+pub spec fn printed(deck: Deck, ballots: [Frozen<Ballot>], mistake: Mistake, at: Position) -> Int {
+  match mistake {
+    :swapped(a, b) if at == a => valid_votes(deck, ballots, b)
+    :swapped(a, b) if at == b => valid_votes(deck, ballots, a)
+    :ignoring(wrong) if at == wrong => 0
+    :doubling(wrong) if at == wrong => 2 * valid_votes(deck, ballots, at)
+    :allowing_more(contest) if at.contest == contest =>
+      votes_within(ballots, at, limit_of(deck, contest) + 1)
+    :allowing_fewer(contest) if at.contest == contest =>
+      votes_within(ballots, at, limit_of(deck, contest) - 1)
+    else => valid_votes(deck, ballots, at)
+  }
+}
+
+// Whether the machine prints some wrong total for these ballots.
+pub spec fn exposes(deck: Deck, ballots: [Frozen<Ballot>], mistake: Mistake) -> Bool {
+  any at: Position {
+    deck.has_position(at) and printed(deck, ballots, mistake, at) != valid_votes(deck, ballots, at)
+  }
+}
+
+// The test that the program makes in place of running a machine with each mistake.
+pub spec fn is_tested(deck: Deck, ballots: [Frozen<Ballot>], mistake: Mistake) -> Bool {
+  match mistake {
+    :swapped(a, b) => valid_votes(deck, ballots, a) != valid_votes(deck, ballots, b)
+    :ignoring(at) | :doubling(at) => valid_votes(deck, ballots, at) > 0
+    :allowing_more(contest) => has_ballot_with(ballots, contest, limit_of(deck, contest) + 1)
+    :allowing_fewer(contest) => has_ballot_with(ballots, contest, limit_of(deck, contest))
+  }
+}
+
+pub spec fn has_ballot_with(ballots: [Frozen<Ballot>], contest: Int, count: Int) -> Bool {
+  any ballot in ballots {
+    ballot.marks.get(contest) is some(marks) and marks.count(mark => mark) == count
+  }
+}
+
+pub proof fn tested_is_exposed(deck: Deck, ballots: [Frozen<Ballot>], mistake: Mistake) {
+  require is_possible(deck, mistake)
+  require every ballot in ballots { fits(ballot.value, deck.contests, deck.styles) }
+  claim exposes(deck, ballots, mistake) == is_tested(deck, ballots, mistake)
+
+  match mistake {
+    :swapped(a, b) => {
+      prove printed(deck, ballots, mistake, a) == valid_votes(deck, ballots, b)
+    }
+    :ignoring(at) | :doubling(at) => {
+      prove (printed(deck, ballots, mistake, at) == valid_votes(deck, ballots, at))
+        == (valid_votes(deck, ballots, at) == 0)
+    }
+    :allowing_more(contest) => limit_matters(deck, ballots, contest, limit_of(deck, contest) + 1)
+    :allowing_fewer(contest) => limit_matters(deck, ballots, contest, limit_of(deck, contest))
+  }
+}
+
+// Lowering a limit by one changes a total exactly when some ballot has just that many marks.
+proof fn limit_matters(deck: Deck, ballots: [Frozen<Ballot>], contest: Size, limit: Int) {
+  require limit >= 1 and contest < deck.contests.size
+  require every ballot in ballots { fits(ballot.value, deck.contests, deck.styles) }
+  claim has_ballot_with(ballots, contest, limit) == any at: Position {
+    deck.has_position(at)
+      and at.contest == contest
+      and votes_within(ballots, at, limit) != votes_within(ballots, at, limit - 1)
+  }
+
+  prove every at: Position {
+    votes_within(ballots, at, limit)
+      == votes_within(ballots, at, limit - 1) + ballots.count(
+        ballot => is_counted(ballot.value, at, limit)
+          and not is_counted(ballot.value, at, limit - 1)
+      )
+  }
+
+  if ballots.first_where(ballot => ballot.marks[contest].count(mark => mark) == limit)
+      is some(ballot) {
+    if ballot.marks[contest].find(true) is some(candidate) {
+      at = Position { contest, candidate }
+      prove is_counted(ballot.value, at, limit) and not is_counted(ballot.value, at, limit - 1)
+      prove deck.has_position(at)
+        and votes_within(ballots, at, limit) != votes_within(ballots, at, limit - 1)
+    }
+  }
+}
