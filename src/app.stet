@@ -51,6 +51,8 @@ pub type App {
   claim @report.value == report.expected_report(@deck.value)
   claim @blind_spots.value == blind_spots.find(@deck.value)
   claim @report.value.map(line => line.position) == @deck.value.positions()
+  claim report.has_every_total(@report.value, @deck.value)
+  claim blind_spots.flags_all_hidden(@blind_spots.value, @deck.value)
   // The sheet has a line for each line of the report, and no total outlasts a change to those.
   claim @sheet.totals.size == @report.value.size
   claim every method {

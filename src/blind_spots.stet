@@ -30,6 +30,7 @@ pub fn find(deck: Deck) -> List<BlindSpot> {
   }
 
   claim flags_all_hidden(result, deck)
+  claim every spot in result { is_real(spot, deck) }
 
   lines = report.expected_report(deck)
   prove every at: Position {
@@ -60,6 +61,20 @@ pub spec fn flags_all_hidden(spots: [BlindSpot], deck: Deck) -> Bool {
   }
 }
 
+// Whether the blind spot stands for some mistake that a machine could have.
+pub spec fn is_real(spot: BlindSpot, deck: Deck) -> Bool {
+  match spot {
+    :swap(tie) => tie.positions.size >= 2
+      and is_possible(deck, :swapped(tie.positions[0], tie.positions[1]))
+      and every at in tie.positions {
+        deck.has_position(at) and report.valid_votes(deck, deck.ballots, at) == tie.total
+      }
+    :ignored(at) | :double_counted(at) => deck.has_position(at)
+    :limit_too_high(contest) => is_possible(deck, :allowing_more(contest))
+    :limit_too_low(contest) => is_possible(deck, :allowing_fewer(contest))
+  }
+}
+
 pub spec fn flags(spots: [BlindSpot], mistake: Mistake) -> Bool {
   match mistake {
     :swapped(a, b) => flags_swap(spots, a, b)
@@ -77,6 +92,14 @@ spec fn flags_swap(spots: [BlindSpot], a: Position, b: Position) -> Bool {
 }
 
 fn swaps(lines: [Line]) -> List<BlindSpot> {
+  proved require every j in 0..lines.size {
+    every i in 0..j { lines[i].position != lines[j].position }
+  }
+
+  claim every spot in result {
+    spot is :swap(tie) and tie.positions.size >= 2 and tie.positions[0] != tie.positions[1]
+  }
+
   claim every spot in result {
     spot is :swap(tie)
       and every position in tie.positions { lines.has(Line { position, total: tie.total }) }

@@ -78,6 +78,11 @@ pub fn Deck.has_position(self, position: Position) -> Bool {
 // Every voting position, in the order of the ballot paper.
 pub fn Deck.positions(self) -> List<Position> {
   claim every position: Position { result.has(position) == @has_position(position) }
+  claim every j in 0..result.size {
+    every i in 0..j {
+      (result[i].contest, result[i].candidate) < (result[j].contest, result[j].candidate)
+    }
+  }
 
   var positions = List<Position>()
   for contest in 0..@contests.size {
@@ -85,6 +90,13 @@ pub fn Deck.positions(self) -> List<Position> {
       invariant every at: Position {
         positions.has(at)
           == (@has_position(at) and (at.contest, at.candidate) < (contest, candidate))
+      }
+
+      invariant every j in 0..positions.size {
+        every i in 0..j {
+          (positions[i].contest, positions[i].candidate)
+            < (positions[j].contest, positions[j].candidate)
+        }
       }
 
       positions.push(Position { contest, candidate })

@@ -37,8 +37,25 @@ pub data Line { position: Position, total: Size }
 pub fn expected_report(deck: Deck) -> List<Line> {
   claim result.map(line => line.position) == deck.positions()
   claim every line in result { line.total == expected_total(deck, line.position) }
+  claim has_every_total(result, deck)
 
   deck.positions().map(position => Line { position, total: expected_total(deck, position) })
+}
+
+// Whether each candidate has just one line, with their valid votes, and there are no other lines.
+pub spec fn has_every_total(lines: [Line], deck: Deck) -> Bool {
+  every line in lines {
+    deck.has_position(line.position)
+      and line.total == valid_votes(deck, deck.ballots, line.position)
+  }
+    and every at: Position {
+      if deck.has_position(at) {
+        any line in lines { line.position == at }
+      }
+    }
+    and every j in 0..lines.size {
+      every i in 0..j { lines[i].position != lines[j].position }
+    }
 }
 
 // How many of the ballots validly vote for a candidate of the deck's election.

@@ -4,6 +4,7 @@ import extra/term_ui as ui
 import extra/tui { Run, Style }
 import ../app { App }
 import ../comparison
+import ../mistakes { Mistake, is_possible, printed }
 import ./look
 import ./rows { Row, rows_of, rows_per_page, window }
 
@@ -57,6 +58,13 @@ fn verdict_line(app: App) -> (Text, Style) {
   claim result.0.starts_with("PASS") == passes and (result.1 == look.good) == passes
   claim result.0.starts_with("FAIL") == comparison.any_differs(app.report.value, app.sheet.totals)
 
+  // A machine that has a setup mistake is never passed, if its totals are typed in as printed.
+  claim every mistake: Mistake {
+    if is_possible(app.deck.value, mistake) and is_printout(app, mistake) {
+      not result.0.starts_with("PASS")
+    }
+  }
+
   spot_count = app.blind_spots.value.size
   match comparison.verdict(app.report.value, app.sheet.totals) {
     :incomplete(missing) => ("Type in the machine's totals: {missing} to go.", look.plain)
@@ -67,6 +75,13 @@ fn verdict_line(app: App) -> (Text, Style) {
       "Every total matches, but the deck has {spot_count.with_noun("blind spot", "blind spots")}. Press s.",
       look.warning,
     )
+  }
+}
+
+spec fn is_printout(app: App, mistake: Mistake) -> Bool {
+  every i, line in app.report.value {
+    app.sheet.totals.get(i) is some(some(total))
+      and total == printed(app.deck.value, app.deck.ballots, mistake, line.position)
   }
 }
 
