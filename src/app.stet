@@ -79,7 +79,7 @@ pub fn App.open(edit self, page: Page) {
 
 fn App.refresh_proposal(edit self) {
   ballots = if @page is :proposal { proposal.propose(@deck.value) } else { [] }
-  @proposal = Frozen.of(ballots.map(ballot => Frozen.of(ballot)))
+  @proposal = Frozen.of(ballots)
   @proposal_cursor = Cursor {}
 }
 
@@ -179,7 +179,7 @@ pub fn App.use_next_style(edit self) {
 pub fn App.accept_proposal(edit self) {
   ballots = @proposal
   first = @deck.ballots.size
-  @change(deck => for ballot in ballots.value { deck.add_ballot(ballot.value) })
+  @change(deck => deck.add_ballots(ballots.value))
   @open(:ballots)
   @cursor.ballot = first
   @notify("Added {ballots.value.size.with_noun("ballot", "ballots")}. Press u to undo.")

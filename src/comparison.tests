@@ -25,7 +25,7 @@ fn suspects_for(setup: Setup) -> List<Suspect> {
 
 fn complete_deck() -> Deck {
   var deck = Deck.sample()
-  for ballot in proposal.propose(deck) { deck.add_ballot(ballot) }
+  deck.add_ballots(proposal.propose(deck))
   deck
 }
 

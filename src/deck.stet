@@ -128,6 +128,12 @@ pub fn Deck.add_ballot(edit self, take ballot: Ballot) {
   @ballots.push(Frozen.of(ballot))
 }
 
+pub fn Deck.add_ballots(edit self, ballots: [Frozen<Ballot>]) {
+  require ballots.all(ballot => fits(ballot.value, @contests, @styles))
+
+  @ballots.extend(ballots)
+}
+
 pub fn Deck.remove_ballot(edit self, index: Size) { _ = @ballots.remove(index) }
 
 // Makes or erases a mark. Returns false if the contest isn't in the ballot's style.

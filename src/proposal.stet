@@ -4,14 +4,14 @@
 // own above 0. So this chooses such totals, works out the marks that each contest needs to reach
 // them, and deals those out onto ballots. It aims for a short stack, but not for the shortest.
 import ./blind_spots
-import ./deck { Ballot, Deck, fits }
+import ./deck { Ballot, Deck, Position, fits }
 import ./report { Line }
 
-// The candidates that one ballot marks in one contest.
-type Choice = List<Size>
+// One ballot's marks in one contest, with an entry for each candidate.
+type Choice = List<Bool>
 
-pub fn propose(deck: Deck) -> List<Ballot> {
-  claim every ballot in result { fits(ballot, deck.contests, deck.styles) }
+pub fn propose(deck: Deck) -> List<Frozen<Ballot>> {
+  claim every ballot in result { fits(ballot.value, deck.contests, deck.styles) }
 
   // A proposed ballot contains only contests that belong to its style.
   claim every ballot in result {
@@ -25,36 +25,58 @@ pub fn propose(deck: Deck) -> List<Ballot> {
 
 // Returns the choices that each contest needs. One that no style has gets none.
 fn needed_choices(deck: Deck) -> List<List<Choice>> {
-  var lines = report.expected_report(deck).filter(line => deck.is_on_a_style(line.position.contest))
-  var choices = List.filled(deck.contests.size, List<Choice>())
+  claim can_deal(deck, result)
 
-  // A choice that uses every vote adds to the totals, so it's made before they're set apart.
-  for index, contest in deck.contests {
-    if deck.is_on_a_style(index) and blind_spots.hides_low_limit(deck, index) {
-      choices[index].push(first_candidates(contest.vote_for))
-      for edit line in lines {
-        if line.position.contest == index and line.position.candidate < contest.vote_for {
-          line.total += 1
-        }
-      }
+  needs_full = List.filled_by(deck.contests.size, index => blind_spots.hides_low_limit(deck, index))
+  votes = extra_votes(deck, starting_lines(deck, needs_full))
+  List.filled_by(deck.contests.size, index => {
+    if deck.is_on_a_style(index) {
+      contest_choices(deck, index, needs_full[index], votes[index])
+    } else {
+      []
+    }
+  })
+}
+
+// Whether each choice has the shape of its contest, and some style that it can be marked on.
+spec fn can_deal(deck: Deck, choices: [List<Choice>]) -> Bool {
+  choices.size == deck.contests.size and every contest, needed in choices {
+    every choice in needed {
+      choice.size == deck.contests[contest].candidates.size and deck.is_on_a_style(contest)
     }
   }
+}
 
-  votes = extra_votes(deck, lines)
-  for index, contest in deck.contests {
-    choices[index].append(valid_choices(votes[index], contest.vote_for))
-    if deck.is_on_a_style(index) and blind_spots.hides_high_limit(deck, index) {
-      // Each contest's excess goes at a different depth, so that it tends to sit beside valid
-      // votes.
-      depth = min(index, choices[index].size)
-      choices[index].insert(depth, first_candidates(contest.vote_for + 1))
-    }
+// Returns the totals of the candidates who can be marked. A choice that uses every vote adds to
+// those, so it's counted before they're set apart.
+fn starting_lines(deck: Deck, needs_full: [Bool]) -> List<Line> {
+  lines = report.expected_report(deck).filter(line => deck.is_on_a_style(line.position.contest))
+  lines.map(line => {
+    Position { contest, candidate } = line.position
+    is_marked = needs_full[contest] and candidate < deck.contests[contest].vote_for
+    Line { position: line.position, total: line.total + Int(is_marked) }
+  })
+}
+
+// Returns the choices that cast these votes in one contest, and those that test its limit.
+fn contest_choices(deck: Deck, index: Size, needs_full: Bool, votes: [Int]) -> List<Choice> {
+  claim every choice in result { choice.size == votes.size }
+
+  limit = deck.contests[index].vote_for
+  var choices = List<Choice>()
+  if needs_full { choices.push(marking_first(limit, votes.size)) }
+  choices.append(valid_choices(votes, limit))
+  if blind_spots.hides_high_limit(deck, index) {
+    // Each contest's excess goes at a different depth, so that it tends to sit beside valid votes.
+    choices.insert(min(index, choices.size), marking_first(limit + 1, votes.size))
   }
 
   choices
 }
 
-fn first_candidates(count: Size) -> Choice { List.filled_by(count, candidate => Size(candidate)) }
+fn marking_first(count: Size, candidate_count: Size) -> Choice {
+  List.filled(count, true) + List.filled(candidate_count - count, false)
+}
 
 // Returns how many more votes each candidate of each contest needs, for the totals of `lines` to
 // be different and above 0.
@@ -62,11 +84,15 @@ fn first_candidates(count: Size) -> Choice { List.filled_by(count, candidate => 
 // The totals 1, 2, 3 and so on are handed out in turn. Each goes to a candidate who already has it,
 // or else to one in the contest that's heading for the most ballots.
 fn extra_votes(deck: Deck, take lines: List<Line>) -> List<List<Int>> {
+  claim has_shape(deck, result)
+
   var votes = deck.contests.map(contest => List.filled(contest.candidates.size, 0))
   var votes_given = List.filled(deck.contests.size, 0)
   var waiting = deck.contests.map(contest => contest.candidates.size)
   var total = 0
   while not lines.is_empty() {
+    invariant has_shape(deck, votes)
+
     total += 1
     next = lines.find_max_by(line => {
       contest = line.position.contest
@@ -85,37 +111,54 @@ fn extra_votes(deck: Deck, take lines: List<Line>) -> List<List<Int>> {
   votes
 }
 
+spec fn has_shape(deck: Deck, votes: [List<Int>]) -> Bool {
+  votes.size == deck.contests.size
+    and every contest, needed in votes { needed.size == deck.contests[contest].candidates.size }
+}
+
 // Casts these votes in as few choices as the limit allows, by always marking who needs the most.
 fn valid_choices(take votes: List<Int>, vote_for: Size) -> List<Choice> {
+  claim every choice in result { choice.size == old votes.size }
+
   var choices = List<Choice>()
   while votes.any(needed => needed > 0) {
-    var choice = first_candidates(votes.size).filter(candidate => votes[candidate] > 0)
-    choice.sort_by(candidate => -votes[candidate])
-    choice.truncate(vote_for)
-    for candidate in choice { votes[candidate] -= 1 }
+    choice = marking_neediest(votes, vote_for)
+    votes = List.filled_by(votes.size, candidate => votes[candidate] - Int(choice[candidate]))
     choices.push(choice)
   }
 
   choices
 }
 
+fn marking_neediest(votes: [Int], vote_for: Size) -> Choice {
+  var needy = List.filled_by(votes.size, index => index).filter(candidate => votes[candidate] > 0)
+  needy.sort_by(candidate => -votes[candidate])
+  var choice = List.filled(votes.size, false)
+  for candidate in needy.first_items(vote_for) { choice[candidate] = true }
+  choice
+}
+
 // Puts each contest's choices onto ballots, in order. Each ballot gets the style whose contests
 // have the most choices left.
-fn deal(deck: Deck, choices: [List<Choice>]) -> List<Ballot> {
-  var ballots = List<Ballot>(), left = choices.map(needed => needed.size)
+fn deal(deck: Deck, choices: [List<Choice>]) -> List<Frozen<Ballot>> {
+  proved require can_deal(deck, choices)
+  claim every ballot in result { fits(ballot.value, deck.contests, deck.styles) }
+
+  var ballots = List<Frozen<Ballot>>(), left = choices.map(needed => needed.size)
   while left.any(count => count > 0) {
     style = deck.styles.find_max_by(style => choices_left(style.has_contest, left))
       else panic("there's always a style")
     var ballot = deck.blank_ballot(style)
     for contest in 0..deck.contests.size {
+      invariant ballot.style == style and fits(ballot, deck.contests, deck.styles)
+
       if deck.styles[style].has_contest[contest] and left[contest] > 0 {
-        choice = choices[contest][choices[contest].size - left[contest]]
-        for candidate in choice { ballot.marks[contest][candidate] = true }
+        ballot.marks[contest] = choices[contest][choices[contest].size - left[contest]]
         left[contest] -= 1
       }
     }
 
-    ballots.push(ballot)
+    ballots.push(Frozen.of(ballot))
   }
 
   ballots

@@ -4,7 +4,7 @@ import ./helpers {
 import ./machine
 
 fn completed(take deck: Deck) -> Deck {
-  for ballot in propose(deck) { deck.add_ballot(ballot) }
+  deck.add_ballots(propose(deck))
   deck
 }
 
