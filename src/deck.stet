@@ -118,6 +118,7 @@ pub fn Deck.is_on_a_style(self, contest: Size) -> Bool {
 pub fn Deck.blank_ballot(self, style: Size) -> Ballot {
   require style < @styles.size
   claim result.style == style and fits(result, @contests, @styles)
+  claim every marks in result.marks { not marks.has(true) }
 
   Ballot { style, marks: @contests.map(contest => List.filled(contest.candidates.size, false)) }
 }

@@ -44,6 +44,32 @@ pub spec fn exposes(deck: Deck, ballots: [Frozen<Ballot>], mistake: Mistake) -> 
   }
 }
 
+pub spec fn can_be_marked(deck: Deck, at: Position) -> Bool {
+  deck.has_position(at) and is_on_paper(deck, at.contest)
+}
+
+pub spec fn is_on_paper(deck: Deck, contest: Int) -> Bool {
+  any style in deck.styles { style.has_contest.get(contest) == true }
+}
+
+// Whether the mistake involves a contest that some style has.
+pub spec fn is_within_reach(deck: Deck, mistake: Mistake) -> Bool {
+  match mistake {
+    :swapped(a, b) => is_on_paper(deck, a.contest) or is_on_paper(deck, b.contest)
+    :ignoring(at) | :doubling(at) => is_on_paper(deck, at.contest)
+    :allowing_more(contest) | :allowing_fewer(contest) => is_on_paper(deck, contest)
+  }
+}
+
+// No stack of ballots could expose any other mistake.
+pub proof fn out_of_reach(deck: Deck, ballots: [Frozen<Ballot>], mistake: Mistake) {
+  require is_possible(deck, mistake) and not is_within_reach(deck, mistake)
+  require every ballot in ballots { fits(ballot.value, deck.contests, deck.styles) }
+  claim not exposes(deck, ballots, mistake)
+
+  tested_is_exposed(deck, ballots, mistake)
+}
+
 // The test that the program makes in place of running a machine with each mistake.
 pub spec fn is_tested(deck: Deck, ballots: [Frozen<Ballot>], mistake: Mistake) -> Bool {
   match mistake {

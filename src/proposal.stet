@@ -3,9 +3,12 @@
 // Swapped, ignored and double-counted positions all show once every candidate has a total of their
 // own above 0. So this chooses such totals, works out the marks that each contest needs to reach
 // them, and deals those out onto ballots. It aims for a short stack, but not for the shortest.
-import ./blind_spots
+import ./blind_spots { is_untested }
+import ./mistakes {
+  Mistake, can_be_marked, exposes, is_on_paper, is_possible, is_tested, is_within_reach,
+}
 import ./deck { Ballot, Deck, Position, fits }
-import ./report { Line }
+import ./report { Line, limit_of, valid_votes }
 
 // One ballot's marks in one contest, with an entry for each candidate.
 type Choice = List<Bool>
@@ -20,12 +23,57 @@ pub fn propose(deck: Deck) -> List<Frozen<Ballot>> {
     }
   }
 
-  deal(deck, needed_choices(deck))
+  claim terminates
+  claim completes(deck, result)
+
+  choices = needed_choices(deck)
+  ballots = deal(deck, choices)
+  spec all = deck.ballots + ballots
+  prove every at: Position {
+    if deck.has_position(at) {
+      valid_votes(deck, all, at) == planned_total(deck, choices, at)
+    }
+  }
+
+  prove every at: Position {
+    if deck.has_position(at) and not can_be_marked(deck, at) { valid_votes(deck, all, at) == 0 }
+  }
+
+  prove every mistake: Mistake {
+    if is_possible(deck, mistake) and is_within_reach(deck, mistake) { exposes(deck, all, mistake) }
+  } by {
+    mistakes.tested_is_exposed(deck, all, mistake)
+    prove is_tested(deck, all, mistake) by { cases mistake }
+  }
+
+  ballots
+}
+
+// Whether the deck, with these ballots added, exposes every mistake that any ballot could.
+pub spec fn completes(deck: Deck, ballots: [Frozen<Ballot>]) -> Bool {
+  every mistake: Mistake {
+    if is_possible(deck, mistake) and is_within_reach(deck, mistake) {
+      exposes(deck, deck.ballots + ballots, mistake)
+    }
+  }
 }
 
 // Returns the choices that each contest needs. One that no style has gets none.
 fn needed_choices(deck: Deck) -> List<List<Choice>> {
   claim can_deal(deck, result)
+  claim every contest, needed in result {
+    if is_on_paper(deck, contest) { tests_limit(deck, contest, needed) }
+  }
+
+  claim every at: Position {
+    if can_be_marked(deck, at) { planned_total(deck, result, at) > 0 }
+  }
+
+  claim every a: Position, b: Position {
+    if can_be_marked(deck, a) and can_be_marked(deck, b) and a != b {
+      planned_total(deck, result, a) != planned_total(deck, result, b)
+    }
+  }
 
   needs_full = List.filled_by(deck.contests.size, index => blind_spots.hides_low_limit(deck, index))
   votes = extra_votes(deck, starting_lines(deck, needs_full))
@@ -38,11 +86,16 @@ fn needed_choices(deck: Deck) -> List<List<Choice>> {
   })
 }
 
+spec fn planned_total(deck: Deck, choices: [List<Choice>], at: Position) -> Int {
+  valid_votes(deck, deck.ballots, at)
+    + votes_cast(choices.get(at.contest) else [], at.candidate, limit_of(deck, at.contest))
+}
+
 // Whether each choice has the shape of its contest, and some style that it can be marked on.
 spec fn can_deal(deck: Deck, choices: [List<Choice>]) -> Bool {
   choices.size == deck.contests.size and every contest, needed in choices {
     every choice in needed {
-      choice.size == deck.contests[contest].candidates.size and deck.is_on_a_style(contest)
+      choice.size == deck.contests[contest].candidates.size and is_on_paper(deck, contest)
     }
   }
 }
@@ -50,6 +103,21 @@ spec fn can_deal(deck: Deck, choices: [List<Choice>]) -> Bool {
 // Returns the totals of the candidates who can be marked. A choice that uses every vote adds to
 // those, so it's counted before they're set apart.
 fn starting_lines(deck: Deck, needs_full: [Bool]) -> List<Line> {
+  proved require needs_full.size == deck.contests.size
+  claim every at: Position {
+    if can_be_marked(deck, at) {
+      any line in result { line.position == at }
+    }
+  }
+
+  claim every line in result {
+    spec at = line.position
+    can_be_marked(deck, at)
+      and line.total
+        == valid_votes(deck, deck.ballots, at)
+          + Int(needs_full[at.contest] and at.candidate < limit_of(deck, at.contest))
+  }
+
   lines = report.expected_report(deck).filter(line => deck.is_on_a_style(line.position.contest))
   lines.map(line => {
     Position { contest, candidate } = line.position
@@ -60,7 +128,15 @@ fn starting_lines(deck: Deck, needs_full: [Bool]) -> List<Line> {
 
 // Returns the choices that cast these votes in one contest, and those that test its limit.
 fn contest_choices(deck: Deck, index: Size, needs_full: Bool, votes: [Int]) -> List<Choice> {
+  proved require index < deck.contests.size and votes.size == deck.contests[index].candidates.size
+  proved require every needed in votes { needed >= 0 }
+  proved require needs_full == is_untested(deck, :allowing_fewer(index))
   claim every choice in result { choice.size == votes.size }
+  claim tests_limit(deck, index, result)
+  claim every candidate, needed in votes {
+    votes_cast(result, candidate, limit_of(deck, index))
+      == needed + Int(needs_full and candidate < limit_of(deck, index))
+  }
 
   limit = deck.contests[index].vote_for
   var choices = List<Choice>()
@@ -74,7 +150,18 @@ fn contest_choices(deck: Deck, index: Size, needs_full: Bool, votes: [Int]) -> L
   choices
 }
 
+// Whether the choices try the contest's limit from each side that the deck doesn't.
+spec fn tests_limit(deck: Deck, contest: Size, choices: [Choice]) -> Bool {
+  limit = limit_of(deck, contest)
+  counts = choices.map(choice => choice.count(mark => mark))
+  (counts.has(limit) or not is_untested(deck, :allowing_fewer(contest)))
+    and (counts.has(limit + 1) or not is_untested(deck, :allowing_more(contest)))
+}
+
 fn marking_first(count: Size, candidate_count: Size) -> Choice {
+  claim result.size == candidate_count and result.count(mark => mark) == count
+  claim every candidate, is_marked in result { is_marked == (candidate < count) }
+
   List.filled(count, true) + List.filled(candidate_count - count, false)
 }
 
@@ -84,7 +171,13 @@ fn marking_first(count: Size, candidate_count: Size) -> Choice {
 // The totals 1, 2, 3 and so on are handed out in turn. Each goes to a candidate who already has it,
 // or else to one in the contest that's heading for the most ballots.
 fn extra_votes(deck: Deck, take lines: List<Line>) -> List<List<Int>> {
+  proved require every a in lines, b in lines { a.position != b.position or a.total == b.total }
+  claim terminates
   claim has_shape(deck, result)
+  claim every line in old lines { raised(line, result) > 0 }
+  claim every a in old lines, b in old lines {
+    a.position == b.position or raised(a, result) != raised(b, result)
+  }
 
   var votes = deck.contests.map(contest => List.filled(contest.candidates.size, 0))
   var votes_given = List.filled(deck.contests.size, 0)
@@ -92,6 +185,16 @@ fn extra_votes(deck: Deck, take lines: List<Line>) -> List<List<Int>> {
   var total = 0
   while not lines.is_empty() {
     invariant has_shape(deck, votes)
+    invariant every line in lines { (old lines).has(line) }
+    invariant every line in old lines { lines.has(line) or 0 < raised(line, votes) <= total }
+    invariant every a in old lines, b in old lines {
+      lines.has(a)
+        or lines.has(b)
+        or a.position == b.position
+        or raised(a, votes) != raised(b, votes)
+    }
+
+    decreases (lines.size, max(((old lines).map(line => line.total).max() else 0) - total, 0))
 
     total += 1
     next = lines.find_max_by(line => {
@@ -112,18 +215,50 @@ fn extra_votes(deck: Deck, take lines: List<Line>) -> List<List<Int>> {
 }
 
 spec fn has_shape(deck: Deck, votes: [List<Int>]) -> Bool {
-  votes.size == deck.contests.size
-    and every contest, needed in votes { needed.size == deck.contests[contest].candidates.size }
+  votes.size == deck.contests.size and every contest, needed in votes {
+    needed.size == deck.contests[contest].candidates.size and every count in needed { count >= 0 }
+  }
+}
+
+// The line's total, once these extra votes are cast.
+spec fn raised(line: Line, votes: [List<Int>]) -> Int {
+  line.total + (votes.get(line.position.contest)?.get(line.position.candidate) else 0)
+}
+
+// How many valid votes these choices give one of their contest's candidates.
+spec fn votes_cast(choices: [Choice], candidate: Int, limit: Int) -> Int {
+  choices.count(choice => choice.get(candidate) == true and choice.count(mark => mark) <= limit)
 }
 
 // Casts these votes in as few choices as the limit allows, by always marking who needs the most.
 fn valid_choices(take votes: List<Int>, vote_for: Size) -> List<Choice> {
+  proved require vote_for >= 1 and every needed in votes { needed >= 0 }
   claim every choice in result { choice.size == old votes.size }
+  claim every candidate, needed in old votes { votes_cast(result, candidate, vote_for) == needed }
+  claim terminates
 
   var choices = List<Choice>()
   while votes.any(needed => needed > 0) {
+    invariant votes.size == old votes.size and every needed in votes { needed >= 0 }
+    invariant every candidate, needed in old votes {
+      votes_cast(choices, candidate, vote_for) + votes[candidate] == needed
+    }
+
+    decreases votes.sum()
+
     choice = marking_neediest(votes, vote_for)
-    votes = List.filled_by(votes.size, candidate => votes[candidate] - Int(choice[candidate]))
+    spec before = votes
+    for candidate, is_marked in choice {
+      invariant votes.size == before.size
+      invariant every other in 0..votes.size {
+        votes[other] == before[other] - Int(other < candidate and choice[other])
+      }
+
+      invariant votes.sum() == before.sum() - choice[..candidate].count(mark => mark)
+
+      if is_marked { votes[candidate] -= 1 }
+    }
+
     choices.push(choice)
   }
 
@@ -131,10 +266,25 @@ fn valid_choices(take votes: List<Int>, vote_for: Size) -> List<Choice> {
 }
 
 fn marking_neediest(votes: [Int], vote_for: Size) -> Choice {
+  claim result.size == votes.size and result.count(mark => mark) <= vote_for
+  claim every candidate, is_marked in result {
+    if is_marked { votes[candidate] > 0 }
+  }
+
+  claim if vote_for >= 1 and votes.any(needed => needed > 0) { result.has(true) }
+
   var needy = List.filled_by(votes.size, index => index).filter(candidate => votes[candidate] > 0)
   needy.sort_by(candidate => -votes[candidate])
   var choice = List.filled(votes.size, false)
-  for candidate in needy.first_items(vote_for) { choice[candidate] = true }
+  for done, candidate in needy.first_items(vote_for) {
+    invariant choice.count(mark => mark) <= done and (done == 0 or choice.has(true))
+    invariant every other, is_marked in choice {
+      if is_marked { votes[other] > 0 }
+    }
+
+    choice[candidate] = true
+  }
+
   choice
 }
 
@@ -142,15 +292,41 @@ fn marking_neediest(votes: [Int], vote_for: Size) -> Choice {
 // have the most choices left.
 fn deal(deck: Deck, choices: [List<Choice>]) -> List<Frozen<Ballot>> {
   proved require can_deal(deck, choices)
+  claim terminates
+  claim every contest, needed in choices { is_dealt(deck, result, contest, needed) }
   claim every ballot in result { fits(ballot.value, deck.contests, deck.styles) }
 
   var ballots = List<Frozen<Ballot>>(), left = choices.map(needed => needed.size)
   while left.any(count => count > 0) {
+    invariant left.size == choices.size
+      and every contest, count in left { 0 <= count <= choices[contest].size }
+    invariant every contest, needed in choices {
+      is_dealt(deck, ballots, contest, needed[..needed.size - left[contest]])
+    }
+
+    decreases left.sum()
+
+    spec before = left
     style = deck.styles.find_max_by(style => choices_left(style.has_contest, left))
       else panic("there's always a style")
+    spec has_contest = deck.styles[style].has_contest
+    prove any contest, count in left { count > 0 and has_contest[contest] }
     var ballot = deck.blank_ballot(style)
     for contest in 0..deck.contests.size {
       invariant ballot.style == style and fits(ballot, deck.contests, deck.styles)
+      invariant left.size == before.size and every other, needed in choices {
+        if other < contest and has_contest[other] and before[other] > 0 {
+          left[other] == before[other] - 1
+            and ballot.marks[other] == needed[needed.size - before[other]]
+        } else {
+          left[other] == before[other] and not ballot.marks[other].has(true)
+        }
+      }
+
+      invariant left.sum() <= before.sum()
+      invariant if any other in 0..contest { before[other] > 0 and has_contest[other] } {
+        left.sum() < before.sum()
+      }
 
       if deck.styles[style].has_contest[contest] and left[contest] > 0 {
         ballot.marks[contest] = choices[contest][choices[contest].size - left[contest]]
@@ -164,7 +340,22 @@ fn deal(deck: Deck, choices: [List<Choice>]) -> List<Frozen<Ballot>> {
   ballots
 }
 
+// Whether the ballots make each of these choices in the contest, and cast no other votes there.
+spec fn is_dealt(deck: Deck, ballots: [Frozen<Ballot>], contest: Int, choices: [Choice]) -> Bool {
+  every choice in choices {
+    any ballot in ballots { ballot.marks.get(contest) == choice }
+  }
+    and every at: Position {
+      if at.contest == contest {
+        valid_votes(deck, ballots, at) == votes_cast(choices, at.candidate, limit_of(deck, contest))
+      }
+    }
+}
+
 fn choices_left(has_contest: [Bool], left: [Int]) -> Int {
+  proved require has_contest.size == left.size and every count in left { count >= 0 }
+  claim (result > 0) == any contest, count in left { count > 0 and has_contest[contest] }
+
   var count = 0
   for contest, is_included in has_contest {
     if is_included { count += left[contest] }
