@@ -1,6 +1,7 @@
 // The state of the interface, and what the tester can do to it. Nothing here draws or uses a port.
 import ./blind_spots { BlindSpot }
 import ./deck { Ballot, Deck }
+import ./mistakes { Mistake, is_on_paper, is_possible, is_within_reach }
 import ./outline { Naming }
 import ./proposal
 import ./report { Line }
@@ -53,6 +54,8 @@ pub type App {
   claim @report.value.map(line => line.position) == @deck.value.positions()
   claim report.has_every_total(@report.value, @deck.value)
   claim blind_spots.flags_all_hidden(@blind_spots.value, @deck.value)
+  claim every spot in @blind_spots.value { blind_spots.is_real(spot, @deck.value) }
+  claim @page is not :proposal or proposal.completes(@deck.value, @proposal.value)
   // The sheet has a line for each line of the report, and no total outlasts a change to those.
   claim @sheet.totals.size == @report.value.size
   claim every method {
@@ -74,13 +77,12 @@ pub fn App.new(take deck: Deck) -> App {
 
 pub fn App.open(edit self, page: Page) {
   @page = page
-  @refresh_proposal()
+  @proposal = proposal_for(page, @deck.value)
+  @proposal_cursor = Cursor {}
 }
 
-fn App.refresh_proposal(edit self) {
-  ballots = if @page is :proposal { proposal.propose(@deck.value) } else { [] }
-  @proposal = Frozen.of(ballots)
-  @proposal_cursor = Cursor {}
+fn proposal_for(page: Page, deck: Deck) -> Frozen<List<Frozen<Ballot>>> {
+  Frozen.of(if page is :proposal { proposal.propose(deck) } else { [] })
 }
 
 // Opens the page that's this many tabs to the right, going round at either end.
@@ -117,7 +119,8 @@ fn App.show_deck(edit self, take deck: Frozen<Deck>) {
   @report = Frozen.of(report.expected_report(@deck.value))
   @blind_spots = Frozen.of(blind_spots.find(@deck.value))
   @cursor = @cursor.moved(0, 0, @deck.ballots.size, @report.value.size)
-  @refresh_proposal()
+  @proposal = proposal_for(@page, @deck.value)
+  @proposal_cursor = Cursor {}
 }
 
 pub fn App.notify(edit self, message: Str) { @notice = message }
@@ -177,12 +180,34 @@ pub fn App.use_next_style(edit self) {
 
 // Adds the proposed ballots, and shows the first of them in the table.
 pub fn App.accept_proposal(edit self) {
+  require @page is :proposal
+  claim @deck.ballots == (old @deck).ballots + (old @proposal).value
+  claim @deck.contests == (old @deck).contests and @deck.styles == (old @deck).styles
+
+  // Only mistakes that no ballot could expose are still flagged.
+  claim every mistake: Mistake {
+    if is_possible(@deck.value, mistake) and is_within_reach(@deck.value, mistake) {
+      not blind_spots.flags(@blind_spots.value, mistake)
+    }
+  }
+
+  // So a machine can go on to pass, if every contest is on some style.
+  claim if every contest in 0..@deck.contests.size { is_on_paper(@deck.value, contest) } {
+    @blind_spots.value.is_empty()
+  }
+
   ballots = @proposal
   first = @deck.ballots.size
   @change(deck => deck.add_ballots(ballots.value))
   @open(:ballots)
   @cursor.ballot = first
   @notify("Added {ballots.value.size.with_noun("ballot", "ballots")}. Press u to undo.")
+  proof proposal.leaves_no_blind_spot(
+    (old @deck).value,
+    ballots.value,
+    @deck.value,
+    @blind_spots.value,
+  )
 }
 
 pub fn App.remove_style(edit self, style: Size) {

@@ -75,6 +75,25 @@ pub spec fn is_real(spot: BlindSpot, deck: Deck) -> Bool {
   }
 }
 
+// There's no blind spot unless a machine could get away with some mistake.
+pub proof fn each_is_a_hidden_mistake(spots: [BlindSpot], deck: Deck) {
+  require flags_all_hidden(spots, deck) and every spot in spots { is_real(spot, deck) }
+  claim spots.is_empty() or any mistake: Mistake {
+    is_possible(deck, mistake) and not exposes(deck, deck.ballots, mistake)
+  }
+
+  spot = spots.first() else return
+  mistake: Mistake = match spot {
+    :swap(tie) => :swapped(tie.positions[0], tie.positions[1])
+    :ignored(at) => :ignoring(at)
+    :double_counted(at) => :doubling(at)
+    :limit_too_high(contest) => :allowing_more(contest)
+    :limit_too_low(contest) => :allowing_fewer(contest)
+  }
+
+  prove is_possible(deck, mistake) and flags(spots, mistake)
+}
+
 pub spec fn flags(spots: [BlindSpot], mistake: Mistake) -> Bool {
   match mistake {
     :swapped(a, b) => flags_swap(spots, a, b)

@@ -3,7 +3,7 @@
 // Swapped, ignored and double-counted positions all show once every candidate has a total of their
 // own above 0. So this chooses such totals, works out the marks that each contest needs to reach
 // them, and deals those out onto ballots. It aims for a short stack, but not for the shortest.
-import ./blind_spots { is_untested }
+import ./blind_spots { BlindSpot, is_untested }
 import ./mistakes {
   Mistake, can_be_marked, exposes, is_on_paper, is_possible, is_tested, is_within_reach,
 }
@@ -56,6 +56,39 @@ pub spec fn completes(deck: Deck, ballots: [Frozen<Ballot>]) -> Bool {
       exposes(deck, deck.ballots + ballots, mistake)
     }
   }
+}
+
+// What `completes` means for the list of blind spots, once the ballots have been added.
+pub proof fn leaves_no_blind_spot(
+  before: Deck,
+  added: [Frozen<Ballot>],
+  after: Deck,
+  spots: [BlindSpot],
+) {
+  require completes(before, added) and after.ballots == before.ballots + added
+  require after.contests == before.contests and after.styles == before.styles
+  require blind_spots.flags_all_hidden(spots, after)
+  require every spot in spots { blind_spots.is_real(spot, after) }
+  claim every mistake: Mistake {
+    if is_possible(after, mistake) and is_within_reach(after, mistake) {
+      not blind_spots.flags(spots, mistake)
+    }
+  }
+
+  claim if every contest in 0..after.contests.size { is_on_paper(after, contest) } {
+    spots.is_empty()
+  }
+
+  prove every mistake: Mistake {
+    if is_possible(after, mistake) and is_within_reach(after, mistake) {
+      exposes(after, after.ballots, mistake)
+    }
+  } by {
+    prove is_possible(before, mistake) and is_within_reach(before, mistake)
+    prove exposes(before, after.ballots, mistake)
+  }
+
+  blind_spots.each_is_a_hidden_mistake(spots, after)
 }
 
 // Returns the choices that each contest needs. One that no style has gets none.
