@@ -13,6 +13,8 @@ pub type DeckFile {
 
 // Returns the sample election if there's no file yet. The file is made by the first save.
 pub fn open(path: Path) -> (DeckFile, Deck) {
+  claim never uses files except [files.read]
+
   contents = io.read(path) catch io.Error { reason: :missing, .. } {
     return (DeckFile { path, seen: none }, Deck.sample())
   }
@@ -23,8 +25,17 @@ pub fn open(path: Path) -> (DeckFile, Deck) {
 
 // Fails with `changed` if another program has saved something else in the file.
 pub fn DeckFile.save(edit self, deck: Deck) {
+  claim never uses files except [io.update]
+
   path = @path
   io.update(path, current => {
+    // It only replaces what this program has read or written, and only with this deck.
+    claim if succeeds and current is some(contents) {
+      (old @seen)?.value == contents or (old @written)?.value == contents
+    }
+
+    claim if succeeds { result == json.encode(deck).bytes }
+
     if current is some(contents) {
       if not holds(@seen, contents) and not holds(@written, contents) {
         fail io.error(path, :changed)

@@ -27,6 +27,41 @@ test "a file whose ballot has a mark outside its style is refused" {
   expect open("bad.json") fails json.Error { .. }
 }
 
+test "a deck that was saved outlasts a power cut" {
+  run_as_written()
+  var file = open("deck.json").0
+  file.save(sample_with([(town, "A")]))
+  file.save(sample_with([(town, "B")]))
+  Disk.restart(each(0..9))
+  expect open("deck.json").1 == sample_with([(town, "B")])
+}
+
+test "someone else's change is kept, even if it puts back a deck that this program saved" {
+  run_as_written()
+  var file = open("deck.json").0
+  file.save(sample_with([(town, "A")]))
+  earlier = io.read("deck.json")
+  file.save(sample_with([(town, "B")]))
+  io.save("deck.json", earlier)
+  for _ in 0..2 {
+    expect file.save(sample_with([(town, "C")])) fails io.Error { reason: :changed, .. }
+  }
+
+  expect io.read("deck.json") == earlier
+}
+
+test "a file with a field that a save would drop is refused" {
+  run_as_written()
+  io.save("deck.json", json.encode(Deck.sample()).trim_suffix("}") + `,"remarks":"keep me"}`)
+  expect open("deck.json") fails json.Error { .. }
+}
+
+test "a file that can't be read isn't taken for a new deck" {
+  run_as_written()
+  io.make_folders("deck.json")
+  expect open("deck.json") fails io.Error { .. }
+}
+
 test "a failed save leaves a whole deck, and isn't mistaken for someone else's" {
   versions = ["A", "B", "C", "D"].map(initial => sample_with([(town, initial)]))
   var file = open("deck.json").0

@@ -20,6 +20,9 @@ data Options {
 
 Options is cli.Cli { file as "FILE" }
 
+// The deck's file is the only one that's touched, and only in these two ways.
+claim never uses files except [deck_file.open, deck_file.DeckFile.save]
+
 // How long the program has to finish after a signal such as SIGTERM.
 const time_to_stop = 5s
 const save_interval = 500ms
@@ -29,6 +32,11 @@ const save_interval = 500ms
 type State { app: App, file: DeckFile, saved: Frozen<Deck>?, save_problem: Text = "" }
 
 fn State.save_changes(edit self) {
+  claim @saved == if succeeds { @app.deck } else { none }
+  claim if succeeds and old @saved != @app.deck {
+    any deck_file.DeckFile.save(_, deck) returned _ { deck == @app.deck.value }
+  }
+
   if @saved == @app.deck { return }
 
   @saved = none

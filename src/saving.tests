@@ -83,6 +83,17 @@ test "a full disk is reported, and the deck is saved once there's room" with sce
   })
 }
 
+test "an undo is saved too, even back to the deck that was opened" with scenarios {
+  with_program(() => {
+    program = launch()
+    press(program, "n ", "[X]")
+    wait(1s)
+    expect saved_marks() == ["A"]
+    program.type_text("uu")
+    expect quit(program) == 0 and saved_marks().is_empty()
+  })
+}
+
 test "a deck that can't be saved is printed at the end" with scenarios {
   with_program(() => {
     program = launch()
