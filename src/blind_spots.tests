@@ -1,5 +1,5 @@
 import ./helpers {
-  Drawn, DrawnContest, drawn_election, farm, port, position_of, sample_with, town,
+  Drawn, DrawnContest, drawn_election, farm, port, position_of, sample_with, town, wide_deck,
   with_drawn_ballots,
 }
 import ./machine { Setup }
@@ -35,6 +35,10 @@ test "a mistake is flagged exactly when a machine that has it would pass" (ballo
 
 test "the flags are exact in any election" (contests: List<DrawnContest>, ballots: List<Drawn>) {
   expect_exact_flags(with_drawn_ballots(drawn_election(contests), ballots))
+}
+
+test "the flags are exact with many contests and styles" {
+  expect_exact_flags(wide_deck(each(0..30)))
 }
 
 test "an empty deck reveals nothing" {

@@ -1,4 +1,5 @@
 // Short ways for tests to write positions and ballots.
+import random
 import ./deck { Deck, Position }
 import ./report
 
@@ -71,6 +72,34 @@ pub fn drawn_election(contests: [DrawnContest]) -> Deck {
     for candidate in 0..drawn.candidates { deck.add_candidate(index, "Candidate {candidate}") }
     for style in 0..3 {
       if ((drawn.styles >> style) & 1) == 0 { deck.toggle_contest(style, index) }
+    }
+  }
+
+  deck
+}
+
+// A longer ballot paper than `drawn_election` makes: 5 to 9 contests, on 4 to 8 styles. Each of its
+// ballots marks a contest with anything from no marks to two too many.
+pub fn wide_deck(seed: Int) -> Deck {
+  var rng = random.new(seed), deck = drawn_election([])
+  for style in 3..4 + rng.below(5) { deck.add_style("Style {style}") }
+  for contest in 0..5 + rng.below(5) {
+    deck.add_contest("Contest {contest}")
+    deck.set_vote_for(contest, 1 + rng.below(3))
+    for candidate in 0..rng.below(6) { deck.add_candidate(contest, "Candidate {candidate}") }
+    for style in 0..deck.styles.size {
+      if rng.below(3) > 0 { deck.toggle_contest(style, contest) }
+    }
+  }
+
+  for index in 0..rng.below(30) {
+    deck.add_ballot(deck.blank_ballot(rng.below(deck.styles.size)))
+    for contest in 0..deck.contests.size {
+      var positions = deck.positions().filter(position => position.contest == contest)
+      rng.shuffle(edit positions)
+      for position in positions.first_items(rng.below(deck.contests[contest].vote_for + 3)) {
+        _ = deck.toggle_mark(index, position)
+      }
     }
   }
 

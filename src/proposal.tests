@@ -1,5 +1,6 @@
 import ./helpers {
-  Drawn, DrawnContest, drawn_election, port, sample_with, town, with_drawn_ballots, with_one_tie,
+  Drawn, DrawnContest, drawn_election, port, sample_with, town, wide_deck, with_drawn_ballots,
+  with_one_tie,
 }
 import ./machine
 
@@ -14,11 +15,7 @@ test "with the proposed ballots, no wrongly set up machine passes" (ballots: Lis
   expect propose(deck).is_empty()
 }
 
-test "in any election, only mistakes in contests that no style has are left" (
-  contests: List<DrawnContest>,
-  ballots: List<Drawn>,
-) {
-  deck = completed(with_drawn_ballots(drawn_election(contests), ballots))
+fn expect_only_unmarkable_mistakes(deck: Deck) {
   for setup in machine.unnoticed_mistakes(deck) {
     involved: List<Size> = match setup {
       :swapped(a, b) => [a.contest, b.contest]
@@ -31,6 +28,23 @@ test "in any election, only mistakes in contests that no style has are left" (
   }
 
   expect propose(deck).is_empty()
+}
+
+test "in any election, only mistakes in contests that no style has are left" (
+  contests: List<DrawnContest>,
+  ballots: List<Drawn>,
+) {
+  expect_only_unmarkable_mistakes(completed(with_drawn_ballots(drawn_election(contests), ballots)))
+}
+
+test "with many contests and styles, only mistakes in contests that no style has are left" {
+  expect_only_unmarkable_mistakes(completed(wide_deck(each(0..30))))
+}
+
+test "a limit far above the number of candidates needs no test of its own" {
+  var deck = Deck.sample()
+  deck.set_vote_for(1, Size.largest())
+  expect blind_spots.find(completed(deck)).is_empty()
 }
 
 test "no proposed ballot is wholly blank" (ballots: List<Drawn>) {
