@@ -335,10 +335,28 @@ test "a style that's in use can't be deleted, and losing marks is announced" {
   expect tester.marks() == ["D"]
 }
 
+test "a style is added with every contest, renamed and deleted" {
+  var tester = Tester(Deck.sample())
+  expect tester.press("e{end}\rtown\r").any(line => line.contains("That name is taken."))
+  expect tester.press("\x15Hill\r").has("Ballot style Hill")
+  expect tester.app.deck.styles[3].has_contest == [true, true, true, true]
+  expect tester.press("\rside\r").has("Ballot style Hillside")
+  _ = tester.press("d")
+  expect tester.app.deck.value == Deck.sample()
+}
+
 test "the proposal says which contest no ballot can test" {
   var deck = Deck.sample()
   deck.toggle_contest(port, 2)
-  expect Tester(deck).press("p").has("No ballot can test Harbor Warden until a style has it.")
+  var tester = Tester(deck)
+  warning = "No ballot can test Harbor Warden until a style has it."
+  expect tester.press("p").has(warning)
+
+  // Its blind spots are still there once the proposal has been added.
+  screen = tester.press("\rp")
+  expect screen.has(warning) and not screen.has("No more ballots are needed.")
+  verdict = tester.press("m{tester.printout(:correct)}")[2]
+  expect verdict == "Every total matches, but the deck has 6 blind spots. Press s."
 }
 
 test "every page works with no contests" {
