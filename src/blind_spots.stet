@@ -1,6 +1,6 @@
 // The setup mistakes that would leave every total as expected, so that the deck wouldn't show them.
 import ./deck { Deck, Position }
-import ./mistakes { Mistake, exposes, has_ballot_with, is_possible, is_tested }
+import ./mistakes { Mistake, exposes, is_possible, is_tested }
 import ./report { Line, expected_total }
 
 // Candidates with one expected total. Any two of them could be swapped unnoticed.

@@ -92,13 +92,6 @@ pub fn Deck.positions(self) -> List<Position> {
           == (@has_position(at) and (at.contest, at.candidate) < (contest, candidate))
       }
 
-      invariant every j in 0..positions.size {
-        every i in 0..j {
-          (positions[i].contest, positions[i].candidate)
-            < (positions[j].contest, positions[j].candidate)
-        }
-      }
-
       positions.push(Position { contest, candidate })
     }
   }

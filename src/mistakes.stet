@@ -1,7 +1,7 @@
 // What a machine with one setup mistake prints. This is only a model for claims to use, so that
 // they can speak of the machine and not of the program's own shortcuts.
 import ./deck { Ballot, Deck, Position, fits }
-import ./report { is_counted, limit_of, valid_votes, votes_within }
+import ./report { limit_of, valid_votes, votes_within }
 
 pub type Mistake =
   | swapped(Position, Position)
@@ -92,13 +92,7 @@ pub proof fn tested_is_exposed(deck: Deck, ballots: [Frozen<Ballot>], mistake: M
   claim exposes(deck, ballots, mistake) == is_tested(deck, ballots, mistake)
 
   match mistake {
-    :swapped(a, b) => {
-      prove printed(deck, ballots, mistake, a) == valid_votes(deck, ballots, b)
-    }
-    :ignoring(at) | :doubling(at) => {
-      prove (printed(deck, ballots, mistake, at) == valid_votes(deck, ballots, at))
-        == (valid_votes(deck, ballots, at) == 0)
-    }
+    :swapped(_, _) | :ignoring(_) | :doubling(_) => {}
     :allowing_more(contest) => limit_matters(deck, ballots, contest, limit_of(deck, contest) + 1)
     :allowing_fewer(contest) => limit_matters(deck, ballots, contest, limit_of(deck, contest))
   }
@@ -114,19 +108,11 @@ proof fn limit_matters(deck: Deck, ballots: [Frozen<Ballot>], contest: Size, lim
       and votes_within(ballots, at, limit) != votes_within(ballots, at, limit - 1)
   }
 
-  prove every at: Position {
-    votes_within(ballots, at, limit)
-      == votes_within(ballots, at, limit - 1) + ballots.count(
-        ballot => is_counted(ballot.value, at, limit)
-          and not is_counted(ballot.value, at, limit - 1)
-      )
-  }
-
+  // Anyone whom such a ballot marks loses a vote.
   if ballots.first_where(ballot => ballot.marks[contest].count(mark => mark) == limit)
       is some(ballot) {
     if ballot.marks[contest].find(true) is some(candidate) {
       at = Position { contest, candidate }
-      prove is_counted(ballot.value, at, limit) and not is_counted(ballot.value, at, limit - 1)
       prove deck.has_position(at)
         and votes_within(ballots, at, limit) != votes_within(ballots, at, limit - 1)
     }

@@ -4,10 +4,10 @@
 // own above 0. So this chooses such totals, works out the marks that each contest needs to reach
 // them, and deals those out onto ballots. It aims for a short stack, but not for the shortest.
 import ./blind_spots { BlindSpot, is_untested }
+import ./deck { Ballot, Deck, Position, fits }
 import ./mistakes {
   Mistake, can_be_marked, exposes, is_on_paper, is_possible, is_tested, is_within_reach,
 }
-import ./deck { Ballot, Deck, Position, fits }
 import ./report { Line, limit_of, valid_votes }
 
 // One ballot's marks in one contest, with an entry for each candidate.
@@ -23,11 +23,14 @@ pub fn propose(deck: Deck) -> List<Frozen<Ballot>> {
     }
   }
 
+  // It ends, and with its ballots the deck exposes every mistake that any ballot could.
   claim terminates
   claim completes(deck, result)
 
   choices = needed_choices(deck)
   ballots = deal(deck, choices)
+
+  // The planned totals are reached, and so differ from the 0 of anyone who can't be marked.
   spec all = deck.ballots + ballots
   prove every at: Position {
     if deck.has_position(at) {
@@ -77,15 +80,6 @@ pub proof fn leaves_no_blind_spot(
 
   claim if every contest in 0..after.contests.size { is_on_paper(after, contest) } {
     spots.is_empty()
-  }
-
-  prove every mistake: Mistake {
-    if is_possible(after, mistake) and is_within_reach(after, mistake) {
-      exposes(after, after.ballots, mistake)
-    }
-  } by {
-    prove is_possible(before, mistake) and is_within_reach(before, mistake)
-    prove exposes(before, after.ballots, mistake)
   }
 
   blind_spots.each_is_a_hidden_mistake(spots, after)
@@ -217,7 +211,6 @@ fn extra_votes(deck: Deck, take lines: List<Line>) -> List<List<Int>> {
   var waiting = deck.contests.map(contest => contest.candidates.size)
   var total = 0
   while not lines.is_empty() {
-    invariant has_shape(deck, votes)
     invariant every line in lines { (old lines).has(line) }
     invariant every line in old lines { lines.has(line) or 0 < raised(line, votes) <= total }
     invariant every a in old lines, b in old lines {
@@ -227,6 +220,7 @@ fn extra_votes(deck: Deck, take lines: List<Line>) -> List<List<Int>> {
         or raised(a, votes) != raised(b, votes)
     }
 
+    // Each turn settles a line, or else gets nearer to the highest total that there is.
     decreases (lines.size, max(((old lines).map(line => line.total).max() else 0) - total, 0))
 
     total += 1
@@ -287,8 +281,6 @@ fn valid_choices(take votes: List<Int>, vote_for: Size) -> List<Choice> {
         votes[other] == before[other] - Int(other < candidate and choice[other])
       }
 
-      invariant votes.sum() == before.sum() - choice[..candidate].count(mark => mark)
-
       if is_marked { votes[candidate] -= 1 }
     }
 
@@ -311,9 +303,6 @@ fn marking_neediest(votes: [Int], vote_for: Size) -> Choice {
   var choice = List.filled(votes.size, false)
   for done, candidate in needy.first_items(vote_for) {
     invariant choice.count(mark => mark) <= done and (done == 0 or choice.has(true))
-    invariant every other, is_marked in choice {
-      if is_marked { votes[other] > 0 }
-    }
 
     choice[candidate] = true
   }

@@ -72,7 +72,7 @@ pub spec fn votes_within(ballots: [Frozen<Ballot>], position: Position, limit: I
 }
 
 // Whether the ballot marks the candidate, and has at most `limit` marks in that contest.
-pub spec fn is_counted(ballot: Ballot, position: Position, limit: Int) -> Bool {
+spec fn is_counted(ballot: Ballot, position: Position, limit: Int) -> Bool {
   marks = ballot.marks.get(position.contest) else return false
   marks.get(position.candidate) == true and marks.count(mark => mark) <= limit
 }
