@@ -53,9 +53,10 @@ fn handle_keys(edit app: App, line_count: Size) {
 }
 
 fn verdict_line(app: App) -> (Text, Style) {
-  spec passes =
-    comparison.all_match(app.report.value, app.sheet.totals) and app.blind_spots.value.is_empty()
+  spec matches = comparison.all_match(app.report.value, app.sheet.totals)
+  spec passes = matches and app.blind_spots.value.is_empty()
   claim result.0.starts_with("PASS") == passes and (result.1 == look.good) == passes
+  claim result.0.starts_with("Every total matches") == (matches and not passes)
   claim result.0.starts_with("FAIL") == comparison.any_differs(app.report.value, app.sheet.totals)
 
   // A machine that has a setup mistake is never passed, if its totals are typed in as printed.
