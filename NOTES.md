@@ -4,6 +4,7 @@
 - Does "two candidates with equal expected totals" mean two in the same contest? The spec says "always", so candidates of different contests are flagged too. This makes proposals longer, since every candidate in the election needs a total of their own.
 - Should a mistake that affects only one ballot style be listed? It isn't: a mistake is taken to affect its position on every style.
 - Which of the machine's totals are typed in? Only the candidates'. Machines differ in how they report blank contests and too many marks, so those counts are shown but not compared.
+- Should the program watch its file? It notices that another program has changed the file only when it next has something to save. If the tester changes nothing more, it ends with no warning, and the other program's version stays.
 
 ## Rules that must always hold
 1. A candidate's expected total is the number of ballots that validly vote for them. A contest with too many marks adds nothing to its candidates, and leaves the ballot's other contests alone.
@@ -19,7 +20,7 @@
 - Mistakes are considered one at a time. Two together might cancel out.
 - Candidates who share a total are listed together, as one blind spot.
 - Matching totals are called a PASS only if the deck has no blind spots. One wrong total is a FAIL, even while others are missing.
-- Typed totals aren't saved, so that one machine's can't pass for the next one's. They're cleared when the list of candidates changes, and otherwise are compared with the deck as it is now.
+- Typed totals aren't saved, so that one machine's can't pass for the next one's. They're cleared when the list of candidates changes, or when an empty contest above some candidates is deleted or comes back, and otherwise are compared with the deck as it is now.
 - A new or copied ballot goes at the end. A new one has the selected ballot's style.
 - Changing a ballot's style, or taking a contest off a style, erases the marks that no longer belong, and says so.
 - A new contest is on every style, and a new style has every contest. A style can't be deleted while a ballot has it, or if it's the only one.

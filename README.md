@@ -28,15 +28,43 @@ Tab goes to the next page, `u` undoes a change to the deck (except on the machin
 | A contest allows one mark too few | no ballot uses all of its two or more votes there |
 
 ## What's proved
-- Each expected total is the number of ballots that mark the candidate without too many marks in that contest. A contest with too many marks adds nothing to its candidates, and leaves the ballot's other contests alone.
-- Two candidates are flagged as an undetectable swap exactly when their totals are equal. A candidate is flagged as ignored and as double-counted exactly when their total is 0.
-- No proposed ballot, and no ballot in the deck, has a mark in a contest outside its style. A file is checked for this as it's read.
+These hold for an election and a deck of any size. They say nothing about a call that panics or runs out of memory.
+
+**The deck and its report**
+- The report has one line for each candidate. Its total is the number of ballots that mark the candidate without too many marks in that contest. A contest with too many marks adds nothing to its candidates, and leaves the ballot's other contests alone.
+- No proposed ballot, and no ballot in the deck, has a mark in a contest outside its style.
 - The report and the blind spots that the program holds are always those of the current deck.
-- The comparison passes exactly when every total is present and equals the expected one.
+
+**Blind spots and the proposal**
+- Two candidates are flagged as an undetectable swap exactly when their totals are equal. A candidate is flagged as ignored and as double-counted exactly when their total is 0.
+- Each mistake in the table above is flagged exactly when a machine with that mistake would still print the expected totals. The machine is the model in src/mistakes.stet. It has one mistake at a time, the same on every style, and a wrong position only misdirects valid votes.
+- Working out a proposal never goes on forever. With its ballots added, the deck exposes every such mistake that any ballots could, which is each one that involves a contest that some style has.
+- Accepting the proposal adds just those ballots, and none of those mistakes is still flagged. If every contest is on some style, no blind spot is left.
+
+**A machine's totals**
+- The verdict says PASS exactly when every total is typed in and equals the expected one, and the deck has no blind spots. It says FAIL exactly when some typed total differs. The remark for a line is "ok" or "WRONG" exactly when its typed total is right or wrong.
+- So a machine with one of those mistakes never gets a PASS, if its totals are typed in as it printed them.
+- There's a place to type in each line of the report, and typing changes only the selected one. They're all cleared whenever the voting positions change, by an edit or by undo.
+
+**The screens.** These proofs stop at the text that's worked out for the screen. Where it's drawn, and whether it fits, is only tested.
+- The machine's page shows that verdict, unless there are no candidates.
+- The blind spots page says that there are none exactly when there are none. Otherwise its list has an item for each, and a swap's item names everyone who shares the total.
+- A cell of the ballot table is `[X]` exactly when the ballot has that mark, even among too many. Its `[ ]`, `·`, `none` and `OVER` are right too.
+
+**Saving**
+- The program touches files only to open and save the deck, and opening one only reads.
+- A save replaces the file only if it finds there what this program last read or wrote, or no file. Keeping track of what that was is only tested.
+
+## What's checked as it runs
+- A file is refused if a ballot doesn't have the shape of the election, or has a mark outside its style. Each ballot that's added to the deck is checked for the same.
+- Indexes and arithmetic. If one fails while a key is handled, that key is undone and the screen says so.
 
 ## What's only tested
-- That the flagged mistakes, including the two about a contest's limit, are exactly those that a wrongly set up machine gets away with. The tests feed generated decks to a simulated machine with each mistake in turn.
-- That the proposed ballots leave no blind spot, apart from contests that no style has. They aren't always the fewest that would do.
-- The screens and keys, including which line a typed total lands on, the guess at what caused a wrong total, undo, and that marks stay with their candidates as the election is edited.
-- Saving, with a failing disk, a kill and two copies of the program at once.
+- That the program doesn't panic, and in particular that a proposal is made without one.
+- That a proposal is short, and empty if the deck needs nothing. It isn't always the shortest that would do.
+- That the model agrees with a second, simulated machine. Generated decks of up to nine contests and eight styles are fed to that one with each mistake in turn, before and after the proposal is added.
+- The screens as they're drawn. The ballot table, the proposal's table, the report's totals and the blind spots page are compared with what they should show for generated decks of the sample election.
+- The keys, including which line a typed total lands on, the counts in a verdict, the guess at what caused a wrong total, and undo.
+- That marks stay with their candidates, and ballots with their styles, through generated edits to the election.
+- That changes are saved and read back, with a failing disk, a kill, a power cut after a save, and two copies of the program at once.
 - An election of 300 candidates, through the built program.
