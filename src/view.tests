@@ -286,6 +286,28 @@ test "one blind spot stops a pass" {
   expect screen[2] == "Every total matches, but the deck has 1 blind spot. Press s."
 }
 
+// The proposal for this deck is one ballot with too many marks, which changes no expected total.
+fn deck_with_untested_limit() -> Deck {
+  var deck = complete_tester().app.deck.value
+  for index in reverse 0..deck.ballots.size {
+    if deck.ballots[index].value.mark_count(0) == 2 {
+      for initial in "AB".chars { expect deck.toggle_mark(index, position_of(deck, initial)) }
+    }
+  }
+
+  deck
+}
+
+test "a machine isn't passed on the strength of ballots that it was never fed" {
+  var tester = Tester(deck_with_untested_limit())
+  faulty = machine.Setup.allowing(0, 2)
+  screen = tester.press("m{tester.printout(faulty)}")
+  expect screen[2] == "Every total matches, but the deck has 1 blind spot. Press s."
+  expect not tester.press("sp\rm")[2].starts_with("PASS")
+  expect tester.press("n{tester.printout(faulty)}")[2] == "FAIL: 2 totals differ."
+  expect tester.press("n{tester.printout(:correct)}")[2] == "PASS: every total matches."
+}
+
 test "a typed total can be erased or typed over, and is compared with the deck as it is now" {
   var tester = Tester(sample_with([(town, "A")]))
   expect tester.press("m23").has("Ada Alder 1 23 WRONG")
