@@ -42,6 +42,9 @@ pub type App {
   pub cursor: Cursor = Cursor {},
   pub proposal_cursor: Cursor = Cursor {},
   pub readonly sheet: TallySheet,
+  // The deck that the machine was fed, taken to be the one at the sheet's first total. It's none
+  // while the sheet is blank.
+  pub readonly fed: Frozen<Deck>? = none,
   // An index into the election's outline.
   pub selected_entry: Size = 0,
   pub naming: Naming? = none,
@@ -61,6 +64,9 @@ pub type App {
   claim every method {
     @deck.value.positions() == (old @deck).value.positions() or @sheet.is_blank()
   }
+  // Typed totals stay with the deck that they were begun on, whatever happens to the deck later.
+  claim (@fed is none) == @sheet.is_blank()
+  claim every method { @fed is none or @fed == ((old @fed) else old @deck) }
 
 pub fn App.new(take deck: Deck) -> App {
   claim result.deck.value == deck and result.sheet.is_blank()
@@ -113,7 +119,10 @@ fn App.show_deck(edit self, take deck: Frozen<Deck>) {
 
   // Totals that were typed for another list of candidates would be on the wrong lines.
   positions = deck.value.positions()
-  if positions != @deck.value.positions() { @sheet = TallySheet.new(positions.size) }
+  if positions != @deck.value.positions() {
+    @sheet = TallySheet.new(positions.size)
+    @fed = none
+  }
 
   @deck = deck
   @report = Frozen.of(report.expected_report(@deck.value))
@@ -128,15 +137,21 @@ pub fn App.notify(edit self, message: Str) { @notice = message }
 pub fn App.select_total(edit self, line: Int) { @sheet.select(line) }
 
 pub fn App.type_digit(edit self, digit: u8) {
-  if not @sheet.type_digit(digit) { @notify("That number is too large.") }
+  if not @sheet.type_digit(digit) { return @notify("That number is too large.") }
+
+  if @fed is none { @fed = @deck }
 }
 
-pub fn App.erase_digit(edit self) { @sheet.erase_digit() }
+pub fn App.erase_digit(edit self) {
+  @sheet.erase_digit()
+  if @sheet.is_blank() { @fed = none }
+}
 
 pub fn App.start_next_machine(edit self) {
   claim @sheet.is_blank()
 
   @sheet = TallySheet.new(@report.value.size)
+  @fed = none
 }
 
 // Adds a blank ballot of the selected ballot's style.

@@ -308,6 +308,32 @@ test "a machine isn't passed on the strength of ballots that it was never fed" {
   expect tester.press("n{tester.printout(:correct)}")[2] == "PASS: every total matches."
 }
 
+// Changes to the deck that leave its list of candidates alone. Most leave the totals alone too.
+table Change      | keys: Str {
+  nothing         | ""
+  accept_proposal | "p\r"
+  add_blank       | "bn"
+  delete_last     | "b\x1b[Fd"
+  toggle_mark     | "b "
+  raise_limit     | "e\x1b[H+"
+  rename          | "e\x1b[H\x1b[B\r Jr\r"
+  undo            | "bu"
+}
+
+test "a right machine passes exactly when the deck is the one it was fed, with no blind spots" {
+  var tester = Tester(deck_with_untested_limit())
+  _ = tester.press(each("", "p\r"))
+  fed = tester.app.deck.value
+  totals = machine.count(fed, :correct).map(total => "{total}\r")
+  for lines in [totals[..1], totals[1..]] {
+    change = each(Change.all)
+    _ = tester.press("m{lines.join("")}{change.keys}")
+  }
+
+  expect tester.press("m")[2].starts_with("PASS")
+    == (tester.app.deck.value == fed and machine.unnoticed_mistakes(fed).is_empty())
+}
+
 test "a typed total can be erased or typed over, and is compared with the deck as it is now" {
   var tester = Tester(sample_with([(town, "A")]))
   expect tester.press("m23").has("Ada Alder 1 23 WRONG")

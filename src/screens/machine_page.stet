@@ -4,6 +4,7 @@ import extra/term_ui as ui
 import extra/tui { Run, Style }
 import ../app { App }
 import ../comparison
+import ../deck { Deck }
 import ../mistakes { Mistake, is_possible, printed }
 import ./look
 import ./rows { Row, rows_of, rows_per_page, window }
@@ -59,9 +60,12 @@ fn verdict_line(app: App) -> (Text, Style) {
   claim result.0.starts_with("Every total matches") == (matches and not passes)
   claim result.0.starts_with("FAIL") == comparison.any_differs(app.report.value, app.sheet.totals)
 
-  // A machine that has a setup mistake is never passed, if its totals are typed in as printed.
+  // A machine that has a setup mistake is never passed, if its totals are typed in as it printed
+  // them for the deck that it was fed.
   claim every mistake: Mistake {
-    if is_possible(app.deck.value, mistake) and is_printout(app, mistake) {
+    if app.fed is some(fed)
+        and is_possible(fed.value, mistake)
+        and is_printout(app, fed.value, mistake) {
       not result.0.starts_with("PASS")
     }
   }
@@ -79,10 +83,10 @@ fn verdict_line(app: App) -> (Text, Style) {
   }
 }
 
-spec fn is_printout(app: App, mistake: Mistake) -> Bool {
+spec fn is_printout(app: App, fed: Deck, mistake: Mistake) -> Bool {
   every i, line in app.report.value {
     app.sheet.totals.get(i) is some(some(total))
-      and total == printed(app.deck.value, app.deck.ballots, mistake, line.position)
+      and total == printed(fed, fed.ballots, mistake, line.position)
   }
 }
 
