@@ -12,7 +12,7 @@
 3. A swapped, ignored or double-counted position that isn't flagged would change the totals.
 4. No ballot, proposed or marked by hand, has a mark in a contest outside its ballot style.
 5. Adding the proposed ballots exposes every flagged mistake that any ballot could expose.
-6. A machine passes only if every total has been typed in and equals the expected one.
+6. A machine passes only if every total has been typed in and equals the expected one, for the deck that it was fed.
 7. My saved deck is never lost or overwritten without my knowing.
 
 ## Other rules
@@ -21,6 +21,7 @@
 - Candidates who share a total are listed together, as one blind spot.
 - Matching totals are called a PASS only if the deck has no blind spots. One wrong total is a FAIL, even while others are missing.
 - Typed totals aren't saved, so that one machine's can't pass for the next one's. They're cleared when the list of candidates changes, or when an empty contest above some candidates is deleted or comes back, and otherwise are compared with the deck as it is now.
+- The machine is taken to have been fed the deck as it was when the first total was typed. While the deck differs from that in any way, even by a name, the machine's page says so and gives no PASS.
 - A new or copied ballot goes at the end. A new one has the selected ballot's style.
 - Changing a ballot's style, or taking a contest off a style, erases the marks that no longer belong, and says so.
 - A new contest is on every style, and a new style has every contest. A style can't be deleted while a ballot has it, or if it's the only one.

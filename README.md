@@ -42,8 +42,8 @@ These hold for an election and a deck of any size. They say nothing about a call
 - Accepting the proposal adds just those ballots, and none of those mistakes is still flagged. If every contest is on some style, no blind spot is left.
 
 **A machine's totals**
-- The verdict says PASS exactly when every total is typed in and equals the expected one, and the deck has no blind spots. It says FAIL exactly when some typed total differs. The remark for a line is "ok" or "WRONG" exactly when its typed total is right or wrong.
-- So a machine with one of those mistakes never gets a PASS, if its totals are typed in as it printed them.
+- The verdict says PASS exactly when every total is typed in and equals the expected one, the deck has no blind spots, and it's the same deck as when the first total was typed. It says FAIL exactly when some typed total differs. The remark for a line is "ok" or "WRONG" exactly when its typed total is right or wrong.
+- So a machine with one of those mistakes never gets a PASS, if its totals are typed in as it printed them for that deck. The program can't know if the deck was changed between feeding the machine and typing the first total.
 - There's a place to type in each line of the report, and typing changes only the selected one. They're all cleared whenever the voting positions change, by an edit or by undo.
 
 **The screens.** These proofs stop at the text that's worked out for the screen. Where it's drawn, and whether it fits, is only tested.

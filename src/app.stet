@@ -134,6 +134,10 @@ fn App.show_deck(edit self, take deck: Frozen<Deck>) {
 
 pub fn App.notify(edit self, message: Str) { @notice = message }
 
+// Whether totals have been typed for a deck other than this one. They can't vouch for the machine
+// even if they match, since a ballot with too many marks tests it without changing any total.
+pub fn App.has_outdated_totals(self) -> Bool { @fed is some(fed) and fed != @deck }
+
 pub fn App.select_total(edit self, line: Int) { @sheet.select(line) }
 
 pub fn App.type_digit(edit self, digit: u8) {

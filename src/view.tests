@@ -303,7 +303,10 @@ test "a machine isn't passed on the strength of ballots that it was never fed" {
   faulty = machine.Setup.allowing(0, 2)
   screen = tester.press("m{tester.printout(faulty)}")
   expect screen[2] == "Every total matches, but the deck has 1 blind spot. Press s."
-  expect not tester.press("sp\rm")[2].starts_with("PASS")
+  expect tester.press("sp\rm")[2..4] == [
+    "Every total matches, but that isn't a pass.",
+    "The deck has changed. Feed it to the machine again, and press n.",
+  ]
   expect tester.press("n{tester.printout(faulty)}")[2] == "FAIL: 2 totals differ."
   expect tester.press("n{tester.printout(:correct)}")[2] == "PASS: every total matches."
 }

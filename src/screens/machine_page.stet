@@ -21,6 +21,13 @@ pub fn show(edit app: App) {
 
   (verdict, style) = verdict_line(app)
   ui.text(verdict, style: style)
+  if app.has_outdated_totals() {
+    ui.label(
+      "The deck has changed. Feed it to the machine again, and press n.",
+      style: look.warning,
+    )
+  }
+
   headings = "Expected".pad_start(look.number_width) + "Machine".pad_start(look.number_width)
   ui.label(" ".repeat(2 + look.name_width) + headings, style: look.muted)
   ui.with_size((_, height) => {
@@ -55,7 +62,7 @@ fn handle_keys(edit app: App, line_count: Size) {
 
 fn verdict_line(app: App) -> (Text, Style) {
   spec matches = comparison.all_match(app.report.value, app.sheet.totals)
-  spec passes = matches and app.blind_spots.value.is_empty()
+  spec passes = matches and app.blind_spots.value.is_empty() and (app.fed else app.deck) == app.deck
   claim result.0.starts_with("PASS") == passes and (result.1 == look.good) == passes
   claim result.0.starts_with("Every total matches") == (matches and not passes)
   claim result.0.starts_with("FAIL") == comparison.any_differs(app.report.value, app.sheet.totals)
@@ -75,6 +82,8 @@ fn verdict_line(app: App) -> (Text, Style) {
     :incomplete(missing) => ("Type in the machine's totals: {missing} to go.", look.plain)
     :differs(1) => ("FAIL: 1 total differs.", look.bad)
     :differs(wrong) => ("FAIL: {wrong} totals differ.", look.bad)
+    :passes if app.has_outdated_totals() =>
+      ("Every total matches, but that isn't a pass.", look.warning)
     :passes if spot_count == 0 => ("PASS: every total matches.", look.good)
     :passes => (
       "Every total matches, but the deck has {spot_count.with_noun("blind spot", "blind spots")}. Press s.",
