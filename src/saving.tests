@@ -104,6 +104,17 @@ test "a deck that can't be saved is printed at the end" with scenarios {
   })
 }
 
+test "a deck that's overwritten after its last save is printed at the end" with scenarios {
+  with_program(() => {
+    program = launch()
+    press(program, "n ", "[X]")
+    wait(1s)
+    write_file("deck.json", "someone else's")
+    expect quit(program) == 1 and read_file("deck.json") == "someone else's"
+    expect program.terminal_output().contains(`"marks":[[true,false,false]`)
+  })
+}
+
 test "a file that isn't a deck is left alone" with scenarios {
   with_program(() => {
     write_file("deck.json", "shopping list")
