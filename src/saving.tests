@@ -2,8 +2,8 @@
 import json
 import extra/tui
 import server/scenarios {
-  HostProcess, becomes_true, read_file, run_command, set_disk_fault, start_command, wait,
-  write_file,
+  HostProcess, becomes_true, read_file, remove_file, run_command, set_disk_fault, start_command,
+  wait, write_file,
 }
 import ./deck { Deck }
 import ./helpers { marked_initials }
@@ -112,6 +112,36 @@ test "a deck that's overwritten after its last save is printed at the end" with 
     write_file("deck.json", "someone else's")
     expect quit(program) == 1 and read_file("deck.json") == "someone else's"
     expect program.terminal_output().contains(`"marks":[[true,false,false]`)
+  })
+}
+
+type Event = add_ballot | pause | overwrite | delete
+
+test "whatever happens to the file, the tester's work ends up in it or is printed" with scenarios {
+  events = [each(Event.all), each(Event.all), each(Event.all), each(Event.all)]
+  with_program(() => {
+    program = launch()
+    var deck = Deck.sample(), is_overwritten = false
+    for event in events {
+      match event {
+        :add_ballot => {
+          deck.add_ballot(deck.blank_ballot(0))
+          press(program, "n", "of {deck.ballots.size}, style")
+        }
+        :pause => wait(1s)
+        :overwrite => write_file("deck.json", "someone else's")
+        :delete => remove_file("deck.json")
+      }
+
+      if event is :overwrite | :delete { is_overwritten = event is :overwrite }
+    }
+
+    has_work = not deck.ballots.is_empty()
+    must_print = has_work and is_overwritten
+    expect quit(program) == Int(must_print)
+    expect program.terminal_output().contains(json.encode(deck)) == must_print
+    expect read_file("deck.json")
+      == if is_overwritten { "someone else's" } else if has_work { json.encode(deck) } else { none }
   })
 }
 
