@@ -4,7 +4,7 @@
 - Does "two candidates with equal expected totals" mean two in the same contest? The spec says "always", so candidates of different contests are flagged too. This makes proposals longer, since every candidate in the election needs a total of their own.
 - Should a mistake that affects only one ballot style be listed? It isn't: a mistake is taken to affect its position on every style.
 - Which of the machine's totals are typed in? Only the candidates'. Machines differ in how they report blank contests and too many marks, so those counts are shown but not compared.
-- Should the program watch its file? It notices that another program has changed the file only when it next has something to save. If the tester changes nothing more, it ends with no warning, and the other program's version stays.
+- Should the program watch its file as it runs? It notices another program's change only when it next has something to save, and at the end. So if the terminal is closed or the program is killed before then, the tester isn't told.
 
 ## Rules that must always hold
 1. A candidate's expected total is the number of ballots that validly vote for them. A contest with too many marks adds nothing to its candidates, and leaves the ballot's other contests alone.
@@ -29,4 +29,5 @@
 - A typed name can't be blank, or the same apart from case as another contest's, another style's or a rival candidate's.
 - Undo goes back as far as the start of the run.
 - The file is made at the first change, and saved within about half a second of each, and at the end. A file that isn't a valid deck is refused and left alone.
-- If a save fails, or another program has changed the file, the screen says "Not saved". If that's still so at the end, the deck is printed as JSON and the exit code is 1.
+- If a save fails, or finds that another program has changed the file, the screen says "Not saved".
+- A run that has saved anything looks at the file again at the end, and makes it again if it was deleted. If the deck isn't there and can't be saved, it's printed as JSON and the exit code is 1.

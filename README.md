@@ -54,6 +54,7 @@ These hold for an election and a deck of any size. They say nothing about a call
 **Saving**
 - The program touches files only to open and save the deck, and opening one only reads.
 - A save replaces the file only if it finds there what this program last read or wrote, or no file. Keeping track of what that was is only tested.
+- A run that has saved anything ends by finding its deck in the file or saving it there, or else it prints something and main returns 1. That what's printed is the deck is only tested.
 
 ## What's checked as it runs
 - A file is refused if a ballot doesn't have the shape of the election, or has a mark outside its style. Each ballot that's added to the deck is checked for the same.
@@ -66,5 +67,5 @@ These hold for an election and a deck of any size. They say nothing about a call
 - The screens as they're drawn. The ballot table, the proposal's table, the report's totals and the blind spots page are compared with what they should show for generated decks of the sample election.
 - The keys, including which line a typed total lands on, the counts in a verdict, the guess at what caused a wrong total, and undo.
 - That marks stay with their candidates, and ballots with their styles, through generated edits to the election.
-- That changes are saved and read back, with a failing disk, a kill, a power cut after a save, and two copies of the program at once.
+- That changes are saved and read back, with a failing disk, a kill, a power cut after a save, another program overwriting or deleting the file, and two copies of the program at once.
 - An election of 300 candidates, through the built program.

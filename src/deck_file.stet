@@ -52,6 +52,9 @@ pub fn DeckFile.save(edit self, deck: Deck) {
   @seen = @written
 }
 
+// Whether this program has tried to save anything in the file.
+pub fn DeckFile.is_written(self) -> Bool { @written is not none }
+
 fn holds(known: Frozen<List<u8>>?, contents: [u8]) -> Bool {
   known is some(bytes) and bytes.value == contents
 }

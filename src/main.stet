@@ -27,8 +27,7 @@ claim never uses files except [deck_file.open, deck_file.DeckFile.save]
 const time_to_stop = 5s
 const save_interval = 500ms
 
-// `saved` is the deck that opening the file again would give, or none if a failed save has left
-// that in doubt.
+// `saved` is the deck that the file was last known to give, or none if that's in doubt.
 type State { app: App, file: DeckFile, saved: Frozen<Deck>?, save_problem: Text = "" }
 
 fn State.save_changes(edit self) {
@@ -43,6 +42,21 @@ fn State.save_changes(edit self) {
   @file.save(@app.deck.value)
   @saved = @app.deck
   @save_problem.clear()
+}
+
+// Another program may have replaced or deleted the file since the last save, and then the only copy
+// of the tester's work is about to go.
+fn State.save_at_end(edit self, path: Path) {
+  claim if succeeds and (old @file).is_written() {
+    any deck_file.open(_) returned opened { opened.1 == @app.deck.value }
+      or any deck_file.DeckFile.save(_, deck) returned _ { deck == @app.deck.value }
+  }
+
+  if @file.is_written() and @saved == @app.deck {
+    @saved = Frozen.of(deck_file.open(path).1) catch _ { none }
+  }
+
+  @save_changes()
 }
 
 // The tester can work on after a failure, and the save is tried again.
@@ -69,6 +83,11 @@ fn run_on_screen(edit state: State) -> ui.Ending {
 }
 
 fn main() -> u8 {
+  // However the screen ends, the deck is saved, or else it's printed and the exit code is 1.
+  claim after run_on_screen returned _ { State.save_at_end called }
+  claim after run_on_screen failed _ { State.save_at_end called }
+  claim after State.save_at_end(_, _) failed _ { Console.print called and result == 1 }
+
   options = cli.read<Options>("ballotdeck") catch e { return cli.report(e) }
   path: Path = if options.file is some(named) { named.path() } else { "ballot-deck.json" }
   (file, deck) = deck_file.open(path) catch e {
@@ -82,7 +101,7 @@ fn main() -> u8 {
     none
   }
 
-  state.save_changes() catch e {
+  state.save_at_end(path) catch e {
     Console.print(json.encode(state.app.deck.value))
     return io.report(1, "ballotdeck: can't save the deck, so it's printed above: {e}")
   }
