@@ -72,6 +72,22 @@ test "of two copies that change one file at once, one saves and the other says s
   })
 }
 
+test "a copy that's stopped in the middle of a save doesn't freeze another" with scenarios {
+  with_program(() => {
+    (stopped, program) = (launch(), launch())
+    set_disk_fault(:slow(2s))
+    press(stopped, "n", "Ballot 1 of 1")
+    wait(1s)
+    stopped.signal(:stop)
+    set_disk_fault(:ok)
+
+    press(program, "n", "Not saved")
+    press(program, " ", "[X]")
+    expect quit(program) == 1
+    expect program.terminal_output().contains(`"marks":[[true,false,false]`)
+  })
+}
+
 test "a full disk is reported, and the deck is saved once there's room" with scenarios {
   with_program(() => {
     program = launch()
