@@ -3,6 +3,9 @@ import io
 import json
 import ./deck { Deck }
 
+// How long a save waits for another copy of the program to finish one. The screen waits too.
+const turn_wait = 100ms
+
 pub type DeckFile {
   path: Path,
   // What this program last found in the file, or none if the file was missing.
@@ -23,12 +26,13 @@ pub fn open(path: Path) -> (DeckFile, Deck) {
   (DeckFile { path, seen: Frozen.of(contents) }, deck)
 }
 
-// Fails with `changed` if another program has saved something else in the file.
+// Fails with `changed` if another program has saved something else in the file, and with `busy` if
+// another copy is still saving there.
 pub fn DeckFile.save(edit self, deck: Deck) {
   claim never uses files except [io.update]
 
   path = @path
-  io.update(path, current => {
+  io.update(path, wait: turn_wait, current => {
     // It only replaces what this program has read or written, and only with this deck.
     claim if succeeds and current is some(contents) {
       (old @seen)?.value == contents or (old @written)?.value == contents
