@@ -1,6 +1,6 @@
 // A Session runs the view with no terminal.
 import extra/tui
-import ./deck { Contest, Deck, Position }
+import ./deck { Contest, Deck, Name, Position }
 import ./helpers {
   Drawn, with_drawn_ballots, marked_initials, port, position_of, sample_with, town, with_one_tie,
 }
@@ -441,4 +441,36 @@ test "deleting a candidate is announced, and undo brings their marks back" {
   expect tester.marks() == ["D"]
   _ = tester.press("u")
   expect tester.marks() == ["AD"]
+}
+
+// The sample's first two contests and first two candidates, under these names.
+fn deck_with_names(contests: [Name], candidates: [Name]) -> Deck {
+  var deck = Deck.sample()
+  for index, name in contests { deck.rename_contest(index, name) }
+  for candidate, name in candidates {
+    deck.rename_candidate(Position { contest: 0, candidate }, name)
+  }
+
+  deck
+}
+
+test "long names that differ only at the end can be told apart" {
+  deck = deck_with_names(
+    ["Justice of the Supreme Court, Seat 1", "Justice of the Supreme Court, Seat 2"],
+    ["Write-in candidate number 1", "Write-in candidate number 2"],
+  )
+  var tester = Tester(deck)
+  expect tester.press("n").has("Justice of the Supreme Court, Seat 2 (vote for 2) none")
+  expect tester.press("").has("Write-in candidate number 2 [ ]")
+  expect tester.press("r").has("Write-in candidate number 2 0")
+  expect tester.press("m").has("Write-in candidate number 2 0 _")
+}
+
+test "a suspected swap says which of two candidates with one name it means" {
+  var deck = complete_tester().app.deck.value
+  (hal, jo) = (position_of(deck, 'H'), position_of(deck, 'J'))
+  for position in [hal, jo] { deck.rename_candidate(position, "Yes") }
+  var tester = Tester(deck)
+  screen = tester.press("m{tester.printout(:swapped(position_of(deck, 'A'), jo))}")
+  expect screen[5].ends_with("WRONG: swap with Yes (Farm Board)?")
 }
