@@ -474,3 +474,38 @@ test "a suspected swap says which of two candidates with one name it means" {
   screen = tester.press("m{tester.printout(:swapped(position_of(deck, 'A'), jo))}")
   expect screen[5].ends_with("WRONG: swap with Yes (Farm Board)?")
 }
+
+test "every page shows whole names, with their marks or totals, where there's room" {
+  (length, columns) = each((1, 80), (15, 80), (25, 80), (38, 80), (70, 120), (150, 200))
+  name = each("n".repeat(length), "名".repeat(length.ceil_div(2)))
+  var tester = Tester(deck_with_names([name], ["{name}1"]), (columns, 24))
+  screen = tester.press("n ")
+  expect screen.has("{name} (vote for 1)") and screen.has("{name}1 [X]")
+  expect tester.press("p").any(line => line.starts_with("{name}1 ["))
+  expect tester.press("r").has("{name}1 1")
+  expect tester.press("m1").has("{name}1 1 1 ok")
+}
+
+test "a name that's too long for the screen never hides a mark, a total or a WRONG" {
+  var tester = Tester(deck_with_names([], ["n".repeat(200)]), (each(60, 80, 120), 24))
+  expect tester.press("n ").any(line => line.ends_with("n… [X]"))
+  expect tester.press("r").any(line => line.ends_with("n… 1"))
+  expect tester.press("m7").any(line => line.ends_with("n… 1 7 WRONG"))
+}
+
+test "no two suspected swaps read the same, whichever candidates share a name" {
+  var deck = complete_tester().app.deck.value
+  positions = deck.positions()
+  shared_from = each(0..4)
+  for at in positions {
+    if at.contest >= shared_from { deck.rename_candidate(at, "Choice {at.candidate}") }
+  }
+
+  var tester = Tester(deck, (120, 24))
+  remarks = positions[1..].map(other => {
+    screen = tester.press("mn{tester.printout(:swapped(positions[0], other))}")
+    copy screen[5].cut_text("WRONG: swap with ").1 else panic("no swap is suspected")
+  })
+
+  expect Set.of(remarks).size == remarks.size
+}
