@@ -27,6 +27,7 @@
 - A new contest is on every style, and a new style has every contest. A style can't be deleted while a ballot has it, or if it's the only one.
 - A contest's limit can't be raised above its number of candidates, but stays as it is when one is deleted.
 - A typed name can't be blank, or the same apart from case as another contest's, another style's or a rival candidate's.
+- A column of names widens to fit the longest, but leaves room for the marks or totals beside it. A name that still doesn't fit is cut, with an ellipsis.
 - Undo goes back as far as the start of the run.
 - The file is made at the first change, and saved within about half a second of each, and at the end. A file that isn't a valid deck is refused and left alone.
 - If a save fails, or finds that another program has changed the file, the screen says "Not saved".

@@ -8,7 +8,6 @@ import ../report
 import ./look
 import ./rows { Row, rows_of, rows_per_page, window }
 
-const name_width = 28
 const cell_width = 5
 const header_rows = 2
 
@@ -36,6 +35,8 @@ fn draw(
   cursor: Cursor,
 ) {
   rows = rows_of(deck)
+  name_width =
+    1 + look.column_width(rows.map(row => row_name(deck, row).0), frame.columns, at_least: 27)
   selected = deck.positions().get(cursor.row)
   selected_row = rows.find_where(row => row is :candidate(position) and selected == position)
   (top, bottom) = window(rows.size, frame.rows - header_rows, selected_row else 0)

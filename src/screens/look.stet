@@ -1,4 +1,5 @@
 // The styles and wording that the screens share.
+import unicode
 import extra/tui { Style }
 import ../deck { Contest, Deck, Position }
 
@@ -18,8 +19,28 @@ pub fn full_name(deck: Deck, position: Position) -> Text {
   "{deck.candidate_name(position)} ({deck.contests[position.contest].name})"
 }
 
+// The candidate's name, with their contest's if that's needed to tell who's meant.
+pub fn unambiguous_name(deck: Deck, position: Position) -> Text {
+  name = deck.candidate_name(position)
+  namesakes = deck.positions().count(other => deck.candidate_name(other) == name)
+  if namesakes > 1 { full_name(deck, position) } else { name }
+}
+
+// The columns that a long name has to leave for the marks or the totals beside it.
+const room_beside_names = 27
+
+// Returns a width for a column of these names that cuts none, if the screen has room.
+pub fn column_width(names: [Text], columns: Int, at_least: Int) -> Int {
+  longest = names.map(name => unicode.display_width(name)).max() else 0
+  max(min(longest, columns - room_beside_names), at_least)
+}
+
 // The columns of the pages that list candidates beside numbers.
-pub const name_width = 24
+pub fn name_width(deck: Deck, columns: Int) -> Int {
+  names = deck.positions().map(position => copy deck.candidate_name(position))
+  column_width(names, columns, at_least: 24)
+}
+
 pub const number_width = 9
 
 pub fn number_column(number: Int) -> Text { "{number}".pad_start(number_width) }

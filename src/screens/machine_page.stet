@@ -28,14 +28,16 @@ pub fn show(edit app: App) {
     )
   }
 
-  headings = "Expected".pad_start(look.number_width) + "Machine".pad_start(look.number_width)
-  ui.label(" ".repeat(2 + look.name_width) + headings, style: look.muted)
-  ui.with_size((_, height) => {
+  ui.with_size((columns, height) => {
+    name_width = look.name_width(app.deck.value, columns)
+    headings = "Expected".pad_start(look.number_width) + "Machine".pad_start(look.number_width)
+    ui.label(" ".repeat(2 + name_width) + headings, style: look.muted)
+
     rows = rows_of(app.deck.value)
     selected = app.report.value[app.sheet.selected].position
     selected_row = rows.find(:candidate(selected)) else panic("each candidate has a row")
-    (top, bottom) = window(rows.size, height, selected_row)
-    for row in rows[top..bottom] { show_row(app, row) }
+    (top, bottom) = window(rows.size, height - 1, selected_row)
+    for row in rows[top..bottom] { show_row(app, row, name_width) }
   })
 
   handle_keys(edit app, line_count)
@@ -99,19 +101,19 @@ spec fn is_printout(app: App, fed: Deck, mistake: Mistake) -> Bool {
   }
 }
 
-fn show_row(app: App, row: Row) {
+fn show_row(app: App, row: Row, name_width: Int) {
   match row {
     :contest(index) => ui.label(app.deck.contests[index].name, style: look.heading)
     :candidate(position) => {
       index = app.report.value.find_where(line => line.position == position)
-      show_total(app, index else panic("each candidate has a line in the report"))
+      show_total(app, index else panic("each candidate has a line in the report"), name_width)
     }
   }
 }
 
-fn show_total(app: App, index: Size) {
+fn show_total(app: App, index: Size, name_width: Int) {
   line = app.report.value[index]
-  name = unicode.fit(app.deck.value.candidate_name(line.position), look.name_width)
+  name = unicode.fit(app.deck.value.candidate_name(line.position), name_width)
   typed = if app.sheet.totals[index] is some(total) { "{total}" } else { "_" }
   (remark, remark_style) = remark_for(app, index)
   ui.styled_text(
@@ -138,7 +140,7 @@ fn remark_for(app: App, index: Size) -> (Text, Style) {
   suspect =
     comparison.suspect(app.report.value, app.sheet.totals, index) else return ("WRONG", look.bad)
   guess = match suspect {
-    :swapped_with(other) => "swap with {app.deck.value.candidate_name(other)}"
+    :swapped_with(other) => "swap with {look.unambiguous_name(app.deck.value, other)}"
     :ignored => "ignored"
     :double_counted => "double-counted"
   }
