@@ -509,3 +509,21 @@ test "no two suspected swaps read the same, whichever candidates share a name" {
 
   expect Set.of(remarks).size == remarks.size
 }
+
+// The sample, with this many more contests that no style has.
+fn with_unmarkable_contests(count: Size) -> Deck {
+  var deck = Deck.sample()
+  for index in 0..count {
+    contest = deck.contests.size
+    deck.add_contest("Measure {index + 1}")
+    deck.add_candidate(contest, "Yes")
+    for style in 0..deck.styles.size { deck.toggle_contest(style, contest) }
+  }
+
+  deck
+}
+
+test "the proposed ballots are shown even if many contests are on no style" {
+  screen = Tester(with_unmarkable_contests(25)).press("p")
+  expect screen.any(line => line.starts_with("Ada Alder ["))
+}
