@@ -527,3 +527,10 @@ test "the proposed ballots are shown even if many contests are on no style" {
   screen = Tester(with_unmarkable_contests(25)).press("p")
   expect screen.any(line => line.starts_with("Ada Alder ["))
 }
+
+test "however many contests are on no style, the proposal says so and shows its ballots" {
+  count = each(1..30)
+  screen = Tester(with_unmarkable_contests(count)).press("p")
+  expect screen[2].starts_with("No ballot can test Measure 1 ")
+  expect screen.any(line => line.starts_with("Kit Kapok "))
+}
