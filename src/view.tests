@@ -526,6 +526,8 @@ fn with_unmarkable_contests(count: Size) -> Deck {
 test "the proposed ballots are shown even if many contests are on no style" {
   screen = Tester(with_unmarkable_contests(25)).press("p")
   expect screen.any(line => line.starts_with("Ada Alder ["))
+  expect screen[2]
+    == "No ballot can test Measure 1 until a style has it. The same goes for 24 more."
 }
 
 test "however many contests are on no style, the proposal says so and shows its ballots" {

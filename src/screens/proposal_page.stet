@@ -11,8 +11,11 @@ pub fn show(edit app: App) {
     return ui.label("No more ballots are needed.", style: look.good)
   }
 
-  for name in unmarkable_contests(app.deck.value) {
-    ui.label("No ballot can test {name} until a style has it.", style: look.warning)
+  // These share one line, so that they can't crowd out the table.
+  unmarkable = unmarkable_contests(app.deck.value)
+  if unmarkable.first() is some(name) {
+    others = if unmarkable.size > 1 { " The same goes for {unmarkable.size - 1} more." } else { "" }
+    ui.label("No ballot can test {name} until a style has it.{others}", style: look.warning)
   }
 
   if ballots.is_empty() { return }
