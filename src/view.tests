@@ -209,11 +209,25 @@ fn name_of(deck: Deck, position: Position) -> Text {
   "{contest.candidates[position.candidate]} ({contest.name})"
 }
 
+fn expect_exact_page(deck: Deck) {
+  listed = Tester(deck, (320, 40)).press("s")[2..38].filter(line => not line.is_empty())
+  expected = expected_blind_spots(deck).keys().sorted()
+  if expected.is_empty() {
+    expect listed == [
+      "This deck has no blind spots.",
+      "Any one swapped, ignored or double-counted position would change the totals.",
+    ]
+  } else {
+    expect listed[1..].sorted() == expected
+  }
+}
+
 test "the page lists just what a wrongly set up machine gets away with" (ballots: List<Drawn>) {
-  deck = with_drawn_ballots(Deck.sample(), ballots)
-  var tester = Tester(deck, (320, 40))
-  listed = tester.press("s")[3..38].filter(line => not line.is_empty())
-  expect listed.sorted() == expected_blind_spots(deck).keys().sorted()
+  expect_exact_page(with_drawn_ballots(Deck.sample(), ballots))
+}
+
+test "the page lists nothing if no wrongly set up machine passes" {
+  expect_exact_page(complete_tester().app.deck.value)
 }
 
 test "scrolling reaches every name in a swap that's taller than the screen, and the last spot" {
