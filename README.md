@@ -54,7 +54,7 @@ These hold for an election and a deck of any size. They say nothing about a call
 **Saving**
 - The program touches files only to open and save the deck, and opening one only reads.
 - A save replaces the file only if it finds there what this program last read or wrote, or no file. Keeping track of what that was is only tested.
-- A run that has saved anything ends by finding its deck in the file or saving it there, or else it prints something and main returns 1. That what's printed is the deck is only tested.
+- A run that has saved anything ends by finding that the file still opens as its deck, or by saving it there, or else it prints something and main returns 1. That what's printed is the deck is only tested.
 
 ## What's checked as it runs
 - A file is refused if a ballot doesn't have the shape of the election, or has a mark outside its style. Each ballot that's added to the deck is checked for the same.

@@ -30,6 +30,7 @@ pub fn open(path: Path) -> (DeckFile, Deck) {
 // another copy is still saving there.
 pub fn DeckFile.save(edit self, deck: Deck) {
   claim never uses files except [io.update]
+  claim if succeeds or (old self).is_written() { @is_written() }
 
   path = @path
   io.update(path, wait: turn_wait, current => {

@@ -48,8 +48,9 @@ fn State.save_changes(edit self) {
 // of the tester's work is about to go.
 fn State.save_at_end(edit self, path: Path) {
   claim if succeeds and (old @file).is_written() {
-    any deck_file.open(_) returned opened { opened.1 == @app.deck.value }
-      or any deck_file.DeckFile.save(_, deck) returned _ { deck == @app.deck.value }
+    any deck_file.open(name) returned opened {
+      identical(name, path) and opened.1 == @app.deck.value
+    } or any deck_file.DeckFile.save(_, deck) returned _ { deck == @app.deck.value }
   }
 
   if @file.is_written() and @saved == @app.deck {
