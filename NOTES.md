@@ -1,9 +1,12 @@
 # Notes
 
 ## Open questions
+- What does a swap between two contests exchange? It's taken to exchange the two candidates' valid votes, which fits the spec's rule on equal totals. A machine might instead read each mark in the other's place, and only then check for too many marks. That one can get a PASS. Take vote-for-2 contests A B C and D E, whose proposal is ABC+DE, AB+DE, BC+DE twice, and E. B has 3 votes and D has 4, but they're marked on the same ballots, so crossing their marks changes nothing. Covering it would take a new kind of blind spot, and longer proposals.
 - Does "two candidates with equal expected totals" mean two in the same contest? The spec says "always", so candidates of different contests are flagged too. This makes proposals longer, since every candidate in the election needs a total of their own.
-- Should a mistake that affects only one ballot style be listed? It isn't: a mistake is taken to affect its position on every style.
+- Should a mistake that affects only one ballot style be listed? It isn't: a mistake is taken to affect its position on every style. So the sample's proposal never validly marks Ada Alder on a Town or a Farm ballot, and a machine that ignored her only there would pass. Covering it would take a vote for each candidate on each of their styles.
 - Which of the machine's totals are typed in? Only the candidates'. Machines differ in how they report blank contests and too many marks, so those counts are shown but not compared.
+- Should typed totals outlast the deletion of an empty contest above some candidates? They're cleared with no notice, though the candidates are the same. They could be kept to compare, but couldn't give a PASS, since the deck has changed.
+- Should `t` keep marks while it steps through the styles? Each step erases for good, short of undo. So going from Port to Town, by way of Farm, loses the Council marks that both have, and the notice is gone at the second key.
 - Should the program watch its file as it runs? It notices another program's change only when it next has something to save, and at the end. So if the terminal is closed or the program is killed before then, the tester isn't told.
 
 ## Rules that must always hold

@@ -37,7 +37,7 @@ These hold for an election and a deck of any size. They say nothing about a call
 
 **Blind spots and the proposal**
 - Two candidates are flagged as an undetectable swap exactly when their totals are equal. A candidate is flagged as ignored and as double-counted exactly when their total is 0.
-- Each mistake in the table above is flagged exactly when a machine with that mistake would still print the expected totals. The machine is the model in src/mistakes.stet. It has one mistake at a time, the same on every style, and a wrong position only misdirects valid votes.
+- Each mistake in the table above is flagged exactly when a machine with that mistake would still print the expected totals. The machine is the model in src/mistakes.stet. It has one mistake at a time, the same on every style, and a wrong position only misdirects valid votes. A machine that crosses the marks of two contests before it checks for too many, or is wrong on just one style, may still pass (see the open questions in NOTES.md).
 - Working out a proposal never goes on forever. With its ballots added, the deck exposes every such mistake that any ballots could, which is each one that involves a contest that some style has.
 - Accepting the proposal adds just those ballots, and none of those mistakes is still flagged. If every contest is on some style, no blind spot is left.
 
@@ -68,4 +68,5 @@ These hold for an election and a deck of any size. They say nothing about a call
 - The keys, including which line a typed total lands on, the counts in a verdict, the guess at what caused a wrong total, and undo.
 - That marks stay with their candidates, and ballots with their styles, through generated edits to the election.
 - That changes are saved and read back, with a failing disk, a kill, a power cut after a save, another program overwriting or deleting the file, and two copies of the program at once.
+- That long names are shown whole where there's room.
 - An election of 300 candidates, through the built program.
