@@ -148,7 +148,7 @@ pub fn App.type_digit(edit self, digit: u8) {
 
 pub fn App.erase_digit(edit self) {
   @sheet.erase_digit()
-  if @sheet.is_blank() { @fed = none }
+  if @sheet.totals.all(total => total is none) { @fed = none }
 }
 
 pub fn App.start_next_machine(edit self) {

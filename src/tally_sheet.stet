@@ -13,7 +13,9 @@ pub type TallySheet {
       and every line, total in @totals { line == old @selected or total == (old @totals)[line] }
   }
 
-pub fn TallySheet.is_blank(self) -> Bool { @totals.all(total => total is none) }
+pub spec fn TallySheet.is_blank(self) -> Bool {
+  every total in @totals { total is none }
+}
 
 pub fn TallySheet.new(line_count: Size) -> TallySheet {
   claim result.totals.size == line_count and result.is_blank()
