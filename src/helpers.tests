@@ -1,6 +1,6 @@
 // Short ways for tests to write positions and ballots.
 import random
-import ./deck { Deck, Position }
+import ./deck { Contest, Deck, Position }
 import ./report
 
 pub const town = 0
@@ -13,10 +13,10 @@ pub fn position_of(deck: Deck, initial: Char) -> Position {
   found else panic("no candidate's name starts with {initial}")
 }
 
-// The sample election with these ballots, each given as its style and the initials that it marks.
-pub fn sample_with(ballots: [(Int, Str)]) -> Deck {
-  var deck = Deck.sample()
-  for index, (style, initials) in ballots {
+// Adds these ballots, each given as its style and the initials that it marks.
+pub fn with_ballots(take deck: Deck, ballots: [(Int, Str)]) -> Deck {
+  for (style, initials) in ballots {
+    index = deck.ballots.size
     deck.add_ballot(deck.blank_ballot(style))
     for initial in initials.chars {
       if not deck.toggle_mark(index, position_of(deck, initial)) { panic("it's not in the style") }
@@ -24,6 +24,33 @@ pub fn sample_with(ballots: [(Int, Str)]) -> Deck {
   }
 
   deck
+}
+
+pub fn sample_with(ballots: [(Int, Str)]) -> Deck { with_ballots(Deck.sample(), ballots) }
+
+// An election of these contests, with one style.
+pub fn election_of(contests: [Contest]) -> Deck {
+  var deck = drawn_election([])
+  for style in [farm, port] { deck.remove_style(style) }
+  for index, contest in contests {
+    deck.add_contest(contest.name)
+    deck.set_vote_for(index, contest.vote_for)
+    for name in contest.candidates { deck.add_candidate(index, name) }
+  }
+
+  deck
+}
+
+pub fn sheriff_and_council() -> Deck {
+  election_of([
+    Contest { name: "Sheriff", candidates: ["Ann"] },
+    Contest { name: "Council", vote_for: 2, candidates: ["Bo", "Cy", "Di"] },
+  ])
+}
+
+// Ann and Bo have different totals, but they're marked on the very same ballots.
+pub fn deck_x() -> Deck {
+  with_ballots(sheriff_and_council(), ["ABC", "ABCD", "CD", "CD", "CD"].map(marks => (town, marks)))
 }
 
 // The initials that each ballot marks.

@@ -2,7 +2,8 @@
 import extra/tui
 import ./deck { Contest, Deck, Name, Position }
 import ./helpers {
-  Drawn, with_drawn_ballots, marked_initials, port, position_of, sample_with, town, with_one_tie,
+  Drawn, deck_x, with_drawn_ballots, marked_initials, port, position_of, sample_with, town,
+  with_one_tie,
 }
 import ./machine
 
@@ -298,6 +299,13 @@ test "one blind spot stops a pass" {
   var tester = Tester(with_one_tie(complete_tester().app.deck.value))
   screen = tester.press("m{tester.printout(:correct)}")
   expect screen[2] == "Every total matches, but the deck has 1 blind spot. Press s."
+}
+
+test "a machine that reads Ann's and Bo's marks in each other's place isn't passed" {
+  var tester = Tester(deck_x())
+  screen = tester.press("m2\r1\r4\r3\r")
+  expect screen[2] == "Every total matches, but the deck has 1 blind spot. Press s."
+  expect tester.press("s")[3..5] == ["Crossed marks Ann (Sheriff) and Bo (Council)", ""]
 }
 
 // The proposal for this deck is one ballot with too many marks, which changes no expected total.
