@@ -41,24 +41,26 @@ pub fn find(deck: Deck) -> List<BlindSpot> {
 
   spots = swaps(lines) + unvoted_positions(lines) + untested_limits(deck)
   prove every mistake: Mistake {
-    if is_possible(deck, mistake) {
-      flags(spots, mistake) != exposes(deck, deck.ballots, mistake)
-    }
+    if is_possible(deck, mistake) { flags(spots, mistake) == must_flag(deck, mistake) }
   } by {
     mistakes.tested_is_exposed(deck, deck.ballots, mistake)
-    prove flags(spots, mistake) != is_tested(deck, deck.ballots, mistake) by { cases mistake }
+    cases mistake
   }
 
   spots
 }
 
 // A mistake is flagged exactly when a machine that has it would still print the expected totals.
+// Two candidates with equal totals are flagged whatever their crossed marks would do.
 pub spec fn flags_all_hidden(spots: [BlindSpot], deck: Deck) -> Bool {
   every mistake: Mistake {
-    if is_possible(deck, mistake) {
-      flags(spots, mistake) != exposes(deck, deck.ballots, mistake)
-    }
+    if is_possible(deck, mistake) { flags(spots, mistake) == must_flag(deck, mistake) }
   }
+}
+
+pub spec fn must_flag(deck: Deck, mistake: Mistake) -> Bool {
+  not exposes(deck, deck.ballots, mistake)
+    or mistake is :crossed(a, b) and not exposes(deck, deck.ballots, :swapped(a, b))
 }
 
 // Whether the blind spot stands for some mistake that a machine could have.
@@ -96,7 +98,7 @@ pub proof fn each_is_a_hidden_mistake(spots: [BlindSpot], deck: Deck) {
 
 pub spec fn flags(spots: [BlindSpot], mistake: Mistake) -> Bool {
   match mistake {
-    :swapped(a, b) => flags_swap(spots, a, b)
+    :swapped(a, b) | :crossed(a, b) => flags_swap(spots, a, b)
     :ignoring(at) => spots.has(:ignored(at))
     :doubling(at) => spots.has(:double_counted(at))
     :allowing_more(contest) => spots.has(:limit_too_high(contest))

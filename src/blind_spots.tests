@@ -1,6 +1,6 @@
 import ./helpers {
-  Drawn, DrawnContest, drawn_election, farm, port, position_of, sample_with, town, wide_deck,
-  with_drawn_ballots,
+  Drawn, DrawnContest, drawn_election, farm, port, position_of, sample_with, short_deck, town,
+  wide_deck, with_drawn_ballots,
 }
 import ./machine { Setup }
 
@@ -25,7 +25,7 @@ fn flagged_setups(deck: Deck) -> List<Setup> {
 fn expect_exact_flags(deck: Deck) {
   expect report.expected_report(deck).map(line => Int(line.total)) == machine.count(deck, :correct)
   flagged = flagged_setups(deck)
-  unnoticed = machine.unnoticed_mistakes(deck)
+  unnoticed = machine.mistakes_to_list(deck)
   expect Set.of(flagged) == Set.of(unnoticed) and flagged.size == unnoticed.size
 }
 
@@ -41,9 +41,15 @@ test "the flags are exact with many contests and styles" {
   expect_exact_flags(wide_deck(each(0..30)))
 }
 
+test "the flags are exact in short decks, where crossed marks often go unnoticed" {
+  expect_exact_flags(short_deck(each(0..1000)))
+}
+
 test "an empty deck reveals nothing" {
   deck = Deck.sample()
-  expect Set.of(flagged_setups(deck)) == Set.of(machine.mistakes(deck))
+  expect machine.unnoticed_mistakes(deck) == machine.mistakes(deck)
+  expect Set.of(flagged_setups(deck))
+    == Set.of(machine.mistakes(deck).filter(setup => setup is not :crossed(_, _)))
 }
 
 test "equal totals are flagged within a contest and across contests" {

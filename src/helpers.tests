@@ -132,3 +132,20 @@ pub fn wide_deck(seed: Int) -> Deck {
 
   deck
 }
+
+// A few densely marked ballots, of two to four small contests.
+pub fn short_deck(seed: Int) -> Deck {
+  var rng = random.new(seed)
+  contests = List.filled_by(2 + rng.below(3), _ => DrawnContest {
+    candidates: 1 + rng.below(3),
+    vote_for: rng.below(2),
+    styles: if rng.below(2) == 0 { 7 } else { u8(rng.below(8)) },
+  })
+
+  ballots = List.filled_by(1 + rng.below(8), _ => Drawn {
+    style: u8(rng.below(3)),
+    marks: u16(rng.below(1 << 16) | rng.below(1 << 16)),
+  })
+
+  with_drawn_ballots(drawn_election(contests), ballots)
+}

@@ -5,6 +5,7 @@ import ./deck { Deck, Position }
 pub type Setup =
   | correct
   | swapped(Position, Position)
+  | crossed(Position, Position)
   | ignoring(Position)
   | doubling(Position)
   | allowing(contest: Size, marks: Int)
@@ -15,8 +16,9 @@ pub fn count(deck: Deck, setup: Setup) -> List<Int> {
   for ballot in deck.ballots {
     for contest, marks in ballot.marks {
       var marked = List<Position>(), limit: Int = deck.contests[contest].vote_for
-      for candidate, is_marked in marks {
-        if is_marked { marked.push(Position { contest, candidate }) }
+      for candidate in 0..marks.size {
+        position = Position { contest, candidate }
+        if ballot.value.is_marked(place_read_for(position, setup)) { marked.push(position) }
       }
 
       if setup is :allowing(wrong, allowed) and wrong == contest { limit = allowed }
@@ -28,6 +30,14 @@ pub fn count(deck: Deck, setup: Setup) -> List<Int> {
   }
 
   counters.values()
+}
+
+fn place_read_for(position: Position, setup: Setup) -> Position {
+  match setup {
+    :crossed(a, b) if position == a => b
+    :crossed(a, b) if position == b => a
+    else => position
+  }
 }
 
 fn counters_for(position: Position, setup: Setup) -> List<Position> {
@@ -46,7 +56,10 @@ pub fn mistakes(deck: Deck) -> List<Setup> {
   var setups = List<Setup>()
   for index, position in positions {
     setups.extend([:ignoring(position), :doubling(position)])
-    for other in positions[..index] { setups.push(:swapped(other, position)) }
+    for other in positions[..index] {
+      setups.push(:swapped(other, position))
+      if other.contest != position.contest { setups.push(:crossed(other, position)) }
+    }
   }
 
   for index, contest in deck.contests {
@@ -62,4 +75,10 @@ pub fn mistakes(deck: Deck) -> List<Setup> {
 pub fn unnoticed_mistakes(deck: Deck) -> List<Setup> {
   right = count(deck, :correct)
   mistakes(deck).filter(setup => count(deck, setup) == right)
+}
+
+// The same, without the crossed marks of two candidates who are already there as a swap.
+pub fn mistakes_to_list(deck: Deck) -> List<Setup> {
+  unnoticed = unnoticed_mistakes(deck)
+  unnoticed.filter(setup => not (setup is :crossed(a, b) and unnoticed.has(:swapped(a, b))))
 }

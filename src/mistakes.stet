@@ -4,16 +4,21 @@ import ./deck { Ballot, Deck, Position, fits }
 import ./report { limit_of, valid_votes, votes_within }
 
 pub type Mistake =
+  // The two positions' valid votes are exchanged.
   | swapped(Position, Position)
+  // Their marks are exchanged, before each contest is checked for too many.
+  | crossed(Position, Position)
   | ignoring(Position)
   | doubling(Position)
   | allowing_more(contest: Size)
   | allowing_fewer(contest: Size)
 
 // A wrong limit is only a mistake if some way of marking the contest would be miscounted by it.
+// Crossed marks are in different contests, and are named in the order of the ballot paper.
 pub spec fn is_possible(deck: Deck, mistake: Mistake) -> Bool {
   match mistake {
     :swapped(a, b) => deck.has_position(a) and deck.has_position(b) and a != b
+    :crossed(a, b) => deck.has_position(a) and deck.has_position(b) and a.contest < b.contest
     :ignoring(at) | :doubling(at) => deck.has_position(at)
     :allowing_more(index) =>
       deck.contests.get(index) is some(contest) and contest.vote_for < contest.candidates.size
@@ -27,6 +32,8 @@ pub spec fn printed(deck: Deck, ballots: [Frozen<Ballot>], mistake: Mistake, at:
   match mistake {
     :swapped(a, b) if at == a => valid_votes(deck, ballots, b)
     :swapped(a, b) if at == b => valid_votes(deck, ballots, a)
+    :crossed(a, b) if at.contest == a.contest => misread_votes(deck, ballots, a, b, at)
+    :crossed(a, b) if at.contest == b.contest => misread_votes(deck, ballots, b, a, at)
     :ignoring(wrong) if at == wrong => 0
     :doubling(wrong) if at == wrong => 2 * valid_votes(deck, ballots, at)
     :allowing_more(contest) if at.contest == contest =>
@@ -35,6 +42,32 @@ pub spec fn printed(deck: Deck, ballots: [Frozen<Ballot>], mistake: Mistake, at:
       votes_within(ballots, at, limit_of(deck, contest) - 1)
     else => valid_votes(deck, ballots, at)
   }
+}
+
+// The votes for `at`, which is in the contest of `place`, if the machine finds the mark of `source`
+// in that place. It does so on every ballot, whatever its style.
+pub spec fn misread_votes(
+  deck: Deck,
+  ballots: [Frozen<Ballot>],
+  place: Position,
+  source: Position,
+  at: Position,
+) -> Int {
+  ballots.count(ballot => {
+    marks = misread_marks(ballot.value, place, source)
+    marks.get(at.candidate) == true and marks.count(mark => mark) <= limit_of(deck, place.contest)
+  })
+}
+
+pub spec fn misread_marks(ballot: Ballot, place: Position, source: Position) -> [Bool] {
+  marks = ballot.marks.get(place.contest) else return []
+  if place.candidate >= marks.size { return marks }
+
+  marks.with_item_at(place.candidate, has_mark(ballot, source))
+}
+
+pub spec fn has_mark(ballot: Ballot, at: Position) -> Bool {
+  ballot.marks.get(at.contest)?.get(at.candidate) == true
 }
 
 // Whether the machine prints some wrong total for these ballots.
@@ -55,7 +88,7 @@ pub spec fn is_on_paper(deck: Deck, contest: Int) -> Bool {
 // Whether the mistake involves a contest that some style has.
 pub spec fn is_within_reach(deck: Deck, mistake: Mistake) -> Bool {
   match mistake {
-    :swapped(a, b) => is_on_paper(deck, a.contest) or is_on_paper(deck, b.contest)
+    :swapped(a, b) | :crossed(a, b) => is_on_paper(deck, a.contest) or is_on_paper(deck, b.contest)
     :ignoring(at) | :doubling(at) => is_on_paper(deck, at.contest)
     :allowing_more(contest) | :allowing_fewer(contest) => is_on_paper(deck, contest)
   }
@@ -70,10 +103,12 @@ pub proof fn out_of_reach(deck: Deck, ballots: [Frozen<Ballot>], mistake: Mistak
   tested_is_exposed(deck, ballots, mistake)
 }
 
-// The test that the program makes in place of running a machine with each mistake.
+// The test that the program makes in place of running a machine with each mistake. There's no such
+// shortcut for crossed marks.
 pub spec fn is_tested(deck: Deck, ballots: [Frozen<Ballot>], mistake: Mistake) -> Bool {
   match mistake {
     :swapped(a, b) => valid_votes(deck, ballots, a) != valid_votes(deck, ballots, b)
+    :crossed(_, _) => exposes(deck, ballots, mistake)
     :ignoring(at) | :doubling(at) => valid_votes(deck, ballots, at) > 0
     :allowing_more(contest) => has_ballot_with(ballots, contest, limit_of(deck, contest) + 1)
     :allowing_fewer(contest) => has_ballot_with(ballots, contest, limit_of(deck, contest))
@@ -92,7 +127,7 @@ pub proof fn tested_is_exposed(deck: Deck, ballots: [Frozen<Ballot>], mistake: M
   claim exposes(deck, ballots, mistake) == is_tested(deck, ballots, mistake)
 
   match mistake {
-    :swapped(_, _) | :ignoring(_) | :doubling(_) => {}
+    :swapped(_, _) | :crossed(_, _) | :ignoring(_) | :doubling(_) => {}
     :allowing_more(contest) => limit_matters(deck, ballots, contest, limit_of(deck, contest) + 1)
     :allowing_fewer(contest) => limit_matters(deck, ballots, contest, limit_of(deck, contest))
   }

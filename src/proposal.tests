@@ -1,6 +1,6 @@
 import ./helpers {
-  Drawn, DrawnContest, drawn_election, port, sample_with, town, wide_deck, with_drawn_ballots,
-  with_one_tie,
+  Drawn, DrawnContest, drawn_election, port, sample_with, short_deck, town, wide_deck,
+  with_drawn_ballots, with_one_tie,
 }
 import ./machine
 
@@ -18,7 +18,7 @@ test "with the proposed ballots, no wrongly set up machine passes" (ballots: Lis
 fn expect_only_unmarkable_mistakes(deck: Deck) {
   for setup in machine.unnoticed_mistakes(deck) {
     involved: List<Size> = match setup {
-      :swapped(a, b) => [a.contest, b.contest]
+      :swapped(a, b) | :crossed(a, b) => [a.contest, b.contest]
       :ignoring(position) | :doubling(position) => [position.contest]
       :allowing(contest, _) => [contest]
       :correct => []
@@ -39,6 +39,10 @@ test "in any election, only mistakes in contests that no style has are left" (
 
 test "with many contests and styles, only mistakes in contests that no style has are left" {
   expect_only_unmarkable_mistakes(completed(wide_deck(each(0..30))))
+}
+
+test "in short decks, only mistakes in contests that no style has are left" {
+  expect_only_unmarkable_mistakes(completed(short_deck(each(0..1000))))
 }
 
 test "a limit far above the number of candidates needs no test of its own" {

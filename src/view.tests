@@ -187,13 +187,14 @@ test "a deck's only blind spot is listed" {
 fn expected_blind_spots(deck: Deck) -> Set<Text> {
   var totals = Map<Position, Int>()
   for index, total in machine.count(deck, :correct) { totals[deck.positions()[index]] = total }
-  Set.of(machine.unnoticed_mistakes(deck).map(setup => match setup {
+  Set.of(machine.mistakes_to_list(deck).map(setup => match setup {
     :swapped(a, _) => {
       tied = deck.positions().filter(other => totals[other] == totals[a])
       who = if tied.size == 2 { "Both" } else { "All {tied.size}" }
       names = tied.map(position => name_of(deck, position)).join(", ")
       "Undetectable swap {who} have {totals[a].with_noun("vote", "votes")}: {names}"
     }
+    :crossed(a, b) => "Crossed marks {name_of(deck, a)} and {name_of(deck, b)}"
     :ignoring(position) => "Ignored {name_of(deck, position)} has no valid vote"
     :doubling(position) => "Double-counted {name_of(deck, position)} has no valid vote"
     :allowing(index, marks) => {
