@@ -36,35 +36,35 @@ pub fn BitList.both(self, other: BitList) -> BitList {
   BitList { words: List.filled_by(@words.size, at => @words[at] & other.words[at]), size: @size }
 }
 
+pub spec fn BitList.both_before(self, other: BitList, end: Int) -> Int {
+  range_list(0, end).count(index => @has(index) and other.has(index))
+}
+
 // Returns at how many indexes both lists are true.
 pub simd fn BitList.count_both(self, other: BitList) -> Int {
   require other.size == @size
-  claim result == range_list(0, @size).count(index => @has(index) and other.has(index))
+  claim result == @both_before(other, @size)
 
   var count = 0
   for at, word in @words {
-    invariant count == shared_bits(@words, other.words, 64 * at)
+    invariant count == @both_before(other, 64 * at)
 
-    proof count_word(@words, other.words, at, 64)
+    proof count_word(self, other, at, 64)
     proof ones_are_bits(word & other.words[at])
     count += (word & other.words[at]).count_ones()
   }
 
   // The rest of the last word is empty.
   proof range_list_join(0, @size, 64 * @words.size)
-  prove shared_bits(@words, other.words, 64 * @words.size)
-    == shared_bits(@words, other.words, @size)
+  prove @both_before(other, 64 * @words.size) == @both_before(other, @size)
   count
 }
 
-spec fn shared_bits(a: [u64], b: [u64], end: Int) -> Int {
-  range_list(0, end).count(index => bit(a, index) and bit(b, index))
-}
-
 // The first bits of a word add their ones to the count of the words before it.
-proof fn count_word(a: [u64], b: [u64], at: Int, bits: Int) {
-  require 0 <= at < a.size and a.size == b.size and 0 <= bits <= 64
-  claim shared_bits(a, b, 64 * at + bits) == shared_bits(a, b, 64 * at) + ones(a[at] & b[at], bits)
+proof fn count_word(a: BitList, b: BitList, at: Int, bits: Int) {
+  require 0 <= at < a.words.size and a.size == b.size and 0 <= bits <= 64
+  claim a.both_before(b, 64 * at + bits)
+    == a.both_before(b, 64 * at) + ones(a.words[at] & b.words[at], bits)
 
   if bits > 0 { count_word(a, b, at, bits - 1) }
 }

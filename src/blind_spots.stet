@@ -1,4 +1,5 @@
 // The setup mistakes that would leave every total as expected, so that the deck wouldn't show them.
+import ./crossings { Crossings, Pair }
 import ./deck { Deck, Position }
 import ./mistakes { Mistake, exposes, is_possible, is_tested }
 import ./report { Line, expected_total }
@@ -8,6 +9,8 @@ pub data Tie { total: Size, positions: List<Position> }
 
 pub type BlindSpot =
   | swap(Tie)
+  // A pair with equal totals is a swap, and isn't listed again here.
+  | crossed(Pair)
   | ignored(Position)
   | double_counted(Position)
   // The machine allows one mark more in this contest than it should, or one fewer.
@@ -29,6 +32,11 @@ pub fn find(deck: Deck) -> List<BlindSpot> {
     }
   }
 
+  // Any other pair is flagged as crossed marks exactly when that would change no total.
+  claim every pair: Pair {
+    result.has(:crossed(pair)) == crossings.is_hidden(deck, deck.ballots, pair)
+  }
+
   claim flags_all_hidden(result, deck)
   claim every spot in result { is_real(spot, deck) }
 
@@ -39,12 +47,14 @@ pub fn find(deck: Deck) -> List<BlindSpot> {
     }
   }
 
-  spots = swaps(lines) + unvoted_positions(lines) + untested_limits(deck)
+  spots = swaps(lines) + crossed_marks(deck) + unvoted_positions(lines) + untested_limits(deck)
   prove every mistake: Mistake {
-    if is_possible(deck, mistake) { flags(spots, mistake) == must_flag(deck, mistake) }
+    if is_possible(deck, mistake) and mistake is not :crossed(_, _) {
+      flags(spots, mistake) != exposes(deck, deck.ballots, mistake)
+    }
   } by {
     mistakes.tested_is_exposed(deck, deck.ballots, mistake)
-    cases mistake
+    prove flags(spots, mistake) != is_tested(deck, deck.ballots, mistake) by { cases mistake }
   }
 
   spots
@@ -71,6 +81,7 @@ pub spec fn is_real(spot: BlindSpot, deck: Deck) -> Bool {
       and every at in tie.positions {
         deck.has_position(at) and report.valid_votes(deck, deck.ballots, at) == tie.total
       }
+    :crossed(pair) => is_possible(deck, :crossed(pair.first, pair.second))
     :ignored(at) | :double_counted(at) => deck.has_position(at)
     :limit_too_high(contest) => is_possible(deck, :allowing_more(contest))
     :limit_too_low(contest) => is_possible(deck, :allowing_fewer(contest))
@@ -87,6 +98,7 @@ pub proof fn each_is_a_hidden_mistake(spots: [BlindSpot], deck: Deck) {
   spot = spots.first() else return
   mistake: Mistake = match spot {
     :swap(tie) => :swapped(tie.positions[0], tie.positions[1])
+    :crossed(pair) => :crossed(pair.first, pair.second)
     :ignored(at) => :ignoring(at)
     :double_counted(at) => :doubling(at)
     :limit_too_high(contest) => :allowing_more(contest)
@@ -98,7 +110,8 @@ pub proof fn each_is_a_hidden_mistake(spots: [BlindSpot], deck: Deck) {
 
 pub spec fn flags(spots: [BlindSpot], mistake: Mistake) -> Bool {
   match mistake {
-    :swapped(a, b) | :crossed(a, b) => flags_swap(spots, a, b)
+    :swapped(a, b) => flags_swap(spots, a, b)
+    :crossed(a, b) => flags_swap(spots, a, b) or spots.has(:crossed(Pair { first: a, second: b }))
     :ignoring(at) => spots.has(:ignored(at))
     :doubling(at) => spots.has(:double_counted(at))
     :allowing_more(contest) => spots.has(:limit_too_high(contest))
@@ -147,6 +160,15 @@ fn swaps(lines: [Line]) -> List<BlindSpot> {
   }
 
   spots
+}
+
+fn crossed_marks(deck: Deck) -> List<BlindSpot> {
+  claim every spot in result { spot is :crossed(_) }
+  claim every pair: Pair {
+    result.has(:crossed(pair)) == crossings.is_hidden(deck, deck.ballots, pair)
+  }
+
+  Crossings.new(deck).hidden().map(pair => BlindSpot.crossed(pair))
 }
 
 // A total of 0 stays 0 whether its votes are dropped or doubled.

@@ -1,6 +1,7 @@
+import ./deck { Contest }
 import ./helpers {
-  Drawn, DrawnContest, drawn_election, farm, port, position_of, sample_with, short_deck, town,
-  wide_deck, with_drawn_ballots,
+  deck_x, election_of, with_ballots, with_sheriff_ballots, Drawn, DrawnContest, drawn_election,
+  farm, port, position_of, sample_with, short_deck, town, wide_deck, with_drawn_ballots,
 }
 import ./machine { Setup }
 
@@ -12,6 +13,7 @@ fn flagged_setups(deck: Deck) -> List<Setup> {
       :swap(tie) => for index, position in tie.positions {
         for other in tie.positions[..index] { setups.push(:swapped(other, position)) }
       }
+      :crossed(pair) => setups.push(:crossed(pair.first, pair.second))
       :ignored(position) => setups.push(:ignoring(position))
       :double_counted(position) => setups.push(:doubling(position))
       :limit_too_high(at) => setups.push(:allowing(at, deck.contests[at].vote_for + 1))
@@ -27,6 +29,12 @@ fn expect_exact_flags(deck: Deck) {
   flagged = flagged_setups(deck)
   unnoticed = machine.mistakes_to_list(deck)
   expect Set.of(flagged) == Set.of(unnoticed) and flagged.size == unnoticed.size
+  pairs = flagged.filter_map(setup => {
+    :crossed(a, b) = setup else return none
+    (a.contest, a.candidate, b.contest, b.candidate)
+  })
+
+  expect pairs.is_sorted()
 }
 
 test "a mistake is flagged exactly when a machine that has it would pass" (ballots: List<Drawn>) {
@@ -66,4 +74,38 @@ test "a candidate who is marked only among too many could still be ignored" {
 
 test "two marks too many don't reveal a limit that's one too high" {
   expect find(sample_with([(town, "ABC")])).has(:limit_too_high(0))
+}
+
+fn crossed(deck: Deck, first: Char, second: Char) -> BlindSpot {
+  :crossed(Pair { first: position_of(deck, first), second: position_of(deck, second) })
+}
+
+test "two candidates who are marked on the same ballots could be crossed" {
+  deck = deck_x()
+  expect machine.count(deck, :correct) == [2, 1, 4, 3] and find(deck) == [crossed(deck, 'A', 'B')]
+}
+
+test "a crossed mark counts even outside the ballot's style" {
+  deck = with_sheriff_ballots(3)
+  expect machine.count(deck, :correct) == [5, 1, 4, 3]
+  expect machine.count(deck, :crossed(position_of(deck, 'A'), position_of(deck, 'B')))
+    == [2, 4, 4, 3]
+  expect find(deck) == [crossed(deck, 'A', 'C')]
+  expect find(with_sheriff_ballots(4)).is_empty()
+}
+
+test "what crossed marks change on some ballots can cancel out on others" {
+  election = election_of([
+    Contest { name: "Sheriff", candidates: ["Ann"] },
+    Contest { name: "Mayor", candidates: ["Bo", "Cy"] },
+  ])
+  deck = with_ballots(election, ["BC", "AB", "AB", "AC"].map(marks => (town, marks)))
+  expect machine.count(deck, :correct) == [3, 2, 1] and find(deck) == [crossed(deck, 'A', 'B')]
+}
+
+test "the flags are exact in a deck of several words of ballots" {
+  var deck = short_deck(each(0..40))
+  once = copy deck.ballots
+  while deck.ballots.size <= 128 { deck.add_ballots(once) }
+  expect_exact_flags(deck)
 }

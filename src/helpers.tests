@@ -149,3 +149,11 @@ pub fn short_deck(seed: Int) -> Deck {
 
   with_drawn_ballots(drawn_election(contests), ballots)
 }
+
+// Deck X, with this many ballots for Ann on a second style that has only Sheriff.
+pub fn with_sheriff_ballots(count: Size) -> Deck {
+  var deck = deck_x()
+  deck.add_style("Sheriff only")
+  deck.toggle_contest(1, 1)
+  with_ballots(deck, List.filled(count, (1, "A")))
+}

@@ -44,6 +44,12 @@ fn describe(deck: Deck, spot: BlindSpot) -> (Str, Text) {
       and every position in tie.positions { result.1.contains(look.full_name(deck, position)) }
   }
 
+  claim if spot is :crossed(pair) {
+    result.0 == "Crossed marks"
+      and result.1.starts_with(look.full_name(deck, pair.first))
+      and result.1.ends_with(look.full_name(deck, pair.second))
+  }
+
   claim if spot is :ignored(position) | :double_counted(position) {
     result.1.contains(look.full_name(deck, position))
   }
@@ -54,6 +60,10 @@ fn describe(deck: Deck, spot: BlindSpot) -> (Str, Text) {
       who = if tie.positions.size == 2 { "Both" } else { "All {tie.positions.size}" }
       ("Undetectable swap", "{who} have {tie.total.with_noun("vote", "votes")}: {names}")
     }
+    :crossed(pair) => (
+      "Crossed marks",
+      "{look.full_name(deck, pair.first)} and {look.full_name(deck, pair.second)}",
+    )
     :ignored(position) => ("Ignored", "{look.full_name(deck, position)} has no valid vote")
     :double_counted(position) =>
       ("Double-counted", "{look.full_name(deck, position)} has no valid vote")
