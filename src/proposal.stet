@@ -2,11 +2,16 @@
 //
 // Swapped, ignored and double-counted positions all show once every candidate has a total of their
 // own above 0. So this chooses such totals, works out the marks that each contest needs to reach
-// them, and deals those out onto ballots. It aims for a short stack, but not for the shortest.
+// them, and deals those out onto ballots. Any crossed marks that are still hidden then get ballots
+// of their own. It aims for a short stack, but not for the shortest.
+part overvotes
+
 import ./blind_spots { BlindSpot, is_untested }
+import ./crossings { Crossings, Pair, is_hidden }
 import ./deck { Ballot, Deck, Position, fits }
 import ./mistakes {
-  Mistake, can_be_marked, exposes, is_on_paper, is_possible, is_tested, is_within_reach,
+  Mistake, can_be_marked, exposes, has_mark, is_on_paper, is_possible, is_tested, is_within_reach,
+  misread_votes, printed,
 }
 import ./report { Line, limit_of, valid_votes }
 
@@ -27,6 +32,17 @@ pub fn propose(deck: Deck) -> List<Frozen<Ballot>> {
   claim terminates
   claim completes(deck, result)
 
+  planned = planned_ballots(deck)
+  overvoting = overvoting_ballots(deck, planned)
+  proof both_complete(deck, planned, overvoting)
+  planned + overvoting
+}
+
+// Returns ballots that expose every kind of mistake but crossed marks.
+fn planned_ballots(deck: Deck) -> List<Frozen<Ballot>> {
+  claim every ballot in result { fits(ballot.value, deck.contests, deck.styles) }
+  claim tests_all_but_crossed(deck, deck.ballots + result)
+
   choices = needed_choices(deck)
   ballots = deal(deck, choices)
 
@@ -43,13 +59,58 @@ pub fn propose(deck: Deck) -> List<Frozen<Ballot>> {
   }
 
   prove every mistake: Mistake {
-    if is_possible(deck, mistake) and is_within_reach(deck, mistake) { exposes(deck, all, mistake) }
+    if is_possible(deck, mistake)
+        and is_within_reach(deck, mistake)
+        and mistake is not :crossed(_, _) {
+      is_tested(deck, all, mistake)
+    }
   } by {
-    mistakes.tested_is_exposed(deck, all, mistake)
-    prove is_tested(deck, all, mistake) by { cases mistake }
+    cases mistake
   }
 
   ballots
+}
+
+spec fn tests_all_but_crossed(deck: Deck, ballots: [Frozen<Ballot>]) -> Bool {
+  every mistake: Mistake {
+    if is_possible(deck, mistake)
+        and is_within_reach(deck, mistake)
+        and mistake is not :crossed(_, _) {
+      is_tested(deck, ballots, mistake)
+    }
+  }
+}
+
+// The overvoting ballots change no total, so they undo nothing that the planned ones did.
+proof fn both_complete(deck: Deck, planned: [Frozen<Ballot>], overvoting: [Frozen<Ballot>]) {
+  require every ballot in planned + overvoting { fits(ballot.value, deck.contests, deck.styles) }
+  require tests_all_but_crossed(deck, deck.ballots + planned) and casts_no_votes(deck, overvoting)
+  require every pair: Pair {
+    not is_hidden(deck, deck.ballots + planned + overvoting, pair)
+  }
+
+  claim completes(deck, planned + overvoting)
+
+  spec all = deck.ballots + (planned + overvoting)
+  prove all == deck.ballots + planned + overvoting
+  prove every at: Position {
+    if deck.has_position(at) {
+      valid_votes(deck, all, at) == valid_votes(deck, deck.ballots + planned, at)
+    }
+  }
+
+  prove every mistake: Mistake {
+    if is_possible(deck, mistake) and is_within_reach(deck, mistake) { exposes(deck, all, mistake) }
+  } by {
+    mistakes.tested_is_exposed(deck, all, mistake)
+    if mistake is :crossed(a, b) {
+      prove is_tested(deck, deck.ballots + planned, :swapped(a, b))
+      prove not is_hidden(deck, all, Pair { first: a, second: b })
+    } else {
+      prove is_tested(deck, deck.ballots + planned, mistake)
+      prove is_tested(deck, all, mistake) by { cases mistake }
+    }
+  }
 }
 
 // Whether the deck, with these ballots added, exposes every mistake that any ballot could.
@@ -316,6 +377,12 @@ fn deal(deck: Deck, choices: [List<Choice>]) -> List<Frozen<Ballot>> {
   proved require can_deal(deck, choices)
   claim terminates
   claim every contest, needed in choices { is_dealt(deck, result, contest, needed) }
+  claim every ballot in result {
+    every contest, needed in choices {
+      not needed.is_empty() or not ballot.marks[contest].has(true)
+    }
+  }
+
   claim every ballot in result { fits(ballot.value, deck.contests, deck.styles) }
 
   var ballots = List<Frozen<Ballot>>(), left = choices.map(needed => needed.size)

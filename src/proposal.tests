@@ -1,6 +1,7 @@
+import ./deck { Contest }
 import ./helpers {
-  Drawn, DrawnContest, drawn_election, port, sample_with, short_deck, town, wide_deck,
-  with_drawn_ballots, with_one_tie,
+  deck_x, election_of, sheriff_and_council, with_sheriff_ballots, Drawn, DrawnContest,
+  drawn_election, port, sample_with, short_deck, town, wide_deck, with_drawn_ballots, with_one_tie,
 }
 import ./machine
 
@@ -69,4 +70,32 @@ test "one tie is broken by one ballot" {
 test "ballots with too many marks don't count toward the totals that are needed" {
   deck = completed(sample_with([(port, "ABCDEFGHI"), (town, "ABDEF")]))
   expect machine.unnoticed_mistakes(deck).is_empty()
+}
+
+test "crossed marks are exposed, and no new pair is left behind" {
+  deck = completed(each(sheriff_and_council(), deck_x(), with_sheriff_ballots(3)))
+  expect machine.unnoticed_mistakes(deck).is_empty() and blind_spots.find(deck).is_empty()
+}
+
+test "one crossed pair is exposed by one ballot, and none needs none" {
+  expect propose(deck_x()).size == 1 and propose(with_sheriff_ballots(4)).is_empty()
+}
+
+fn mark(edit deck: Deck, ballot: Size, contest: Size, candidate: Size) {
+  while deck.ballots.size <= ballot { deck.add_ballot(deck.blank_ballot(0)) }
+  expect deck.toggle_mark(ballot, Position { contest, candidate })
+}
+
+test "many crossed pairs share a few ballots" {
+  // Each Yes is marked on the first 40 ballots, and loses a different number of them to its No.
+  var deck = election_of(List.filled(16, Contest { name: "Measure", candidates: ["Yes", "No"] }))
+  for contest in 0..16 {
+    for ballot in 0..40 { mark(edit deck, ballot, contest, 0) }
+    for ballot in 0..=contest {
+      for marked in [ballot, 40 + ballot] { mark(edit deck, marked, contest, 1) }
+    }
+  }
+
+  expect blind_spots.find(deck).size == 16 * 15 / 2 and propose(deck).size == 4
+  expect blind_spots.find(completed(deck)).is_empty()
 }
