@@ -34,8 +34,58 @@ pub fn propose(deck: Deck) -> List<Frozen<Ballot>> {
 
   planned = planned_ballots(deck)
   overvoting = overvoting_ballots(deck, planned)
+  if overvoting.size > 1 {
+    // Votes are sometimes quicker, though there's no guarantee that they work.
+    raising = raising_ballots(with_added(deck, planned))
+    if raising.size < overvoting.size and is_enough(deck, planned + raising) {
+      return planned + raising
+    }
+  }
+
   proof both_complete(deck, planned, overvoting)
   planned + overvoting
+}
+
+fn with_added(take deck: Deck, ballots: [Frozen<Ballot>]) -> Deck {
+  proved require every ballot in ballots { fits(ballot.value, deck.contests, deck.styles) }
+
+  deck.add_ballots(ballots)
+  deck
+}
+
+fn is_enough(deck: Deck, ballots: [Frozen<Ballot>]) -> Bool {
+  proved require every ballot in ballots { fits(ballot.value, deck.contests, deck.styles) }
+  claim if result { completes(deck, ballots) }
+
+  blind_spots.find(with_added(deck, ballots)).is_empty()
+}
+
+// Returns ballots with one more vote for the leader of the first crossed pair. Anyone whom that
+// would tie gets one too, and so on up.
+fn raising_ballots(deck: Deck) -> List<Frozen<Ballot>> {
+  claim every ballot in result { fits(ballot.value, deck.contests, deck.styles) }
+
+  pair = Crossings.new(deck).hidden().first() else return []
+  var total = max(report.expected_total(deck, pair.first), report.expected_total(deck, pair.second))
+  var votes = deck.contests.map(contest => List.filled(contest.candidates.size, 0))
+  for line in report.expected_report(deck).sorted_by(line => line.total) {
+    invariant has_shape(deck, votes)
+
+    if line.total == total {
+      votes[line.position.contest][line.position.candidate] = 1
+      total += 1
+    }
+  }
+
+  choices: List<List<Choice>> = List.filled_by(deck.contests.size, index => {
+    if deck.is_on_a_style(index) {
+      valid_choices(votes[index], deck.contests[index].vote_for)
+    } else {
+      []
+    }
+  })
+
+  deal(deck, choices)
 }
 
 // Returns ballots that expose every kind of mistake but crossed marks.

@@ -78,7 +78,8 @@ test "crossed marks are exposed, and no new pair is left behind" {
 }
 
 test "one crossed pair is exposed by one ballot, and none needs none" {
-  expect propose(deck_x()).size == 1 and propose(with_sheriff_ballots(4)).is_empty()
+  expect propose(each(deck_x(), with_sheriff_ballots(3))).size == 1
+  expect propose(with_sheriff_ballots(4)).is_empty()
 }
 
 fn mark(edit deck: Deck, ballot: Size, contest: Size, candidate: Size) {
@@ -98,4 +99,17 @@ test "many crossed pairs share a few ballots" {
 
   expect blind_spots.find(deck).size == 16 * 15 / 2 and propose(deck).size == 4
   expect blind_spots.find(completed(deck)).is_empty()
+}
+
+test "one ballot does for a staircase, where each with too many marks would hide the next pair" {
+  measure = Contest { name: "Measure", candidates: ["Yes", "No"] }
+  var deck = election_of([measure] + List.filled(20, Contest { name: "Seat", candidates: ["Ann"] }))
+  for ballot in [0, 29] { mark(edit deck, ballot, 0, 0) }
+  for ballot in 1..30 { mark(edit deck, ballot, 0, 1) }
+  for seat in 1..=20 {
+    for ballot in 0..=seat { mark(edit deck, ballot, seat, 0) }
+  }
+
+  expect blind_spots.find(deck).size == 1 and overvoting_ballots(deck, []).size == 20
+  expect propose(deck).size == 1 and machine.unnoticed_mistakes(completed(deck)).is_empty()
 }
