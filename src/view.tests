@@ -62,6 +62,23 @@ test "copying, restyling and deleting can each be undone" {
   expect tester.press("uuu").has("There's nothing to undo.") and tester.marks() == ["AH"]
 }
 
+const erased = "Marks in contests outside the new style were erased. Press u to undo."
+
+test "a row of style changes keeps the marks from before it, until an undo" {
+  var tester = Tester(sample_with([(port, "ADH")]))
+  for (key, style, marks, has_notice) in [
+    ("t", "Farm", "A", true),
+    ("t", "Town", "AD", true),
+    ("t", "Port", "ADH", false),
+    ("u", "Town", "AD", false),
+    ("t", "Port", "AD", false),
+  ] {
+    screen = tester.press(key)
+    expect screen.has("Ballot 1 of 1, style {style}") and tester.marks() == [marks]
+    expect screen.has(erased) == has_notice
+  }
+}
+
 test "the table scrolls to the cursor" {
   var tester = Tester(Deck.sample(), (45, 12))
   screen = tester.press("{"n".repeat(30)}{home}{down.repeat(20)}")
