@@ -79,6 +79,45 @@ test "a row of style changes keeps the marks from before it, until an undo" {
   }
 }
 
+// What a tester might do between two presses of t, on the last of two ballots. Each leaves that
+// ballot selected.
+table Interlude     | keys: Str      | ends_row: Bool {
+  nothing           | ""             | false
+  move_down         | "\x1b[B"       | false
+  move_past_the_end | "\x1b[C"       | false
+  visit_pages       | "rsp\x1b[Cm7b" | false
+  rename_to_same    | "e\r\rb"       | false
+  visit_other       | "\x1b[D\x1b[C" | true
+  visit_first       | "\x1b[H\x1b[F" | true
+  mark              | "\x1b[5~ "     | true
+  add_and_delete    | "nd"           | true
+  rename            | "e\rs\rb"      | true
+  undo              | "u"            | true
+}
+
+test "each change of style keeps the marks from before its row that the style allows" {
+  var tester = Tester(sample_with([(town, "B"), (port, "ADH")]))
+  var before_row = tester.app.deck.ballots[1]
+  _ = tester.press(end)
+  for interlude in [each(Interlude.all), each(Interlude.all), Interlude.nothing] {
+    earlier = tester.app.deck.value
+    screen = tester.press("t")
+    ballot = tester.app.deck.ballots[1]
+    expect ballot.style == (earlier.ballots[1].style + 1) % 3 and tester.marks()[0] == "B"
+    for contest, is_allowed in earlier.styles[ballot.style].has_contest {
+      expect ballot.marks[contest] == before_row.marks[contest].map(mark => mark and is_allowed)
+    }
+
+    expect screen.has(erased) == (ballot.marks != before_row.marks)
+    var undone = copy tester.app
+    undone.undo()
+    expect undone.deck.value == earlier
+
+    _ = tester.press(interlude.keys)
+    if interlude.ends_row { before_row = tester.app.deck.ballots[1] }
+  }
+}
+
 test "the table scrolls to the cursor" {
   var tester = Tester(Deck.sample(), (45, 12))
   screen = tester.press("{"n".repeat(30)}{home}{down.repeat(20)}")
