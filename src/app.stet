@@ -39,7 +39,9 @@ pub type App {
   pub readonly proposal: Frozen<List<Frozen<Ballot>>> = Frozen.of([]),
   pub readonly page: Page = :ballots,
   history: List<Version> = [],
-  pub cursor: Cursor = Cursor {},
+  pub readonly cursor: Cursor = Cursor {},
+  // During a row of changes to the selected ballot's style, that ballot as it was before the first.
+  before_restyling: Frozen<Ballot>? = none,
   pub proposal_cursor: Cursor = Cursor {},
   pub readonly sheet: TallySheet,
   // The deck that the machine was fed, taken to be the one at the sheet's first total. It's none
@@ -125,6 +127,7 @@ fn App.show_deck(edit self, take deck: Frozen<Deck>) {
   }
 
   @deck = deck
+  @before_restyling = none
   @report = Frozen.of(report.expected_report(@deck.value))
   @blind_spots = Frozen.of(blind_spots.find(@deck.value))
   @cursor = @cursor.moved(0, 0, @deck.ballots.size, @report.value.size)
@@ -158,6 +161,11 @@ pub fn App.start_next_machine(edit self) {
   @fed = none
 }
 
+pub fn App.move_cursor(edit self, cursor: Cursor) {
+  if cursor.ballot != @cursor.ballot { @before_restyling = none }
+  @cursor = cursor
+}
+
 // Adds a blank ballot of the selected ballot's style.
 pub fn App.add_blank_ballot(edit self) {
   style = if @deck.ballots.is_empty() { 0 } else { @deck.ballots[@cursor.ballot].style }
@@ -188,11 +196,14 @@ pub fn App.toggle_mark(edit self) {
   }
 }
 
+// A mark that one style of a row erases comes back at the next style that has its contest.
 pub fn App.use_next_style(edit self) {
   index = @cursor.ballot
-  before = @deck.ballots[index]
-  @change(deck => deck.set_style(index, (before.style + 1) % deck.styles.size))
-  if @deck.ballots[index].marks != before.marks {
+  style = (@deck.ballots[index].style + 1) % @deck.styles.size
+  original = @before_restyling else @deck.ballots[index]
+  @change(deck => deck.set_style(index, style, original.value))
+  @before_restyling = original
+  if @deck.ballots[index].marks != original.marks {
     @notify("Marks in contests outside the new style were erased. Press u to undo.")
   }
 }

@@ -140,13 +140,13 @@ pub fn Deck.toggle_mark(edit self, index: Size, position: Position) -> Bool {
   true
 }
 
-// The ballot keeps its marks in the contests that the new style has, and loses the others.
-pub fn Deck.set_style(edit self, index: Size, style: Size) {
+// The ballot gets the marks of `original` in the contests that the new style has, and no others.
+pub fn Deck.set_style(edit self, index: Size, style: Size, original: Ballot) {
+  require fits(original, @contests, @styles)
+
   var ballot = @blank_ballot(style)
   for contest in 0..@contests.size {
-    if @styles[style].has_contest[contest] {
-      ballot.marks[contest] = @ballots[index].marks[contest]
-    }
+    if @styles[style].has_contest[contest] { ballot.marks[contest] = original.marks[contest] }
   }
 
   @ballots[index] = Frozen.of(ballot)

@@ -16,7 +16,7 @@ test "a contest outside the ballot's style can't be marked" {
 
 test "a change of style keeps only the marks that both styles allow" {
   var deck = sample_with([(port, "ADH")])
-  deck.set_style(0, farm)
+  deck.set_style(0, farm, deck.ballots[0].value)
   expect deck.ballots[0].style == farm and marked_initials(deck) == ["A"]
 }
 
@@ -123,7 +123,8 @@ fn apply(edit deck: Deck, edit papers: List<Paper>, change: Edit, new_name: Name
         if not style.has_contest[index] { paper.erase(contest.candidates) }
       }
 
-      deck.set_style(b % deck.ballots.size, s % deck.styles.size)
+      index = b % deck.ballots.size
+      deck.set_style(index, s % deck.styles.size, deck.ballots[index].value)
     }
     :toggle_mark(b, n) => if not positions.is_empty() {
       position = positions[n % positions.size]

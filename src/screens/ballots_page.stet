@@ -13,7 +13,7 @@ pub fn show(edit app: App) {
     ui.label("Ballot {app.cursor.ballot + 1} of {ballots.size}, style {style.name}")
   }
 
-  app.cursor = ballot_table.show(app.deck.value, ballots, 1, app.cursor)
+  app.move_cursor(ballot_table.show(app.deck.value, ballots, 1, app.cursor))
 
   if ui.is_pressed(:char('n'), help: "new") { app.add_blank_ballot() }
   if app.deck.ballots.is_empty() { return }
