@@ -2,8 +2,8 @@
 import extra/tui
 import ./deck { Contest, Deck, Name, Position }
 import ./helpers {
-  Drawn, deck_x, with_drawn_ballots, marked_initials, port, position_of, sample_with, town,
-  with_one_tie,
+  Drawn, deck_x, farm, with_ballots, with_drawn_ballots, marked_initials, port, position_of,
+  sample_with, town, with_one_tie,
 }
 import ./machine
 
@@ -614,4 +614,21 @@ test "however many contests are on no style, the proposal says so and shows its 
   screen = Tester(with_unmarkable_contests(count)).press("p")
   expect screen[2].starts_with("No ballot can test Measure 1 ")
   expect screen.any(line => line.starts_with("Kit Kapok "))
+}
+
+// The sample's contests on styles with these names.
+fn deck_with_styles(names: [Text]) -> Deck {
+  var deck = Deck.sample()
+  for name in names { deck.add_style(name) }
+  for _ in 0..3 { deck.remove_style(0) }
+  deck
+}
+
+test "styles that would read alike are headed by their numbers" {
+  deck = deck_with_styles(List.filled_by(12, index => "Precinct {index + 1}"))
+  var tester = Tester(with_ballots(deck, [(0, ""), (11, "")]))
+  expect tester.press(right)[2..5]
+    == ["Ballot 2 of 2, style #12 Precinct 12", "Ballot 1 2", "Style #1 #12"]
+  expect Tester(sample_with([(town, ""), (port, ""), (farm, "")])).press("")[2..5]
+    == ["Ballot 1 of 3, style Town", "Ballot 1 2 3", "Style Town Port Farm"]
 }
