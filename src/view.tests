@@ -1,4 +1,5 @@
 // A Session runs the view with no terminal.
+import unicode
 import extra/tui
 import ./deck { Contest, Deck, Name, Position }
 import ./helpers {
@@ -6,6 +7,7 @@ import ./helpers {
   sample_with, town, with_one_tie,
 }
 import ./machine
+import ./proposal
 
 const up = "\x1b[A"
 const down = "\x1b[B"
@@ -631,4 +633,33 @@ test "styles that would read alike are headed by their numbers" {
     == ["Ballot 2 of 2, style #12 Precinct 12", "Ballot 1 2", "Style #1 #12"]
   expect Tester(sample_with([(town, ""), (port, ""), (farm, "")])).press("")[2..5]
     == ["Ballot 1 of 3, style Town", "Ballot 1 2 3", "Style Town Port Farm"]
+}
+
+// Each name, with how it reads at the head of a column.
+const style_names = [
+  ("Town", "Town"),
+  ("Towns", "Tow…"),
+  ("Tower", "Tow…"),
+  ("Tow…", "Tow…"),
+  ("A", "A"),
+  (" A ", "A"),
+  ("#1", "#1"),
+  ("東京一", "東…"),
+  ("東北一", "東…"),
+  ("Caf\u{e9}", "Caf\u{e9}"),
+  ("Cafe\u{301}", "Caf\u{e9}"),
+]
+
+test "both tables number every style exactly when some two would read alike, even unused ones" {
+  (first, last) = (each(style_names), each(style_names))
+  deck = deck_with_styles([first.0, "Hill", last.0])
+  var tester = Tester(with_ballots(deck, [(0, ""), (1, "")]))
+  (heading, hill) = if first.1 == last.1 { ("#1", "#2") } else { (first.1, "Hill") }
+  number = if first.1 == last.1 { "#1 " } else { "" }
+  proposed = proposal.propose(deck).size
+  for (key, line) in [("b", "Ballot 1 of 2"), ("p", "Proposed ballot 1 of {proposed}")] {
+    screen = tester.press(key).map(text => unicode.nfc(text))
+    expect screen[2] == unicode.nfc("{line}, style {number}{first.0.trim()}")
+    expect screen[4].starts_with("Style {heading} {if key == "b" { hill } else { heading }}")
+  }
 }
