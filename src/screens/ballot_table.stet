@@ -55,10 +55,16 @@ fn draw(
   if top > 0 { frame.put(name_width - 1, header_rows, "^", look.warning) }
   if bottom < rows.size { frame.put(name_width - 1, frame.rows - 1, "v", look.warning) }
 
+  is_numbered = numbers_styles(deck)
   for index in left..right {
     ballot = ballots[index].value
     column = name_width + (index - left) * cell_width
-    style_name = unicode.truncate(deck.styles[ballot.style].name, cell_width - 1)
+    style_name = if is_numbered {
+      style_number(ballot.style)
+    } else {
+      short_name(deck.styles[ballot.style].name)
+    }
+
     number_style = if index == cursor.ballot { look.selected } else { look.heading }
     frame.put(column, 0, unicode.center("{first_number + index}", 3), number_style)
     frame.put(column, 1, unicode.center(style_name, 3), look.muted)
@@ -69,6 +75,22 @@ fn draw(
     }
   }
 }
+
+// The style's whole name for the line above the table, with its number if the columns have those.
+pub fn style_title(deck: Deck, style: Size) -> Text {
+  name = deck.styles[style].name
+  if numbers_styles(deck) { "{style_number(style)} {name}" } else { name }
+}
+
+// Whether columns are headed by numbers, because two styles' names would read alike there.
+fn numbers_styles(deck: Deck) -> Bool {
+  readings = deck.styles.map(style => unicode.nfc(unicode.trim(short_name(style.name))))
+  Set.of(readings).size < readings.size
+}
+
+fn style_number(style: Size) -> Text { "#{style + 1}" }
+
+fn short_name(name: Str) -> Text { unicode.truncate(name, cell_width - 1) }
 
 fn row_name(deck: Deck, row: Row) -> (Text, Style) {
   match row {

@@ -9,8 +9,8 @@ pub fn show(edit app: App) {
   if ballots.is_empty() {
     ui.label("The deck is empty. Press n for a blank ballot.", style: look.warning)
   } else {
-    style = app.deck.styles[ballots[app.cursor.ballot].style]
-    ui.label("Ballot {app.cursor.ballot + 1} of {ballots.size}, style {style.name}")
+    style = ballot_table.style_title(app.deck.value, ballots[app.cursor.ballot].style)
+    ui.label("Ballot {app.cursor.ballot + 1} of {ballots.size}, style {style}")
   }
 
   app.move_cursor(ballot_table.show(app.deck.value, ballots, 1, app.cursor))

@@ -19,8 +19,8 @@ pub fn show(edit app: App) {
   }
 
   if ballots.is_empty() { return }
-  style = app.deck.styles[ballots[app.proposal_cursor.ballot].style]
-  ui.label("Proposed ballot {app.proposal_cursor.ballot + 1} of {ballots.size}, style {style.name}")
+  style = ballot_table.style_title(app.deck.value, ballots[app.proposal_cursor.ballot].style)
+  ui.label("Proposed ballot {app.proposal_cursor.ballot + 1} of {ballots.size}, style {style}")
   first_number = app.deck.ballots.size + 1
   app.proposal_cursor =
     ballot_table.show(app.deck.value, ballots, first_number, app.proposal_cursor)
