@@ -663,3 +663,11 @@ test "both tables number every style exactly when some two would read alike, eve
     expect screen[4].starts_with("Style {heading} {if key == "b" { hill } else { heading }}")
   }
 }
+
+test "a tab in a name is one space, and leaves its total in line" {
+  var tester = Tester(deck_with_names([], ["Ada\tAlder"]))
+  _ = tester.press(each("r", "m"))
+  lines = tester.frame().text().lines().map(line => copy line)
+  ben = lines.find_where(line => line.contains("Ben Birch")) else panic("Ben isn't shown")
+  expect lines[ben - 1] == lines[ben].replace("Ben Birch", "Ada Alder")
+}
