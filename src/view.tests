@@ -671,3 +671,45 @@ test "a tab in a name is one space, and leaves its total in line" {
   ben = lines.find_where(line => line.contains("Ben Birch")) else panic("Ben isn't shown")
   expect lines[ben - 1] == lines[ben].replace("Ben Birch", "Ada Alder")
 }
+
+// Deck X, with this gap in the names of all kinds. It has a contest on no style, a namesake whose
+// own gap is a space, and a second style, which may read like the first.
+fn deck_with_gaps(gap: Str, second_style: Str) -> Deck {
+  var deck = deck_x()
+  deck.add_style(second_style)
+  deck.add_contest("Dog{gap}Catcher")
+  deck.add_candidate(2, "Bo  Lee")
+  for style in 0..2 { deck.toggle_contest(style, 2) }
+  deck.rename_style(0, "N{gap}W")
+  deck.rename_contest(0, "The{gap}Sheriff")
+  deck.rename_candidate(position_of(deck, 'A'), "Ann{gap}Ash")
+  deck.rename_candidate(position_of(deck, 'B'), "Bo {gap}Lee")
+  deck
+}
+
+test "every screen is the same with a tab or a line break in the names as with a space" {
+  gap = each("\t", "\n", "\r", "\r\n", "\x0b", "\x0c", "\u{85}", "\u{2028}", "\u{2029}")
+  second_style = each("Hill", "N W")
+  var odd = Tester(deck_with_gaps(gap, second_style), (100, 30))
+  var plain = Tester(deck_with_gaps(" ", second_style), (100, 30))
+  for keys in [
+    "",
+    "{down.repeat(4)} ",  // The notice names a contest and a style.
+    "r",
+    "s",
+    "p",
+    "m1\r2\r",  // The guess names a namesake.
+    "e\r",
+    "\r",  // Accepting a name as it's shown changes nothing.
+    "u",
+    "{down}\r\x15\x1b[200~Al{gap}Ash\x1b[201~",
+    "\r",
+    "{down.repeat(2)}\r\x15the sheriff\r",  // That name is taken.
+    "\x1b",
+    "{home}d",
+  ] {
+    _ = odd.press(keys)
+    _ = plain.press(keys.replace("Al{gap}Ash", "Al Ash"))
+    expect odd.frame().text() == plain.frame().text()
+  }
+}
