@@ -191,8 +191,8 @@ pub fn App.toggle_mark(edit self) {
   var is_allowed = false
   @change(deck => is_allowed = deck.toggle_mark(index, position))
   if not is_allowed {
-    style = @deck.styles[@deck.ballots[index].style]
-    @notify("{@deck.contests[position.contest].name} isn't on a {style.name} ballot.")
+    style = @deck.value.style_name(@deck.ballots[index].style)
+    @notify("{@deck.value.contest_name(position.contest)} isn't on a {style} ballot.")
   }
 }
 

@@ -12,6 +12,14 @@ test "a deck reads back as it was saved" (contests: List<DrawnContest>, ballots:
   expect open("deck.json").1 == deck
 }
 
+test "a name with a tab or a line break is saved and opened as it is" {
+  run_as_written()
+  var deck = Deck.sample(), file = open("deck.json").0
+  deck.rename_contest(0, "Lord\tHigh\nMayor")
+  file.save(deck)
+  expect open("deck.json").1.contests[0].name == "Lord\tHigh\nMayor"
+}
+
 test "a file whose ballot has a mark outside its style is refused" {
   contests = `"contests":[{"name":"Mayor","candidates":["Ada"]}]`
   ballots = `"ballots":[{"style":0,"marks":[[true]]}]`

@@ -1,6 +1,6 @@
 // The election as a list of entries that the tester can name, add to or delete.
 import unicode
-import ./deck { Deck, Name, Position }
+import ./deck { Deck, Name, Position, shown }
 
 pub type Entry =
   | contest(Size)
@@ -35,9 +35,9 @@ pub fn entries(deck: Deck) -> List<Entry> {
 // An entry that adds something has no name yet.
 pub fn Entry.current_name(self, deck: Deck) -> Text {
   match self {
-    :contest(contest) | :style_contest(_, contest) => deck.contests[contest].name
+    :contest(contest) | :style_contest(_, contest) => deck.contest_name(contest)
     :candidate(position) => deck.candidate_name(position)
-    :style(style) => deck.styles[style].name
+    :style(style) => deck.style_name(style)
     :new_candidate(_) | :new_contest | :new_style => ""
   }
 }
@@ -52,7 +52,9 @@ pub fn Entry.clashes(self, deck: Deck, name: Str) -> Bool {
   }
 
   own = @current_name(deck)
-  siblings.any(other => other != own and unicode.name_key(other) == unicode.name_key(name))
+  siblings
+    .map(other => shown(other))
+    .any(other => other != own and unicode.name_key(other) == unicode.name_key(name))
 }
 
 // Renames what the entry stands for, or adds it under this name.

@@ -3,7 +3,7 @@ import unicode
 import extra/term_ui as ui
 import extra/tui { Frame, Style }
 import ../app { Cursor }
-import ../deck { Ballot, Deck, Position, fits }
+import ../deck { Ballot, Deck, Position, fits, shown }
 import ../report
 import ./look
 import ./rows { Row, rows_of, rows_per_page, window }
@@ -78,7 +78,7 @@ fn draw(
 
 // The style's whole name for the line above the table, with its number if the columns have those.
 pub fn style_title(deck: Deck, style: Size) -> Text {
-  name = deck.styles[style].name
+  name = deck.style_name(style)
   if numbers_styles(deck) { "{style_number(style)} {name}" } else { name }
 }
 
@@ -90,7 +90,7 @@ fn numbers_styles(deck: Deck) -> Bool {
 
 fn style_number(style: Size) -> Text { "#{style + 1}" }
 
-fn short_name(name: Str) -> Text { unicode.truncate(name, cell_width - 1) }
+fn short_name(name: Str) -> Text { unicode.truncate(shown(name), cell_width - 1) }
 
 fn row_name(deck: Deck, row: Row) -> (Text, Style) {
   match row {

@@ -3,7 +3,7 @@ import unicode
 import extra/term_ui as ui
 import extra/tui { Style }
 import ../app { App }
-import ../deck { Deck, Name }
+import ../deck { Deck, Name, shown }
 import ../outline { Entry, Naming }
 import ./look
 
@@ -88,6 +88,7 @@ fn name_dialog(edit app: App) {
   var is_done = false
   ui.dialog("naming", "Name", () => {
     if ui.text_input("name", edit naming.text) { is_done = submit(edit app, edit naming) }
+    naming.text = shown(naming.text)  // A tab can be pasted.
     if ui.is_pressed(:escape) { is_done = true }
     ui.label(naming.problem, style: look.bad)
     ui.label("enter accept  esc cancel", style: look.muted)
@@ -108,6 +109,10 @@ fn submit(edit app: App, edit naming: Naming) -> Bool {
     return false
   }
 
-  app.change(deck => naming.entry.give_name(edit deck, name))
+  // A name that's accepted as it was shown stays as it was saved.
+  if name != naming.entry.current_name(app.deck.value) {
+    app.change(deck => naming.entry.give_name(edit deck, name))
+  }
+
   true
 }

@@ -1,7 +1,7 @@
 // The styles and wording that the screens share.
 import unicode
 import extra/tui { Style }
-import ../deck { Contest, Deck, Position }
+import ../deck { Contest, Deck, Position, shown }
 
 pub const plain = Style {}
 pub const heading = Style { bold: true }
@@ -11,12 +11,14 @@ pub const good = Style { color: :green, bold: true }
 pub const warning = Style { color: :yellow, bold: true }
 pub const bad = Style { color: :red, bold: true }
 
-pub fn contest_title(contest: Contest) -> Text { "{contest.name} (vote for {contest.vote_for})" }
+pub fn contest_title(contest: Contest) -> Text {
+  "{shown(contest.name)} (vote for {contest.vote_for})"
+}
 
 pub fn full_name(deck: Deck, position: Position) -> Text {
-  claim result.starts_with(deck.contests[position.contest].candidates[position.candidate])
+  claim result.starts_with(shown(deck.contests[position.contest].candidates[position.candidate]))
 
-  "{deck.candidate_name(position)} ({deck.contests[position.contest].name})"
+  "{deck.candidate_name(position)} ({deck.contest_name(position.contest)})"
 }
 
 // The candidate's name, with their contest's if that's needed to tell who's meant.
@@ -37,7 +39,7 @@ pub fn column_width(names: [Text], columns: Int, at_least: Int) -> Int {
 
 // The columns of the pages that list candidates beside numbers.
 pub fn name_width(deck: Deck, columns: Int) -> Int {
-  names = deck.positions().map(position => copy deck.candidate_name(position))
+  names = deck.positions().map(position => deck.candidate_name(position))
   column_width(names, columns, at_least: 24)
 }
 

@@ -103,7 +103,7 @@ spec fn is_printout(app: App, fed: Deck, mistake: Mistake) -> Bool {
 
 fn show_row(app: App, row: Row, name_width: Int) {
   match row {
-    :contest(index) => ui.label(app.deck.contests[index].name, style: look.heading)
+    :contest(index) => ui.label(app.deck.value.contest_name(index), style: look.heading)
     :candidate(position) => {
       index = app.report.value.find_where(line => line.position == position)
       show_total(app, index else panic("each candidate has a line in the report"), name_width)

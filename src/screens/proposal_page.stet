@@ -31,7 +31,7 @@ fn unmarkable_contests(deck: Deck) -> List<Text> {
   var names = List<Text>()
   for index, contest in deck.contests {
     if not contest.candidates.is_empty() and not deck.is_on_a_style(index) {
-      names.push(contest.name)
+      names.push(deck.contest_name(index))
     }
   }
 
