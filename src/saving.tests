@@ -6,7 +6,7 @@ import server/scenarios {
   wait, write_file,
 }
 import ./deck { Deck }
-import ./helpers { marked_initials }
+import ./helpers { farm, marked_initials, sample_with, town }
 import ./main
 
 fn with_program(scene: fn()) { scenarios.run(main.main, autostart: false, scene) }
@@ -167,5 +167,24 @@ test "a file that isn't a deck is left alone" with scenarios {
     result = run_command("deck.json")
     expect result.exit_code == 1 and result.stderr.contains("can't open the deck")
     expect read_file("deck.json") == "shopping list"
+  })
+}
+
+// Returns why the program won't open a file with these contents.
+fn refusal_of(contents: Str) -> Text {
+  write_file("deck.json", contents)
+  result = run_command("deck.json")
+  expect result.exit_code == 1 and read_file("deck.json") == contents
+  result.stderr.trim().trim_prefix("ballotdeck: can't open the deck: ")
+}
+
+test "a refused file's message names the ballot, the contest and the style" with scenarios {
+  good = json.encode(sample_with([(town, "A"), (town, "AD"), (farm, "")]))
+  bad = good.replace(
+    `"style":0,"marks":[[true,false,false],[true`,
+    `"style":2,"marks":[[true,false,false],[true`,
+  )
+  with_program(() => {
+    expect refusal_of(bad) == "ballot 2 has a mark in Council, which its style Farm doesn't have"
   })
 }
