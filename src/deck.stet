@@ -46,6 +46,7 @@ pub type Deck {
   claim every ballot in @ballots { fits(ballot.value, @contests, @styles) }
 
 pub Deck is Json { is_saved = true }
+pub Ballot is Json
 
 // Whether the ballot has a place for each candidate, and no mark in a contest outside its style.
 pub fn fits(ballot: Ballot, contests: [Contest], styles: [Style]) -> Bool {

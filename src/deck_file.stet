@@ -2,6 +2,7 @@
 import io
 import json
 import ./deck { Deck }
+import ./file_fault
 
 // How long a save waits for another copy of the program to finish one. The screen waits too.
 const turn_wait = 100ms
@@ -22,7 +23,11 @@ pub fn open(path: Path) -> (DeckFile, Deck) {
     return (DeckFile { path, seen: none }, Deck.sample())
   }
 
-  deck = json.decode_saved<Deck>(contents)
+  deck = json.decode_saved<Deck>(contents) catch e {
+    if file_fault.find(contents) is some(fault) { fail fault }
+    fail e
+  }
+
   (DeckFile { path, seen: Frozen.of(contents) }, deck)
 }
 

@@ -32,7 +32,7 @@ test "a file whose ballot has a mark outside its style is refused" {
     io.read_text("good.json").replace(`"has_contest":[true]`, `"has_contest":[false]`),
   )
   expect open("good.json").1.ballots.size == 1
-  expect open("bad.json") fails json.Error { .. }
+  expect open("bad.json") fails file_fault.FileFault { .. }
 }
 
 test "a deck that was saved outlasts a power cut" {

@@ -214,6 +214,10 @@ const bad_ballots = [
   (`{"style":0}`, `: "marks": is needed`),
   (`{"style":0,"marks":[[1,0]]}`, `: "marks[0][0]": must be true or false`),
   (`{"style":0,"style":0,"marks":[[true,false]]}`, `: "style": appears twice`),
+  (
+    `{"style":0,"marks":[[true,false]],"note":1}`,
+    `: "note": isn't known to this version of the program, so a newer one may have saved it`,
+  ),
   (`7`, ": must be an object"),
 ]
 
