@@ -74,7 +74,7 @@ pub fn App.new(take deck: Deck) -> App {
   claim result.deck.value == deck and result.sheet.is_blank()
 
   lines = report.expected_report(deck)
-  spots = blind_spots.find(deck)
+  spots = blind_spots.find_with(deck, lines)
   App {
     sheet: TallySheet.new(lines.size),
     deck: Frozen.of(deck),
@@ -129,7 +129,7 @@ fn App.show_deck(edit self, take deck: Frozen<Deck>) {
   @deck = deck
   @before_restyling = none
   @report = Frozen.of(report.expected_report(@deck.value))
-  @blind_spots = Frozen.of(blind_spots.find(@deck.value))
+  @blind_spots = Frozen.of(blind_spots.find_with(@deck.value, @report.value))
   @cursor = @cursor.moved(0, 0, @deck.ballots.size, @report.value.size)
   @proposal = proposal_for(@page, @deck.value)
   @proposal_cursor = Cursor {}

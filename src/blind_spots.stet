@@ -17,7 +17,12 @@ pub type BlindSpot =
   | limit_too_high(Size)
   | limit_too_low(Size)
 
-pub fn find(deck: Deck) -> List<BlindSpot> {
+pub fn find(deck: Deck) -> List<BlindSpot> { find_with(deck, report.expected_report(deck)) }
+
+// The same, for a caller that already has the deck's report.
+pub fn find_with(deck: Deck, lines: [Line]) -> List<BlindSpot> {
+  proved require report.has_every_total(lines, deck)
+
   // Two candidates are flagged as a swap exactly when their expected totals are equal.
   claim every a: Position, b: Position {
     if deck.has_position(a) and deck.has_position(b) and a != b {
@@ -40,7 +45,6 @@ pub fn find(deck: Deck) -> List<BlindSpot> {
   claim flags_all_hidden(result, deck)
   claim every spot in result { is_real(spot, deck) }
 
-  lines = report.expected_report(deck)
   prove every at: Position {
     if deck.has_position(at) {
       lines.has(Line { position: at, total: expected_total(deck, at) })
