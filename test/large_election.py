@@ -1,7 +1,8 @@
 #!/usr/bin/env python3
 """Runs the built program on a long ballot paper: 50 contests, 300 candidates and 20 styles.
 
-It accepts the proposal, recounts the saved deck here, and types that count in as a machine's.
+It accepts the proposal, recounts the saved deck here, and types that count in as a machine's. Then it
+does the same for 300 candidates and 5,000 ballots that hide thousands of crossed marks.
 """
 import fcntl
 import json
@@ -51,6 +52,29 @@ def read_or_end(terminal):
         return b""
 
 
+def complete_and_pass(contests, styles, ballots, keys, expected):
+    """Types the keys, accepts the proposal, and returns the ballots and the totals that pass."""
+    with open("deck.json", "w") as file:
+        json.dump({"contests": contests, "styles": styles, "ballots": ballots}, file)
+
+    run_with_keys(keys, expected)
+    run_with_keys("p\r", b"Added")
+    with open("deck.json") as file:
+        ballots = json.load(file)["ballots"]
+
+    totals = [[0] * len(contest["candidates"]) for contest in contests]
+    for ballot in ballots:
+        for c, marks in enumerate(ballot["marks"]):
+            assert styles[ballot["style"]]["has_contest"][c] or not any(marks)
+            if sum(marks) <= contests[c]["vote_for"]:
+                totals[c] = [total + mark for total, mark in zip(totals[c], marks)]
+
+    printout = [total for contest in totals for total in contest]
+    run_with_keys("m" + "".join(f"{total}\r" for total in printout), b"PASS")
+    print(f"{len(ballots)} ballots")
+    return ballots, printout
+
+
 contests = [
     {"name": f"Contest {c}", "vote_for": 1 + c % 3,
      "candidates": [f"Candidate {c}.{n}" for n in range(CANDIDATES)]}
@@ -60,21 +84,17 @@ styles = [
     {"name": f"S{s}", "has_contest": [c < 10 or c % 4 == s % 4 or c % 5 == s % 5 for c in range(CONTESTS)]}
     for s in range(STYLES)
 ]
-with open("deck.json", "w") as file:
-    json.dump({"contests": contests, "styles": styles, "ballots": []}, file)
-
-run_with_keys("p\r", b"Added")
-with open("deck.json") as file:
-    ballots = json.load(file)["ballots"]
-
-totals = [[0] * CANDIDATES for _ in contests]
-for ballot in ballots:
-    for c, marks in enumerate(ballot["marks"]):
-        assert styles[ballot["style"]]["has_contest"][c] or not any(marks)
-        if sum(marks) <= contests[c]["vote_for"]:
-            totals[c] = [total + mark for total, mark in zip(totals[c], marks)]
-
-printout = [total for contest in totals for total in contest]
+_, printout = complete_and_pass(contests, styles, [], "", b"empty")
 assert sorted(printout) == list(range(1, CONTESTS * CANDIDATES + 1))
-run_with_keys("m" + "".join(f"{total}\r" for total in printout), b"PASS")
-print(f"{len(ballots)} ballots")
+
+# Every Yes is marked on the first 4,000 ballots, and loses a different number of them to its No. So
+# any two of the 150 could be crossed, and it takes 8 ballots to tell them all apart.
+contests = [{"name": f"Measure {c}", "vote_for": 1, "candidates": ["Yes", "No"]} for c in range(150)]
+styles = [{"name": "All", "has_contest": [True] * 150}]
+ballots = [
+    {"style": 0, "marks": [[b < 4000, b % 4000 <= c] for c in range(150)]} for b in range(5000)
+]
+ballots, _ = complete_and_pass(contests, styles, ballots, " " * 20 + "s", b"Crossed")
+assert len(ballots) == 5008
+yes_marks = {tuple(ballot["marks"][c][0] for ballot in ballots) for c in range(150)}
+assert len(yes_marks) == 150
