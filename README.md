@@ -18,14 +18,19 @@ To try it, press `n` for a ballot and Space to vote for Ada Alder. Press `s` to 
 | `m` | A machine's totals | Type a number and Enter on each line. Backspace erases, and `n` clears the page for the next machine. |
 | `e` | The election | Enter adds or renames, and `d` deletes. `+` and `-` set how many votes a contest allows. Space puts a contest on a style or takes it off. |
 
-Tab goes to the next page, `u` undoes a change to the deck (except on the machine's page), and `q` quits. In the table, `none` is a blank contest, `OVER` is one with too many marks, and `·` is one that the ballot's style doesn't have.
+Tab goes to the next page, `u` undoes a change to the deck (except on the machine's page), and `q` quits. In the table, `none` is a blank contest, `OVER` is one with too many marks, and `·` is one that the ballot's style doesn't have. If two styles' names would read alike at the head of a column, every column is headed by its style's number, such as `#12`, and the line above the table gives the name.
 
 | Mistake | It's a blind spot while |
 |-|-|
 | Two positions are swapped | the two candidates have equal totals |
+| Two marks in different contests are crossed, before the check for too many | that would change no total. If the two totals are equal, it's listed as a swap |
 | A position is ignored or double-counted | the candidate's total is 0 |
 | A contest allows one mark too many | no ballot has exactly one mark too many there |
 | A contest allows one mark too few | no ballot uses all of its two or more votes there |
+
+There are two limits:
+- A mistake is taken to be the same on every style. A machine that's wrong on just one style may still pass.
+- Only the candidates' totals are compared. The counts of blank contests and of those with too many marks are shown, but aren't typed in.
 
 ## What's proved
 These hold for an election and a deck of any size. They say nothing about a call that panics or runs out of memory.
@@ -37,22 +42,24 @@ These hold for an election and a deck of any size. They say nothing about a call
 
 **Blind spots and the proposal**
 - Two candidates are flagged as an undetectable swap exactly when their totals are equal. A candidate is flagged as ignored and as double-counted exactly when their total is 0.
-- Each mistake in the table above is flagged exactly when a machine with that mistake would still print the expected totals. The machine is the model in src/mistakes.stet. It has one mistake at a time, the same on every style, and a wrong position only misdirects valid votes. A machine that crosses the marks of two contests before it checks for too many, or is wrong on just one style, may still pass (see the open questions in NOTES.md).
+- Two candidates in different contests are flagged as crossed marks exactly when their totals differ, and a machine that crosses their marks would still print every expected total.
+- Each other mistake in the table above is flagged exactly when a machine with that mistake would still print the expected totals. The machine is the model in src/mistakes.stet. It has one mistake at a time, and a swapped, ignored or double-counted position only misdirects valid votes.
 - Working out a proposal never goes on forever. With its ballots added, the deck exposes every such mistake that any ballots could, which is each one that involves a contest that some style has.
 - Accepting the proposal adds just those ballots, and none of those mistakes is still flagged. If every contest is on some style, no blind spot is left.
 
 **A machine's totals**
 - The verdict says PASS exactly when every total is typed in and equals the expected one, the deck has no blind spots, and it's the same deck as when the first total was typed. It says FAIL exactly when some typed total differs. The remark for a line is "ok" or "WRONG" exactly when its typed total is right or wrong.
-- So a machine with one of those mistakes never gets a PASS, if its totals are typed in as it printed them for that deck. The program can't know if the deck was changed between feeding the machine and typing the first total.
+- So a machine with one of those mistakes, crossed marks included, never gets a PASS, if its totals are typed in as it printed them for that deck. The program can't know if the deck was changed between feeding the machine and typing the first total.
 - There's a place to type in each line of the report, and typing changes only the selected one. They're all cleared whenever the voting positions change, by an edit or by undo.
 
 **The screens.** These proofs stop at the text that's worked out for the screen. Where it's drawn, and whether it fits, is only tested.
 - The machine's page shows that verdict, unless there are no candidates.
-- The blind spots page says that there are none exactly when there are none. Otherwise its list has an item for each, and a swap's item names everyone who shares the total.
+- The blind spots page says that there are none exactly when there are none. Otherwise its list has an item for each, a swap's item names everyone who shares the total, and an item for crossed marks names both candidates. How a name is shown, with spaces for its tabs and line breaks, is only tested.
 - A cell of the ballot table is `[X]` exactly when the ballot has that mark, even among too many. Its `[ ]`, `·`, `none` and `OVER` are right too.
 
 **Saving**
 - The program touches files only to open and save the deck, and opening one only reads.
+- In a refused file whose styles are sound, the check that says what's wrong with a ballot finds a fault exactly when the ballot doesn't have the shape of the election, has an unknown style, or has a mark outside its style. Which ballot the message names, and its wording, are only tested.
 - A save replaces the file only if it finds there what this program last read or wrote, or no file. Keeping track of what that was is only tested.
 - A run that has saved anything ends by finding that the file still opens as its deck, or by saving it there, or else it prints something and main returns 1. That what's printed is the deck is only tested.
 
@@ -63,10 +70,11 @@ These hold for an election and a deck of any size. They say nothing about a call
 ## What's only tested
 - That the program doesn't panic, and in particular that a proposal is made without one.
 - That a proposal is short, and empty if the deck needs nothing. It isn't always the shortest that would do.
+- That each crossed pair is listed just once, and in the order of the ballot paper.
 - That the model agrees with a second, simulated machine. Generated decks of up to nine contests and eight styles are fed to that one with each mistake in turn, before and after the proposal is added.
 - The screens as they're drawn. The ballot table, the proposal's table, the report's totals and the blind spots page are compared with what they should show for generated decks of the sample election.
-- The keys, including which line a typed total lands on, the counts in a verdict, the guess at what caused a wrong total, and undo.
+- The keys, including which line a typed total lands on, the counts in a verdict, the guess at what caused a wrong total, the marks that a row of `t` presses keeps, and undo.
 - That marks stay with their candidates, and ballots with their styles, through generated edits to the election.
 - That changes are saved and read back, with a failing disk, a kill, a power cut after a save, another program overwriting or deleting the file, and two copies of the program at once.
-- That long names are shown whole where there's room.
-- An election of 300 candidates, through the built program.
+- That long names are shown whole where there's room, and that styles which would read alike are numbered.
+- Elections of 300 candidates, with up to 5,000 ballots, through the built program. How long a mark and a proposal take there was only measured by hand.
