@@ -37,7 +37,7 @@ pub fn find_with(deck: Deck, lines: [Line]) -> List<BlindSpot> {
     }
   }
 
-  // Any other pair is flagged as crossed marks exactly when that would change no total.
+  // A pair with different totals is flagged as crossed marks exactly when that would change none.
   claim every pair: Pair {
     result.has(:crossed(pair)) == crossings.is_hidden(deck, deck.ballots, pair)
   }

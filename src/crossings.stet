@@ -45,6 +45,7 @@ spec fn Column.describes(self, deck: Deck, ballots: [Frozen<Ballot>]) -> Bool {
     }
 }
 
+// The columns of a stack of ballots, which can grow. Only proofs keep the stack itself.
 pub type Crossings {
   pub readonly deck: ProofOnly<Deck>,
   pub readonly ballots: ProofOnly<List<Frozen<Ballot>>>,
@@ -75,11 +76,7 @@ pub fn Crossings.add_ballots(edit self, deck: Deck, ballots: [Frozen<Ballot>]) {
   proved require identical(deck, @deck)
   claim identical(@deck, deck) and @ballots == old @ballots + ballots
 
-  for done, ballot in ballots {
-    invariant identical(@deck, deck) and @ballots == old @ballots + ballots[..done]
-
-    @add_ballot(deck, ballot)
-  }
+  for ballot in ballots { @add_ballot(deck, ballot) }
 }
 
 fn Crossings.add_ballot(edit self, deck: Deck, ballot: Frozen<Ballot>) {
@@ -112,11 +109,6 @@ pub fn Crossings.hidden(self) -> List<Pair> {
     }
 
     for j, b in @columns {
-      invariant every pair in pairs { is_hidden(@deck, @ballots, pair) }
-      invariant every first in @columns[..i], second in @columns {
-        if is_hidden(@deck, @ballots, pair_of(first, second)) { pairs.has(pair_of(first, second)) }
-      }
-
       invariant every second in @columns[..j] {
         if is_hidden(@deck, @ballots, pair_of(a, second)) { pairs.has(pair_of(a, second)) }
       }
@@ -190,6 +182,7 @@ proof fn own_mark_is_read_right(deck: Deck, ballots: [Frozen<Ballot>], at: Posit
   claim misread_votes(deck, ballots, at, at, at) == valid_votes(deck, ballots, at)
 }
 
+// This lemma and the next tie the counts of bits to the model, a ballot at a time.
 proof fn count_in_place(
   deck: Deck,
   ballots: [Frozen<Ballot>],

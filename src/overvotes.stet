@@ -19,10 +19,7 @@ fn overvoting_ballots(deck: Deck, planned: [Frozen<Ballot>]) -> List<Frozen<Ball
 
   // A pair that was exposed by lost votes can get them back, so it may take several rounds.
   loop {
-    invariant identical(crossings.deck, deck)
     invariant crossings.ballots == deck.ballots + planned + added
-    invariant every ballot in added { fits(ballot.value, deck.contests, deck.styles) }
-    invariant casts_no_votes(deck, added)
     decreases pairs_without_gain(deck, positions, crossings.ballots)
 
     pairs = crossings.hidden()
@@ -95,7 +92,6 @@ fn contests_to_overvote(deck: Deck, pairs: [Pair]) -> List<Bool> {
 
   var is_chosen = List.filled(deck.contests.size, false), split = 0
   for index, contest in deck.contests {
-    invariant is_chosen.size == deck.contests.size
     invariant every other, is_in in is_chosen {
       not is_in or other < index and split > 0 and can_overvote(deck, other)
     }
@@ -163,18 +159,14 @@ spec fn sources_without_gain(
   positions.count(source => not gains(deck, ballots, place, source))
 }
 
-// Without too many marks in either contest, crossed marks would just exchange the two totals.
+// If neither contest could have too many marks, crossed marks would just exchange the two totals.
 proof fn hidden_needs_overvote(deck: Deck, ballots: [Frozen<Ballot>], pair: Pair) {
   require every ballot in ballots { fits(ballot.value, deck.contests, deck.styles) }
   require is_hidden(deck, ballots, pair)
   claim can_overvote(deck, pair.first.contest) or can_overvote(deck, pair.second.contest)
 
-  spec a = pair.first
-  spec b = pair.second
-  prove printed(deck, ballots, :crossed(a, b), a) == valid_votes(deck, ballots, a)
-  prove printed(deck, ballots, :crossed(a, b), b) == valid_votes(deck, ballots, b)
-  keeps_source_votes(deck, ballots, a, b)
-  keeps_source_votes(deck, ballots, b, a)
+  keeps_source_votes(deck, ballots, pair.first, pair.second)
+  keeps_source_votes(deck, ballots, pair.second, pair.first)
 }
 
 proof fn keeps_source_votes(
@@ -208,6 +200,7 @@ proof fn overvote_gains(
   prove misread_votes(deck, added, place, source, place) > 0
 }
 
+// This is why the rounds end. Each gives some pair a gain, and no pair ever loses one.
 proof fn fewer_without_gain(
   deck: Deck,
   positions: [Position],
@@ -223,11 +216,6 @@ proof fn fewer_without_gain(
 
   prove every place in positions, source in positions {
     if gains(deck, earlier, place, source) { gains(deck, earlier + added, place, source) }
-  }
-
-  prove every place in positions {
-    sources_without_gain(deck, positions, earlier + added, place)
-      <= sources_without_gain(deck, positions, earlier, place)
   }
 
   prove every place in positions, source in positions {

@@ -11,7 +11,7 @@ import ./crossings { Crossings, Pair, is_hidden }
 import ./deck { Ballot, Deck, Position, fits }
 import ./mistakes {
   Mistake, can_be_marked, exposes, has_mark, is_on_paper, is_possible, is_tested, is_within_reach,
-  misread_votes, printed,
+  misread_votes,
 }
 import ./report { Line, limit_of, valid_votes }
 
@@ -142,7 +142,6 @@ proof fn both_complete(deck: Deck, planned: [Frozen<Ballot>], overvoting: [Froze
   claim completes(deck, planned + overvoting)
 
   spec all = deck.ballots + (planned + overvoting)
-  prove all == deck.ballots + planned + overvoting
   prove every at: Position {
     if deck.has_position(at) {
       valid_votes(deck, all, at) == valid_votes(deck, deck.ballots + planned, at)
@@ -155,10 +154,6 @@ proof fn both_complete(deck: Deck, planned: [Frozen<Ballot>], overvoting: [Froze
     mistakes.tested_is_exposed(deck, all, mistake)
     if mistake is :crossed(a, b) {
       prove is_tested(deck, deck.ballots + planned, :swapped(a, b))
-      prove not is_hidden(deck, all, Pair { first: a, second: b })
-    } else {
-      prove is_tested(deck, deck.ballots + planned, mistake)
-      prove is_tested(deck, all, mistake) by { cases mistake }
     }
   }
 }
