@@ -270,7 +270,7 @@ fn name_of(deck: Deck, position: Position) -> Text {
 }
 
 fn expect_exact_page(deck: Deck) {
-  listed = Tester(deck, (320, 40)).press("s")[2..38].filter(line => not line.is_empty())
+  listed = Tester(deck, (320, 80)).press("s")[2..78].filter(line => not line.is_empty())
   expected = expected_blind_spots(deck).keys().sorted()
   if expected.is_empty() {
     expect listed == [
