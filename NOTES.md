@@ -6,9 +6,9 @@ There are none.
 ## Rules that must always hold
 1. A candidate's expected total is the number of ballots that validly vote for them. A contest with too many marks adds nothing to its candidates, and leaves the ballot's other contests alone.
 2. Two candidates with equal expected totals are always flagged as an undetectable swap.
-3. A swapped, crossed, ignored or double-counted position that isn't flagged would change the totals. So a machine with any one listed kind of mistake never gets a PASS for the deck that it was fed.
+3. A swapped, crossed, ignored or double-counted position that isn't flagged would change the totals. So a machine with any one listed kind of mistake, on every style or on just one, never gets a PASS for the deck that it was fed.
 4. No ballot, proposed or marked by hand, has a mark in a contest outside its ballot style.
-5. Adding the proposed ballots exposes every flagged mistake that any ballot could expose, and leaves no new one. So no blind spot is left, if every contest is on some style.
+5. Adding the proposed ballots exposes every flagged mistake that any ballot could expose, on every style or on just one, and leaves no new one. So no blind spot is left, if every contest is on some style.
 6. A machine passes only if every total has been typed in and equals the expected one, for the deck that it was fed.
 7. My saved deck is never lost or overwritten without my knowing.
 
@@ -19,7 +19,15 @@ There are none.
 - Candidates who share a total are listed together, as one blind spot, even if they're in different contests. They aren't listed again as crossed marks.
 - Each crossed pair is a blind spot of its own. They come after the swaps, in the order of the ballot paper.
 - To expose crossed marks, a proposed ballot may mark every candidate in a contest.
-- With 300 candidates and 5,000 ballots, a mark may take up to 0.1 s, and a proposal up to 1 s.
+- A one-style mistake is a swap of two rivals, an ignored or double-counted position, or a wrong limit, in a contest of that style. The machine counts every other style's ballots correctly.
+- It's a blind spot exactly when that machine would print every expected total, even if the same mistake on every style is listed too. It isn't listed for a contest that only one style has.
+- One-style items come last, style by style in the election's order, and within a style the kinds are in the usual order. Each has the usual wording with that style's own counts, after `On Town: `. Rivals in one contest who share a count on a style are one item.
+- A style with no ballots has one item, `Untested style`, in place of all those that it would have. If it would have none, it has none.
+- Blind spots and the report's heading name a style as the line above the table does, so with its `#12` where styles are numbered.
+- With no ballots, the sample's proposal has at most 50. For twelve styles that each have the same five vote-for-1 contests, of 6, 4, 2, 2 and 2 candidates, it has at most 330. It's empty when the deck needs nothing.
+- A style's report shows only its contests, and counts only its ballots. The page goes back to the whole deck when it's opened, even by `r` on that page, or when an undo changes the contests or the styles. The machine's page always compares the whole deck's totals.
+- `w` goes round from the last line to the first, and passes over lines with no total yet. The first digit after it replaces the wrong total. With none wrong, it does nothing.
+- With 300 candidates, 5,000 ballots and up to 50 styles, a mark may take up to 0.1 s, and a proposal up to 1 s.
 - Matching totals are called a PASS only if the deck has no blind spots. One wrong total is a FAIL, even while others are missing.
 - Typed totals aren't saved, so that one machine's can't pass for the next one's. They're cleared when the list of candidates changes, or when an empty contest above some candidates is deleted or comes back, and otherwise are compared with the deck as it is now.
 - The machine is taken to have been fed the deck as it was when the first total was typed. While the deck differs from that in any way, even by a name, the machine's page says so and gives no PASS.
