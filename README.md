@@ -15,7 +15,7 @@ To try it, press `n` for a ballot and Space to vote for Ada Alder. Press `s` to 
 | `r` | The expected report | Arrows scroll. |
 | `s` | Blind spots | Arrows scroll. |
 | `p` | The proposed ballots | Enter adds them all. |
-| `m` | A machine's totals | Type a number and Enter on each line. Backspace erases, and `n` clears the page for the next machine. |
+| `m` | A machine's totals | Type a number and Enter on each line. Backspace erases, `w` selects the next wrong total, and `n` clears the page for the next machine. |
 | `e` | The election | Enter adds or renames, and `d` deletes. `+` and `-` set how many votes a contest allows. Space puts a contest on a style or takes it off. |
 
 Tab goes to the next page, `u` undoes a change to the deck (except on the machine's page), and `q` quits. In the table, `none` is a blank contest, `OVER` is one with too many marks, and `·` is one that the ballot's style doesn't have. If two styles' names would read alike at the head of a column, every column is headed by its style's number, such as `#12`, and the line above the table gives the name.

@@ -27,6 +27,33 @@ pub fn verdict(expected: [Line], typed: [Size?]) -> Verdict {
   if wrong > 0 { :differs(wrong) } else if missing > 0 { :incomplete(missing) } else { :passes }
 }
 
+// Returns the first wrong line after `selected`, going round at the end.
+pub fn next_wrong(expected: [Line], typed: [Size?], selected: Size) -> Size? {
+  require typed.size == expected.size
+  claim (result is not none) == any_differs(expected, typed)
+  claim if result is some(found) {
+    is_wrong(expected, typed, found) and every line in 0..expected.size {
+      if is_wrong(expected, typed, line) { (found <= selected, found) <= (line <= selected, line) }
+    }
+  }
+
+  var first: Size? = none
+  for index, line in expected {
+    if typed[index] is some(total) and total != line.total {
+      if index > selected { return index }
+      if first is none { first = index }
+    }
+  }
+
+  first
+}
+
+spec fn is_wrong(expected: [Line], typed: [Size?], index: Int) -> Bool {
+  expected.get(index) is some(line)
+    and typed.get(index) is some(some(total))
+    and total != line.total
+}
+
 pub type Suspect = swapped_with(Position) | ignored | double_counted
 
 // Returns a simple mistake that would explain a wrong total. A swap comes first, since it explains

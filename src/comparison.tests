@@ -14,6 +14,10 @@ expect verdict(three_lines, [none, 2, 5]) == :incomplete(1)
 expect verdict(three_lines, [none, 5, 2]) == :differs(2)
 expect suspect(three_lines, [0, 3, 5], 1) is none
 expect suspect(three_lines, [0, none, 5], 1) is none
+expect next_wrong(three_lines, [1, 2, 6], 0) == 2
+expect next_wrong(three_lines, [1, 3, none], 1) == 0
+expect next_wrong(three_lines, [0, 3, 5], 1) == 1
+expect next_wrong(three_lines, [none, 2, none], each(0..3)) is none
 
 fn suspects_for(setup: Setup) -> List<Suspect> {
   deck = complete_deck()

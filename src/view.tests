@@ -428,6 +428,30 @@ test "a typed total can be erased or typed over, and is compared with the deck a
   expect tester.press("9".repeat(30)).has("That number is too large.")
 }
 
+test "w goes round the wrong totals, and stays if there are none" {
+  var tester = Tester(Deck.sample())
+  screen = tester.press("m0\r5\r{"0\r".repeat(6)}5\r0\r0\r")
+  expect screen[23].contains("w next wrong") and screen[23].contains("q quit")
+  expect tester.app.sheet.selected == 10
+  for line in [1, 8, 1] {
+    _ = tester.press("w")
+    expect tester.app.sheet.selected == line
+  }
+
+  expect tester.press("0").has("Ben Birch 0 0 ok")
+  _ = tester.press("nw")
+  expect tester.app.sheet.selected == 0
+  _ = tester.press("0\r{down}w")
+  expect tester.app.sheet.selected == 2
+}
+
+test "w scrolls to a wrong total, and typing replaces it even if it was just typed" {
+  var tester = Tester(Deck.sample(), (80, 10))
+  expect not tester.press("m{end}7{home}").has("Kit Kapok 0 7 WRONG")
+  expect tester.press("w").has("Kit Kapok 0 7 WRONG")
+  expect tester.press("8w9").has("Kit Kapok 0 9 WRONG")
+}
+
 test "a contest is invented, and can be marked on the ballots that are already there" {
   var tester = Tester(sample_with([(town, "A")]))
   _ = tester.press("e{down.repeat(19)}\rSheriff\r{down}\r Quinn Quince \r{down}\rRue Rowan\r")

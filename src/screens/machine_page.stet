@@ -59,6 +59,11 @@ fn handle_keys(edit app: App, line_count: Size) {
   if ui.is_pressed(:home) { app.select_total(0) }
   if ui.is_pressed(:end) { app.select_total(line_count - 1) }
   if ui.is_pressed(:backspace, help: "erase") { app.erase_digit() }
+  if ui.is_pressed(:char('w'), help: "next wrong")
+      and comparison.next_wrong(app.report.value, app.sheet.totals, selected) is some(line) {
+    app.select_total(line)
+  }
+
   if ui.is_pressed(:char('n'), help: "next machine") { app.start_next_machine() }
 }
 
