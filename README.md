@@ -12,7 +12,7 @@ To try it, press `n` for a ballot and Space to vote for Ada Alder. Press `s` to 
 | Key | Page | Keys there |
 |-|-|-|
 | `b` | Ballots, a column for each | Arrows, Home, End, Page Up and Page Down move. Space marks, `n` adds a blank ballot, `c` copies one, `d` deletes it, and `t` changes its style. |
-| `r` | The expected report | Arrows scroll. |
+| `r` | The expected report | Arrows scroll. `t` steps through the report for each style, and then back to the whole deck. |
 | `s` | Blind spots | Arrows scroll. |
 | `p` | The proposed ballots | Enter adds them all. |
 | `m` | A machine's totals | Type a number and Enter on each line. Backspace erases, `w` selects the next wrong total, and `n` clears the page for the next machine. |

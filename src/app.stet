@@ -43,6 +43,8 @@ pub type App {
   // During a row of changes to the selected ballot's style, that ballot as it was before the first.
   before_restyling: Frozen<Ballot>? = none,
   pub proposal_cursor: Cursor = Cursor {},
+  // The style that the report page shows, or none for the whole deck.
+  pub readonly report_style: Size? = none,
   pub readonly sheet: TallySheet,
   // The deck that the machine was fed, taken to be the one at the sheet's first total. It's none
   // while the sheet is blank.
@@ -85,6 +87,7 @@ pub fn App.new(take deck: Deck) -> App {
 
 pub fn App.open(edit self, page: Page) {
   @page = page
+  @report_style = none
   @proposal = proposal_for(page, @deck.value)
   @proposal_cursor = Cursor {}
 }
@@ -126,6 +129,7 @@ fn App.show_deck(edit self, take deck: Frozen<Deck>) {
     @fed = none
   }
 
+  if deck.contests != @deck.contests or deck.styles != @deck.styles { @report_style = none }
   @deck = deck
   @before_restyling = none
   @report = Frozen.of(report.expected_report(@deck.value))
@@ -133,6 +137,14 @@ fn App.show_deck(edit self, take deck: Frozen<Deck>) {
   @cursor = @cursor.moved(0, 0, @deck.ballots.size, @report.value.size)
   @proposal = proposal_for(@page, @deck.value)
   @proposal_cursor = Cursor {}
+}
+
+// After the last style comes the whole deck.
+pub fn App.report_next_style(edit self) {
+  claim @deck == old @deck
+
+  next = if @report_style is some(style) { style + 1 } else { 0 }
+  @report_style = if next < @deck.styles.size { next } else { none }
 }
 
 pub fn App.notify(edit self, message: Str) { @notice = message }

@@ -124,6 +124,22 @@ pub fn Deck.is_on_a_style(self, contest: Size) -> Bool {
   @styles.any(style => style.has_contest[contest])
 }
 
+// The same election, with only the ballots of this style.
+pub fn Deck.of_style(self, style: Size) -> Deck {
+  claim result.contests == @contests and result.styles == @styles
+  claim result.ballots == with_style(@ballots, style)
+
+  Deck {
+    contests: @contests,
+    styles: @styles,
+    ballots: @ballots.filter(ballot => ballot.style == style),
+  }
+}
+
+pub spec fn with_style(ballots: [Frozen<Ballot>], style: Int) -> [Frozen<Ballot>] {
+  ballots.filter(ballot => ballot.style == style)
+}
+
 pub fn Deck.blank_ballot(self, style: Size) -> Ballot {
   require style < @styles.size
   claim result.style == style and fits(result, @contests, @styles)

@@ -53,6 +53,25 @@ pub fn deck_x() -> Deck {
   with_ballots(sheriff_and_council(), ["ABC", "ABCD", "CD", "CD", "CD"].map(marks => (town, marks)))
 }
 
+pub const north = 0
+pub const south = 1
+
+// An election of these contests, each of which is on every one of these styles.
+pub fn election_on(styles: [Text], contests: [Contest]) -> Deck {
+  var deck = election_of(contests)
+  for name in styles { deck.add_style(name) }
+  deck.remove_style(0)
+  deck
+}
+
+// Its totals show every mistake, but South's ballots alone don't.
+pub fn deck_y() -> Deck {
+  with_ballots(
+    election_on(["North", "South"], [Contest { name: "Mayor", candidates: ["Ada", "Ben"] }]),
+    [(north, "A"), (north, "B"), (north, "B"), (north, "AB"), (south, "A"), (south, "B")],
+  )
+}
+
 // The initials that each ballot marks.
 pub fn marked_initials(deck: Deck) -> List<Text> {
   deck.ballots.map(ballot => {

@@ -21,7 +21,7 @@ pub fn show(edit app: App) {
   ui.separator()
   ui.column(height: :fill, () => match app.page {
     :ballots => ballots_page.show(edit app)
-    :report => report_page.show(app)
+    :report => report_page.show(edit app)
     :blind_spots => blind_spots_page.show(app)
     :proposal => proposal_page.show(edit app)
     :machine => machine_page.show(edit app)

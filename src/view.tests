@@ -3,7 +3,7 @@ import unicode
 import extra/tui
 import ./deck { Contest, Deck, Name, Position }
 import ./helpers {
-  Drawn, deck_x, farm, with_ballots, with_drawn_ballots, marked_initials, port, position_of,
+  Drawn, deck_x, deck_y, farm, with_ballots, with_drawn_ballots, marked_initials, port, position_of,
   sample_with, town, with_one_tie,
 }
 import ./machine
@@ -210,6 +210,68 @@ test "the report page shows what a right machine prints" (ballots: List<Drawn>) 
   screen = Tester(deck).press("r")
   shown = screen.filter(line => names.any(name => line.starts_with(name)))
   expect shown == List.filled_by(names.size, index => "{names[index]} {totals[index]}")
+}
+
+test "t steps the report through the styles, and changes nothing in the deck" {
+  var tester = Tester(deck_y())
+  expect tester.press("r")[23].contains("t next style")
+  for (keys, ballots, ada, ben, too_many) in [
+    ("", "6 ballots", 2, 3, 1),
+    ("t", "4 ballots of style North", 1, 2, 1),
+    ("t", "2 ballots of style South", 1, 1, 0),
+    ("t", "6 ballots", 2, 3, 1),
+  ] {
+    expect tester.press(keys)[2..7] == [
+      "Expected report for {ballots}",
+      "Mayor (vote for 1)",
+      "Ada {ada}",
+      "Ben {ben}",
+      "Left blank on 0, too many marks on {too_many}",
+    ]
+  }
+
+  expect tester.press("tu").has("There's nothing to undo.") and tester.app.deck.value == deck_y()
+  expect tester.press("m").has("Ada 2 _")
+}
+
+test "a style's report has just its contests, and counts just its ballots" (ballots: List<Drawn>) {
+  deck = with_drawn_ballots(Deck.sample(), ballots)
+  var tester = Tester(deck)
+  _ = tester.press("r")
+  for index, style in deck.styles {
+    own = deck.ballots.filter(ballot => ballot.style == index)
+    var lines: List<Text> = [
+      "Expected report for {own.size.with_noun("ballot", "ballots")} of style {style.name}",
+    ]
+    for at, contest in deck.contests {
+      if not style.has_contest[at] { continue }
+      lines.push("{contest.name} (vote for {contest.vote_for})")
+      valid = own.filter(ballot => ballot.marks[at].count(mark => mark) <= contest.vote_for)
+      for candidate, name in contest.candidates {
+        lines.push("{name} {valid.count(ballot => ballot.marks[at][candidate])}")
+      }
+
+      blank = own.count(ballot => not ballot.marks[at].has(true))
+      lines.push("Left blank on {blank}, too many marks on {own.size - valid.size}")
+    }
+
+    expect tester.press("t")[2..22].filter(line => not line.is_empty()) == lines
+  }
+}
+
+test "each style's report starts at its top" {
+  screen = Tester(Deck.sample(), (80, 10)).press("r{end}t")
+  expect screen[2..4] == ["Expected report for 0 ballots of style Town", "Mayor (vote for 1)"]
+}
+
+test "the report goes back to the whole deck when it's opened, or when the election changes" {
+  var tester = Tester(deck_y())
+  whole = "Expected report for 6 ballots"
+  expect tester.press("rt{each("r", "br", "\t\x1b[Z")}")[2] == whole
+  expect tester.press("bnrtu")[2] == "Expected report for 4 ballots of style North"
+  expect tester.press("e{end}\rEast\rrttt")[2] == "Expected report for 0 ballots of style East"
+  expect tester.press("u")[2] == whole
+  expect tester.press("e{home}+rtu")[2] == whole
 }
 
 test "Tab and Shift-Tab go round the pages" {
@@ -655,6 +717,7 @@ test "styles that would read alike are headed by their numbers" {
   var tester = Tester(with_ballots(deck, [(0, ""), (11, "")]))
   expect tester.press(right)[2..5]
     == ["Ballot 2 of 2, style #12 Precinct 12", "Ballot 1 2", "Style #1 #12"]
+  expect tester.press("rt")[2] == "Expected report for 1 ballot of style #1 Precinct 1"
   expect Tester(sample_with([(town, ""), (port, ""), (farm, "")])).press("")[2..5]
     == ["Ballot 1 of 3, style Town", "Ballot 1 2 3", "Style Town Port Farm"]
 }
@@ -720,6 +783,7 @@ test "every screen is the same with a tab or a line break in the names as with a
     "",
     "{down.repeat(4)} ",  // The notice names a contest and a style.
     "r",
+    "t",
     "s",
     "p",
     "m1\r2\r",  // The guess names a namesake.

@@ -2,31 +2,53 @@
 import unicode
 import extra/term_ui as ui
 import ../app { App }
-import ../report
+import ../deck { Deck }
+import ../report { Line }
+import ./ballot_table
 import ./look
 
-pub fn show(app: App) {
-  ui.label("Expected report for {app.deck.ballots.size.with_noun("ballot", "ballots")}")
+pub fn show(edit app: App) {
+  if app.report_style is some(style) {
+    deck = app.deck.value.of_style(style)
+    ui.label("{heading(deck)} of style {ballot_table.style_title(deck, style)}")
+    show_contests(deck, report.expected_report(deck), deck.styles[style].has_contest)
+  } else {
+    ui.label(heading(app.deck.value))
+    show_contests(app.deck.value, app.report.value, List.filled(app.deck.contests.size, true))
+  }
+
+  if ui.is_pressed(:char('t'), help: "next style") {
+    app.report_next_style()
+    ui.scroll_to("report", 0)
+  }
+}
+
+fn heading(deck: Deck) -> Text {
+  "Expected report for {deck.ballots.size.with_noun("ballot", "ballots")}"
+}
+
+fn show_contests(deck: Deck, lines: [Line], is_shown: [Bool]) {
+  contests = List.filled_by(deck.contests.size, index => index).filter(index => is_shown[index])
   ui.with_size((columns, _) => {
-    name_width = look.name_width(app.deck.value, columns)
+    name_width = look.name_width(deck, columns)
     ui.scroll_list(
       "report",
-      app.deck.contests.size,
-      contest => show_contest(app, contest, name_width),
+      contests.size,
+      index => show_contest(deck, lines, contests[index], name_width),
     )
   })
 }
 
-fn show_contest(app: App, contest: Size, name_width: Int) {
-  ui.label(look.contest_title(app.deck.contests[contest]), style: look.heading)
-  for line in app.report.value {
+fn show_contest(deck: Deck, lines: [Line], contest: Size, name_width: Int) {
+  ui.label(look.contest_title(deck.contests[contest]), style: look.heading)
+  for line in lines {
     if line.position.contest == contest {
-      ui.label(count_line(app.deck.value.candidate_name(line.position), line.total, name_width))
+      ui.label(count_line(deck.candidate_name(line.position), line.total, name_width))
     }
   }
 
-  blank = report.count_marked(app.deck.value, contest, :blank)
-  too_many = report.count_marked(app.deck.value, contest, :too_many)
+  blank = report.count_marked(deck, contest, :blank)
+  too_many = report.count_marked(deck, contest, :too_many)
   ui.label("  Left blank on {blank}, too many marks on {too_many}", style: look.muted)
 }
 
