@@ -1,7 +1,8 @@
 import ./deck { Contest }
 import ./helpers {
-  deck_x, election_of, with_ballots, with_sheriff_ballots, Drawn, DrawnContest, drawn_election,
-  farm, port, position_of, sample_with, short_deck, town, wide_deck, with_drawn_ballots,
+  deck_x, deck_y, deck_z, south, election_of, with_ballots, with_sheriff_ballots, Drawn,
+  DrawnContest, drawn_election, farm, port, position_of, sample_with, short_deck, town, wide_deck,
+  with_drawn_ballots,
 }
 import ./machine { Setup }
 
@@ -108,4 +109,13 @@ test "the flags are exact in a deck of several words of ballots" {
   once = copy deck.ballots
   while deck.ballots.size <= 128 { deck.add_ballots(once) }
   expect_exact_flags(deck)
+}
+
+test "a machine that's wrong on just South prints the right totals for deck Y, but not for Z" {
+  swap = Setup.swapped(position_of(deck_y(), 'A'), position_of(deck_y(), 'B'))
+  expect machine.count(deck_y(), :correct) == [2, 3] and machine.count(deck_z(), :correct) == [2, 4]
+  expect machine.unnoticed_on_one_style(deck_y())
+    == [:on_style(south, swap), :on_style(south, :allowing(0, 2))]
+  expect machine.count(deck_z(), :on_style(south, swap)) == [3, 3]
+  expect machine.unnoticed_on_one_style(deck_z()).is_empty()
 }

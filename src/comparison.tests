@@ -40,7 +40,7 @@ test "with a complete deck, every wrong machine fails, and a wrong position is n
       :swapped(a, b) => expect suspects == [:swapped_with(b), :swapped_with(a)]
       :ignoring(_) => expect suspects == [:ignored]
       :doubling(_) => expect suspects == [:double_counted]
-      :crossed(_, _) | :allowing(_, _) | :correct => {}
+      :crossed(_, _) | :allowing(_, _) | :on_style(_, _) | :correct => {}
     }
   }
 }

@@ -72,6 +72,8 @@ pub fn deck_y() -> Deck {
   )
 }
 
+pub fn deck_z() -> Deck { with_ballots(deck_y(), [(south, "B"), (south, "AB")]) }
+
 // The initials that each ballot marks.
 pub fn marked_initials(deck: Deck) -> List<Text> {
   deck.ballots.map(ballot => {

@@ -9,11 +9,14 @@ pub type Setup =
   | ignoring(Position)
   | doubling(Position)
   | allowing(contest: Size, marks: Int)
+  // The machine is set up like this for one style, and correctly for the others.
+  | on_style(style: Size, Setup)
 
 // Feeds the deck through, and returns the totals in the order of the ballot paper.
-pub fn count(deck: Deck, setup: Setup) -> List<Int> {
+pub fn count(deck: Deck, whole_setup: Setup) -> List<Int> {
   var counters = Map.of(deck.positions(), position => (position, 0))
   for ballot in deck.ballots {
+    setup = setup_for(ballot.style, whole_setup)
     for contest, marks in ballot.marks {
       var marked = List<Position>(), limit: Int = deck.contests[contest].vote_for
       for candidate in 0..marks.size {
@@ -30,6 +33,13 @@ pub fn count(deck: Deck, setup: Setup) -> List<Int> {
   }
 
   counters.values()
+}
+
+fn setup_for(style: Size, setup: Setup) -> Setup {
+  match setup {
+    :on_style(wrong, mistake) => if style == wrong { mistake } else { :correct }
+    else => setup
+  }
 }
 
 fn place_read_for(position: Position, setup: Setup) -> Position {
@@ -69,6 +79,37 @@ pub fn mistakes(deck: Deck) -> List<Setup> {
   }
 
   setups
+}
+
+// Every mistake within one contest, on each style that has that contest.
+pub fn one_style_mistakes(deck: Deck) -> List<Setup> {
+  everywhere = mistakes(deck)
+  var setups = List<Setup>()
+  for index, style in deck.styles {
+    for setup in everywhere {
+      if contests_in(setup) is [contest] and style.has_contest[contest] {
+        setups.push(:on_style(index, setup))
+      }
+    }
+  }
+
+  setups
+}
+
+pub fn contests_in(setup: Setup) -> List<Size> {
+  match setup {
+    :swapped(a, b) if a.contest == b.contest => [a.contest]
+    :swapped(a, b) | :crossed(a, b) => [a.contest, b.contest]
+    :ignoring(position) | :doubling(position) => [position.contest]
+    :allowing(contest, _) => [contest]
+    :on_style(_, mistake) => contests_in(mistake)
+    :correct => []
+  }
+}
+
+pub fn unnoticed_on_one_style(deck: Deck) -> List<Setup> {
+  right = count(deck, :correct)
+  one_style_mistakes(deck).filter(setup => count(deck, setup) == right)
 }
 
 // The mistakes with which the machine still prints the right totals.

@@ -1,6 +1,6 @@
 // What a machine with one setup mistake prints. This is only a model for claims to use, so that
 // they can speak of the machine and not of the program's own shortcuts.
-import ./deck { Ballot, Deck, Position, fits }
+import ./deck { Ballot, Deck, Position, fits, with_style }
 import ./report { limit_of, valid_votes, votes_within }
 
 pub type Mistake =
@@ -101,6 +101,58 @@ pub proof fn out_of_reach(deck: Deck, ballots: [Frozen<Ballot>], mistake: Mistak
   claim not exposes(deck, ballots, mistake)
 
   tested_is_exposed(deck, ballots, mistake)
+}
+
+// Whether a machine could have the mistake on just this style. Swaps between contests, and crossed
+// marks, are taken to be on every style.
+pub spec fn is_possible_on(deck: Deck, style: Int, mistake: Mistake) -> Bool {
+  is_possible(deck, mistake) and is_on_style(deck, style, contest_of(mistake)) and match mistake {
+    :swapped(a, b) => a.contest == b.contest
+    :crossed(_, _) => false
+    :ignoring(_) | :doubling(_) | :allowing_more(_) | :allowing_fewer(_) => true
+  }
+}
+
+// Of two positions, this goes by the first.
+pub spec fn contest_of(mistake: Mistake) -> Size {
+  match mistake {
+    :swapped(at, _) | :crossed(at, _) | :ignoring(at) | :doubling(at) => at.contest
+    :allowing_more(contest) | :allowing_fewer(contest) => contest
+  }
+}
+
+pub spec fn is_on_style(deck: Deck, style: Int, contest: Int) -> Bool {
+  deck.styles.get(style)?.has_contest.get(contest) == true
+}
+
+// Whether this style has the contest, and so does another.
+pub spec fn is_shared(deck: Deck, style: Int, contest: Int) -> Bool {
+  is_on_style(deck, style, contest)
+    and any other in 0..deck.styles.size { other != style and is_on_style(deck, other, contest) }
+}
+
+// The total from a machine that has the mistake on one style, and counts the others correctly.
+pub spec fn printed_on(
+  deck: Deck,
+  ballots: [Frozen<Ballot>],
+  style: Int,
+  mistake: Mistake,
+  at: Position,
+) -> Int {
+  printed(deck, with_style(ballots, style), mistake, at)
+    + valid_votes(deck, ballots.filter(ballot => ballot.style != style), at)
+}
+
+pub spec fn exposes_on(
+  deck: Deck,
+  ballots: [Frozen<Ballot>],
+  style: Int,
+  mistake: Mistake,
+) -> Bool {
+  any at: Position {
+    deck.has_position(at)
+      and printed_on(deck, ballots, style, mistake, at) != valid_votes(deck, ballots, at)
+  }
 }
 
 // The test that the program makes in place of running a machine with each mistake. There's no such

@@ -18,13 +18,7 @@ test "with the proposed ballots, no wrongly set up machine passes" (ballots: Lis
 
 fn expect_only_unmarkable_mistakes(deck: Deck) {
   for setup in machine.unnoticed_mistakes(deck) {
-    involved: List<Size> = match setup {
-      :swapped(a, b) | :crossed(a, b) => [a.contest, b.contest]
-      :ignoring(position) | :doubling(position) => [position.contest]
-      :allowing(contest, _) => [contest]
-      :correct => []
-    }
-
+    involved = machine.contests_in(setup)
     expect involved.all(contest => deck.styles.all(style => not style.has_contest[contest]))
   }
 

@@ -322,7 +322,7 @@ fn expected_blind_spots(deck: Deck) -> Set<Text> {
       kind = if marks > vote_for { "high" } else { "low" }
       "Limit too {kind} No ballot marks exactly {max(marks, vote_for)} in {name} (vote for {vote_for})"
     }
-    :correct => panic("that isn't a mistake")
+    :on_style(_, _) | :correct => panic("that isn't listed")
   }))
 }
 
