@@ -1,4 +1,6 @@
 // The setup mistakes that would leave every total as expected, so that the deck wouldn't show them.
+part style_spots
+
 import ./crossings { Crossings, Pair }
 import ./deck { Deck, Position }
 import ./mistakes { Mistake, exposes, is_possible, is_tested }
@@ -16,6 +18,10 @@ pub type BlindSpot =
   // The machine allows one mark more in this contest than it should, or one fewer.
   | limit_too_high(Size)
   | limit_too_low(Size)
+  // A mistake within one contest, on the ballots of just this style. A tie has that style's counts.
+  | on_style(style: Size, BlindSpot)
+  // This stands for all the one-style mistakes of a style that has no ballots.
+  | untested_style(Size)
 
 pub fn find(deck: Deck) -> List<BlindSpot> { find_with(deck, report.expected_report(deck)) }
 
@@ -89,6 +95,7 @@ pub spec fn is_real(spot: BlindSpot, deck: Deck) -> Bool {
     :ignored(at) | :double_counted(at) => deck.has_position(at)
     :limit_too_high(contest) => is_possible(deck, :allowing_more(contest))
     :limit_too_low(contest) => is_possible(deck, :allowing_fewer(contest))
+    :on_style(_, _) | :untested_style(_) => false
   }
 }
 
@@ -100,16 +107,21 @@ pub proof fn each_is_a_hidden_mistake(spots: [BlindSpot], deck: Deck) {
   }
 
   spot = spots.first() else return
-  mistake: Mistake = match spot {
-    :swap(tie) => :swapped(tie.positions[0], tie.positions[1])
+  mistake = example_of(spot) else return
+  prove is_possible(deck, mistake) and flags(spots, mistake)
+}
+
+// One of the mistakes that the blind spot stands for, unless it's about one style.
+spec fn example_of(spot: BlindSpot) -> Mistake? {
+  match spot {
+    :swap(tie) => :swapped(try tie.positions.get(0), try tie.positions.get(1))
     :crossed(pair) => :crossed(pair.first, pair.second)
     :ignored(at) => :ignoring(at)
     :double_counted(at) => :doubling(at)
     :limit_too_high(contest) => :allowing_more(contest)
     :limit_too_low(contest) => :allowing_fewer(contest)
+    :on_style(_, _) | :untested_style(_) => none
   }
-
-  prove is_possible(deck, mistake) and flags(spots, mistake)
 }
 
 pub spec fn flags(spots: [BlindSpot], mistake: Mistake) -> Bool {
@@ -214,10 +226,16 @@ fn untested_limits(deck: Deck) -> List<BlindSpot> {
           == (done < contest and is_untested(deck, :allowing_fewer(done)))
     }
 
-    if hides_high_limit(deck, contest) { spots.push(:limit_too_high(contest)) }
-    if hides_low_limit(deck, contest) { spots.push(:limit_too_low(contest)) }
+    spots.append(untested_limit(deck, contest))
   }
 
+  spots
+}
+
+fn untested_limit(deck: Deck, contest: Size) -> List<BlindSpot> {
+  var spots = List<BlindSpot>()
+  if hides_high_limit(deck, contest) { spots.push(:limit_too_high(contest)) }
+  if hides_low_limit(deck, contest) { spots.push(:limit_too_low(contest)) }
   spots
 }
 

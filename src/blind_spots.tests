@@ -7,18 +7,29 @@ import ./helpers {
 import ./machine { Setup }
 
 // The wrong setups that the blind spots stand for.
-fn flagged_setups(deck: Deck) -> List<Setup> {
+fn flagged_setups(deck: Deck) -> List<Setup> { find(deck).flat_map(spot => setups_of(deck, spot)) }
+
+fn setups_of(deck: Deck, spot: BlindSpot) -> List<Setup> {
   var setups = List<Setup>()
-  for spot in find(deck) {
-    match spot {
-      :swap(tie) => for index, position in tie.positions {
-        for other in tie.positions[..index] { setups.push(:swapped(other, position)) }
-      }
-      :crossed(pair) => setups.push(:crossed(pair.first, pair.second))
-      :ignored(position) => setups.push(:ignoring(position))
-      :double_counted(position) => setups.push(:doubling(position))
-      :limit_too_high(at) => setups.push(:allowing(at, deck.contests[at].vote_for + 1))
-      :limit_too_low(at) => setups.push(:allowing(at, deck.contests[at].vote_for - 1))
+  match spot {
+    :swap(tie) => for index, position in tie.positions {
+      for other in tie.positions[..index] { setups.push(:swapped(other, position)) }
+    }
+    :crossed(pair) => setups.push(:crossed(pair.first, pair.second))
+    :ignored(position) => setups.push(:ignoring(position))
+    :double_counted(position) => setups.push(:doubling(position))
+    :limit_too_high(at) => setups.push(:allowing(at, deck.contests[at].vote_for + 1))
+    :limit_too_low(at) => setups.push(:allowing(at, deck.contests[at].vote_for - 1))
+    :on_style(style, inner) => for setup in setups_of(deck, inner) {
+      expect deck.ballots.any(ballot => ballot.style == style)
+      setups.push(:on_style(style, setup))
+    }
+    :untested_style(style) => {
+      setups = machine.one_style_mistakes(deck).filter(setup => {
+        setup is :on_style(wrong, _) and wrong == style and not machine.is_covered(deck, setup)
+      })
+
+      expect not setups.is_empty() and deck.ballots.all(ballot => ballot.style != style)
     }
   }
 
@@ -36,6 +47,10 @@ fn expect_exact_flags(deck: Deck) {
   })
 
   expect pairs.is_sorted()
+
+  on_styles = find_on_styles(deck).flat_map(spot => setups_of(deck, spot))
+  hidden = machine.unnoticed_on_one_style(deck).filter(setup => not machine.is_covered(deck, setup))
+  expect Set.of(on_styles) == Set.of(hidden) and on_styles.size == hidden.size
 }
 
 test "a mistake is flagged exactly when a machine that has it would pass" (ballots: List<Drawn>) {

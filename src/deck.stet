@@ -124,6 +124,11 @@ pub fn Deck.is_on_a_style(self, contest: Size) -> Bool {
   @styles.any(style => style.has_contest[contest])
 }
 
+// Whether this style has the contest, and so does another.
+pub fn Deck.shares(self, style: Size, contest: Size) -> Bool {
+  @styles[style].has_contest[contest] and @styles.count(other => other.has_contest[contest]) > 1
+}
+
 // The same election, with only the ballots of this style.
 pub fn Deck.of_style(self, style: Size) -> Deck {
   claim result.contests == @contests and result.styles == @styles

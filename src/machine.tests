@@ -107,6 +107,12 @@ pub fn contests_in(setup: Setup) -> List<Size> {
   }
 }
 
+// Whether it's a one-style mistake in a contest that no other style has.
+pub fn is_covered(deck: Deck, setup: Setup) -> Bool {
+  setup is :on_style(_, _)
+    and deck.styles.count(style => style.has_contest[contests_in(setup)[0]]) == 1
+}
+
 pub fn unnoticed_on_one_style(deck: Deck) -> List<Setup> {
   right = count(deck, :correct)
   one_style_mistakes(deck).filter(setup => count(deck, setup) == right)

@@ -3,6 +3,7 @@ import extra/term_ui as ui
 import ../app { App }
 import ../blind_spots { BlindSpot }
 import ../deck { Deck }
+import ./ballot_table { style_title }
 import ./look
 
 const all_clear = "This deck has no blind spots."
@@ -69,6 +70,11 @@ fn describe(deck: Deck, spot: BlindSpot) -> (Str, Text) {
       ("Double-counted", "{look.full_name(deck, position)} has no valid vote")
     :limit_too_high(contest) => ("Limit too high", missing_ballot(deck, contest, 1))
     :limit_too_low(contest) => ("Limit too low", missing_ballot(deck, contest, 0))
+    :on_style(style, mistake) => {
+      (kind, details) = describe(deck, mistake)
+      (kind, "On {style_title(deck, style)}: {details}")
+    }
+    :untested_style(style) => ("Untested style", "{style_title(deck, style)} has no ballots")
   }
 }
 
