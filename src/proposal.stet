@@ -1,9 +1,10 @@
 // Proposes extra ballots that expose a deck's blind spots.
 //
 // Swapped, ignored and double-counted positions all show once every candidate has a total of their
-// own above 0. So this chooses such totals, works out the marks that each contest needs to reach
-// them, and deals those out onto ballots. Any crossed marks that are still hidden then get ballots
-// of their own. It aims for a short stack, but not for the shortest.
+// own above 0, and a count on each style that no rival shares. So this plans such counts, works out
+// the marks that each contest needs to reach them, and deals those out onto each style's ballots.
+// Any crossed marks that are still hidden then get ballots of their own. It aims for a short stack,
+// but not for the shortest.
 part overvotes
 
 import ./blind_spots { BlindSpot, is_untested }
@@ -13,6 +14,8 @@ import ./mistakes {
   Mistake, can_be_marked, exposes, has_mark, is_on_paper, is_possible, is_tested, is_within_reach,
   misread_votes,
 }
+import ./need { Need }
+import ./vote_plan
 import ./report { Line, limit_of, valid_votes }
 
 // One ballot's marks in one contest, with an entry for each candidate.
@@ -57,7 +60,8 @@ fn is_enough(deck: Deck, ballots: [Frozen<Ballot>]) -> Bool {
   proved require every ballot in ballots { fits(ballot.value, deck.contests, deck.styles) }
   claim if result { completes(deck, ballots) }
 
-  blind_spots.find(with_added(deck, ballots)).is_empty()
+  after = with_added(deck, ballots)
+  blind_spots.find(after).is_empty() and blind_spots.find_on_styles(after).is_empty()
 }
 
 // Returns ballots with one more vote for the leader of the first crossed pair. Anyone whom that
@@ -85,7 +89,7 @@ fn raising_ballots(deck: Deck) -> List<Frozen<Ballot>> {
     }
   })
 
-  deal(deck, choices)
+  deal(deck, choices, every_style(deck))
 }
 
 // Returns ballots that expose every kind of mistake but crossed marks.
@@ -93,29 +97,11 @@ fn planned_ballots(deck: Deck) -> List<Frozen<Ballot>> {
   claim every ballot in result { fits(ballot.value, deck.contests, deck.styles) }
   claim tests_all_but_crossed(deck, deck.ballots + result)
 
-  choices = needed_choices(deck)
-  ballots = deal(deck, choices)
-
-  // The planned totals are reached, and so differ from the 0 of anyone who can't be marked.
-  spec all = deck.ballots + ballots
-  prove every at: Position {
-    if deck.has_position(at) {
-      valid_votes(deck, all, at) == planned_total(deck, choices, at)
-    }
-  }
-
-  prove every at: Position {
-    if deck.has_position(at) and not can_be_marked(deck, at) { valid_votes(deck, all, at) == 0 }
-  }
-
-  prove every mistake: Mistake {
-    if is_possible(deck, mistake)
-        and is_within_reach(deck, mistake)
-        and mistake is not :crossed(_, _) {
-      is_tested(deck, all, mistake)
-    }
-  } by {
-    cases mistake
+  plan = vote_plan.make(deck)
+  var ballots = List<Frozen<Ballot>>()
+  for style in 0..deck.styles.size {
+    choices = List.filled_by(plan.size, contest => contest_choices(plan[contest][style], contest))
+    ballots.append(deal(deck, choices, [style]))
   }
 
   ballots
@@ -191,39 +177,6 @@ pub proof fn leaves_no_blind_spot(
   blind_spots.each_is_a_hidden_mistake(spots, after)
 }
 
-// Returns the choices that each contest needs. One that no style has gets none.
-fn needed_choices(deck: Deck) -> List<List<Choice>> {
-  claim can_deal(deck, result)
-  claim every contest, needed in result {
-    if is_on_paper(deck, contest) { tests_limit(deck, contest, needed) }
-  }
-
-  claim every at: Position {
-    if can_be_marked(deck, at) { planned_total(deck, result, at) > 0 }
-  }
-
-  claim every a: Position, b: Position {
-    if can_be_marked(deck, a) and can_be_marked(deck, b) and a != b {
-      planned_total(deck, result, a) != planned_total(deck, result, b)
-    }
-  }
-
-  needs_full = List.filled_by(deck.contests.size, index => blind_spots.hides_low_limit(deck, index))
-  votes = extra_votes(deck, starting_lines(deck, needs_full))
-  List.filled_by(deck.contests.size, index => {
-    if deck.is_on_a_style(index) {
-      contest_choices(deck, index, needs_full[index], votes[index])
-    } else {
-      []
-    }
-  })
-}
-
-spec fn planned_total(deck: Deck, choices: [List<Choice>], at: Position) -> Int {
-  valid_votes(deck, deck.ballots, at)
-    + votes_cast(choices.get(at.contest) else [], at.candidate, limit_of(deck, at.contest))
-}
-
 // Whether each choice has the shape of its contest, and some style that it can be marked on.
 spec fn can_deal(deck: Deck, choices: [List<Choice>]) -> Bool {
   choices.size == deck.contests.size and every contest, needed in choices {
@@ -233,62 +186,17 @@ spec fn can_deal(deck: Deck, choices: [List<Choice>]) -> Bool {
   }
 }
 
-// Returns the totals of the candidates who can be marked. A choice that uses every vote adds to
-// those, so it's counted before they're set apart.
-fn starting_lines(deck: Deck, needs_full: [Bool]) -> List<Line> {
-  proved require needs_full.size == deck.contests.size
-  claim every at: Position {
-    if can_be_marked(deck, at) {
-      any line in result { line.position == at }
-    }
-  }
-
-  claim every line in result {
-    spec at = line.position
-    can_be_marked(deck, at)
-      and line.total
-        == valid_votes(deck, deck.ballots, at)
-          + Int(needs_full[at.contest] and at.candidate < limit_of(deck, at.contest))
-  }
-
-  lines = report.expected_report(deck).filter(line => deck.is_on_a_style(line.position.contest))
-  lines.map(line => {
-    Position { contest, candidate } = line.position
-    is_marked = needs_full[contest] and candidate < deck.contests[contest].vote_for
-    Line { position: line.position, total: line.total + Int(is_marked) }
-  })
-}
-
-// Returns the choices that cast these votes in one contest, and those that test its limit.
-fn contest_choices(deck: Deck, index: Size, needs_full: Bool, votes: [Int]) -> List<Choice> {
-  proved require index < deck.contests.size and votes.size == deck.contests[index].candidates.size
-  proved require every needed in votes { needed >= 0 }
-  proved require needs_full == is_untested(deck, :allowing_fewer(index))
-  claim every choice in result { choice.size == votes.size }
-  claim tests_limit(deck, index, result)
-  claim every candidate, needed in votes {
-    votes_cast(result, candidate, limit_of(deck, index))
-      == needed + Int(needs_full and candidate < limit_of(deck, index))
-  }
-
-  limit = deck.contests[index].vote_for
+// Returns the choices that cast the extra votes, and those that test the contest's limit.
+fn contest_choices(need: Need, contest: Size) -> List<Choice> {
   var choices = List<Choice>()
-  if needs_full { choices.push(marking_first(limit, votes.size)) }
-  choices.append(valid_choices(votes, limit))
-  if blind_spots.hides_high_limit(deck, index) {
+  if need.needs_full { choices.push(marking_first(need.vote_for, need.counts.size)) }
+  choices.append(valid_choices(need.extra_votes(), need.vote_for))
+  if need.needs_excess {
     // Each contest's excess goes at a different depth, so that it tends to sit beside valid votes.
-    choices.insert(min(index, choices.size), marking_first(limit + 1, votes.size))
+    choices.insert(min(contest, choices.size), marking_first(need.vote_for + 1, need.counts.size))
   }
 
   choices
-}
-
-// Whether the choices try the contest's limit from each side that the deck doesn't.
-spec fn tests_limit(deck: Deck, contest: Size, choices: [Choice]) -> Bool {
-  limit = limit_of(deck, contest)
-  counts = choices.map(choice => choice.count(mark => mark))
-  (counts.has(limit) or not is_untested(deck, :allowing_fewer(contest)))
-    and (counts.has(limit + 1) or not is_untested(deck, :allowing_more(contest)))
 }
 
 fn marking_first(count: Size, candidate_count: Size) -> Choice {
@@ -298,64 +206,10 @@ fn marking_first(count: Size, candidate_count: Size) -> Choice {
   List.filled(count, true) + List.filled(candidate_count - count, false)
 }
 
-// Returns how many more votes each candidate of each contest needs, for the totals of `lines` to
-// be different and above 0.
-//
-// The totals 1, 2, 3 and so on are handed out in turn. Each goes to a candidate who already has it,
-// or else to one in the contest that's heading for the most ballots.
-fn extra_votes(deck: Deck, take lines: List<Line>) -> List<List<Int>> {
-  proved require every a in lines, b in lines { a.position != b.position or a.total == b.total }
-  claim terminates
-  claim has_shape(deck, result)
-  claim every line in old lines { raised(line, result) > 0 }
-  claim every a in old lines, b in old lines {
-    a.position == b.position or raised(a, result) != raised(b, result)
-  }
-
-  var votes = deck.contests.map(contest => List.filled(contest.candidates.size, 0))
-  var votes_given = List.filled(deck.contests.size, 0)
-  var waiting = deck.contests.map(contest => contest.candidates.size)
-  var total = 0
-  while not lines.is_empty() {
-    invariant every line in lines { (old lines).has(line) }
-    invariant every line in old lines { lines.has(line) or 0 < raised(line, votes) <= total }
-    invariant every a in old lines, b in old lines {
-      lines.has(a)
-        or lines.has(b)
-        or a.position == b.position
-        or raised(a, votes) != raised(b, votes)
-    }
-
-    // Each turn settles a line, or else gets nearer to the highest total that there is.
-    decreases (lines.size, max(((old lines).map(line => line.total).max() else 0) - total, 0))
-
-    total += 1
-    next = lines.find_max_by(line => {
-      contest = line.position.contest
-      likely_votes = votes_given[contest] + waiting[contest] * (total - line.total)
-      (line.total <= total, line.total == total, likely_votes / deck.contests[contest].vote_for)
-    }) else panic("a list that isn't empty has a largest item")
-
-    if lines[next].total > total { continue }
-
-    Line { position, total: had } = lines.remove(next)
-    votes[position.contest][position.candidate] = total - had
-    votes_given[position.contest] += total - had
-    waiting[position.contest] -= 1
-  }
-
-  votes
-}
-
 spec fn has_shape(deck: Deck, votes: [List<Int>]) -> Bool {
   votes.size == deck.contests.size and every contest, needed in votes {
     needed.size == deck.contests[contest].candidates.size and every count in needed { count >= 0 }
   }
-}
-
-// The line's total, once these extra votes are cast.
-spec fn raised(line: Line, votes: [List<Int>]) -> Int {
-  line.total + (votes.get(line.position.contest)?.get(line.position.candidate) else 0)
 }
 
 // How many valid votes these choices give one of their contest's candidates.
@@ -416,9 +270,11 @@ fn marking_neediest(votes: [Int], vote_for: Size) -> Choice {
   choice
 }
 
-// Puts each contest's choices onto ballots, in order. Each ballot gets the style whose contests
-// have the most choices left.
-fn deal(deck: Deck, choices: [List<Choice>]) -> List<Frozen<Ballot>> {
+fn every_style(deck: Deck) -> List<Size> { List.filled_by(deck.styles.size, style => style) }
+
+// Puts each contest's choices onto ballots, in order. Each ballot gets the one of these styles
+// whose contests have the most choices left.
+fn deal(deck: Deck, choices: [List<Choice>], styles: [Size]) -> List<Frozen<Ballot>> {
   proved require can_deal(deck, choices)
   claim terminates
   claim every contest, needed in choices { is_dealt(deck, result, contest, needed) }
@@ -441,7 +297,7 @@ fn deal(deck: Deck, choices: [List<Choice>]) -> List<Frozen<Ballot>> {
     decreases left.sum()
 
     spec before = left
-    style = deck.styles.find_max_by(style => choices_left(style.has_contest, left))
+    style = styles.max_by(style => choices_left(deck.styles[style].has_contest, left))
       else panic("there's always a style")
     spec has_contest = deck.styles[style].has_contest
     prove any contest, count in left { count > 0 and has_contest[contest] }

@@ -1,7 +1,8 @@
 import ./deck { Contest }
 import ./helpers {
-  deck_x, election_of, sheriff_and_council, with_sheriff_ballots, Drawn, DrawnContest,
-  drawn_election, port, sample_with, short_deck, town, wide_deck, with_drawn_ballots, with_one_tie,
+  deck_x, deck_y, deck_z, election_on, marked_initials, south, election_of, sheriff_and_council,
+  with_sheriff_ballots, Drawn, DrawnContest, drawn_election, port, sample_with, short_deck, town,
+  wide_deck, with_drawn_ballots, with_one_tie,
 }
 import ./machine
 
@@ -13,6 +14,7 @@ fn completed(take deck: Deck) -> Deck {
 test "with the proposed ballots, no wrongly set up machine passes" (ballots: List<Drawn>) {
   deck = completed(with_drawn_ballots(Deck.sample(), ballots))
   expect machine.unnoticed_mistakes(deck).is_empty()
+  expect machine.unnoticed_on_one_style(deck).is_empty()
   expect propose(deck).is_empty()
 }
 
@@ -22,6 +24,7 @@ fn expect_only_unmarkable_mistakes(deck: Deck) {
     expect involved.all(contest => deck.styles.all(style => not style.has_contest[contest]))
   }
 
+  expect machine.unnoticed_on_one_style(deck).is_empty()
   expect propose(deck).is_empty()
 }
 
@@ -54,6 +57,36 @@ test "no proposed ballot is wholly blank" (ballots: List<Drawn>) {
 test "an empty deck gets the totals 1 to 11" {
   deck = completed(Deck.sample())
   expect machine.count(deck, :correct).sorted() == [1, 2, 3, 4, 5, 6, 7, 8, 9, 10, 11]
+}
+
+test "deck Y needs two ballots of style South, and deck Z needs none" {
+  deck = completed(deck_y())
+  expect marked_initials(deck)[6..].sorted() == ["AB", "B"]
+  expect deck.ballots[6..].all(ballot => ballot.style == south)
+  expect propose(deck_z()).is_empty()
+}
+
+// Twelve styles, each with vote-for-1 contests of these sizes.
+fn twelve_styles(sizes: [Size]) -> Deck {
+  contests = sizes.map(size => Contest { name: "Seat", candidates: List.filled(size, "Ann") })
+  election_on(List.filled_by(12, index => "Ward {index}"), contests)
+}
+
+test "with no ballots, the proposal is short" {
+  (deck, at_most) = each(
+    (Deck.sample(), 50),
+    (twelve_styles([6, 4, 2, 2, 2]), 330),
+    (twelve_styles([2, 2, 2, 4, 6]), 330),
+  )
+
+  expect propose(deck).size <= at_most
+  after = completed(deck)
+  expect blind_spots.find(after).is_empty() and blind_spots.find_on_styles(after).is_empty()
+}
+
+test "votes that set totals apart use the room on every style's ballots" {
+  // The long contest needs 264 ballots, and the totals 1 to 286 need about 290.
+  expect propose(twelve_styles([6] + List.filled(140, 2))).size <= 360
 }
 
 test "one tie is broken by one ballot" {

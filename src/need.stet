@@ -1,0 +1,73 @@
+// What the proposed ballots of one style have to add in one contest.
+import ./blind_spots
+import ./deck { Deck, Position, VoteLimit }
+import ./report
+
+pub type Need {
+  pub readonly is_on_style: Bool,
+  pub readonly vote_for: VoteLimit,
+  // Whether the style lacks a ballot that uses every vote, and one with just one mark too many.
+  pub readonly needs_full: Bool,
+  pub readonly needs_excess: Bool,
+  // Each candidate's count on this style before any extra votes, and after them. A choice that uses
+  // every vote marks the first candidates, and is counted in both.
+  pub readonly start: List<Int>,
+  pub readonly counts: List<Int>,
+}
+  claim @counts.size == @start.size
+  claim every candidate, count in @counts { 0 <= @start[candidate] <= count }
+  claim @is_on_style or @counts == @start
+  claim every method { identical(self, Need { ..old self, counts: @counts }) }
+
+// Starts with no extra votes. `own` has just the ballots of this style.
+pub fn Need.new(own: Deck, style: Size, contest: Size) -> Need {
+  is_on = own.styles[style].has_contest[contest]
+  vote_for = own.contests[contest].vote_for
+  needs_full = is_on and blind_spots.hides_low_limit(own, contest)
+  needs_excess = is_on and blind_spots.hides_high_limit(own, contest)
+  start = List.filled_by(own.contests[contest].candidates.size, candidate => {
+    report.expected_total(own, Position { contest, candidate })
+      + Int(needs_full and candidate < vote_for)
+  })
+
+  Need { is_on_style: is_on, vote_for, needs_full, needs_excess, start, counts: start }
+}
+
+pub fn Need.extra_votes(self) -> List<Int> {
+  List.filled_by(@counts.size, candidate => @counts[candidate] - @start[candidate])
+}
+
+// Whether the candidate can get this many more votes here, without drawing level with a rival.
+pub fn Need.can_add(self, candidate: Size, votes: Int) -> Bool {
+  @is_on_style and (votes == 0 or not @counts.has(@counts[candidate] + votes))
+}
+
+pub fn Need.add(edit self, candidate: Size, votes: Int) { @counts[candidate] += votes }
+
+// Gives everyone a count of their own above 0, and keeps their order. Of two who are level, the one
+// with the higher total on all styles goes ahead, so that their totals move apart too.
+pub fn Need.set_apart(edit self, totals: [Int]) {
+  order = List
+    .filled_by(@counts.size, candidate => candidate)
+    .sorted_by(candidate => (@counts[candidate], totals[candidate]))
+  var highest = 0
+  for candidate in order {
+    highest = max(highest + 1, @counts[candidate])
+    @counts[candidate] = highest
+  }
+}
+
+// How many ballots it takes to cast the extra votes and test the limit.
+pub fn Need.ballot_count(self) -> Int {
+  votes = @extra_votes()
+  max(votes.max() else 0, votes.sum().ceil_div(@vote_for)) + @limit_tests()
+}
+
+// How many more votes for the candidate would fit on this many ballots.
+pub fn Need.spare_votes(self, candidate: Size, ballots: Int) -> Int {
+  votes = @extra_votes()
+  voting = ballots - @limit_tests()
+  min(voting - votes[candidate], voting * min(@vote_for, votes.size) - votes.sum())
+}
+
+fn Need.limit_tests(self) -> Int { Int(@needs_full) + Int(@needs_excess) }
