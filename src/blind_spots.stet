@@ -57,7 +57,11 @@ pub fn find_with(deck: Deck, lines: [Line]) -> List<BlindSpot> {
     }
   }
 
-  spots = swaps(lines) + crossed_marks(deck) + unvoted_positions(lines) + untested_limits(deck)
+  spots = swaps(lines)
+    + crossed_marks(deck)
+    + unvoted_positions(lines)
+    + untested_limits(deck)
+    + one_style_spots(deck)
   prove every mistake: Mistake {
     if is_possible(deck, mistake) and mistake is not :crossed(_, _) {
       flags(spots, mistake) != exposes(deck, deck.ballots, mistake)

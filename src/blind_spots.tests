@@ -47,10 +47,6 @@ fn expect_exact_flags(deck: Deck) {
   })
 
   expect pairs.is_sorted()
-
-  on_styles = find_on_styles(deck).flat_map(spot => setups_of(deck, spot))
-  hidden = machine.unnoticed_on_one_style(deck).filter(setup => not machine.is_covered(deck, setup))
-  expect Set.of(on_styles) == Set.of(hidden) and on_styles.size == hidden.size
 }
 
 test "a mistake is flagged exactly when a machine that has it would pass" (ballots: List<Drawn>) {
@@ -72,8 +68,10 @@ test "the flags are exact in short decks, where crossed marks often go unnoticed
 test "an empty deck reveals nothing" {
   deck = Deck.sample()
   expect machine.unnoticed_mistakes(deck) == machine.mistakes(deck)
+  to_list = machine.mistakes(deck).filter(setup => not machine.is_covered(deck, setup))
   expect Set.of(flagged_setups(deck))
-    == Set.of(machine.mistakes(deck).filter(setup => setup is not :crossed(_, _)))
+    == Set.of(to_list.filter(setup => setup is not :crossed(_, _)))
+  expect find(deck)[28..] == [town, port, farm].map(style => BlindSpot.untested_style(style))
 }
 
 test "equal totals are flagged within a contest and across contests" {
@@ -129,8 +127,8 @@ test "the flags are exact in a deck of several words of ballots" {
 test "a machine that's wrong on just South prints the right totals for deck Y, but not for Z" {
   swap = Setup.swapped(position_of(deck_y(), 'A'), position_of(deck_y(), 'B'))
   expect machine.count(deck_y(), :correct) == [2, 3] and machine.count(deck_z(), :correct) == [2, 4]
-  expect machine.unnoticed_on_one_style(deck_y())
+  expect machine.unnoticed_mistakes(deck_y())
     == [:on_style(south, swap), :on_style(south, :allowing(0, 2))]
   expect machine.count(deck_z(), :on_style(south, swap)) == [3, 3]
-  expect machine.unnoticed_on_one_style(deck_z()).is_empty()
+  expect machine.unnoticed_mistakes(deck_z()).is_empty()
 }

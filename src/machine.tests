@@ -61,7 +61,9 @@ fn counters_for(position: Position, setup: Setup) -> List<Position> {
 }
 
 // Every single mistake that some voter's ballot could be miscounted by.
-pub fn mistakes(deck: Deck) -> List<Setup> {
+pub fn mistakes(deck: Deck) -> List<Setup> { every_style_mistakes(deck) + one_style_mistakes(deck) }
+
+pub fn every_style_mistakes(deck: Deck) -> List<Setup> {
   positions = deck.positions()
   var setups = List<Setup>()
   for index, position in positions {
@@ -83,7 +85,7 @@ pub fn mistakes(deck: Deck) -> List<Setup> {
 
 // Every mistake within one contest, on each style that has that contest.
 pub fn one_style_mistakes(deck: Deck) -> List<Setup> {
-  everywhere = mistakes(deck)
+  everywhere = every_style_mistakes(deck)
   var setups = List<Setup>()
   for index, style in deck.styles {
     for setup in everywhere {
@@ -113,19 +115,17 @@ pub fn is_covered(deck: Deck, setup: Setup) -> Bool {
     and deck.styles.count(style => style.has_contest[contests_in(setup)[0]]) == 1
 }
 
-pub fn unnoticed_on_one_style(deck: Deck) -> List<Setup> {
-  right = count(deck, :correct)
-  one_style_mistakes(deck).filter(setup => count(deck, setup) == right)
-}
-
 // The mistakes with which the machine still prints the right totals.
 pub fn unnoticed_mistakes(deck: Deck) -> List<Setup> {
   right = count(deck, :correct)
   mistakes(deck).filter(setup => count(deck, setup) == right)
 }
 
-// The same, without the crossed marks of two candidates who are already there as a swap.
+// The same, without the crossed marks of two candidates who are already there as a swap, or the
+// one-style mistakes that are just like those on every style.
 pub fn mistakes_to_list(deck: Deck) -> List<Setup> {
   unnoticed = unnoticed_mistakes(deck)
-  unnoticed.filter(setup => not (setup is :crossed(a, b) and unnoticed.has(:swapped(a, b))))
+  unnoticed
+    .filter(setup => not (setup is :crossed(a, b) and unnoticed.has(:swapped(a, b))))
+    .filter(setup => not is_covered(deck, setup))
 }

@@ -60,8 +60,7 @@ fn is_enough(deck: Deck, ballots: [Frozen<Ballot>]) -> Bool {
   proved require every ballot in ballots { fits(ballot.value, deck.contests, deck.styles) }
   claim if result { completes(deck, ballots) }
 
-  after = with_added(deck, ballots)
-  blind_spots.find(after).is_empty() and blind_spots.find_on_styles(after).is_empty()
+  blind_spots.find(with_added(deck, ballots)).is_empty()
 }
 
 // Returns ballots with one more vote for the leader of the first crossed pair. Anyone whom that

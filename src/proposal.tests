@@ -14,7 +14,6 @@ fn completed(take deck: Deck) -> Deck {
 test "with the proposed ballots, no wrongly set up machine passes" (ballots: List<Drawn>) {
   deck = completed(with_drawn_ballots(Deck.sample(), ballots))
   expect machine.unnoticed_mistakes(deck).is_empty()
-  expect machine.unnoticed_on_one_style(deck).is_empty()
   expect propose(deck).is_empty()
 }
 
@@ -24,7 +23,6 @@ fn expect_only_unmarkable_mistakes(deck: Deck) {
     expect involved.all(contest => deck.styles.all(style => not style.has_contest[contest]))
   }
 
-  expect machine.unnoticed_on_one_style(deck).is_empty()
   expect propose(deck).is_empty()
 }
 
@@ -79,9 +77,7 @@ test "with no ballots, the proposal is short" {
     (twelve_styles([2, 2, 2, 4, 6]), 330),
   )
 
-  expect propose(deck).size <= at_most
-  after = completed(deck)
-  expect blind_spots.find(after).is_empty() and blind_spots.find_on_styles(after).is_empty()
+  expect propose(deck).size <= at_most and blind_spots.find(completed(deck)).is_empty()
 }
 
 test "votes that set totals apart use the room on every style's ballots" {

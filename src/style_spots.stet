@@ -4,7 +4,7 @@
 // in a deck that had only this style's ballots.
 part of blind_spots
 
-pub fn find_on_styles(deck: Deck) -> List<BlindSpot> {
+fn one_style_spots(deck: Deck) -> List<BlindSpot> {
   List.filled_by(deck.styles.size, style => style_spots(deck, style)).flat_map(spots => spots)
 }
 

@@ -3,8 +3,8 @@ import unicode
 import extra/tui
 import ./deck { Contest, Deck, Name, Position }
 import ./helpers {
-  Drawn, deck_x, deck_y, farm, with_ballots, with_drawn_ballots, marked_initials, port, position_of,
-  sample_with, town, with_one_tie,
+  Drawn, deck_x, deck_y, deck_z, north, south, farm, with_ballots, with_drawn_ballots,
+  marked_initials, port, position_of, sample_with, town, with_one_tie,
 }
 import ./machine
 import ./proposal
@@ -288,7 +288,7 @@ test "Tab and Shift-Tab go round the pages" {
 test "the blind spots are listed by name, and counted in their tab" {
   var tester = Tester(sample_with([(town, "AD"), (town, "BD")]), (100, 40))
   screen = tester.press("s")
-  expect screen[0].contains("Blind spots (23)")
+  expect screen[0].contains("Blind spots (38)")
   expect screen.has("Undetectable swap Both have 1 vote: Ada Alder (Mayor), Ben Birch (Mayor)")
   expect screen.has("Ignored Cleo Cedar (Mayor) has no valid vote")
   expect screen.has("Double-counted Cleo Cedar (Mayor) has no valid vote")
@@ -303,27 +303,68 @@ test "a deck's only blind spot is listed" {
   expect screen[3].starts_with("Undetectable swap Both have 11 votes: ")
 }
 
-// The blind spots page's lines, worked out from what a wrongly set up machine gets away with.
-fn expected_blind_spots(deck: Deck) -> Set<Text> {
+// A mistake's label and wording. A swap names those of `positions` who have the same total.
+fn item_for(deck: Deck, setup: machine.Setup, positions: [Position]) -> (Text, Text) {
   var totals = Map<Position, Int>()
   for index, total in machine.count(deck, :correct) { totals[deck.positions()[index]] = total }
-  Set.of(machine.mistakes_to_list(deck).map(setup => match setup {
+  match setup {
     :swapped(a, _) => {
-      tied = deck.positions().filter(other => totals[other] == totals[a])
+      tied = positions.filter(other => totals[other] == totals[a])
       who = if tied.size == 2 { "Both" } else { "All {tied.size}" }
       names = tied.map(position => name_of(deck, position)).join(", ")
-      "Undetectable swap {who} have {totals[a].with_noun("vote", "votes")}: {names}"
+      ("Undetectable swap", "{who} have {totals[a].with_noun("vote", "votes")}: {names}")
     }
-    :crossed(a, b) => "Crossed marks {name_of(deck, a)} and {name_of(deck, b)}"
-    :ignoring(position) => "Ignored {name_of(deck, position)} has no valid vote"
-    :doubling(position) => "Double-counted {name_of(deck, position)} has no valid vote"
+    :crossed(a, b) => ("Crossed marks", "{name_of(deck, a)} and {name_of(deck, b)}")
+    :ignoring(position) => ("Ignored", "{name_of(deck, position)} has no valid vote")
+    :doubling(position) => ("Double-counted", "{name_of(deck, position)} has no valid vote")
     :allowing(index, marks) => {
       Contest { name, vote_for, .. } = deck.contests[index]
-      kind = if marks > vote_for { "high" } else { "low" }
-      "Limit too {kind} No ballot marks exactly {max(marks, vote_for)} in {name} (vote for {vote_for})"
+      (
+        "Limit too {if marks > vote_for { "high" } else { "low" }}",
+        "No ballot marks exactly {max(marks, vote_for)} in {name} (vote for {vote_for})",
+      )
     }
-    :on_style(_, _) | :correct => panic("that isn't listed")
-  }))
+    :on_style(_, _) | :correct => panic("that has no item of its own")
+  }
+}
+
+// The lines for these mistakes that are on every style, in alphabetical order.
+fn every_style_lines(deck: Deck, setups: [machine.Setup]) -> List<Text> {
+  items = setups
+    .filter(setup => setup is not :on_style(_, _))
+    .map(setup => item_for(deck, setup, deck.positions()))
+  Set.of(items.map(item => "{item.0} {item.1}")).keys().sorted()
+}
+
+// The lines for those on one style, in the order that the page should have.
+fn one_style_lines(deck: Deck, setups: [machine.Setup]) -> List<Text> {
+  var lines = List<Text>()
+  for index, style in deck.styles {
+    own = deck.of_style(index)
+    mistakes = setups.filter_map(setup => {
+      if setup is :on_style(wrong, mistake) and wrong == index { mistake } else { none }
+    })
+
+    in_order = mistakes.sorted_by(mistake => match mistake {
+      :swapped(first, _) => (0, first.contest, first.candidate)
+      :allowing(_, _) => (2, 0, 0)
+      else => (1, 0, 0)
+    })
+
+    for mistake in in_order {
+      rivals = deck.positions().filter(at => machine.contests_in(mistake).has(at.contest))
+      (kind, details) = item_for(own, mistake, rivals)
+      _ = lines.push_unique(
+        if own.ballots.is_empty() {
+          "Untested style {style.name} has no ballots"
+        } else {
+          "{kind} On {style.name}: {details}"
+        }
+      )
+    }
+  }
+
+  lines
 }
 
 fn name_of(deck: Deck, position: Position) -> Text {
@@ -331,16 +372,19 @@ fn name_of(deck: Deck, position: Position) -> Text {
   "{contest.candidates[position.candidate]} ({contest.name})"
 }
 
+// The page is compared with what a wrongly set up machine gets away with.
 fn expect_exact_page(deck: Deck) {
-  listed = Tester(deck, (320, 80)).press("s")[2..78].filter(line => not line.is_empty())
-  expected = expected_blind_spots(deck).keys().sorted()
-  if expected.is_empty() {
+  listed = Tester(deck, (320, 160)).press("s")[2..158].filter(line => not line.is_empty())
+  setups = machine.mistakes_to_list(deck)
+  if setups.is_empty() {
     expect listed == [
       "This deck has no blind spots.",
       "Any one swapped, ignored or double-counted position would change the totals.",
     ]
   } else {
-    expect listed[1..].sorted() == expected
+    first = every_style_lines(deck, setups)
+    expect listed[1..1 + first.size].sorted() == first
+    expect listed[1 + first.size..] == one_style_lines(deck, setups)
   }
 }
 
@@ -352,6 +396,74 @@ test "the page lists nothing if no wrongly set up machine passes" {
   expect_exact_page(complete_tester().app.deck.value)
 }
 
+fn blind_spot_lines(deck: Deck) -> List<Text> {
+  var tester = Tester(deck, (100, 24))
+  lines = tester.press("s")[3..22].filter(line => not line.is_empty())
+  if tester.app.blind_spots.value.is_empty() { [] } else { lines }
+}
+
+const south_limit = "Limit too high On South: No ballot marks exactly 2 in Mayor (vote for 1)"
+
+test "deck Y's blind spots on South prevent a pass, until the proposal is accepted" {
+  expect blind_spot_lines(deck_y())
+    == ["Undetectable swap On South: Both have 1 vote: Ada (Mayor), Ben (Mayor)", south_limit]
+  var tester = Tester(deck_y())
+  expect tester.press("m2\r3")[2] == "Every total matches, but the deck has 2 blind spots. Press s."
+  expect tester.press("p\rs").has("This deck has no blind spots.")
+}
+
+test "one-style items follow the style's own counts, and come after the others" {
+  expect blind_spot_lines(with_ballots(deck_y(), [(south, "A")]))
+    == ["Undetectable swap Both have 3 votes: Ada (Mayor), Ben (Mayor)", south_limit]
+
+  var deck = deck_y()
+  expect deck.toggle_mark(4, position_of(deck, 'B')) and machine.count(deck, :correct) == [1, 3]
+  expect blind_spot_lines(deck) == [
+    "Ignored On South: Ada (Mayor) has no valid vote",
+    "Double-counted On South: Ada (Mayor) has no valid vote",
+  ]
+}
+
+test "deck Z passes a right machine, and fails one with a swap on South" {
+  var tester = Tester(deck_z())
+  expect tester.press("p").has("No more ballots are needed.")
+  expect tester.press("m2\r4")[2] == "PASS: every total matches."
+  expect tester.press("n3\r3")[2] == "FAIL: 2 totals differ."
+}
+
+test "a style with no ballots has one item, if it shares a candidate with another style" {
+  var deck = deck_z()
+  deck.add_style("East")
+  expect blind_spot_lines(deck) == ["Untested style East has no ballots"]
+  deck.toggle_contest(2, 0)
+  expect blind_spot_lines(deck).is_empty()
+  deck.add_contest("Clerk")
+  expect blind_spot_lines(deck).is_empty()
+}
+
+test "a contest has one-style items only once a second style has it" {
+  var deck = deck_z()
+  deck.add_contest("Clerk")
+  deck.add_candidate(1, "Cy")
+  deck.toggle_contest(north, 1)
+  expect deck.toggle_mark(7, position_of(deck, 'C')) and machine.count(deck, :correct) == [2, 4, 1]
+  expect blind_spot_lines(deck).is_empty()
+  deck.toggle_contest(north, 1)
+  expect blind_spot_lines(deck) == [
+    "Ignored On North: Cy (Clerk) has no valid vote",
+    "Double-counted On North: Cy (Clerk) has no valid vote",
+  ]
+}
+
+test "an item has its style's number, where styles are numbered" {
+  var deck = deck_y()
+  deck.add_style("Southeast")
+  expect blind_spot_lines(deck)[1..] == [
+    "Limit too high On #2 South: No ballot marks exactly 2 in Mayor (vote for 1)",
+    "Untested style #3 Southeast has no ballots",
+  ]
+}
+
 test "scrolling reaches every name in a swap that's taller than the screen, and the last spot" {
   deck = Deck.sample()
   var tester = Tester(deck, (40, 9)), seen = tester.press("s")
@@ -359,7 +471,8 @@ test "scrolling reaches every name in a swap that's taller than the screen, and 
   words = seen.flat_map(line => line.split(' ').map(word => copy word))
   swap = words[..words.find("Ignored") else panic("it didn't scroll past the swap")]
   expect deck.positions().all(at => deck.candidate_name(at).words().all(word => swap.has(word)))
-  expect seen.last_items(9)[3..7].join(" ").ends_with("in Farm Board (vote for 1)")
+  expect seen.join(" ").contains("in Farm Board (vote for 1)")
+  expect seen.last_items(9)[6] == "Untested style Farm has no ballots"
 }
 
 test "the proposal is added after the tester's own ballots, in one step of undo" {
@@ -397,7 +510,7 @@ test "a right machine passes, and the next one starts afresh and fails" {
 test "matching totals aren't called a pass while the deck has blind spots" {
   var tester = Tester(Deck.sample())
   screen = tester.press("m{tester.printout(:correct)}")
-  expect screen.has("Every total matches, but the deck has 28 blind spots. Press s.")
+  expect screen.has("Every total matches, but the deck has 31 blind spots. Press s.")
 }
 
 fn complete_tester() -> Tester {
@@ -429,7 +542,7 @@ test "a machine that reads Ann's and Bo's marks in each other's place isn't pass
   expect tester.press("s")[3..5] == ["Crossed marks Ann (Sheriff) and Bo (Council)", ""]
 }
 
-// The proposal for this deck is one ballot with too many marks, which changes no expected total.
+// The proposal for this deck is a ballot of each style with too many marks, which changes no total.
 fn deck_with_untested_limit() -> Deck {
   var deck = complete_tester().app.deck.value
   for index in reverse 0..deck.ballots.size {
@@ -445,7 +558,7 @@ test "a machine isn't passed on the strength of ballots that it was never fed" {
   var tester = Tester(deck_with_untested_limit())
   faulty = machine.Setup.allowing(0, 2)
   screen = tester.press("m{tester.printout(faulty)}")
-  expect screen[2] == "Every total matches, but the deck has 1 blind spot. Press s."
+  expect screen[2] == "Every total matches, but the deck has 4 blind spots. Press s."
   expect tester.press("sp\rm")[2..4] == [
     "Every total matches, but that isn't a pass.",
     "The deck has changed. Feed it to the machine again, and press n.",
