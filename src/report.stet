@@ -39,7 +39,39 @@ pub fn expected_report(deck: Deck) -> List<Line> {
   claim every line in result { line.total == expected_total(deck, line.position) }
   claim has_every_total(result, deck)
 
-  deck.positions().map(position => Line { position, total: expected_total(deck, position) })
+  totals = expected_totals(deck)
+  deck.positions().map(at => Line { position: at, total: totals[at.contest][at.candidate] })
+}
+
+// Returns each contest's totals. It reads each ballot just once, which is much quicker in a large
+// deck than going through it for each candidate.
+pub fn expected_totals(deck: Deck) -> List<List<Size>> {
+  claim are_totals(result, deck, deck.ballots)
+
+  var totals = deck.contests.map(contest => List.filled(contest.candidates.size, Size(0)))
+  for done, ballot in deck.ballots {
+    invariant are_totals(totals, deck, deck.ballots[..done])
+
+    for contest, edit counts in totals {
+      if marking(deck, ballot.value, contest) is :valid {
+        add_marks(edit counts, ballot.marks[contest])
+      }
+    }
+  }
+
+  totals
+}
+
+fn add_marks(edit counts: List<Size>, marks: [Bool]) {
+  for candidate, edit count in counts { count += Int(marks[candidate]) }
+}
+
+pub spec fn are_totals(totals: [List<Size>], deck: Deck, ballots: [Frozen<Ballot>]) -> Bool {
+  totals.size == deck.contests.size and every contest, counts in totals {
+    counts.size == deck.contests[contest].candidates.size and every candidate, count in counts {
+      count == valid_votes(deck, ballots, Position { contest, candidate })
+    }
+  }
 }
 
 // Whether each candidate has just one line, with their valid votes, and there are no other lines.

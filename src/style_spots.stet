@@ -13,6 +13,8 @@ fn style_spots(deck: Deck, style: Size) -> List<BlindSpot> {
   contests = List
     .filled_by(deck.contests.size, contest => Size(contest))
     .filter(contest => deck.shares(style, contest))
+  if contests.is_empty() { return [] }
+
   own = deck.of_style(style)
   spots = spots_within(own, contests)
   if own.ballots.is_empty() and not spots.is_empty() { return [:untested_style(style)] }
@@ -22,15 +24,16 @@ fn style_spots(deck: Deck, style: Size) -> List<BlindSpot> {
 
 // Returns the blind spots that lie within one of these contests.
 fn spots_within(deck: Deck, contests: [Size]) -> List<BlindSpot> {
-  reports = contests.map(contest => contest_report(deck, contest))
+  totals = report.expected_totals(deck)
+  reports = contests.map(contest => contest_lines(contest, totals[contest]))
   reports.flat_map(lines => swaps(lines))
     + reports.flat_map(lines => unvoted_positions(lines))
     + contests.flat_map(contest => untested_limit(deck, contest))
 }
 
-fn contest_report(deck: Deck, contest: Size) -> List<Line> {
-  List.filled_by(deck.contests[contest].candidates.size, candidate => {
-    position = Position { contest, candidate }
-    Line { position, total: expected_total(deck, position) }
+fn contest_lines(contest: Size, totals: [Size]) -> List<Line> {
+  List.filled_by(totals.size, candidate => Line {
+    position: Position { contest, candidate },
+    total: totals[candidate],
   })
 }
