@@ -18,7 +18,7 @@ pub fn BitList.new() -> BitList {
   BitList {}
 }
 
-pub inline fn BitList.push(edit self, item: Bool) {
+inline fn BitList.push(edit self, item: Bool) {
   claim @size == old @size + 1 and @has(old @size) == item
   claim every index in 0..old @size { @has(index) == (old self).has(index) }
 
@@ -26,6 +26,24 @@ pub inline fn BitList.push(edit self, item: Bool) {
   proof set_bit_if(@words[@size / 64], @size % 64, item)
   @words[@size / 64] |= if item { u64(1) <<% (@size % 64) } else { 0 }
   @size += 1
+}
+
+pub inline fn BitList.grow_by(edit self, count: Size, item: Bool) {
+  claim @size == old @size + count
+  claim every index in 0..@size {
+    @has(index) == if index < old @size { (old self).has(index) } else { item }
+  }
+
+  if count == 1 { return @push(item) }  // This is the usual case, and is quicker.
+
+  end = @size + count
+  while @size < end {
+    used = @size % 64
+    added = min(end - @size, 64 - used)
+    if used == 0 { @words.push(0) }
+    @words[@size / 64] |= if item { (u64.max_value() >> (64 - added)) <<% used } else { 0 }
+    @size += added
+  }
 }
 
 pub fn BitList.both(self, other: BitList) -> BitList {

@@ -124,6 +124,12 @@ test "the flags are exact in a deck of several words of ballots" {
   expect_exact_flags(deck)
 }
 
+test "the flags are exact in a deck with long runs of ballots that are alike" {
+  var deck = short_deck(each(0..40))
+  for index, ballot in copy deck.ballots { deck.add_ballots(List.filled(23 * index, ballot)) }
+  expect_exact_flags(deck)
+}
+
 test "a machine that's wrong on just South prints the right totals for deck Y, but not for Z" {
   swap = Setup.swapped(position_of(deck_y(), 'A'), position_of(deck_y(), 'B'))
   expect machine.count(deck_y(), :correct) == [2, 3] and machine.count(deck_z(), :correct) == [2, 4]

@@ -76,24 +76,33 @@ pub fn Crossings.add_ballots(edit self, deck: Deck, ballots: [Frozen<Ballot>]) {
   proved require identical(deck, @deck)
   claim identical(@deck, deck) and @ballots == old @ballots + ballots
 
-  for ballot in ballots { @add_ballot(deck, ballot) }
+  // A long proposal has long runs of ballots that are alike.
+  var start = 0
+  while start < ballots.size {
+    invariant 0 <= start <= ballots.size and @ballots == old @ballots + ballots[..start]
+
+    run = ballots[start..].find_where(ballot => ballot != ballots[start])
+      else (ballots.size - start)
+    @add_ballot(deck, ballots[start], run)
+    start += run
+  }
 }
 
-fn Crossings.add_ballot(edit self, deck: Deck, ballot: Frozen<Ballot>) {
+fn Crossings.add_ballot(edit self, deck: Deck, ballot: Frozen<Ballot>, times: Size) {
   proved require identical(deck, @deck)
-  claim identical(@deck, deck) and @ballots == old @ballots + [ballot]
+  claim identical(@deck, deck) and @ballots == old @ballots + List.filled(times, ballot)
 
   mark_counts = ballot.marks.map(marks => marks.count(mark => mark))
   for edit column in @columns {
     contest = column.position.contest
     is_marked = ballot.value.is_marked(column.position)
     rivals = mark_counts[contest] - Int(is_marked)
-    column.is_marked.push(is_marked)
-    column.has_room.push(rivals < deck.contests[contest].vote_for)
-    column.is_full.push(rivals == deck.contests[contest].vote_for)
+    column.is_marked.grow_by(times, is_marked)
+    column.has_room.grow_by(times, rivals < deck.contests[contest].vote_for)
+    column.is_full.grow_by(times, rivals == deck.contests[contest].vote_for)
   }
 
-  @ballots = proof_only(@ballots + [ballot])
+  @ballots = proof_only(@ballots + List.filled(times, ballot))
 }
 
 // Returns each pair once, in the order of the ballot paper.

@@ -58,9 +58,11 @@ pub fn Need.set_apart(edit self, totals: [Int]) {
 }
 
 // How many ballots it takes to cast the extra votes and test the limit.
-pub fn Need.ballot_count(self) -> Int {
-  votes = @extra_votes()
-  max(votes.max() else 0, votes.sum().ceil_div(@vote_for)) + @limit_tests()
+pub fn Need.ballot_count(self) -> Int { fewest_choices(@extra_votes(), @vote_for) + @limit_tests() }
+
+// How many times a contest has to be marked, to give its candidates these votes.
+pub fn fewest_choices(votes: [Int], vote_for: Size) -> Int {
+  max(votes.max() else 0, votes.sum().ceil_div(vote_for))
 }
 
 // How many more votes for the candidate would fit on this many ballots.

@@ -14,7 +14,7 @@ import ./mistakes {
   Mistake, can_be_marked, exposes, has_mark, is_on_paper, is_possible, is_tested, is_within_reach,
   misread_votes,
 }
-import ./need { Need }
+import ./need { Need, fewest_choices }
 import ./vote_plan
 import ./report { Line, limit_of, valid_votes }
 
@@ -37,8 +37,10 @@ pub fn propose(deck: Deck) -> List<Frozen<Ballot>> {
 
   planned = planned_ballots(deck)
   overvoting = overvoting_ballots(deck, planned)
-  if overvoting.size > 1 {
-    // Votes are sometimes quicker, though there's no guarantee that they work.
+
+  // Votes are sometimes quicker, though there's no guarantee that they work. Trying them means
+  // counting every ballot again, which isn't worth it to save less than one in a thousand.
+  if overvoting.size > 1 + planned.size / 1000 {
     raising = raising_ballots(with_added(deck, planned))
     if raising.size < overvoting.size and is_enough(deck, planned + raising) {
       return planned + raising
@@ -88,7 +90,7 @@ fn raising_ballots(deck: Deck) -> List<Frozen<Ballot>> {
     }
   })
 
-  deal(deck, choices, every_style(deck))
+  deal(deck, choices)
 }
 
 // Returns ballots that expose every kind of mistake but crossed marks.
@@ -100,7 +102,7 @@ fn planned_ballots(deck: Deck) -> List<Frozen<Ballot>> {
   var ballots = List<Frozen<Ballot>>()
   for style in 0..deck.styles.size {
     choices = List.filled_by(plan.size, contest => contest_choices(plan[contest][style], contest))
-    ballots.append(deal(deck, choices, [style]))
+    ballots.append(deal_on(deck, style, choices))
   }
 
   ballots
@@ -216,7 +218,8 @@ spec fn votes_cast(choices: [Choice], candidate: Int, limit: Int) -> Int {
   choices.count(choice => choice.get(candidate) == true and choice.count(mark => mark) <= limit)
 }
 
-// Casts these votes in as few choices as the limit allows, by always marking who needs the most.
+// Casts these votes in as few choices as the limit allows, by marking who needs the most, and
+// repeating that choice for as long as it can.
 fn valid_choices(take votes: List<Int>, vote_for: Size) -> List<Choice> {
   proved require vote_for >= 1 and every needed in votes { needed >= 0 }
   claim every choice in result { choice.size == old votes.size }
@@ -233,20 +236,29 @@ fn valid_choices(take votes: List<Int>, vote_for: Size) -> List<Choice> {
     decreases votes.sum()
 
     choice = marking_neediest(votes, vote_for)
+    times = repeats(votes, vote_for, choice)
     spec before = votes
     for candidate, is_marked in choice {
       invariant votes.size == before.size
       invariant every other in 0..votes.size {
-        votes[other] == before[other] - Int(other < candidate and choice[other])
+        votes[other] == before[other] - if other < candidate and choice[other] { times } else { 0 }
       }
 
-      if is_marked { votes[candidate] -= 1 }
+      if is_marked { votes[candidate] -= times }
     }
 
-    choices.push(choice)
+    choices.grow_by(times, choice)
   }
 
   choices
+}
+
+// A choice can be made until someone that it marks has enough votes, or someone else needs a mark
+// in all the choices that are left.
+fn repeats(votes: [Int], vote_for: Size, choice: Choice) -> Int {
+  left = fewest_choices(votes, vote_for)
+  limits = List.filled_by(votes.size, at => if choice[at] { votes[at] } else { left - votes[at] })
+  limits.min() else panic("a choice marks somebody")
 }
 
 fn marking_neediest(votes: [Int], vote_for: Size) -> Choice {
@@ -269,11 +281,38 @@ fn marking_neediest(votes: [Int], vote_for: Size) -> Choice {
   choice
 }
 
-fn every_style(deck: Deck) -> List<Size> { List.filled_by(deck.styles.size, style => style) }
+// Puts each contest's choices onto ballots of this style, in order. A long contest needs a great
+// many ballots, so those that are alike share their memory.
+fn deal_on(deck: Deck, style: Size, choices: [List<Choice>]) -> List<Frozen<Ballot>> {
+  var ballots = List<Frozen<Ballot>>()
+  for row in 0..(choices.map(needed => needed.size).max() else 0) {
+    if row > 0 and choices.all(needed => repeats_at(needed, row)) {
+      ballots.push(ballots[row - 1])
+    } else {
+      ballots.push(Frozen.of(ballot_in_row(deck, style, choices, row)))
+    }
+  }
 
-// Puts each contest's choices onto ballots, in order. Each ballot gets the one of these styles
-// whose contests have the most choices left.
-fn deal(deck: Deck, choices: [List<Choice>], styles: [Size]) -> List<Frozen<Ballot>> {
+  ballots
+}
+
+// Whether this row marks the contest just as the one before it does.
+fn repeats_at(choices: [Choice], row: Size) -> Bool {
+  row > choices.size or row < choices.size and choices[row] == choices[row - 1]
+}
+
+fn ballot_in_row(deck: Deck, style: Size, choices: [List<Choice>], row: Size) -> Ballot {
+  var ballot = deck.blank_ballot(style)
+  for contest, needed in choices {
+    if row < needed.size { ballot.marks[contest] = needed[row] }
+  }
+
+  ballot
+}
+
+// Puts each contest's choices onto ballots, in order. Each ballot gets the style whose contests
+// have the most choices left.
+fn deal(deck: Deck, choices: [List<Choice>]) -> List<Frozen<Ballot>> {
   proved require can_deal(deck, choices)
   claim terminates
   claim every contest, needed in choices { is_dealt(deck, result, contest, needed) }
@@ -296,7 +335,7 @@ fn deal(deck: Deck, choices: [List<Choice>], styles: [Size]) -> List<Frozen<Ball
     decreases left.sum()
 
     spec before = left
-    style = styles.max_by(style => choices_left(deck.styles[style].has_contest, left))
+    style = deck.styles.find_max_by(style => choices_left(style.has_contest, left))
       else panic("there's always a style")
     spec has_contest = deck.styles[style].has_contest
     prove any contest, count in left { count > 0 and has_contest[contest] }

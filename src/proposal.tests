@@ -85,6 +85,14 @@ test "votes that set totals apart use the room on every style's ballots" {
   expect propose(twelve_styles([6] + List.filled(140, 2))).size <= 360
 }
 
+test "votes are cast in as few choices as the limit allows" (needed: List<u8>, limit: helpers.Few) {
+  votes = needed.map(count => Int(count))
+  choices = valid_choices(votes, limit + 1)
+  expect choices.size == max(votes.max() else 0, votes.sum().ceil_div(limit + 1))
+  expect choices.all(choice => choice.count(mark => mark) <= limit + 1)
+  expect List.filled_by(votes.size, index => choices.count(choice => choice[index])) == votes
+}
+
 test "one tie is broken by one ballot" {
   deck = with_one_tie(completed(Deck.sample()))
   expect blind_spots.find(deck).size == 1 and propose(deck).size == 1
