@@ -61,6 +61,7 @@ pub type App {
   claim @report.value.map(line => line.position) == @deck.value.positions()
   claim report.has_every_total(@report.value, @deck.value)
   claim blind_spots.flags_all_hidden(@blind_spots.value, @deck.value)
+  claim blind_spots.flags_all_hidden_on_styles(@blind_spots.value, @deck.value)
   claim every spot in @blind_spots.value { blind_spots.is_real(spot, @deck.value) }
   claim @page is not :proposal or proposal.completes(@deck.value, @proposal.value)
   // The sheet has a line for each line of the report, and no total outlasts a change to those.
@@ -232,6 +233,8 @@ pub fn App.accept_proposal(edit self) {
       not blind_spots.flags(@blind_spots.value, mistake)
     }
   }
+
+  claim every spot in @blind_spots.value { spot is not :on_style(_, _) | :untested_style(_) }
 
   // So a machine can go on to pass, if every contest is on some style.
   claim if every contest in 0..@deck.contests.size { is_on_paper(@deck.value, contest) } {

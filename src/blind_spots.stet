@@ -2,8 +2,10 @@
 part style_spots
 
 import ./crossings { Crossings, Pair }
-import ./deck { Deck, Position }
-import ./mistakes { Mistake, exposes, is_possible, is_tested }
+import ./deck { Ballot, Deck, Position, with_style }
+import ./mistakes {
+  Mistake, contest_of, exposes, exposes_on, is_possible, is_possible_on, is_shared, is_tested,
+}
 import ./report { Line, expected_total }
 
 // Candidates with one expected total. Any two of them could be swapped unnoticed.
@@ -49,6 +51,7 @@ pub fn find_with(deck: Deck, lines: [Line]) -> List<BlindSpot> {
   }
 
   claim flags_all_hidden(result, deck)
+  claim flags_all_hidden_on_styles(result, deck)
   claim every spot in result { is_real(spot, deck) }
 
   prove every at: Position {
@@ -99,20 +102,26 @@ pub spec fn is_real(spot: BlindSpot, deck: Deck) -> Bool {
     :ignored(at) | :double_counted(at) => deck.has_position(at)
     :limit_too_high(contest) => is_possible(deck, :allowing_more(contest))
     :limit_too_low(contest) => is_possible(deck, :allowing_fewer(contest))
-    :on_style(_, _) | :untested_style(_) => false
+    :on_style(_, _) | :untested_style(_) => is_real_on_style(spot, deck)
   }
 }
 
 // There's no blind spot unless a machine could get away with some mistake.
 pub proof fn each_is_a_hidden_mistake(spots: [BlindSpot], deck: Deck) {
-  require flags_all_hidden(spots, deck) and every spot in spots { is_real(spot, deck) }
-  claim spots.is_empty() or any mistake: Mistake {
-    is_possible(deck, mistake) and not exposes(deck, deck.ballots, mistake)
-  }
+  require flags_all_hidden(spots, deck) and flags_all_hidden_on_styles(spots, deck)
+  require every spot in spots { is_real(spot, deck) }
+  claim spots.is_empty()
+    or not mistakes.exposes_all_on_styles(deck, deck.ballots)
+    or any mistake: Mistake {
+      is_possible(deck, mistake) and not exposes(deck, deck.ballots, mistake)
+    }
 
   spot = spots.first() else return
-  mistake = example_of(spot) else return
-  prove is_possible(deck, mistake) and flags(spots, mistake)
+  if example_of(spot) is some(mistake) {
+    prove is_possible(deck, mistake) and flags(spots, mistake)
+  } else {
+    hides_a_mistake_on_style(spots, spot, deck)
+  }
 }
 
 // One of the mistakes that the blind spot stands for, unless it's about one style.
@@ -237,6 +246,13 @@ fn untested_limits(deck: Deck) -> List<BlindSpot> {
 }
 
 fn untested_limit(deck: Deck, contest: Size) -> List<BlindSpot> {
+  claim every spot in result {
+    spot is :limit_too_high(at) | :limit_too_low(at) and at == contest
+  }
+
+  claim result.has(:limit_too_high(contest)) == is_untested(deck, :allowing_more(contest))
+  claim result.has(:limit_too_low(contest)) == is_untested(deck, :allowing_fewer(contest))
+
   var spots = List<BlindSpot>()
   if hides_high_limit(deck, contest) { spots.push(:limit_too_high(contest)) }
   if hides_low_limit(deck, contest) { spots.push(:limit_too_low(contest)) }

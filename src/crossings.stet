@@ -80,29 +80,32 @@ pub fn Crossings.add_ballots(edit self, deck: Deck, ballots: [Frozen<Ballot>]) {
   var start = 0
   while start < ballots.size {
     invariant 0 <= start <= ballots.size and @ballots == old @ballots + ballots[..start]
+    decreases ballots.size - start
 
-    run = ballots[start..].find_where(ballot => ballot != ballots[start])
-      else (ballots.size - start)
-    @add_ballot(deck, ballots[start], run)
-    start += run
+    rest = ballots[start..]
+    size = rest.find_where(ballot => ballot != rest[0]) else rest.size
+    @add_run(deck, rest[..size])
+    start += size
   }
 }
 
-fn Crossings.add_ballot(edit self, deck: Deck, ballot: Frozen<Ballot>, times: Size) {
+fn Crossings.add_run(edit self, deck: Deck, run: [Frozen<Ballot>]) {
   proved require identical(deck, @deck)
-  claim identical(@deck, deck) and @ballots == old @ballots + List.filled(times, ballot)
+  proved require not run.is_empty() and every other in run { other == run[0] }
+  claim identical(@deck, deck) and @ballots == old @ballots + run
 
+  ballot = run[0]
   mark_counts = ballot.marks.map(marks => marks.count(mark => mark))
   for edit column in @columns {
     contest = column.position.contest
     is_marked = ballot.value.is_marked(column.position)
     rivals = mark_counts[contest] - Int(is_marked)
-    column.is_marked.grow_by(times, is_marked)
-    column.has_room.grow_by(times, rivals < deck.contests[contest].vote_for)
-    column.is_full.grow_by(times, rivals == deck.contests[contest].vote_for)
+    column.is_marked.grow_by(run.size, is_marked)
+    column.has_room.grow_by(run.size, rivals < deck.contests[contest].vote_for)
+    column.is_full.grow_by(run.size, rivals == deck.contests[contest].vote_for)
   }
 
-  @ballots = proof_only(@ballots + List.filled(times, ballot))
+  @ballots = proof_only(@ballots + run)
 }
 
 // Returns each pair once, in the order of the ballot paper.

@@ -126,7 +126,8 @@ pub fn Deck.is_on_a_style(self, contest: Size) -> Bool {
 
 // Whether this style has the contest, and so does another.
 pub fn Deck.shares(self, style: Size, contest: Size) -> Bool {
-  @styles[style].has_contest[contest] and @styles.count(other => other.has_contest[contest]) > 1
+  @styles[style].has_contest[contest]
+    and any index, other in @styles { index != style and other.has_contest[contest] }
 }
 
 // The same election, with only the ballots of this style.

@@ -106,7 +106,13 @@ pub proof fn out_of_reach(deck: Deck, ballots: [Frozen<Ballot>], mistake: Mistak
 // Whether a machine could have the mistake on just this style. Swaps between contests, and crossed
 // marks, are taken to be on every style.
 pub spec fn is_possible_on(deck: Deck, style: Int, mistake: Mistake) -> Bool {
-  is_possible(deck, mistake) and is_on_style(deck, style, contest_of(mistake)) and match mistake {
+  is_possible(deck, mistake)
+    and is_in_one_contest(mistake)
+    and is_on_style(deck, style, contest_of(mistake))
+}
+
+pub spec fn is_in_one_contest(mistake: Mistake) -> Bool {
+  match mistake {
     :swapped(a, b) => a.contest == b.contest
     :crossed(_, _) => false
     :ignoring(_) | :doubling(_) | :allowing_more(_) | :allowing_fewer(_) => true
@@ -155,6 +161,12 @@ pub spec fn exposes_on(
   }
 }
 
+pub spec fn exposes_all_on_styles(deck: Deck, ballots: [Frozen<Ballot>]) -> Bool {
+  every style: Size, mistake: Mistake {
+    if is_possible_on(deck, style, mistake) { exposes_on(deck, ballots, style, mistake) }
+  }
+}
+
 // The test that the program makes in place of running a machine with each mistake. There's no such
 // shortcut for crossed marks.
 pub spec fn is_tested(deck: Deck, ballots: [Frozen<Ballot>], mistake: Mistake) -> Bool {
@@ -182,6 +194,57 @@ pub proof fn tested_is_exposed(deck: Deck, ballots: [Frozen<Ballot>], mistake: M
     :swapped(_, _) | :crossed(_, _) | :ignoring(_) | :doubling(_) => {}
     :allowing_more(contest) => limit_matters(deck, ballots, contest, limit_of(deck, contest) + 1)
     :allowing_fewer(contest) => limit_matters(deck, ballots, contest, limit_of(deck, contest))
+  }
+}
+
+// For a mistake on one style, the test is made on just that style's ballots.
+pub proof fn tested_is_exposed_on(
+  deck: Deck,
+  ballots: [Frozen<Ballot>],
+  style: Size,
+  mistake: Mistake,
+) {
+  require is_possible(deck, mistake)
+  require every ballot in ballots { fits(ballot.value, deck.contests, deck.styles) }
+  claim exposes_on(deck, ballots, style, mistake)
+    == is_tested(deck, with_style(ballots, style), mistake)
+
+  prove every at: Position {
+    valid_votes(deck, ballots, at)
+      == valid_votes(deck, with_style(ballots, style), at)
+        + valid_votes(deck, ballots.filter(ballot => ballot.style != style), at)
+  }
+
+  prove exposes_on(deck, ballots, style, mistake)
+    == exposes(deck, with_style(ballots, style), mistake)
+
+  tested_is_exposed(deck, with_style(ballots, style), mistake)
+}
+
+// If no other style has the contest, a mistake on this one is the same as on every style.
+pub proof fn same_unless_shared(
+  deck: Deck,
+  ballots: [Frozen<Ballot>],
+  style: Size,
+  mistake: Mistake,
+) {
+  require is_possible_on(deck, style, mistake) and not is_shared(deck, style, contest_of(mistake))
+  require every ballot in ballots { fits(ballot.value, deck.contests, deck.styles) }
+  claim exposes_on(deck, ballots, style, mistake) == exposes(deck, ballots, mistake)
+
+  tested_is_exposed(deck, ballots, mistake)
+  tested_is_exposed_on(deck, ballots, style, mistake)
+  contest = contest_of(mistake)
+  prove every ballot in ballots { ballot.style == style or not ballot.marks[contest].has(true) }
+  prove every at: Position {
+    if at.contest == contest {
+      valid_votes(deck, with_style(ballots, style), at) == valid_votes(deck, ballots, at)
+    }
+  }
+
+  prove is_tested(deck, with_style(ballots, style), mistake)
+      == is_tested(deck, ballots, mistake) by {
+    cases mistake
   }
 }
 

@@ -1,7 +1,8 @@
 // What the proposed ballots of one style have to add in one contest.
 import ./blind_spots
-import ./deck { Deck, Position, VoteLimit }
-import ./report
+import ./deck { Ballot, Deck, Position, VoteLimit }
+import ./mistakes { Mistake, is_possible, is_tested }
+import ./report { limit_of, valid_votes }
 
 pub type Need {
   pub readonly is_on_style: Bool,
@@ -17,10 +18,59 @@ pub type Need {
   claim @counts.size == @start.size
   claim every candidate, count in @counts { 0 <= @start[candidate] <= count }
   claim @is_on_style or @counts == @start
-  claim every method { identical(self, Need { ..old self, counts: @counts }) }
+
+pub spec fn Need.count(self, candidate: Int) -> Int { @counts.get(candidate) else 0 }
+
+// The candidate's votes on the proposed ballots.
+pub spec fn Need.added_votes(self, candidate: Int) -> Int {
+  @count(candidate) - (@start.get(candidate) else 0) + Int(@needs_full and candidate < @vote_for)
+}
+
+// Whether it starts from what `own`, which are the style's ballots, do in the contest.
+pub spec fn Need.is_for(
+  self,
+  deck: Deck,
+  own: [Frozen<Ballot>],
+  style: Int,
+  contest: Size,
+) -> Bool {
+  @is_on_style == mistakes.is_on_style(deck, style, contest)
+    and @vote_for == limit_of(deck, contest)
+    and @needs_full == (@is_on_style and lacks_test(deck, own, :allowing_fewer(contest)))
+    and @needs_excess == (@is_on_style and lacks_test(deck, own, :allowing_more(contest)))
+    and deck.contests.get(contest)?.candidates.size == @start.size
+    and every candidate, count in @start {
+      count
+        == valid_votes(deck, own, Position { contest, candidate })
+          + Int(@needs_full and candidate < @vote_for)
+    }
+}
+
+pub spec fn lacks_test(deck: Deck, ballots: [Frozen<Ballot>], mistake: Mistake) -> Bool {
+  is_possible(deck, mistake) and not is_tested(deck, ballots, mistake)
+}
+
+// Whether everyone has a count of their own above 0.
+pub spec fn Need.is_apart(self) -> Bool {
+  every a, count in @counts {
+    count > 0 and every b, other in @counts { a == b or count != other }
+  }
+}
+
+// Whether only the counts have changed, and they're still apart if they were.
+pub spec fn Need.follows(self, earlier: Need) -> Bool {
+  @is_on_style == earlier.is_on_style
+    and @vote_for == earlier.vote_for
+    and @needs_full == earlier.needs_full
+    and @needs_excess == earlier.needs_excess
+    and @start == earlier.start
+    and (@is_apart() or not earlier.is_apart())
+}
 
 // Starts with no extra votes. `own` has just the ballots of this style.
 pub fn Need.new(own: Deck, style: Size, contest: Size) -> Need {
+  claim result.is_for(own, own.ballots, style, contest)
+
   is_on = own.styles[style].has_contest[contest]
   vote_for = own.contests[contest].vote_for
   needs_full = is_on and blind_spots.hides_low_limit(own, contest)
@@ -39,19 +89,40 @@ pub fn Need.extra_votes(self) -> List<Int> {
 
 // Whether the candidate can get this many more votes here, without drawing level with a rival.
 pub fn Need.can_add(self, candidate: Size, votes: Int) -> Bool {
+  claim result == @has_room(candidate, votes)
+
   @is_on_style and (votes == 0 or not @counts.has(@counts[candidate] + votes))
 }
 
-pub fn Need.add(edit self, candidate: Size, votes: Int) { @counts[candidate] += votes }
+pub spec fn Need.has_room(self, candidate: Size, votes: Int) -> Bool {
+  @is_on_style and (votes == 0 or every count in @counts { count != @count(candidate) + votes })
+}
+
+pub fn Need.add(edit self, candidate: Size, votes: Size) {
+  proved require candidate < @counts.size and @has_room(candidate, votes)
+  claim @follows(old self)
+  claim @counts == (old @counts).with_item_at(candidate, (old @counts)[candidate] + votes)
+
+  @counts[candidate] += votes
+}
 
 // Gives everyone a count of their own above 0, and keeps their order. Of two who are level, the one
 // with the higher total on all styles goes ahead, so that their totals move apart too.
 pub fn Need.set_apart(edit self, totals: [Int]) {
-  order = List
-    .filled_by(@counts.size, candidate => candidate)
-    .sorted_by(candidate => (@counts[candidate], totals[candidate]))
+  proved require @is_on_style
+  claim @follows(old self) and @is_apart()
+
+  candidates = List.filled_by(@counts.size, candidate => candidate)
+  order = candidates.sorted_by(candidate => (@counts[candidate], totals[candidate]))
+  prove every candidate in 0..@counts.size { order.has(candidate) }
   var highest = 0
-  for candidate in order {
+  for done, candidate in order {
+    invariant highest >= 0 and @counts.size == @start.size
+    invariant every a, count in @counts { count >= @start[a] }
+    invariant every a in order[..done] {
+      0 < @counts[a] <= highest and every b in order[..done] { a == b or @counts[a] != @counts[b] }
+    }
+
     highest = max(highest + 1, @counts[candidate])
     @counts[candidate] = highest
   }

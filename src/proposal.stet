@@ -5,18 +5,18 @@
 // the marks that each contest needs to reach them, and deals those out onto each style's ballots.
 // Any crossed marks that are still hidden then get ballots of their own. It aims for a short stack,
 // but not for the shortest.
-part overvotes
+part overvotes, planned_ballots
 
-import ./blind_spots { BlindSpot, is_untested }
+import ./blind_spots { BlindSpot }
 import ./crossings { Crossings, Pair, is_hidden }
-import ./deck { Ballot, Deck, Position, fits }
+import ./deck { Ballot, Deck, Position, fits, with_style }
 import ./mistakes {
   Mistake, can_be_marked, exposes, has_mark, is_on_paper, is_possible, is_tested, is_within_reach,
-  misread_votes,
+  misread_votes, has_ballot_with, is_possible_on, exposes_on,
 }
-import ./need { Need, fewest_choices }
+import ./need { Need, fewest_choices, lacks_test }
+import ./report { limit_of, valid_votes }
 import ./vote_plan
-import ./report { Line, limit_of, valid_votes }
 
 // One ballot's marks in one contest, with an entry for each candidate.
 type Choice = List<Bool>
@@ -62,7 +62,10 @@ fn is_enough(deck: Deck, ballots: [Frozen<Ballot>]) -> Bool {
   proved require every ballot in ballots { fits(ballot.value, deck.contests, deck.styles) }
   claim if result { completes(deck, ballots) }
 
-  blind_spots.find(with_added(deck, ballots)).is_empty()
+  after = with_added(deck, ballots)
+  spots = blind_spots.find(after)
+  proof blind_spots.none_hides_on_a_style(spots, after)
+  spots.is_empty()
 }
 
 // Returns ballots with one more vote for the leader of the first crossed pair. Anyone whom that
@@ -93,21 +96,6 @@ fn raising_ballots(deck: Deck) -> List<Frozen<Ballot>> {
   deal(deck, choices)
 }
 
-// Returns ballots that expose every kind of mistake but crossed marks.
-fn planned_ballots(deck: Deck) -> List<Frozen<Ballot>> {
-  claim every ballot in result { fits(ballot.value, deck.contests, deck.styles) }
-  claim tests_all_but_crossed(deck, deck.ballots + result)
-
-  plan = vote_plan.make(deck)
-  var ballots = List<Frozen<Ballot>>()
-  for style in 0..deck.styles.size {
-    choices = List.filled_by(plan.size, contest => contest_choices(plan[contest][style], contest))
-    ballots.append(deal_on(deck, style, choices))
-  }
-
-  ballots
-}
-
 spec fn tests_all_but_crossed(deck: Deck, ballots: [Frozen<Ballot>]) -> Bool {
   every mistake: Mistake {
     if is_possible(deck, mistake)
@@ -122,6 +110,7 @@ spec fn tests_all_but_crossed(deck: Deck, ballots: [Frozen<Ballot>]) -> Bool {
 proof fn both_complete(deck: Deck, planned: [Frozen<Ballot>], overvoting: [Frozen<Ballot>]) {
   require every ballot in planned + overvoting { fits(ballot.value, deck.contests, deck.styles) }
   require tests_all_but_crossed(deck, deck.ballots + planned) and casts_no_votes(deck, overvoting)
+  require tests_each_style(deck, deck.ballots + planned)
   require every pair: Pair {
     not is_hidden(deck, deck.ballots + planned + overvoting, pair)
   }
@@ -143,11 +132,39 @@ proof fn both_complete(deck: Deck, planned: [Frozen<Ballot>], overvoting: [Froze
       prove is_tested(deck, deck.ballots + planned, :swapped(a, b))
     }
   }
+
+  prove every style: Size, mistake: Mistake {
+    if is_possible_on(deck, style, mistake) { exposes_on(deck, all, style, mistake) }
+  } by {
+    if blind_spots.needs_item(deck, style, mistake) {
+      stays_tested(deck, deck.ballots + planned, overvoting, style, mistake)
+      mistakes.tested_is_exposed_on(deck, all, style, mistake)
+    } else {
+      prove is_within_reach(deck, mistake)
+      mistakes.same_unless_shared(deck, all, style, mistake)
+    }
+  }
 }
 
-// Whether the deck, with these ballots added, exposes every mistake that any ballot could.
+proof fn stays_tested(
+  deck: Deck,
+  earlier: [Frozen<Ballot>],
+  added: [Frozen<Ballot>],
+  style: Size,
+  mistake: Mistake,
+) {
+  require is_possible_on(deck, style, mistake) and casts_no_votes(deck, added)
+  require is_tested(deck, with_style(earlier, style), mistake)
+  claim is_tested(deck, with_style(earlier + added, style), mistake)
+
+  prove with_style(earlier + added, style) == with_style(earlier, style) + with_style(added, style)
+  prove casts_no_votes(deck, with_style(added, style))
+}
+
+// Whether the deck, with these ballots added, exposes every mistake that any ballot could, whether
+// it's on every style or on just one.
 pub spec fn completes(deck: Deck, ballots: [Frozen<Ballot>]) -> Bool {
-  every mistake: Mistake {
+  mistakes.exposes_all_on_styles(deck, deck.ballots + ballots) and every mistake: Mistake {
     if is_possible(deck, mistake) and is_within_reach(deck, mistake) {
       exposes(deck, deck.ballots + ballots, mistake)
     }
@@ -164,6 +181,7 @@ pub proof fn leaves_no_blind_spot(
   require completes(before, added) and after.ballots == before.ballots + added
   require after.contests == before.contests and after.styles == before.styles
   require blind_spots.flags_all_hidden(spots, after)
+  require blind_spots.flags_all_hidden_on_styles(spots, after)
   require every spot in spots { blind_spots.is_real(spot, after) }
   claim every mistake: Mistake {
     if is_possible(after, mistake) and is_within_reach(after, mistake) {
@@ -173,6 +191,15 @@ pub proof fn leaves_no_blind_spot(
 
   claim if every contest in 0..after.contests.size { is_on_paper(after, contest) } {
     spots.is_empty()
+  }
+
+  claim every spot in spots { spot is not :on_style(_, _) | :untested_style(_) }
+
+  prove mistakes.exposes_all_on_styles(after, after.ballots)
+  prove every spot in spots { spot is not :on_style(_, _) | :untested_style(_) } by {
+    if spot is :on_style(_, _) | :untested_style(_) {
+      blind_spots.hides_a_mistake_on_style(spots, spot, after)
+    }
   }
 
   blind_spots.each_is_a_hidden_mistake(spots, after)
@@ -185,26 +212,6 @@ spec fn can_deal(deck: Deck, choices: [List<Choice>]) -> Bool {
       choice.size == deck.contests[contest].candidates.size and is_on_paper(deck, contest)
     }
   }
-}
-
-// Returns the choices that cast the extra votes, and those that test the contest's limit.
-fn contest_choices(need: Need, contest: Size) -> List<Choice> {
-  var choices = List<Choice>()
-  if need.needs_full { choices.push(marking_first(need.vote_for, need.counts.size)) }
-  choices.append(valid_choices(need.extra_votes(), need.vote_for))
-  if need.needs_excess {
-    // Each contest's excess goes at a different depth, so that it tends to sit beside valid votes.
-    choices.insert(min(contest, choices.size), marking_first(need.vote_for + 1, need.counts.size))
-  }
-
-  choices
-}
-
-fn marking_first(count: Size, candidate_count: Size) -> Choice {
-  claim result.size == candidate_count and result.count(mark => mark) == count
-  claim every candidate, is_marked in result { is_marked == (candidate < count) }
-
-  List.filled(count, true) + List.filled(candidate_count - count, false)
 }
 
 spec fn has_shape(deck: Deck, votes: [List<Int>]) -> Bool {
@@ -224,6 +231,7 @@ fn valid_choices(take votes: List<Int>, vote_for: Size) -> List<Choice> {
   proved require vote_for >= 1 and every needed in votes { needed >= 0 }
   claim every choice in result { choice.size == old votes.size }
   claim every candidate, needed in old votes { votes_cast(result, candidate, vote_for) == needed }
+  claim result.is_empty() or any needed in old votes { needed > 0 }
   claim terminates
 
   var choices = List<Choice>()
@@ -255,10 +263,21 @@ fn valid_choices(take votes: List<Int>, vote_for: Size) -> List<Choice> {
 
 // A choice can be made until someone that it marks has enough votes, or someone else needs a mark
 // in all the choices that are left.
-fn repeats(votes: [Int], vote_for: Size, choice: Choice) -> Int {
+fn repeats(votes: [Int], vote_for: Size, choice: Choice) -> Size {
+  proved require choice.size == votes.size
+    and every candidate, is_marked in choice { not is_marked or votes[candidate] > 0 }
+
+  claim result >= 1
+  claim every candidate, is_marked in choice { not is_marked or result <= votes[candidate] }
+
   left = fewest_choices(votes, vote_for)
   limits = List.filled_by(votes.size, at => if choice[at] { votes[at] } else { left - votes[at] })
-  limits.min() else panic("a choice marks somebody")
+  times = limits.min() else panic("a choice marks somebody")
+  if times < 1 {
+    panic("anyone who needs a mark in every choice is among the neediest")
+  }
+
+  times
 }
 
 fn marking_neediest(votes: [Int], vote_for: Size) -> Choice {
@@ -279,35 +298,6 @@ fn marking_neediest(votes: [Int], vote_for: Size) -> Choice {
   }
 
   choice
-}
-
-// Puts each contest's choices onto ballots of this style, in order. A long contest needs a great
-// many ballots, so those that are alike share their memory.
-fn deal_on(deck: Deck, style: Size, choices: [List<Choice>]) -> List<Frozen<Ballot>> {
-  var ballots = List<Frozen<Ballot>>()
-  for row in 0..(choices.map(needed => needed.size).max() else 0) {
-    if row > 0 and choices.all(needed => repeats_at(needed, row)) {
-      ballots.push(ballots[row - 1])
-    } else {
-      ballots.push(Frozen.of(ballot_in_row(deck, style, choices, row)))
-    }
-  }
-
-  ballots
-}
-
-// Whether this row marks the contest just as the one before it does.
-fn repeats_at(choices: [Choice], row: Size) -> Bool {
-  row > choices.size or row < choices.size and choices[row] == choices[row - 1]
-}
-
-fn ballot_in_row(deck: Deck, style: Size, choices: [List<Choice>], row: Size) -> Ballot {
-  var ballot = deck.blank_ballot(style)
-  for contest, needed in choices {
-    if row < needed.size { ballot.marks[contest] = needed[row] }
-  }
-
-  ballot
 }
 
 // Puts each contest's choices onto ballots, in order. Each ballot gets the style whose contests

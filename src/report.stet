@@ -63,6 +63,11 @@ pub fn expected_totals(deck: Deck) -> List<List<Size>> {
 }
 
 fn add_marks(edit counts: List<Size>, marks: [Bool]) {
+  claim counts.size == old counts.size
+  claim every candidate, count in counts {
+    count == (old counts)[candidate] + Int(marks[candidate])
+  }
+
   for candidate, edit count in counts { count += Int(marks[candidate]) }
 }
 

@@ -55,6 +55,11 @@ fn describe(deck: Deck, spot: BlindSpot) -> (Str, Text) {
     result.1.contains(look.full_name(deck, position))
   }
 
+  claim if spot is :on_style(_, :swap(tie)) {
+    result.0 == "Undetectable swap"
+      and every position in tie.positions { result.1.contains(look.full_name(deck, position)) }
+  }
+
   match spot {
     :swap(tie) => {
       names = tie.positions.map(position => look.full_name(deck, position)).join(", ")

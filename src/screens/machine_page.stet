@@ -3,9 +3,10 @@ import unicode
 import extra/term_ui as ui
 import extra/tui { Run, Style }
 import ../app { App }
+import ../blind_spots
 import ../comparison
 import ../deck { Deck }
-import ../mistakes { Mistake, is_possible, printed }
+import ../mistakes { Mistake, is_possible, is_possible_on, printed, printed_on }
 import ./look
 import ./rows { Row, rows_of, rows_per_page, window }
 
@@ -84,6 +85,16 @@ fn verdict_line(app: App) -> (Text, Style) {
     }
   }
 
+  // Nor is one that has the mistake on just one style, even if no other style has that contest.
+  claim every style: Size, mistake: Mistake {
+    if app.fed is some(fed)
+        and is_possible_on(fed.value, style, mistake)
+        and is_printout_on(app, fed.value, style, mistake) {
+      not result.0.starts_with("PASS")
+    }
+  }
+
+  proof blind_spots.none_hides_on_a_style(app.blind_spots.value, app.deck.value)
   spot_count = app.blind_spots.value.size
   match comparison.verdict(app.report.value, app.sheet.totals) {
     :incomplete(missing) => ("Type in the machine's totals: {missing} to go.", look.plain)
@@ -103,6 +114,13 @@ spec fn is_printout(app: App, fed: Deck, mistake: Mistake) -> Bool {
   every i, line in app.report.value {
     app.sheet.totals.get(i) is some(some(total))
       and total == printed(fed, fed.ballots, mistake, line.position)
+  }
+}
+
+spec fn is_printout_on(app: App, fed: Deck, style: Size, mistake: Mistake) -> Bool {
+  every i, line in app.report.value {
+    app.sheet.totals.get(i) is some(some(total))
+      and total == printed_on(fed, fed.ballots, style, mistake, line.position)
   }
 }
 
