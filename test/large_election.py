@@ -1,20 +1,22 @@
 #!/usr/bin/env python3
-"""Runs the built program on a long ballot paper: 50 contests, 300 candidates and 20 styles.
+"""Runs the built program on a long ballot paper: 50 contests, 300 candidates and 50 styles.
 
-It accepts the proposal, recounts the saved deck here, and types that count in as a machine's. Then it
-does the same for 300 candidates and 5,000 ballots that hide thousands of crossed marks.
+It accepts the proposal, recounts the saved deck here, and types that count in as a machine's. It does
+that with no ballots and with 5,000, and for 300 candidates and 5,000 ballots that hide thousands of
+crossed marks. Last, it asks for the longest proposal that 300 candidates on 50 styles can need.
 """
 import fcntl
 import json
 import os
 import pty
+import random
 import select
 import struct
 import subprocess
 import termios
 import time
 
-CONTESTS, CANDIDATES, STYLES = 50, 6, 20
+CONTESTS, CANDIDATES, STYLES = 50, 6, 50
 
 
 def run_with_keys(keys, expected):
@@ -52,11 +54,26 @@ def read_or_end(terminal):
         return b""
 
 
-def complete_and_pass(contests, styles, ballots, keys, expected):
-    """Types the keys, accepts the proposal, and returns the ballots and the totals that pass."""
+def save(contests, styles, ballots):
     with open("deck.json", "w") as file:
         json.dump({"contests": contests, "styles": styles, "ballots": ballots}, file)
 
+
+def check_each_style(contests, styles, ballots):
+    """On each style, rivals have different counts above 0, and each limit is tried from both sides."""
+    for s, style in enumerate(styles):
+        own = [ballot["marks"] for ballot in ballots if ballot["style"] == s]
+        for c, contest in enumerate(contests):
+            if style["has_contest"][c]:
+                limit = contest["vote_for"]
+                counts = [sum(column) for column in zip(*(m[c] for m in own if sum(m[c]) <= limit))]
+                assert len(set(counts) - {0}) == len(contest["candidates"])
+                assert {limit, limit + 1} <= {sum(m[c]) for m in own}
+
+
+def complete_and_pass(contests, styles, ballots, keys, expected):
+    """Types the keys, accepts the proposal, and returns the ballots and the totals that pass."""
+    save(contests, styles, ballots)
     run_with_keys(keys, expected)
     run_with_keys("p\r", b"Added")
     with open("deck.json") as file:
@@ -69,6 +86,7 @@ def complete_and_pass(contests, styles, ballots, keys, expected):
             if sum(marks) <= contests[c]["vote_for"]:
                 totals[c] = [total + mark for total, mark in zip(totals[c], marks)]
 
+    check_each_style(contests, styles, ballots)
     printout = [total for contest in totals for total in contest]
     run_with_keys("m" + "".join(f"{total}\r" for total in printout), b"PASS")
     print(f"{len(ballots)} ballots")
@@ -84,8 +102,22 @@ styles = [
     {"name": f"S{s}", "has_contest": [c < 10 or c % 4 == s % 4 or c % 5 == s % 5 for c in range(CONTESTS)]}
     for s in range(STYLES)
 ]
-_, printout = complete_and_pass(contests, styles, [], "", b"empty")
+ballots, printout = complete_and_pass(contests, styles, [], "", b"empty")
+assert len(set(printout)) == CONTESTS * CANDIDATES and len(ballots) <= 2500
+
+one_style = [{"name": "All", "has_contest": [True] * CONTESTS}]
+_, printout = complete_and_pass(contests, one_style, [], "", b"empty")
 assert sorted(printout) == list(range(1, CONTESTS * CANDIDATES + 1))
+
+rng = random.Random(1)
+ballots = [
+    {"style": b % STYLES,
+     "marks": [[is_on and rng.random() < 0.25 for _ in range(CANDIDATES)]
+               for is_on in styles[b % STYLES]["has_contest"]]}
+    for b in range(5000)
+]
+_, printout = complete_and_pass(contests, styles, ballots, " " * 20 + "rt", b"S0")
+assert len(set(printout)) == CONTESTS * CANDIDATES
 
 # Every Yes is marked on the first 4,000 ballots, and loses a different number of them to its No. So
 # any two of the 150 could be crossed, and it takes 8 ballots to tell them all apart.
@@ -98,3 +130,8 @@ ballots, _ = complete_and_pass(contests, styles, ballots, " " * 20 + "s", b"Cros
 assert len(ballots) == 5008
 yes_marks = {tuple(ballot["marks"][c][0] for ballot in ballots) for c in range(150)}
 assert len(yes_marks) == 150
+
+# Each style needs the counts 1 to 300, and one ballot with too many marks.
+contests = [{"name": "Governor", "vote_for": 1, "candidates": [f"Candidate {n}" for n in range(300)]}]
+save(contests, [{"name": f"S{s}", "has_contest": [True]} for s in range(STYLES)], [])
+run_with_keys("p", str(STYLES * (sum(range(301)) + 1)).encode())
