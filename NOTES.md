@@ -1,7 +1,7 @@
 # Notes
 
 ## Open questions
-There are none.
+- Should a proposal that's far too long to mark be offered at all? A vote-for-1 contest of n candidates needs at least n(n+1)/2 ballots on each style, so 100 candidates on 50 styles need over 250,000. The ticket gives no limit, so it's shown and can be accepted. The deck is then far past the 5,000 ballots that the time limits are for.
 
 ## Rules that must always hold
 1. A candidate's expected total is the number of ballots that validly vote for them. A contest with too many marks adds nothing to its candidates, and leaves the ballot's other contests alone.

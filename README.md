@@ -28,8 +28,11 @@ Tab goes to the next page, `u` undoes a change to the deck (except on the machin
 | A contest allows one mark too many | no ballot has exactly one mark too many there |
 | A contest allows one mark too few | no ballot uses all of its two or more votes there |
 
-There are two limits:
-- A mistake is taken to be the same on every style. A machine that's wrong on just one style may still pass.
+A machine may also have one of these mistakes on just one style: a swap of two rivals, an ignored or double-counted position, or a wrong limit. That's a blind spot by the same rule, counting only that style's ballots, and its item begins like `On Town:`. A style with no ballots has one item, `Untested style`, in place of those. A contest that only one style has needs no such items.
+
+There are three limits:
+- Swaps between contests, and crossed marks, are taken to be on every style. A machine that has one on just one style may pass.
+- A mistake is taken to be on every style or on just one. One that's on some styles but not all may pass.
 - Only the candidates' totals are compared. The counts of blank contests and of those with too many marks are shown, but aren't typed in.
 
 ## What's proved
@@ -44,17 +47,19 @@ These hold for an election and a deck of any size. They say nothing about a call
 - Two candidates are flagged as an undetectable swap exactly when their totals are equal. A candidate is flagged as ignored and as double-counted exactly when their total is 0.
 - Two candidates in different contests are flagged as crossed marks exactly when their totals differ, and a machine that crosses their marks would still print every expected total.
 - Each other mistake in the table above is flagged exactly when a machine with that mistake would still print the expected totals. The machine is the model in src/mistakes.stet. It has one mistake at a time, and a swapped, ignored or double-counted position only misdirects valid votes.
-- Working out a proposal never goes on forever. With its ballots added, the deck exposes every such mistake that any ballots could, which is each one that involves a contest that some style has.
+- In a contest that two or more styles have, a mistake on just one of them is flagged exactly when that machine would still print the expected totals. A style has items of its own only if it has ballots, and is called untested only if it has none and could have such a mistake.
+- Working out a proposal never goes on forever. With its ballots added, the deck exposes every such mistake that any ballots could, which is each one on just one style, and each other one that involves a contest that some style has.
 - Accepting the proposal adds just those ballots, and none of those mistakes is still flagged. If every contest is on some style, no blind spot is left.
 
 **A machine's totals**
 - The verdict says PASS exactly when every total is typed in and equals the expected one, the deck has no blind spots, and it's the same deck as when the first total was typed. It says FAIL exactly when some typed total differs. The remark for a line is "ok" or "WRONG" exactly when its typed total is right or wrong.
-- So a machine with one of those mistakes, crossed marks included, never gets a PASS, if its totals are typed in as it printed them for that deck. The program can't know if the deck was changed between feeding the machine and typing the first total.
+- So a machine with one of those mistakes, crossed marks included, never gets a PASS, if its totals are typed in as it printed them for that deck. That goes for a mistake on just one style too, even in a contest that no other style has. The program can't know if the deck was changed between feeding the machine and typing the first total.
+- The line that's found for `w` is the first wrong one after the selected line, going round at the end. There's none exactly when no total is wrong.
 - There's a place to type in each line of the report, and typing changes only the selected one. They're all cleared whenever the voting positions change, by an edit or by undo.
 
 **The screens.** These proofs stop at the text that's worked out for the screen. Where it's drawn, and whether it fits, is only tested.
 - The machine's page shows that verdict, unless there are no candidates.
-- The blind spots page says that there are none exactly when there are none. Otherwise its list has an item for each, a swap's item names everyone who shares the total, and an item for crossed marks names both candidates. How a name is shown, with spaces for its tabs and line breaks, is only tested.
+- The blind spots page says that there are none exactly when there are none. Otherwise its list has an item for each, a swap's item names everyone who shares the total or the style's count, and an item for crossed marks names both candidates. How a name is shown, with spaces for its tabs and line breaks, is only tested.
 - A cell of the ballot table is `[X]` exactly when the ballot has that mark, even among too many. Its `[ ]`, `·`, `none` and `OVER` are right too.
 
 **Saving**
@@ -71,10 +76,12 @@ These hold for an election and a deck of any size. They say nothing about a call
 - That the program doesn't panic, and in particular that a proposal is made without one.
 - That a proposal is short, and empty if the deck needs nothing. It isn't always the shortest that would do.
 - That each crossed pair is listed just once, and in the order of the ballot paper.
-- That the model agrees with a second, simulated machine. Generated decks of up to nine contests and eight styles are fed to that one with each mistake in turn, before and after the proposal is added.
+- The order and wording of one-style items, and that rivals who share a count are just one item.
+- The report by style, and when it goes back to the whole deck.
+- That the model agrees with a second, simulated machine. Generated decks of up to nine contests and eight styles are fed to that one with each mistake in turn, on every style and on each one, before and after the proposal is added.
 - The screens as they're drawn. The ballot table, the proposal's table, the report's totals and the blind spots page are compared with what they should show for generated decks of the sample election.
-- The keys, including which line a typed total lands on, the counts in a verdict, the guess at what caused a wrong total, the marks that a row of `t` presses keeps, and undo.
+- The keys, including which line a typed total lands on, that `w` selects the line that's found, the counts in a verdict, the guess at what caused a wrong total, the marks that a row of `t` presses keeps, and undo.
 - That marks stay with their candidates, and ballots with their styles, through generated edits to the election.
 - That changes are saved and read back, with a failing disk, a kill, a power cut after a save, another program overwriting or deleting the file, and two copies of the program at once.
 - That long names are shown whole where there's room, and that styles which would read alike are numbered.
-- Elections of 300 candidates, with up to 5,000 ballots, through the built program. How long a mark and a proposal take there was only measured by hand.
+- Elections of 300 candidates, with up to 5,000 ballots and 50 styles, through the built program. How long a mark and a proposal take there was only measured by hand.
