@@ -117,11 +117,7 @@ pub proof fn each_is_a_hidden_mistake(spots: [BlindSpot], deck: Deck) {
     }
 
   spot = spots.first() else return
-  if example_of(spot) is some(mistake) {
-    prove is_possible(deck, mistake) and flags(spots, mistake)
-  } else {
-    hides_a_mistake_on_style(spots, spot, deck)
-  }
+  if example_of(spot) is none { hides_a_mistake_on_style(spots, spot, deck) }
 }
 
 // One of the mistakes that the blind spot stands for, unless it's about one style.

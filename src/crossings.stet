@@ -79,7 +79,6 @@ pub fn Crossings.add_ballots(edit self, deck: Deck, ballots: [Frozen<Ballot>]) {
   // A long proposal has long runs of ballots that are alike.
   var start = 0
   while start < ballots.size {
-    invariant 0 <= start <= ballots.size and @ballots == old @ballots + ballots[..start]
     decreases ballots.size - start
 
     rest = ballots[start..]

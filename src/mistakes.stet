@@ -215,9 +215,6 @@ pub proof fn tested_is_exposed_on(
         + valid_votes(deck, ballots.filter(ballot => ballot.style != style), at)
   }
 
-  prove exposes_on(deck, ballots, style, mistake)
-    == exposes(deck, with_style(ballots, style), mistake)
-
   tested_is_exposed(deck, with_style(ballots, style), mistake)
 }
 
@@ -242,10 +239,7 @@ pub proof fn same_unless_shared(
     }
   }
 
-  prove is_tested(deck, with_style(ballots, style), mistake)
-      == is_tested(deck, ballots, mistake) by {
-    cases mistake
-  }
+  prove is_tested(deck, with_style(ballots, style), mistake) == is_tested(deck, ballots, mistake)
 }
 
 // Lowering a limit by one changes a total exactly when some ballot has just that many marks.

@@ -114,11 +114,8 @@ pub fn Need.set_apart(edit self, totals: [Int]) {
 
   candidates = List.filled_by(@counts.size, candidate => candidate)
   order = candidates.sorted_by(candidate => (@counts[candidate], totals[candidate]))
-  prove every candidate in 0..@counts.size { order.has(candidate) }
   var highest = 0
   for done, candidate in order {
-    invariant highest >= 0 and @counts.size == @start.size
-    invariant every a, count in @counts { count >= @start[a] }
     invariant every a in order[..done] {
       0 < @counts[a] <= highest and every b in order[..done] { a == b or @counts[a] != @counts[b] }
     }

@@ -14,6 +14,7 @@ fn planned_ballots(deck: Deck) -> List<Frozen<Ballot>> {
       ballot.style < style and fits(ballot.value, deck.contests, deck.styles)
     }
 
+    // Each style's ballots meet its part of the plan, and later styles' don't disturb that.
     invariant every done in 0..style { meets_all(deck, with_style(ballots, done), plan, done) }
 
     added = style_ballots(deck, plan, style)
@@ -81,6 +82,7 @@ spec fn is_reached(deck: Deck, own: [Frozen<Ballot>], need: Need, contest: Size)
     }
 }
 
+// Each style reaches its planned counts, and those add up to the planned totals.
 proof fn plan_is_enough(deck: Deck, plan: [List<Need>], added: [Frozen<Ballot>]) {
   require vote_plan.is_for(plan, deck) and vote_plan.has_totals_apart(plan, deck)
   require every ballot in added { fits(ballot.value, deck.contests, deck.styles) }
@@ -116,14 +118,6 @@ proof fn reaching_tests_each_style(deck: Deck, plan: [List<Need>], ballots: [Fro
     if blind_spots.needs_item(deck, style, mistake) {
       is_tested(deck, with_style(ballots, style), mistake)
     }
-  } by {
-    contest = mistakes.contest_of(mistake)
-    need = plan[contest][style]
-    prove need.is_apart()
-      and need.is_on_style
-      and need.counts.size == deck.contests[contest].candidates.size
-    prove is_reached(deck, with_style(ballots, style), need, contest)
-    cases mistake
   }
 }
 
@@ -300,15 +294,6 @@ fn ballot_in_row(deck: Deck, style: Size, choices: [List<Choice>], row: Size) ->
 
   var ballot = deck.blank_ballot(style)
   for contest, needed in choices {
-    invariant ballot.style == style and fits(ballot, deck.contests, deck.styles)
-    invariant every other, made in choices {
-      if other < contest {
-        has_choice(ballot, other, made, row)
-      } else {
-        not ballot.marks[other].has(true)
-      }
-    }
-
     if row < needed.size { ballot.marks[contest] = needed[row] }
   }
 

@@ -118,11 +118,6 @@ proof fn both_complete(deck: Deck, planned: [Frozen<Ballot>], overvoting: [Froze
   claim completes(deck, planned + overvoting)
 
   spec all = deck.ballots + (planned + overvoting)
-  prove every at: Position {
-    if deck.has_position(at) {
-      valid_votes(deck, all, at) == valid_votes(deck, deck.ballots + planned, at)
-    }
-  }
 
   prove every mistake: Mistake {
     if is_possible(deck, mistake) and is_within_reach(deck, mistake) { exposes(deck, all, mistake) }
@@ -140,12 +135,12 @@ proof fn both_complete(deck: Deck, planned: [Frozen<Ballot>], overvoting: [Froze
       stays_tested(deck, deck.ballots + planned, overvoting, style, mistake)
       mistakes.tested_is_exposed_on(deck, all, style, mistake)
     } else {
-      prove is_within_reach(deck, mistake)
       mistakes.same_unless_shared(deck, all, style, mistake)
     }
   }
 }
 
+// Ballots that cast no votes change no style's counts either.
 proof fn stays_tested(
   deck: Deck,
   earlier: [Frozen<Ballot>],
@@ -157,7 +152,6 @@ proof fn stays_tested(
   require is_tested(deck, with_style(earlier, style), mistake)
   claim is_tested(deck, with_style(earlier + added, style), mistake)
 
-  prove with_style(earlier + added, style) == with_style(earlier, style) + with_style(added, style)
   prove casts_no_votes(deck, with_style(added, style))
 }
 

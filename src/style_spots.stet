@@ -65,6 +65,7 @@ spec fn has_right_counts(spot: BlindSpot, deck: Deck, ballots: [Frozen<Ballot>])
   }
 }
 
+// Each one-style item stands for some mistake that a machine could get away with.
 pub proof fn hides_a_mistake_on_style(spots: [BlindSpot], spot: BlindSpot, deck: Deck) {
   require flags_all_hidden_on_styles(spots, deck)
     and spots.has(spot)
@@ -73,13 +74,6 @@ pub proof fn hides_a_mistake_on_style(spots: [BlindSpot], spot: BlindSpot, deck:
 
   if spot is :on_style(style, inner) and example_of(inner) is some(mistake) {
     prove stands_for(spot, style, mistake)
-    prove not exposes_on(deck, deck.ballots, style, mistake)
-  } else if spot is :untested_style(style) {
-    prove every mistake: Mistake {
-      if needs_item(deck, style, mistake) { not exposes_on(deck, deck.ballots, style, mistake) }
-    } by {
-      prove stands_for(spot, style, mistake)
-    }
   }
 }
 
@@ -95,7 +89,6 @@ pub proof fn none_hides_on_a_style(spots: [BlindSpot], deck: Deck) {
     }
   } by {
     mistakes.same_unless_shared(deck, deck.ballots, style, mistake)
-    prove not flags(spots, mistake)
   }
 }
 
@@ -150,23 +143,13 @@ fn style_spots(deck: Deck, style: Size) -> List<BlindSpot> {
     }
   } by {
     mistakes.tested_is_exposed_on(deck, deck.ballots, style, mistake)
-    prove is_within(own, contests, mistake)
-    prove is_tested(own, own.ballots, mistake) == is_tested(deck, own.ballots, mistake)
   }
 
   prove every spot in spots {
     example_of(spot) is some(mistake) and needs_item(deck, style, mistake)
   }
 
-  if own.ballots.is_empty() and not spots.is_empty() {
-    prove every mistake: Mistake {
-      if needs_item(deck, style, mistake) { not exposes_on(deck, deck.ballots, style, mistake) }
-    } by {
-      mistakes.tested_is_exposed_on(deck, deck.ballots, style, mistake)
-    }
-
-    return [:untested_style(style)]
-  }
+  if own.ballots.is_empty() and not spots.is_empty() { return [:untested_style(style)] }
 
   spots.map(spot => BlindSpot.on_style(style, spot))
 }

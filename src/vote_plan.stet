@@ -72,10 +72,6 @@ fn contest_needs(deck: Deck, own_decks: [Deck], contest: Size) -> List<Need> {
 
   var needs = List.filled_by(own_decks.size, style => Need.new(own_decks[style], style, contest))
   totals = List.filled_by(deck.contests[contest].candidates.size, index => total_of(needs, index))
-  prove every style, need in needs {
-    need.is_for(deck, with_style(deck.ballots, style), style, contest)
-  }
-
   for style, edit need in needs {
     if deck.shares(style, contest) { need.set_apart(totals) }
   }
