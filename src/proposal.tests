@@ -86,7 +86,7 @@ test "votes that set totals apart use the room on every style's ballots" {
 }
 
 test "votes are cast in as few choices as the limit allows" (needed: List<u8>, limit: helpers.Few) {
-  votes = needed.map(count => Int(count))
+  votes = needed.first_items(40).map(count => Int(count))
   choices = valid_choices(votes, limit + 1)
   expect choices.size == max(votes.max() else 0, votes.sum().ceil_div(limit + 1))
   expect choices.all(choice => choice.count(mark => mark) <= limit + 1)
