@@ -1,7 +1,8 @@
 # Notes
 
 ## Open questions
-- Should a proposal that's far too long to mark be offered at all? A vote-for-1 contest of n candidates needs at least n(n+1)/2 ballots on each style, so 100 candidates on 50 styles need over 250,000. The ticket gives no limit, so it's shown and can be accepted. The deck is then far past the 5,000 ballots that the time limits are for.
+- Should `x` ever replace a deck? The ticket has it replace the older list without asking, but a deck may be called y.txt too. Rule 7 comes first, so the list isn't written over the open deck's file, or over any file that holds a deck.
+- How should the marking list tell apart two rivals with one name, which a file may have? Names alone would break rule 9, so that contest's candidates are numbered as styles are, as in `#2 Ann Lee`.
 
 ## Rules that must always hold
 1. A candidate's expected total is the number of ballots that validly vote for them. A contest with too many marks adds nothing to its candidates, and leaves the ballot's other contests alone.
@@ -11,6 +12,8 @@
 5. Adding the proposed ballots exposes every flagged mistake that any ballot could expose, on every style or on just one, and leaves no new one. So no blind spot is left, if every contest is on some style.
 6. A machine passes only if every total has been typed in and equals the expected one, for the deck that it was fed.
 7. My saved deck is never lost or overwritten without my knowing.
+8. The marking list is of the deck as it stands when `x` is pressed.
+9. Ballots that are marked as the list says give exactly the totals at its end.
 
 ## Other rules
 - A swapped, ignored or double-counted position is taken to misdirect valid votes. So a mark in a contest with too many marks doesn't count as testing its position.
@@ -27,7 +30,7 @@
 - With no ballots, the sample's proposal has at most 50. For twelve styles that each have the same five vote-for-1 contests, of 6, 4, 2, 2 and 2 candidates, it has at most 330. It's empty when the deck needs nothing.
 - A style's report shows only its contests, and counts only its ballots. The page goes back to the whole deck when it's opened, even by `r` on that page, or when an undo changes the contests or the styles. The machine's page always compares the whole deck's totals.
 - `w` goes round from the last line to the first, and passes over lines with no total yet. The first digit after it replaces the wrong total. With none wrong, it does nothing.
-- With 300 candidates, 5,000 ballots and up to 50 styles, a mark may take up to 0.1 s, and a proposal up to 1 s.
+- With 300 candidates, 5,000 ballots and up to 50 styles, a mark may take up to 0.1 s, and a proposal up to 1 s. A proposal is offered however long it is, and one of over 100,000 ballots may take longer.
 - Matching totals are called a PASS only if the deck has no blind spots. One wrong total is a FAIL, even while others are missing.
 - Typed totals aren't saved, so that one machine's can't pass for the next one's. They're cleared when the list of candidates changes, or when an empty contest above some candidates is deleted or comes back, and otherwise are compared with the deck as it is now.
 - The machine is taken to have been fed the deck as it was when the first total was typed. While the deck differs from that in any way, even by a name, the machine's page says so and gives no PASS.
@@ -45,3 +48,8 @@
 - The file isn't watched. Another program's change is noticed at the next save, or at the end.
 - If a save fails, or finds that another program has changed the file, the screen says "Not saved".
 - A run that has saved anything looks at the file again at the end, and makes it again if it was deleted. If the deck isn't there and can't be saved, it's printed as JSON and the exit code is 1.
+- The marking list's heading has the number of ballots, and of blind spots if there are any. Each ballot has its number, its style as the line above the table names it, and a line for each contest of that style, even one with no candidates. The totals come last, in the report's order.
+- The list has names as the screen shows them, but never cut. A contest's candidates are numbered there if a line could be read in two ways: two rivals read alike, one's name is another's followed by `; `, or one is called `(leave blank)`.
+- The list's file has the deck's name, with `.txt` in place of what follows its last dot. A dot that begins the name doesn't count, so `.deck` gives `.deck.txt`.
+- A list that can't be written leaves the older one whole. With no ballots, an older list is left alone too.
+- `x` isn't a change to the deck. It's no step of undo, doesn't end a row of `t` presses, and leaves typed totals as they are.

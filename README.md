@@ -30,6 +30,8 @@ Tab goes to the next page, `u` undoes a change to the deck (except on the machin
 
 A machine may also have one of these mistakes on just one style: a swap of two rivals, an ignored or double-counted position, or a wrong limit. That's a blind spot by the same rule, counting only that style's ballots, and its item begins like `On Town:`. A style with no ballots has one item, `Untested style`, in place of those. A contest that only one style has needs no such items.
 
+A proposal is offered however long it is. With 300 candidates, 5,000 ballots and up to 50 styles it should take at most 1 s, but that limit needn't hold for a proposal of over 100,000 ballots.
+
 There are three limits:
 - Swaps between contests, and crossed marks, are taken to be on every style. A machine that has one on just one style may pass.
 - A mistake is taken to be on every style or on just one. One that's on some styles but not all may pass.
