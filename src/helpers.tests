@@ -72,6 +72,33 @@ pub fn deck_y() -> Deck {
   )
 }
 
+pub const deck_y_list = """
+  Marking list for 6 ballots (2 blind spots)
+
+  Ballot 1, style North
+    Mayor: Ada
+
+  Ballot 2, style North
+    Mayor: Ben
+
+  Ballot 3, style North
+    Mayor: Ben
+
+  Ballot 4, style North
+    Mayor: Ada; Ben (too many, on purpose)
+
+  Ballot 5, style South
+    Mayor: Ada
+
+  Ballot 6, style South
+    Mayor: Ben
+
+  Expected totals
+    Ada (Mayor): 2
+    Ben (Mayor): 3
+
+  """
+
 pub fn deck_z() -> Deck { with_ballots(deck_y(), [(south, "B"), (south, "AB")]) }
 
 // The initials that each ballot marks.

@@ -1,0 +1,88 @@
+import ./deck { Name, Position }
+import ./helpers {
+  Drawn, DrawnContest, deck_y, deck_y_list, deck_z, drawn_election, port, position_of, sample_with,
+  south, wide_deck, with_ballots, with_drawn_ballots,
+}
+import ./machine
+
+fn lines_for(deck: Deck) -> List<Text> { text(App.new(deck)).lines().map(line => copy line) }
+
+expect text(App.new(deck_y())) == deck_y_list
+
+test "the heading counts blind spots only if there are any" {
+  expect lines_for(deck_z())[0] == "Marking list for 8 ballots"
+  expect lines_for(deck_z()).last_items(2) == ["  Ada (Mayor): 2", "  Ben (Mayor): 4"]
+  expect lines_for(with_ballots(deck_y(), [(south, "B")]))[0]
+    == "Marking list for 7 ballots (1 blind spot)"
+}
+
+test "a ballot has its style's contests, with the marks in the paper's order" {
+  lines = lines_for(sample_with([(port, "GDB")]))
+  expect lines[0].starts_with("Marking list for 1 ballot (")
+  expect lines[1..8] == [
+    "",
+    "Ballot 1, style Port",
+    "  Mayor: Ben Birch",
+    "  Council: Dev Dogwood; Gia Ginkgo",
+    "  Harbor Warden: (leave blank)",
+    "",
+    "Expected totals",
+  ]
+  expect lines[8..].size == 11 and lines.last() == "  Kit Kapok (Farm Board): 0"
+}
+
+test "a style has its number where the table gives it one, and no name is cut" {
+  name: Name = "A".repeat(90)
+  var deck = deck_y()
+  deck.rename_style(0, "Precinct 1")
+  deck.rename_style(1, "Precinct 2")
+  deck.rename_candidate(position_of(deck, 'A'), name)
+  lines = lines_for(deck)
+  expect lines[14..16] == ["Ballot 5, style #2 Precinct 2", "  Mayor: {name}"]
+  expect lines.has("  {name} (Mayor): 2")
+}
+
+// Marks blank paper as staff would, from the list's words alone, and feeds it to the tests'
+// machine.
+fn check_by_following(deck: Deck) {
+  var paper = copy deck
+  while not paper.ballots.is_empty() { paper.remove_ballot(0) }
+  sections = text(App.new(deck)).split_text("\n\n").map(section => section.lines())
+  for index, lines in sections[1..sections.size - 1] {
+    style = paper.styles.find_where(it => lines[0].ends_with(" {it.name}")) else panic("no style")
+    expect lines[0].starts_with("Ballot {index + 1}, style ")
+    paper.add_ballot(paper.blank_ballot(style))
+    contests = List
+      .filled_by(paper.contests.size, contest => contest)
+      .filter(contest => paper.styles[style].has_contest[contest])
+    expect lines.size == 1 + contests.size
+    for row, contest in contests { follow_line(edit paper, contest, lines[1 + row]) }
+  }
+
+  expect paper == deck
+  totals = sections[sections.size - 1][1..].map(line => line.cut_last(' ').1?.to_int())
+  expect totals == machine.count(paper, :correct).map(total => some(total))
+}
+
+// Marks one contest of the last ballot.
+fn follow_line(edit paper: Deck, contest: Size, line: Str) {
+  rules = paper.contests[contest]
+  choice = line.strip_prefix("  {rules.name}: ") else panic("it's another contest's line")
+  if choice == "(leave blank)" { return }
+
+  names = choice.trim_suffix(" (too many, on purpose)").split_text("; ").list()
+  expect choice.ends_with(" (too many, on purpose)") == (names.size > rules.vote_for)
+  for name in names {
+    candidate = rules.candidates.find_where(it => it == name) else panic("nobody has that name")
+    expect paper.toggle_mark(paper.ballots.size - 1, Position { contest, candidate })
+  }
+}
+
+test "ballots that are marked as the list says give its totals" (
+  contests: List<DrawnContest>,
+  ballots: List<Drawn>,
+) {
+  check_by_following(with_drawn_ballots(drawn_election(contests), ballots.first_items(20)))
+}
+
+test "so do those of a longer ballot paper" { check_by_following(wide_deck(each(0..40))) }
