@@ -1,7 +1,9 @@
 // The text that staff print, and mark the paper ballots from.
+import unicode
 import ./app { App }
-import ./deck { Contest, Deck, shown }
+import ./deck { Contest, Deck }
 import ./screens/ballot_table
+import ./screens/look
 
 const blank = "(leave blank)"
 const too_many = " (too many, on purpose)"
@@ -11,8 +13,9 @@ pub fn text(app: App) -> Text {
   deck = app.deck.value
 
   // A long list repeats each name many times, so they're worked out just once.
-  styles = List.filled_by(deck.styles.size, style => ballot_table.style_title(deck, style))
-  contests = deck.contests.map(contest => shown(contest.name))
+  styles =
+    List.filled_by(deck.styles.size, style => look.as_drawn(ballot_table.style_title(deck, style)))
+  contests = deck.contests.map(contest => look.as_drawn(contest.name))
   candidates = deck.contests.map(contest => candidate_names(contest))
 
   var list = "{heading(deck.ballots.size, app.blind_spots.value.size)}\n"
@@ -40,7 +43,19 @@ fn heading(ballots: Size, blind_spots: Size) -> Text {
   if blind_spots == 0 { title } else { "{title} ({blind_spots.with_noun("blind spot")})" }
 }
 
-fn candidate_names(contest: Contest) -> List<Text> { contest.candidates.map(name => shown(name)) }
+// The table tells rivals apart by their rows. Here they get numbers, if their names wouldn't do.
+fn candidate_names(contest: Contest) -> List<Text> {
+  names = contest.candidates.map(name => look.as_drawn(name))
+  if not can_be_misread(names) { return names }
+
+  List.filled_by(names.size, index => "#{index + 1} {names[index]}")
+}
+
+// Two different lines can only read alike if one choice, with its separator, begins another.
+fn can_be_misread(names: [Text]) -> Bool {
+  choices = names.map(name => unicode.nfc(unicode.trim(name)) + separator) + [blank + separator]
+  choices.any(choice => choices.count(other => other.starts_with(choice)) > 1)
+}
 
 fn what_to_mark(names: [Text], marks: [Bool], vote_for: Size) -> Text {
   var marked = List<Text>()

@@ -1,7 +1,7 @@
-import ./deck { Name, Position }
+import ./deck { Name, Position, VoteLimit }
 import ./helpers {
-  Drawn, DrawnContest, deck_y, deck_y_list, deck_z, drawn_election, port, position_of, sample_with,
-  south, wide_deck, with_ballots, with_drawn_ballots,
+  Drawn, DrawnContest, deck_y, deck_y_list, deck_z, drawn_election, election_of, port, position_of,
+  sample_with, south, wide_deck, with_ballots, with_drawn_ballots,
 }
 import ./machine
 
@@ -86,3 +86,60 @@ test "ballots that are marked as the list says give its totals" (
 }
 
 test "so do those of a longer ballot paper" { check_by_following(wide_deck(each(0..40))) }
+
+// Each name, and how the screen shows it.
+const odd_names = [
+  ("A\tB\r\nC\x0cD", "A B C D"),
+  ("A\x1b[31mB\x00", "A?[31mB?"),
+  ("A\u{202e}B\u{200b}", "AB"),
+  (" A|B ", " A|B "),
+  ("Zoe\u{308} 東京", "Zoe\u{308} 東京"),
+]
+
+test "names of every kind are as the screen shows them" {
+  (name, drawn) = each(odd_names)
+  var deck = deck_y()
+  deck.rename_style(0, name)
+  deck.rename_contest(0, name)
+  deck.rename_candidate(position_of(deck, 'A'), name)
+  expect text(App.new(deck))
+    == deck_y_list.replace("North", drawn).replace("Mayor", drawn).replace("Ada", drawn)
+}
+
+// A ballot for each way to mark a contest of three candidates.
+fn every_way_to_mark(names: [Name], vote_for: VoteLimit) -> Deck {
+  with_drawn_ballots(
+    election_of([Contest { name: "Mayor", vote_for, candidates: names }]),
+    List.filled_by(8, marks => Drawn { style: 0, marks: u16(marks) }),
+  )
+}
+
+test "rivals with one name are numbered, on the ballots and in the totals" {
+  lines = lines_for(every_way_to_mark(["Ann Lee", "Bo", "Ann Lee"], 1))
+  expect lines[6] == "  Mayor: #1 Ann Lee" and lines[15] == "  Mayor: #3 Ann Lee"
+  expect lines.last_items(3)
+    == ["  #1 Ann Lee (Mayor): 1", "  #2 Bo (Mayor): 1", "  #3 Ann Lee (Mayor): 1"]
+}
+
+test "names that are only a little alike aren't numbered" {
+  lines = lines_for(every_way_to_mark(["Ann", "Ann Lee; Bo", "ANN"], 3))
+  expect lines.has("  Mayor: Ann; Ann Lee; Bo; ANN")
+}
+
+const confusing_names: List<Name> = [
+  "Zo\u{eb}",
+  "Zoe\u{308}",
+  "Bo",
+  " Bo",
+  "B\u{200b}o",
+  "Bo; Zo\u{eb}",
+  "#1 Bo",
+  "(leave blank)",
+]
+
+test "whatever the names, two ways to mark a contest never read alike" {
+  names = [each(confusing_names), each(confusing_names), each(confusing_names)]
+  lines = lines_for(every_way_to_mark(names, 2)).filter(line => line.starts_with("  Mayor: "))
+  readings = lines.map(line => unicode.nfc(line.replace(" ", "")))
+  expect Set.of(readings).size == 8
+}

@@ -1,6 +1,6 @@
 // The styles and wording that the screens share.
 import unicode
-import extra/tui { Style }
+import extra/tui { Frame, Style }
 import ../deck { Contest, Deck, Position, shown }
 
 pub const plain = Style {}
@@ -10,6 +10,15 @@ pub const selected = Style { reverse: true }
 pub const good = Style { color: :green, bold: true }
 pub const warning = Style { color: :yellow, bold: true }
 pub const bad = Style { color: :red, bold: true }
+
+// The whole name as the screen draws it, so with nothing that a printer would take for a command.
+pub fn as_drawn(name: Str) -> Text {
+  // A frame's text has no trailing spaces, so the bar keeps the name's own.
+  text = "{shown(name)}|"
+  var frame = Frame.new((text.size, 1))
+  frame.put(0, 0, text, plain)
+  frame.text().cut_last('|').0
+}
 
 pub fn contest_title(contest: Contest) -> Text {
   "{shown(contest.name)} (vote for {contest.vote_for})"
