@@ -5,7 +5,7 @@ import ./deck { Deck }
 import ./file_fault
 
 // How long a save waits for another copy of the program to finish one. The screen waits too.
-const turn_wait = 100ms
+pub const turn_wait = 100ms
 
 pub type DeckFile {
   path: Path,

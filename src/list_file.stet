@@ -1,0 +1,42 @@
+// Writes the marking list in a text file beside the deck, and never over a deck.
+import io
+import json
+import system { Setting }
+import ./deck { Deck }
+import ./deck_file
+
+// `path` is none if the deck's path doesn't end in a name.
+pub type ListFile { deck_path: Path, path: Path? }
+
+pub table Refusal | message: LogLine {
+  no_name         | "the deck's path doesn't end in a name"
+  replaces_deck   | "it would replace a deck"
+}
+
+pub fn beside(deck_name: Setting) -> ListFile {
+  ListFile {
+    deck_path: "{deck_name}",
+    path: if deck_name.with_extension("txt") is some(name) { some("{name}") } else { none },
+  }
+}
+
+// Replaces any older list, and returns the file's name without its folder. Save the deck first,
+// since a link to it can't be recognized until it's there.
+pub fn ListFile.write(self, list: Str) -> Text {
+  path = @path else fail Refusal.no_name
+  name = path.name() else fail Refusal.no_name
+
+  // The open deck may have this very name, and not have been saved yet.
+  if io.is_within(path, @deck_path) { fail Refusal.replaces_deck }
+  io.update(path, wait: deck_file.turn_wait, current => {
+    if current is some(contents) and is_deck(contents) { fail Refusal.replaces_deck }
+    copy list.bytes
+  })
+
+  "{name}"
+}
+
+fn is_deck(contents: [u8]) -> Bool {
+  _ = json.decode_saved<Deck>(contents) catch _ { return false }
+  true
+}
