@@ -52,6 +52,8 @@ pub type App {
   // An index into the election's outline.
   pub selected_entry: Size = 0,
   pub naming: Naming? = none,
+  // The tester has just asked for the marking list, which main writes before the next key.
+  pub wants_list: Bool = false,
   // A message for the tester, which lasts until the next key.
   pub notice: Text = "",
 }
@@ -219,6 +221,12 @@ pub fn App.use_next_style(edit self) {
   if @deck.ballots[index].marks != original.marks {
     @notify("Marks in contests outside the new style were erased. Press u to undo.")
   }
+}
+
+pub fn App.ask_for_list(edit self) {
+  if @deck.ballots.is_empty() { return @notify("There are no ballots to list.") }
+
+  @wants_list = true
 }
 
 // Adds the proposed ballots, and shows the first of them in the table.

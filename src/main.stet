@@ -5,11 +5,14 @@ import cli
 import io
 import json
 import screen_io { ScreenIo }
+import system { Setting }
 import terminal
 import extra/term_ui as ui
 import ./app { App }
 import ./deck { Deck }
 import ./deck_file { DeckFile }
+import ./list_file { ListFile }
+import ./marking_list
 import ./screens/look
 import ./view
 
@@ -20,15 +23,21 @@ data Options {
 
 Options is cli.Cli { file as "FILE" }
 
-// The deck's file is the only one that's touched, and only in these two ways.
-claim never uses files except [deck_file.open, deck_file.DeckFile.save]
+// The deck's file and the list's are the only ones that are touched, and only in these ways.
+claim never uses files except [deck_file.open, deck_file.DeckFile.save, list_file.ListFile.write]
 
 // How long the program has to finish after a signal such as SIGTERM.
 const time_to_stop = 5s
 const save_interval = 500ms
 
 // `saved` is the deck that the file was last known to give, or none if that's in doubt.
-type State { app: App, file: DeckFile, saved: Frozen<Deck>?, save_problem: Text = "" }
+type State {
+  app: App,
+  file: DeckFile,
+  list_file: ListFile,
+  saved: Frozen<Deck>?,
+  save_problem: Text = "",
+}
 
 fn State.save_changes(edit self) {
   claim @saved == if succeeds { @app.deck } else { none }
@@ -61,11 +70,26 @@ fn State.save_at_end(edit self, path: Path) {
 }
 
 // The tester can work on after a failure, and the save is tried again.
-fn autosave(edit state: State) {
-  if ui.every("save", save_interval) {
-    state.save_changes() catch e { state.save_problem = "Not saved: {e}" }
+fn State.try_to_save(edit self) {
+  @save_changes() catch e { @save_problem = "Not saved: {e}" }
+}
+
+fn State.write_list(edit self) {
+  @app.wants_list = false
+  @try_to_save()  // Once the deck is in its file, the list is refused there under any name.
+  name = @list_file.write(marking_list.text(@app)) catch e {
+    // The path is left out, since a long one would push the reason off the screen.
+    return @app.notify(match e {
+      list_file.Refusal(refusal) => "List not written: {refusal.message}"
+      io.Error(error) => "List not written: {error.reason}"
+    })
   }
 
+  @app.notify("Wrote {name}.")
+}
+
+fn autosave(edit state: State) {
+  if ui.every("save", save_interval) { state.try_to_save() }
   if not state.save_problem.is_empty() { ui.text(state.save_problem, style: look.bad) }
 }
 
@@ -74,6 +98,7 @@ fn run_on_screen(edit state: State) -> ui.Ending {
   (ending, received) = terminal.full_screen(time_to_stop, screen => with ScreenIo = screen.io() {
     ui.run(edit state, (edit draft, edit provider) => with ui.View = edit provider {
       view.show(edit draft.app)
+      if draft.app.wants_list { draft.write_list() }
       autosave(edit draft)
     })
   })
@@ -90,13 +115,14 @@ fn main() -> u8 {
   claim after State.save_at_end(_, _) failed _ { Console.print called and result == 1 }
 
   options = cli.read<Options>("ballotdeck") catch e { return cli.report(e) }
-  path: Path = if options.file is some(named) { named.path() } else { "ballot-deck.json" }
+  name: Setting = if options.file is some(named) { named.setting() } else { "ballot-deck.json" }
+  path: Path = "{name}"
   (file, deck) = deck_file.open(path) catch e {
     return io.report(1, "ballotdeck: can't open the deck: {e}")
   }
 
   app = App.new(deck)
-  var state = State { saved: app.deck, app, file }
+  var state = State { saved: app.deck, app, file, list_file: list_file.beside(name) }
   ending = run_on_screen(edit state) catch e {
     _ = io.report(1, "ballotdeck: can't use the terminal: {e}")
     none

@@ -9,32 +9,32 @@ import ./deck { Deck }
 import ./helpers { farm, marked_initials, sample_with, town }
 import ./main
 
-fn with_program(scene: fn()) { scenarios.run(main.main, autostart: false, scene) }
+pub fn with_program(scene: fn()) { scenarios.run(main.main, autostart: false, scene) }
 
-fn screen(program: HostProcess) -> Text {
+pub fn screen(program: HostProcess) -> Text {
   var pane = tui.Pane.new(80, 24, 0)
   _ = pane.push(program.terminal_output().bytes)
   pane.frame(0).text()
 }
 
 // Types the keys, and waits for the screen to show the text.
-fn press(program: HostProcess, keys: Str, expected: Str) {
+pub fn press(program: HostProcess, keys: Str, expected: Str) {
   program.type_text(keys)
   expect becomes_true(2s, () => screen(program).contains(expected))
 }
 
-fn launch(arguments: Str = "deck.json") -> HostProcess {
+pub fn launch(arguments: Str = "deck.json") -> HostProcess {
   program = start_command(arguments, has_terminal: true)
   press(program, "", "Ada Alder")
   program
 }
 
-fn quit(program: HostProcess) -> Int? {
+pub fn quit(program: HostProcess) -> Int? {
   program.type_text("q")
   program.wait_for_exit(10s)
 }
 
-fn saved_marks(name: Str = "deck.json") -> List<Text> {
+pub fn saved_marks(name: Str = "deck.json") -> List<Text> {
   marked_initials(json.decode_saved<Deck>(read_file(name) else panic("nothing was saved")))
 }
 

@@ -16,6 +16,7 @@ pub fn show(edit app: App) {
   app.move_cursor(ballot_table.show(app.deck.value, ballots, 1, app.cursor))
 
   if ui.is_pressed(:char('n'), help: "new") { app.add_blank_ballot() }
+  if ui.is_pressed(:char('x'), help: "write list") { app.ask_for_list() }
   if app.deck.ballots.is_empty() { return }
   if ui.is_pressed(:char(' '), help: "mark") { app.toggle_mark() }
   if ui.is_pressed(:char('t'), help: "style") { app.use_next_style() }

@@ -1,0 +1,176 @@
+// These tests press x in the real main, on a simulated machine.
+import file_details
+import json
+import server/scenarios {
+  HostProcess, main_host, read_file, set_disk_fault, start_command, wait, write_file,
+}
+import ./deck { Deck, Name }
+import ./helpers { deck_y, deck_y_list, deck_z, position_of }
+import ./saving { launch, press, quit, saved_marks, screen, with_program }
+
+const last_ballot = "\x1b[F"
+
+fn launch_with(deck: Deck, path: Str = "y.json") -> HostProcess {
+  write_file(path, json.encode(deck))
+  program = start_command(path, has_terminal: true)
+  press(program, "", "Ballot 1 of")
+  program
+}
+
+fn list() -> Text { read_file("y.txt") else panic("there's no list") }
+
+fn file_names() -> List<Text> { main_host().edit_disk(disk => disk.files.keys().sorted()) }
+
+test "x is in the help, and writes the list" with scenarios {
+  with_program(() => {
+    program = launch_with(deck_y())
+    expect screen(program).contains("x write list") and screen(program).contains("q quit")
+    press(program, "x", "Wrote y.txt.")
+    expect list() == deck_y_list
+    press(program, "u", "There's nothing to undo.")
+    expect quit(program) == 0 and read_file("y.json") == json.encode(deck_y())
+  })
+}
+
+// Ada and Ben now tie, and South has no vote for Ben and still no ballot with too many marks.
+const five_ballots = deck_y_list
+  .replace("6 ballots (2 blind spots)", "5 ballots (4 blind spots)")
+  .replace("Ballot 6, style South\n  Mayor: Ben\n\n", "")
+  .replace("Ben (Mayor): 3", "Ben (Mayor): 2")
+
+test "the list is replaced at once, and then stays until the next x" with scenarios {
+  with_program(() => {
+    program = launch_with(deck_y())
+    press(program, "x", "Wrote y.txt.")
+    press(program, "{last_ballot}dx", "Ballot 5 of 5")
+    expect list() == five_ballots
+    press(program, "u", "Ballot 6 of 6")
+    wait(2s)
+    expect list() == five_ballots
+    press(program, "x", "Wrote y.txt.")
+    expect list() == deck_y_list
+  })
+}
+
+test "keys that come right after x don't get into the list" with scenarios {
+  with_program(() => {
+    program = launch_with(deck_y())
+    program.type_text("{last_ballot}dxun q")
+    expect program.wait_for_exit(10s) == 0 and list() == five_ballots
+  })
+}
+
+test "x leaves a PASS as it is, and does nothing on the other pages" with scenarios {
+  with_program(() => {
+    program = launch_with(deck_z())
+    press(program, "rxsxpxexmx2\r4\r", "PASS")
+    expect read_file("y.txt") is none
+    press(program, "bx", "Wrote y.txt.")
+    expect list().starts_with("Marking list for 8 ballots\n")
+    press(program, "m", "PASS")
+  })
+}
+
+test "x doesn't end a row of style changes" with scenarios {
+  with_program(() => {
+    program = launch()
+    program.type_text("n{"\x1b[B".repeat(3)} ttxt")
+    expect quit(program) == 0 and saved_marks() == ["D"]
+  })
+}
+
+test "a name that's too long for the screen is whole in the list" with scenarios {
+  name: Name = "A".repeat(90)
+  var deck = deck_y()
+  deck.rename_candidate(position_of(deck, 'A'), name)
+  with_program(() => {
+    press(launch_with(deck), "x", "Wrote y.txt.")
+    expect list() == deck_y_list.replace("Ada", name)
+  })
+}
+
+test "the list is named after the deck" with scenarios {
+  with_program(() => {
+    press(launch_with(deck_y(), "decks/nov.2027.json"), "x", "Wrote nov.2027.txt.")
+    press(launch_with(deck_y(), "old.decks/north"), "x", "Wrote north.txt.")
+    press(launch(""), "nx", "Wrote ballot-deck.txt.")
+    expect file_names().filter(name => name.ends_with(".txt"))
+      == ["ballot-deck.txt", "decks/nov.2027.txt", "old.decks/north.txt"]
+  })
+}
+
+test "if the list can't be written, the screen says why and the tester works on" with scenarios {
+  with_program(() => {
+    write_file("y.txt/inside", "kept")
+    program = launch_with(deck_y())
+    press(program, "x", "List not written: it's a folder")
+    program.type_text(" ")
+    wait(1s)
+    expect saved_marks("y.json")[0] == ""
+    expect quit(program) == 0 and read_file("y.txt/inside") == "kept"
+  })
+}
+
+test "a full disk leaves the older list whole" with scenarios {
+  with_program(() => {
+    program = launch_with(deck_y())
+    press(program, "x", "Wrote y.txt.")
+    set_disk_fault(:full)
+    press(program, "{last_ballot}dx", "List not written:")
+    set_disk_fault(:ok)
+    wait(2s)
+    expect list() == deck_y_list
+  })
+}
+
+test "a deck that can't be saved is still listed" with scenarios {
+  with_program(() => {
+    program = launch_with(deck_y())
+    write_file("y.json", "someone else's")
+    press(program, "{last_ballot}dx", "Wrote y.txt.")
+    expect list() == five_ballots and screen(program).contains("Not saved")
+  })
+}
+
+test "with no ballots, nothing is written" with scenarios {
+  with_program(() => {
+    before = file_names()
+    program = launch()
+    press(program, "x", "There are no ballots to list.")
+    expect quit(program) == 0 and file_names() == before
+  })
+}
+
+type Alias = same_name | list_is_link | deck_is_link | other_case
+
+test "a new deck that shares the list's file is saved, and the list is refused" with scenarios {
+  alias = each(Alias.all)
+  path = match alias {
+    :same_name => "y.txt"
+    :other_case => "y.TXT"
+    else => "y.json"
+  }
+
+  with_program(() => {
+    main_host().run_function(() => {
+      if alias is :list_is_link { file_details.make_symlink("y.json", "y.txt") }
+      if alias is :deck_is_link { file_details.make_symlink("y.txt", "y.json") }
+    })
+
+    main_host().edit_disk(disk => disk.ignores_case = alias is :other_case)
+    program = launch(path)
+    press(program, "n x", "List not written: it would replace a deck")
+    expect quit(program) == 0
+    press(launch(path), "", "[X]")
+  })
+}
+
+test "two copies that list at once leave one whole list" with scenarios {
+  with_program(() => {
+    copies = [launch_with(deck_y(), "y.json"), launch_with(deck_y(), "y.deck")]
+    copies[0].type_text("xq")
+    copies[1].type_text("{last_ballot}dxq")
+    expect copies[0].wait_for_exit(10s) == 0 and copies[1].wait_for_exit(10s) == 0
+    expect list() == deck_y_list or list() == five_ballots
+  })
+}
