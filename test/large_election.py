@@ -3,7 +3,8 @@
 
 It accepts the proposal, recounts the saved deck here, and types that count in as a machine's. It does
 that with no ballots and with 5,000, and for 300 candidates and 5,000 ballots that hide thousands of
-crossed marks. Last, it asks for the longest proposal that 300 candidates on 50 styles can need.
+crossed marks. Each time it also marks ballots from the marking list, and compares them with the deck.
+Last, it asks for the longest proposal that 300 candidates on 50 styles can need.
 """
 import fcntl
 import json
@@ -13,18 +14,19 @@ import random
 import select
 import struct
 import subprocess
+import tempfile
 import termios
 import time
 
 CONTESTS, CANDIDATES, STYLES = 50, 6, 50
 
 
-def run_with_keys(keys, expected):
+def run_with_keys(keys, expected, deck="deck.json"):
     """Types the keys into the program, waits for it to draw the expected word, and quits it."""
     terminal, program_side = pty.openpty()
     fcntl.ioctl(terminal, termios.TIOCSWINSZ, struct.pack("HHHH", 24, 80, 0, 0))
     program = subprocess.Popen(
-        [os.environ["PROGRAM"], "deck.json"],
+        [os.environ["PROGRAM"], deck],
         stdin=program_side, stdout=program_side, stderr=program_side,
         env={**os.environ, "TERM": "xterm"}, start_new_session=True,
     )
@@ -54,8 +56,8 @@ def read_or_end(terminal):
         return b""
 
 
-def save(contests, styles, ballots):
-    with open("deck.json", "w") as file:
+def save(contests, styles, ballots, deck="deck.json"):
+    with open(deck, "w") as file:
         json.dump({"contests": contests, "styles": styles, "ballots": ballots}, file)
 
 
@@ -69,6 +71,26 @@ def check_each_style(contests, styles, ballots):
                 counts = [sum(column) for column in zip(*(m[c] for m in own if sum(m[c]) <= limit))]
                 assert len(set(counts) - {0}) == len(contest["candidates"])
                 assert {limit, limit + 1} <= {sum(m[c]) for m in own}
+
+
+def check_list(contests, styles, ballots, printout):
+    """The list is beside a deck outside the working folder, and gives these ballots and totals."""
+    with tempfile.TemporaryDirectory() as folder:
+        save(contests, styles, ballots, f"{folder}/nov.2027.json")
+        run_with_keys("x", b"Wrote", f"{folder}/nov.2027.json")
+        with open(f"{folder}/nov.2027.txt") as file:
+            heading, *sections, totals = file.read().split("\n\n")
+
+    assert heading == f"Marking list for {len(ballots):,} ballots" and len(sections) == len(ballots)
+    for number, (section, ballot) in enumerate(zip(sections, ballots), 1):
+        title, *lines = section.replace(" (too many, on purpose)", "").split("\n")
+        assert title == f"Ballot {number}, style {styles[ballot['style']]['name']}"
+        choices = dict(line.strip().split(": ") for line in lines)
+        for contest, marks in zip(contests, ballot["marks"]):
+            chosen = choices.get(contest["name"], "").split("; ")
+            assert [name in chosen for name in contest["candidates"]] == marks
+
+    assert [int(line.split(": ")[1]) for line in totals.splitlines()[1:]] == printout
 
 
 def complete_and_pass(contests, styles, ballots, keys, expected):
@@ -89,6 +111,7 @@ def complete_and_pass(contests, styles, ballots, keys, expected):
     check_each_style(contests, styles, ballots)
     printout = [total for contest in totals for total in contest]
     run_with_keys("m" + "".join(f"{total}\r" for total in printout), b"PASS")
+    check_list(contests, styles, ballots, printout)
     print(f"{len(ballots)} ballots")
     return ballots, printout
 
