@@ -23,12 +23,21 @@ pub fn beside(deck_name: Setting) -> ListFile {
 // Replaces any older list, and returns the file's name without its folder. Save the deck first,
 // since a link to it can't be recognized until it's there.
 pub fn ListFile.write(self, list: Str) -> Text {
+  // The limits allow any file, so it's these claims that keep it to the list's.
+  claim never uses files except [files.read, io.update]
+  claim before io.update(written, _, _, _) { @path is some(own) and identical(written, own) }
+  claim if succeeds { io.update returned _ }
+
   path = @path else fail Refusal.no_name
   name = path.name() else fail Refusal.no_name
 
   // The open deck may have this very name, and not have been saved yet.
   if io.is_within(path, @deck_path) { fail Refusal.replaces_deck }
   io.update(path, wait: deck_file.turn_wait, current => {
+    // It only replaces what isn't a deck, and only with this list.
+    claim if succeeds and current is some(contents) { not is_deck(contents) }
+    claim if succeeds { result == list.bytes }
+
     if current is some(contents) and is_deck(contents) { fail Refusal.replaces_deck }
     copy list.bytes
   })

@@ -58,11 +58,29 @@ fn can_be_misread(names: [Text]) -> Bool {
 }
 
 fn what_to_mark(names: [Text], marks: [Bool], vote_for: Size) -> Text {
+  // Every mark is listed, whether or not it counts.
+  claim if not marks.has(true) {
+    result == blank
+  } else if marks.count(mark => mark) > vote_for {
+    result.bytes == marked_names(names, marks).join(separator).bytes + too_many.bytes
+  } else {
+    result == marked_names(names, marks).join(separator)
+  }
+
   var marked = List<Text>()
   for candidate, is_marked in marks {
+    invariant marked == marked_names(names, marks[..candidate])
+    invariant marked.size == marks[..candidate].count(mark => mark)
+
     if is_marked { marked.push(names[candidate]) }
   }
 
   if marked.is_empty() { return blank }
   if marked.size > vote_for { marked.join(separator) + too_many } else { marked.join(separator) }
+}
+
+spec fn marked_names(names: [Text], marks: [Bool]) -> [Text] {
+  last = marks.last() else return []
+  before = marked_names(names, marks[..marks.size - 1])
+  if last and names.get(marks.size - 1) is some(name) { before + [name] } else { before }
 }
