@@ -44,7 +44,7 @@
 - A typed name can't be blank, or the same apart from case as another contest's, another style's or a rival candidate's, as those are shown. A file may repeat a name.
 - A column of names widens to fit the longest, but leaves room for the marks or totals beside it. A name that still doesn't fit is cut, with an ellipsis.
 - Undo goes back as far as the start of the run.
-- The file is made at the first change, and saved within about half a second of each, and at the end. A file that isn't a valid deck is refused and left alone. If a ballot is at fault, the message gives the number of the first such ballot, counting from 1, and what's wrong with it.
+- The file is made at the first change, and saved within about half a second of each, before a list is written, and at the end. A file that isn't a valid deck is refused and left alone. If a ballot is at fault, the message gives the number of the first such ballot, counting from 1, and what's wrong with it.
 - The file isn't watched. Another program's change is noticed at the next save, or at the end.
 - If a save fails, or finds that another program has changed the file, the screen says "Not saved".
 - A run that has saved anything looks at the file again at the end, and makes it again if it was deleted. If the deck isn't there and can't be saved, it's printed as JSON and the exit code is 1.

@@ -11,7 +11,7 @@ To try it, press `n` for a ballot and Space to vote for Ada Alder. Press `s` to 
 
 | Key | Page | Keys there |
 |-|-|-|
-| `b` | Ballots, a column for each | Arrows, Home, End, Page Up and Page Down move. Space marks, `n` adds a blank ballot, `c` copies one, `d` deletes it, and `t` changes its style. |
+| `b` | Ballots, a column for each | Arrows, Home, End, Page Up and Page Down move. Space marks, `n` adds a blank ballot, `c` copies one, `d` deletes it, and `t` changes its style. `x` writes the marking list. |
 | `r` | The expected report | Arrows scroll. `t` steps through the report for each style, and then back to the whole deck. |
 | `s` | Blind spots | Arrows scroll. |
 | `p` | The proposed ballots | Enter adds them all. |
@@ -19,6 +19,8 @@ To try it, press `n` for a ballot and Space to vote for Ada Alder. Press `s` to 
 | `e` | The election | Enter adds or renames, and `d` deletes. `+` and `-` set how many votes a contest allows. Space puts a contest on a style or takes it off. |
 
 Tab goes to the next page, `u` undoes a change to the deck (except on the machine's page), and `q` quits. In the table, `none` is a blank contest, `OVER` is one with too many marks, and `·` is one that the ballot's style doesn't have. If two styles' names would read alike at the head of a column, every column is headed by its style's number, such as `#12`, and the line above the table gives the name.
+
+The marking list is a text file for staff to print and mark the paper ballots from. It says what to mark on each ballot, and ends with the expected totals. It's written beside the deck, as my-deck.txt for my-deck.json. It doesn't follow later changes, so press `x` again after those, which replaces the older list without asking. It never replaces a deck, so a deck whose own name ends in .txt has to be renamed first. Since a deck may be in any folder, the limits in package.stet allow any file, and it's the claims under Saving that narrow that.
 
 | Mistake | It's a blind spot while |
 |-|-|
@@ -64,8 +66,13 @@ These hold for an election and a deck of any size. They say nothing about a call
 - The blind spots page says that there are none exactly when there are none. Otherwise its list has an item for each, a swap's item names everyone who shares the total or the style's count, and an item for crossed marks names both candidates. How a name is shown, with spaces for its tabs and line breaks, is only tested.
 - A cell of the ballot table is `[X]` exactly when the ballot has that mark, even among too many. Its `[ ]`, `·`, `none` and `OVER` are right too.
 
+**The marking list**
+- The list that's written is worked out from the deck, the report and the blind spots that the program holds at that moment. Writing it changes neither the deck nor the typed totals.
+- Given a contest's names and a ballot's marks there, the line has just the marked names, in order. It says to leave the contest blank if there are none, and that there are too many if they're over the limit. Putting those lines and the totals together is only tested.
+
 **Saving**
-- The program touches files only to open and save the deck, and opening one only reads.
+- The program touches files only to open and save the deck and to write the list, and opening a deck only reads.
+- Writing the list changes only the list's file, and only if that isn't found to hold a deck. Working out the file's name, and recognizing a deck, are only tested.
 - In a refused file whose styles are sound, the check that says what's wrong with a ballot finds a fault exactly when the ballot doesn't have the shape of the election, has an unknown style, or has a mark outside its style. Which ballot the message names, and its wording, are only tested.
 - A save replaces the file only if it finds there what this program last read or wrote, or no file. Keeping track of what that was is only tested.
 - A run that has saved anything ends by finding that the file still opens as its deck, or by saving it there, or else it prints something and main returns 1. That what's printed is the deck is only tested.
@@ -85,5 +92,7 @@ These hold for an election and a deck of any size. They say nothing about a call
 - The keys, including which line a typed total lands on, that `w` selects the line that's found, the counts in a verdict, the guess at what caused a wrong total, the marks that a row of `t` presses keeps, and undo.
 - That marks stay with their candidates, and ballots with their styles, through generated edits to the election.
 - That changes are saved and read back, with a failing disk, a kill, a power cut after a save, another program overwriting or deleting the file, and two copies of the program at once.
+- That ballots marked as the list says give its totals. Generated decks are marked again from the list's words alone, and fed to the simulated machine.
+- The list's layout and names, that `x` writes it before the next key is handled, and the messages. It's also tried with a failing disk, with two copies of the program at once, and with a deck that has the list's name or is linked to it.
 - That long names are shown whole where there's room, and that styles which would read alike are numbered.
-- Elections of 300 candidates, with up to 5,000 ballots and 50 styles, through the built program. How long a mark and a proposal take there was only measured by hand.
+- Elections of 300 candidates, with up to 5,000 ballots and 50 styles, through the built program. How long a mark, a proposal and the list take there was only measured by hand.
