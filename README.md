@@ -20,7 +20,7 @@ To try it, press `n` for a ballot and Space to vote for Ada Alder. Press `s` to 
 
 Tab goes to the next page, `u` undoes a change to the deck (except on the machine's page), and `q` quits. In the table, `none` is a blank contest, `OVER` is one with too many marks, and `·` is one that the ballot's style doesn't have. If two styles' names would read alike at the head of a column, every column is headed by its style's number, such as `#12`, and the line above the table gives the name.
 
-The marking list is a text file for staff to print and mark the paper ballots from. It says what to mark on each ballot, and ends with the expected totals. It's written beside the deck, as my-deck.txt for my-deck.json. It doesn't follow later changes, so press `x` again after those, which replaces the older list without asking. It never replaces a deck, so a deck whose own name ends in .txt has to be renamed first. Since a deck may be in any folder, the limits in package.stet allow any file, and it's the claims under Saving that narrow that.
+The marking list is a text file for staff to print and mark the paper ballots from. It says what to mark on each ballot, and ends with the expected totals. It's written beside the deck, as my-deck.txt for my-deck.json. It doesn't follow later changes, so press `x` again after those, which replaces the older list without asking. It replaces any other file of that name too, or the file that a link of that name leads to, unless that's a deck that the program can open. So a deck whose own name ends in .txt has to be renamed first.
 
 | Mistake | It's a blind spot while |
 |-|-|
@@ -40,7 +40,7 @@ There are three limits:
 - Only the candidates' totals are compared. The counts of blank contests and of those with too many marks are shown, but aren't typed in.
 
 ## What's proved
-These hold for an election and a deck of any size. They say nothing about a call that panics or runs out of memory.
+These hold for an election and a deck of any size. They say nothing about a run that panics, runs out of memory or is killed.
 
 **The deck and its report**
 - The report has one line for each candidate. Its total is the number of ballots that mark the candidate without too many marks in that contest. A contest with too many marks adds nothing to its candidates, and leaves the ballot's other contests alone.
@@ -52,30 +52,31 @@ These hold for an election and a deck of any size. They say nothing about a call
 - Two candidates in different contests are flagged as crossed marks exactly when their totals differ, and a machine that crosses their marks would still print every expected total.
 - Each other mistake in the table above is flagged exactly when a machine with that mistake would still print the expected totals. The machine is the model in src/mistakes.stet. It has one mistake at a time, and a swapped, ignored or double-counted position only misdirects valid votes.
 - In a contest that two or more styles have, a mistake on just one of them is flagged exactly when that machine would still print the expected totals. A style has items of its own only if it has ballots, and is called untested only if it has none and could have such a mistake.
-- Working out a proposal never goes on forever. With its ballots added, the deck exposes every such mistake that any ballots could, which is each one on just one style, and each other one that involves a contest that some style has.
-- Accepting the proposal adds just those ballots, and none of those mistakes is still flagged. If every contest is on some style, no blind spot is left.
+- Working out a proposal never goes on forever. With its ballots added, the deck exposes every mistake in the table, and every one-style mistake, except those that involve only contests that no style has. No ballot could expose those.
+- Accepting the proposal adds just its ballots, and nothing that a ballot could expose is still flagged. If every contest is on some style, no blind spot is left.
 
 **A machine's totals**
 - The verdict says PASS exactly when every total is typed in and equals the expected one, the deck has no blind spots, and it's the same deck as when the first total was typed. It says FAIL exactly when some typed total differs. The remark for a line is "ok" or "WRONG" exactly when its typed total is right or wrong.
-- So a machine with one of those mistakes, crossed marks included, never gets a PASS, if its totals are typed in as it printed them for that deck. That goes for a mistake on just one style too, even in a contest that no other style has. The program can't know if the deck was changed between feeding the machine and typing the first total.
-- The line that's found for `w` is the first wrong one after the selected line, going round at the end. There's none exactly when no total is wrong.
+- So a machine with any one mistake from the table never gets a PASS, if its totals are typed in as it printed them for that deck. That goes for the one-style mistakes too, even in a contest that no other style has. But the program can't know what the machine was fed. If the ballots were marked from an outdated list, or the deck changed before the first total was typed, a faulty machine may pass.
+- `w` finds the first wrong total after the selected line, going round at the end. It finds none only if no total is wrong.
 - There's a place to type in each line of the report, and typing changes only the selected one. They're all cleared whenever the voting positions change, by an edit or by undo.
 
-**The screens.** These proofs stop at the text that's worked out for the screen. Where it's drawn, and whether it fits, is only tested.
+**The screens.** These proofs are about what the text says. Where it's drawn, and whether it fits, is only tested.
 - The machine's page shows that verdict, unless there are no candidates.
 - The blind spots page says that there are none exactly when there are none. Otherwise its list has an item for each, a swap's item names everyone who shares the total or the style's count, and an item for crossed marks names both candidates. How a name is shown, with spaces for its tabs and line breaks, is only tested.
 - A cell of the ballot table is `[X]` exactly when the ballot has that mark, even among too many. Its `[ ]`, `·`, `none` and `OVER` are right too.
 
 **The marking list**
-- The list that's written is worked out from the deck, the report and the blind spots that the program holds at that moment. Writing it changes neither the deck nor the typed totals.
-- Given a contest's names and a ballot's marks there, the line has just the marked names, in order. It says to leave the contest blank if there are none, and that there are too many if they're over the limit. Putting those lines and the totals together is only tested.
+- The list is worked out from the deck as it stands when the list is written. Writing it changes neither the deck nor the typed totals.
+- A contest's line has just the marked names, in order. It says to leave the contest blank if there are none, and that there are too many if they're over the limit.
+- The rest is only tested: that each line is made from the right ballot and contest, that staff can tell the names apart, and the totals at the end.
 
-**Saving**
+**Saving.** Since a deck may be in any folder, package.stet lets the program change any file. That it picks the right files for the deck and the list is only tested.
 - The program touches files only to open and save the deck and to write the list, and opening a deck only reads.
-- Writing the list changes only the list's file, and only if that isn't found to hold a deck. Working out the file's name, and recognizing a deck, are only tested.
-- In a refused file whose styles are sound, the check that says what's wrong with a ballot finds a fault exactly when the ballot doesn't have the shape of the election, has an unknown style, or has a mark outside its style. Which ballot the message names, and its wording, are only tested.
+- Writing the list changes just one file, and never one that's recognized as a deck. Recognizing a deck is only tested, and a damaged one isn't recognized.
+- When a file is refused, the check of its ballots finds just those that don't match the election's contests and candidates, have an unknown style, or have a mark outside their style. That holds if the file's styles are sound. Which ballot the message names, and its wording, are only tested.
 - A save replaces the file only if it finds there what this program last read or wrote, or no file. Keeping track of what that was is only tested.
-- A run that has saved anything ends by finding that the file still opens as its deck, or by saving it there, or else it prints something and main returns 1. That what's printed is the deck is only tested.
+- At the end of a run that has saved anything, the program finds its deck still in the file, saves it again, or prints something and ends with an error. It's only tested that what's printed is the deck, and that a run whose changes were never saved ends in the same way.
 
 ## What's checked as it runs
 - A file is refused if a ballot doesn't have the shape of the election, or has a mark outside its style. Each ballot that's added to the deck is checked for the same.
