@@ -34,3 +34,51 @@ I saw each of these. They look deliberate, or follow from a gap that README.md o
 **A very long proposal takes a great deal of memory once it's accepted.** There's no warning.
 
 7. On 50 styles, a contest of 135 candidates and 20 measures need 459,184 ballots. They made a file of about 500 MB, and took 3 GB of memory. The longest proposal, for one contest of 300, made a file of 4.1 GB, and the screen stood still for 18 s while it was saved. The next save passed 18 GB of memory, where I killed it. The file was still whole.
+
+## 2027-01-09, at f4556eb
+
+A second look, at what the review above left out. Three small bugs, and no wrong total or panic. The code hasn't changed since that review, so its bug and its seven cases still stand.
+
+### What I tried
+All of it was on the built program, in tmux.
+- Keys: a held key, the keypad, pastes, Tab, Ctrl-Z followed by `fg`, `kill` or a closed window, and shortcut letters in the name dialog.
+- Screens: contests and blind spots taller than the screen, and tables of over 100,000 ballots.
+- Files: decks reached through links of every kind, a missing folder, redirected input and output, and hand-edited JSON with misspelt, repeated or missing fields or huge limits. Each was opened rightly or refused with a reason. A save keeps the file's mode. Like the last reviewer I was root, so I couldn't try a deck that the user may not write.
+- Proposals for about 45 complete decks that had lost one ballot, machines with faults outside the README's table, and the memory that undo takes.
+
+### Bugs
+1. **On a large deck, a held key stops the saves and the screen for seconds.**
+   - Input: 150 vote-for-1 contests of two candidates, all on each of 50 styles, with 5,000 ballots that vote at random in every contest. Hold `c` for 10 s, at 30 presses a second.
+   - Right answer: NOTES.md says that the file is saved within about half a second of each change, and this is a size that it promises.
+   - What it did: it saved at 0.3, 1.1, 2.3, 4.7, 10.0 and 17.1 s, and redrew only at those times. So the screen stood still for 7 s, and then jumped from 5,141 ballots to 5,298. No change that had been drawn was lost when I closed the window part-way. With 50 contests of six, the longest gap was 1 s.
+2. **In tmux, the keypad's Enter doesn't end a total, so totals run together.**
+   - Input: in tmux 3.3a, take a deck that expects 1 and 2. Press `m`, and then 1, Enter, 2 and Enter, with the keypad's Enter. tmux passes that key on as a line feed, so Ctrl-J does the same anywhere.
+   - Right answer: totals of 1 and 2, since README.md says to type a number and Enter on each line.
+   - What it did: it put 12 on the first line, and said `FAIL: 1 total differs.`
+3. **The table heads ballots with wrong numbers from 100,000 on, and unreadable ones from 10,000.**
+   - Input: one vote-for-1 contest of 70 candidates on 50 styles, with no ballots. Press `p` and End. The ballots page is the same once the proposal is accepted.
+   - Right answer: the last ten columns are headed 124291 to 124300.
+   - What it did: nine of them are headed `12429`, as in `1242912429…12429124300`. With 22 candidates the numbers are whole, but have no gaps: `126911269212693…`. The line above the table is right.
+
+### For the owner to decide
+I saw each of these. They look deliberate, or follow from a gap that README.md or NOTES.md names.
+
+**Work can be lost when another program writes the deck's file.**
+
+1. *With no warning, if the window is closed.* Add two ballots, and let them be saved. Overwrite y.json with an older copy, as a sync tool might. The screen says nothing, since the file isn't watched. Close the window in place of pressing `q`. The deck is printed to a terminal that's gone, so the two ballots are lost and nobody is told. Is that within rule 7? Should the deck go to a second file?
+2. *With a warning, if the deck is large.* After `Not saved`, `q` prints the only copy. For the deck of bug 1 that's 9.9 MB, of which tmux kept the last 156 KB, and the output can't be redirected. Moving the other file away before `q` does get the deck saved, but neither the screen nor README.md says so.
+
+**An idle second copy can put back an old list.**
+
+3. Open a deck of four ballots in two copies. In the first, add a ballot and press `x`. Then press `x` in the second. It says `Wrote y.txt.` with no warning, and the list has four ballots while the saved deck has five. Both copies quit with exit code 0. Should `x` check that the deck's file hasn't changed?
+
+**A faulty machine can get a PASS.**
+
+4. *One that throws out a whole ballot for too many marks in one contest.* SPEC.md says that the other contests are left alone, but that mistake isn't in the README's table. On one style, take Mayor (Ada, Ben) and a measure (Yes, No), and mark Ada and Yes; Ben and Yes; and Ben and No three times. The proposal is one ballot with too many marks in both contests, and leaves no blind spot. That machine prints the expected 1, 4, 2 and 3, and passes. The sample's proposal does catch it. Should it be a blind spot until some ballot has too many marks in one contest and a valid vote in another?
+5. *One with two mistakes that cancel out.* Accept the sample's proposal, which gives Ada Alder one vote on each style. A machine that ignores her on Town and double-counts her on Port passes. NOTES.md names this gap, but it isn't among the README's three limits.
+
+**Things that cost the tester.**
+
+6. *A proposal can be 215 ballots where one would do.* Take the first election of test/large_election.py, accept its proposal of 1,885 ballots, and delete ballot 1,481. The new proposal has 215, though that one ballot would leave no blind spot. For the sample, it's never more than 3.
+7. *One key wipes the typed totals.* `n` adds a ballot on one page, and on the machine's page clears up to 300 totals, with no question and no undo.
+8. *Undo takes a great deal of memory after edits to the election.* In the deck of bug 1, each deleted candidate keeps about 35 MB until the run ends, so 30 of them took 1 GB. Deleting all 150 contests took 2.4 GB.
