@@ -14,6 +14,7 @@
 7. My saved deck is never lost or overwritten without my knowing.
 8. The marking list is of the deck as it stands when `x` is pressed.
 9. Ballots that are marked as the list says give exactly the totals at its end.
+10. The program writes only my deck and its marking list.
 
 ## Other rules
 - A swapped, ignored or double-counted position is taken to misdirect valid votes. So a mark in a contest with too many marks doesn't count as testing its position.

@@ -73,6 +73,7 @@ These hold for an election and a deck of any size. They say nothing about a run 
 
 **Saving.** Since a deck may be in any folder, package.stet lets the program change any file. That it picks the right files for the deck and the list is only tested.
 - The program touches files only to open and save the deck and to write the list, and opening a deck only reads.
+- Saving the deck changes just the file that it was opened from.
 - Writing the list changes just one file, and never one that's recognized as a deck. Recognizing a deck is only tested, and a damaged one isn't recognized.
 - When a file is refused, the check of its ballots finds just those that don't match the election's contests and candidates, have an unknown style, or have a mark outside their style. That holds if the file's styles are sound. Which ballot the message names, and its wording, are only tested.
 - A save replaces the file only if it finds there what this program last read or wrote, or no file. Keeping track of what that was is only tested.
@@ -93,6 +94,7 @@ These hold for an election and a deck of any size. They say nothing about a run 
 - The keys, including which line a typed total lands on, that `w` selects the line that's found, the counts in a verdict, the guess at what caused a wrong total, the marks that a row of `t` presses keeps, and undo.
 - That marks stay with their candidates, and ballots with their styles, through generated edits to the election.
 - That changes are saved and read back, with a failing disk, a kill, a power cut after a save, another program overwriting or deleting the file, and two copies of the program at once.
+- That a run leaves no file but the deck and its list.
 - That ballots marked as the list says give its totals. Generated decks are marked again from the list's words alone, and fed to the simulated machine.
 - The list's layout and names, that `x` writes it before the next key is handled, and the messages. It's also tried with a failing disk, with two copies of the program at once, and with a deck that has the list's name or is linked to it.
 - That long names are shown whole where there's room, and that styles which would read alike are numbered.

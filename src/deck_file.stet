@@ -8,16 +8,18 @@ import ./file_fault
 pub const turn_wait = 100ms
 
 pub type DeckFile {
-  path: Path,
+  pub readonly path: Path,
   // What this program last found in the file, or none if the file was missing.
   seen: Frozen<List<u8>>?,
   // What it last tried to write. A save that fails may still have replaced the file.
   written: Frozen<List<u8>>? = none,
 }
+  claim every method { identical(@path, old @path) }
 
 // Returns the sample election if there's no file yet. The file is made by the first save.
 pub fn open(path: Path) -> (DeckFile, Deck) {
   claim never uses files except [files.read]
+  claim if succeeds { identical(result.0.path, path) }
 
   contents = io.read(path) catch io.Error { reason: :missing, .. } {
     return (DeckFile { path, seen: none }, Deck.sample())
@@ -34,7 +36,9 @@ pub fn open(path: Path) -> (DeckFile, Deck) {
 // Fails with `changed` if another program has saved something else in the file, and with `busy` if
 // another copy is still saving there.
 pub fn DeckFile.save(edit self, deck: Deck) {
+  // The limits allow any file, so it's these claims that keep it to the deck's.
   claim never uses files except [io.update]
+  claim before io.update(written, _, _, _) { identical(written, old @path) }
   claim if succeeds or (old self).is_written() { @is_written() }
 
   path = @path

@@ -6,7 +6,7 @@ import server/scenarios {
 }
 import ./deck { Deck, Name }
 import ./helpers { deck_y, deck_y_list, deck_z, position_of }
-import ./saving { launch, press, quit, saved_marks, screen, with_program }
+import ./saving { file_names, launch, press, quit, saved_marks, screen, with_program }
 
 const last_ballot = "\x1b[F"
 
@@ -18,8 +18,6 @@ fn launch_with(deck: Deck, path: Str = "y.json") -> HostProcess {
 }
 
 fn list() -> Text { read_file("y.txt") else panic("there's no list") }
-
-fn file_names() -> List<Text> { main_host().edit_disk(disk => disk.files.keys().sorted()) }
 
 test "x is in the help, and writes the list" with scenarios {
   with_program(() => {
@@ -96,6 +94,19 @@ test "the list is named after the deck" with scenarios {
     press(launch(""), "nx", "Wrote ballot-deck.txt.")
     expect file_names().filter(name => name.ends_with(".txt"))
       == ["ballot-deck.txt", "decks/nov.2027.txt", "old.decks/north.txt"]
+  })
+}
+
+test "a run on every page writes only the deck and its list" with scenarios {
+  folder = each("", "decks/")
+  with_program(() => {
+    program = launch_with(deck_y(), "{folder}y.json")
+    for keys in ["n", "x", "rsp\r", "x", "m1\r", "e\rs\r", "u"] {
+      program.type_text(keys)
+      wait(1s)
+    }
+
+    expect quit(program) == 0 and file_names() == ["{folder}y.json", "{folder}y.txt"]
   })
 }
 

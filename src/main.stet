@@ -40,6 +40,7 @@ type State {
 }
 
 fn State.save_changes(edit self) {
+  claim before deck_file.DeckFile.save(file, _) { identical(file.path, (old @file).path) }
   claim @saved == if succeeds { @app.deck } else { none }
   claim if succeeds and old @saved != @app.deck {
     any deck_file.DeckFile.save(_, deck) returned _ { deck == @app.deck.value }

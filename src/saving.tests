@@ -2,8 +2,8 @@
 import json
 import extra/tui
 import server/scenarios {
-  HostProcess, becomes_true, read_file, remove_file, run_command, set_disk_fault, start_command,
-  wait, write_file,
+  HostProcess, becomes_true, main_host, read_file, remove_file, run_command, set_disk_fault,
+  start_command, wait, write_file,
 }
 import ./deck { Deck }
 import ./helpers { farm, marked_initials, sample_with, town }
@@ -37,6 +37,9 @@ pub fn quit(program: HostProcess) -> Int? {
 pub fn saved_marks(name: Str = "deck.json") -> List<Text> {
   marked_initials(json.decode_saved<Deck>(read_file(name) else panic("nothing was saved")))
 }
+
+// Every file on the machine, in any folder.
+pub fn file_names() -> List<Text> { main_host().edit_disk(disk => disk.files.keys().sorted()) }
 
 test "the deck is saved at a quit, and is there at the next start" with scenarios {
   with_program(() => {
@@ -158,6 +161,7 @@ test "whatever happens to the file, the tester's work ends up in it or is printe
     expect program.terminal_output().contains(json.encode(deck)) == must_print
     expect read_file("deck.json")
       == if is_overwritten { "someone else's" } else if has_work { json.encode(deck) } else { none }
+    expect file_names().filter(name => name != "deck.json").is_empty()
   })
 }
 
