@@ -101,6 +101,15 @@ pub const deck_y_list = """
 
 pub fn deck_z() -> Deck { with_ballots(deck_y(), [(south, "B"), (south, "AB")]) }
 
+// Its proposal is one ballot with too many marks, which leaves the totals at 1 and 2.
+pub fn three_ballots() -> Deck {
+  with_ballots(election_of([Contest { name: "Mayor", candidates: ["Ada", "Ben"] }]), [
+    (town, "A"),
+    (town, "B"),
+    (town, "B"),
+  ])
+}
+
 // The initials that each ballot marks.
 pub fn marked_initials(deck: Deck) -> List<Text> {
   deck.ballots.map(ballot => {

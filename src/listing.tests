@@ -5,7 +5,7 @@ import server/scenarios {
   HostProcess, main_host, read_file, set_disk_fault, start_command, wait, write_file,
 }
 import ./deck { Deck, Name }
-import ./helpers { deck_y, deck_y_list, deck_z, position_of }
+import ./helpers { deck_y, deck_y_list, deck_z, position_of, three_ballots }
 import ./saving { file_names, launch, press, quit, saved_marks, screen, with_program }
 
 const last_ballot = "\x1b[F"
@@ -119,6 +119,37 @@ test "if the list can't be written, the screen says why and the tester works on"
     wait(1s)
     expect saved_marks("y.json")[0] == ""
     expect quit(program) == 0 and read_file("y.txt/inside") == "kept"
+  })
+}
+
+const not_a_list = "List not written: it would replace a file that isn't a marking list"
+
+test "x leaves a damaged deck or the tester's notes alone" with scenarios {
+  saved = json.encode(three_ballots())
+  contents =
+    each(copy saved[..saved.size - 3], saved.replace(`"style":0`, `"style":7`), "my own notes")
+  with_program(() => {
+    write_file("y.txt", contents)
+    press(launch_with(three_ballots()), "x", not_a_list)
+    expect read_file("y.txt") == contents and read_file("y.json") == saved
+  })
+}
+
+test "x leaves a file that the list's name links to alone" with scenarios {
+  with_program(() => {
+    write_file("precious.csv", "other")
+    main_host().run_function(() => file_details.make_symlink("precious.csv", "y.txt"))
+    press(launch_with(three_ballots()), "x", not_a_list)
+    expect read_file("precious.csv") == "other"
+  })
+}
+
+test "x replaces an empty file or an older list" with scenarios {
+  contents = each("", five_ballots)
+  with_program(() => {
+    write_file("y.txt", contents)
+    press(launch_with(deck_y()), "x", "Wrote y.txt.")
+    expect list() == deck_y_list
   })
 }
 
