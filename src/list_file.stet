@@ -34,7 +34,11 @@ pub fn ListFile.write(self, list: Str) -> Text {
   // The open deck may have this very name, and not have been saved yet.
   if io.is_within(path, @deck_path) { fail Refusal.replaces_deck }
   io.update(path, wait: deck_file.turn_wait, current => {
-    // It only replaces what isn't a deck, and only with this list.
+    // Nothing is lost but an older list, and it's only replaced with this one.
+    claim if succeeds and current is some(contents) {
+      contents.is_empty() or contents.starts_with("Marking list for ")
+    }
+
     claim if succeeds and current is some(contents) { not is_deck(contents) }
     claim if succeeds { result == list.bytes }
 
