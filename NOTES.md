@@ -1,8 +1,7 @@
 # Notes
 
 ## Open questions
-- Should `x` ever replace a deck? The ticket has it replace the older list without asking, but a deck may be called y.txt too. Rule 7 comes first, so the list isn't written over the open deck's file, or over any file that holds a deck.
-- How should the marking list tell apart two rivals with one name, which a file may have? Names alone would break rule 9, so that contest's candidates are numbered as styles are, as in `#2 Ann Lee`.
+None.
 
 ## Rules that must always hold
 1. A candidate's expected total is the number of ballots that validly vote for them. A contest with too many marks adds nothing to its candidates, and leaves the ballot's other contests alone.
@@ -50,7 +49,7 @@
 - If a save fails, or finds that another program has changed the file, the screen says "Not saved".
 - A run that has saved anything looks at the file again at the end, and makes it again if it was deleted. If the deck isn't there and can't be saved, it's printed as JSON and the exit code is 1.
 - The marking list's heading has the number of ballots, and of blind spots if there are any. Each ballot has its number, its style as the line above the table names it, and a line for each contest of that style, even one with no candidates. The totals come last, in the report's order.
-- The list has names as the screen shows them, but never cut. A contest's candidates are numbered there if a line could be read in two ways: two rivals read alike, one's name is another's followed by `; `, or one is called `(leave blank)`.
+- The list has names as the screen shows them, but never cut. A contest's candidates are numbered there, as in `#2 Ann Lee`, if a line could be read in two ways: two rivals read alike, one's name is another's followed by `; `, or one is called `(leave blank)`.
 - The list's file has the deck's name, with `.txt` in place of what follows its last dot. A dot that begins the name doesn't count, so `.deck` gives `.deck.txt`.
 - A list that can't be written leaves the older one whole. With no ballots, an older list is left alone too.
 - `x` isn't a change to the deck. It's no step of undo, doesn't end a row of `t` presses, and leaves typed totals as they are.

@@ -20,7 +20,7 @@ To try it, press `n` for a ballot and Space to vote for Ada Alder. Press `s` to 
 
 Tab goes to the next page, `u` undoes a change to the deck (except on the machine's page), and `q` quits. In the table, `none` is a blank contest, `OVER` is one with too many marks, and `·` is one that the ballot's style doesn't have. If two styles' names would read alike at the head of a column, every column is headed by its style's number, such as `#12`, and the line above the table gives the name.
 
-The marking list is a text file for staff to print and mark the paper ballots from. It says what to mark on each ballot, and ends with the expected totals. It's written beside the deck, as my-deck.txt for my-deck.json. It doesn't follow later changes, so press `x` again after those, which replaces the older list without asking. It replaces any other file of that name too, or the file that a link of that name leads to, unless that's a deck that the program can open. So a deck whose own name ends in .txt has to be renamed first.
+The marking list is a text file for staff to print and mark the paper ballots from. It says what to mark on each ballot, and ends with the expected totals. It's written beside the deck, as my-deck.txt for my-deck.json. It doesn't follow later changes, so press `x` again after those, which replaces the older list without asking. It replaces only an empty file or a marking list, which is a file that begins `Marking list for `, and the same goes for a link's target. It never replaces a deck, so a deck whose own name ends in .txt has to be renamed first.
 
 | Mistake | It's a blind spot while |
 |-|-|
@@ -74,7 +74,7 @@ These hold for an election and a deck of any size. They say nothing about a run 
 **Saving.** Since a deck may be in any folder, package.stet lets the program change any file. That it picks the right files for the deck and the list is only tested.
 - The program touches files only to open and save the deck and to write the list, and opening a deck only reads.
 - Saving the deck changes just the file that it was opened from.
-- Writing the list changes just one file, and never one that's recognized as a deck. Recognizing a deck is only tested, and a damaged one isn't recognized.
+- Writing the list changes just one file, and only if it finds that missing, empty or beginning `Marking list for `.
 - When a file is refused, the check of its ballots finds just those that don't match the election's contests and candidates, have an unknown style, or have a mark outside their style. That holds if the file's styles are sound. Which ballot the message names, and its wording, are only tested.
 - A save replaces the file only if it finds there what this program last read or wrote, or no file. Keeping track of what that was is only tested.
 - At the end of a run that has saved anything, the program finds its deck still in the file, saves it again, or prints something and ends with an error. It's only tested that what's printed is the deck, and that a run whose changes were never saved ends in the same way.

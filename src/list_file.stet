@@ -1,9 +1,10 @@
-// Writes the marking list in a text file beside the deck, and never over a deck.
+// Writes the marking list in a text file beside the deck, and only over an older list.
 import io
 import json
 import system { Setting }
 import ./deck { Deck }
 import ./deck_file
+import ./marking_list
 
 // `path` is none if the deck's path doesn't end in a name.
 pub type ListFile { deck_path: Path, path: Path? }
@@ -11,6 +12,7 @@ pub type ListFile { deck_path: Path, path: Path? }
 pub table Refusal | message: LogLine {
   no_name         | "the deck's path doesn't end in a name"
   replaces_deck   | "it would replace a deck"
+  replaces_other  | "it would replace a file that isn't a marking list"
 }
 
 pub fn beside(deck_name: Setting) -> ListFile {
@@ -36,13 +38,18 @@ pub fn ListFile.write(self, list: Str) -> Text {
   io.update(path, wait: deck_file.turn_wait, current => {
     // Nothing is lost but an older list, and it's only replaced with this one.
     claim if succeeds and current is some(contents) {
-      contents.is_empty() or contents.starts_with("Marking list for ")
+      (contents.is_empty() or contents.starts_with("Marking list for ")) and not is_deck(contents)
     }
 
-    claim if succeeds and current is some(contents) { not is_deck(contents) }
     claim if succeeds { result == list.bytes }
 
-    if current is some(contents) and is_deck(contents) { fail Refusal.replaces_deck }
+    if current is some(contents) {
+      if is_deck(contents) { fail Refusal.replaces_deck }
+      if not contents.is_empty() and not contents.starts_with(marking_list.opening) {
+        fail Refusal.replaces_other
+      }
+    }
+
     copy list.bytes
   })
 

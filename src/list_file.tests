@@ -53,14 +53,15 @@ test "another deck that has the list's name is kept" {
 }
 
 test "whatever fails, the file has the whole of the older list or of the new one" {
+  (older, newer) = ("Marking list for 1,000 ballots", "Marking list for 1 ballot")
   file = beside("y.json")
-  _ = file.write("an older, longer list")
+  _ = file.write(older)
   var is_written = false
   simulate(() => {
-    _ = file.write("a new list") catch _ { return }
+    _ = file.write(newer) catch _ { return }
     is_written = true
   })
 
   found = io.read_text("y.txt")
-  expect found == "a new list" or (found == "an older, longer list" and not is_written)
+  expect found == newer or (found == older and not is_written)
 }

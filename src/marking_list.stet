@@ -5,6 +5,9 @@ import ./deck { Contest, Deck }
 import ./screens/ballot_table
 import ./screens/look
 
+// A file that begins with this is a marking list.
+pub const opening = "Marking list for "
+
 const blank = "(leave blank)"
 const too_many = " (too many, on purpose)"
 const separator = "; "
@@ -39,7 +42,7 @@ pub fn text(app: App) -> Text {
 }
 
 fn heading(ballots: Size, blind_spots: Size) -> Text {
-  title = "Marking list for {ballots.with_noun("ballot")}"
+  title = "{opening}{ballots.with_noun("ballot")}"
   if blind_spots == 0 { title } else { "{title} ({blind_spots.with_noun("blind spot")})" }
 }
 
