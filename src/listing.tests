@@ -10,7 +10,7 @@ import ./saving { file_names, launch, press, quit, saved_marks, screen, with_pro
 
 const last_ballot = "\x1b[F"
 
-fn launch_with(deck: Deck, path: Str = "y.json") -> HostProcess {
+pub fn launch_with(deck: Deck, path: Str = "y.json") -> HostProcess {
   write_file(path, json.encode(deck))
   program = start_command(path, has_terminal: true)
   press(program, "", "Ballot 1 of")
