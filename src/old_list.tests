@@ -1,7 +1,9 @@
 // These tests type totals into the real main while a marking list lies beside the deck.
-import server/scenarios { HostProcess, remove_file, start_command, wait, write_file }
-import ./helpers { three_ballots }
+import server/scenarios { HostProcess, read_file, remove_file, start_command, wait, write_file }
+import ./app { App }
+import ./helpers { three_ballots, town, with_ballots }
 import ./listing { launch_with }
+import ./marking_list
 import ./saving { press, quit, screen, with_program }
 
 const warning = "y.txt is out of date. Write it again, and mark the ballots from it."
@@ -42,5 +44,43 @@ test "with no list, or one that's right again, a machine passes" with scenarios 
     expect messages(program, "mn1\r2\r") == [pass]
     remove_file("y.txt")
     expect messages(program, "nbxnum1\r2\r") == [pass]
+  })
+}
+
+// What may happen to the list. The keys end on the machine's page, with the deck as it was.
+table Event       | keys: Str {
+  reopen          | "m"
+  write_list      | "bxm"
+  list_other_deck | "bnxu\t\t\t\t"
+  put_old_list    | ""
+  put_right_list  | ""
+  put_notes       | ""
+  delete          | ""
+}
+
+test "right totals pass unless one was typed beside an old list, or a warning" with scenarios {
+  deck = with_ballots(three_ballots(), [(town, "AB")])
+  right = marking_list.text(App.new(deck))
+  steps = [(each(Event.all), "1\r"), (each(Event.all), "23"), (each(Event.all), "\x7f")]
+  with_program(() => {
+    program = launch_with(deck)
+    _ = messages(program, "m")
+    var may_pass = true
+    for (event, digits) in steps {
+      if event is :put_old_list { write_file("y.txt", right.replace("Ada; Ben", "Ben; Ada")) }
+      if event is :put_right_list { write_file("y.txt", right) }
+      if event is :put_notes { write_file("y.txt", "Marking list to do") }
+      if event is :delete { remove_file("y.txt") }
+
+      is_warned = messages(program, event.keys).has(warning)
+      is_old = read_file("y.txt") is some(found)
+        and found.starts_with("Marking list for ")
+        and found != right
+      if not event.keys.is_empty() { expect is_warned == is_old }
+      if is_old or is_warned { may_pass = false }
+      expect messages(program, digits).has(warning) == (is_old or is_warned)
+    }
+
+    expect messages(program, "bxm") == if may_pass { [pass] } else { [no_pass, feed_again] }
   })
 }
