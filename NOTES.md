@@ -14,6 +14,7 @@ None.
 8. The marking list is of the deck as it stands when `x` is pressed.
 9. Ballots that are marked as the list says give exactly the totals at its end.
 10. The program writes only my deck and its marking list.
+11. No totals get a PASS if they were typed while the list beside the deck was out of date.
 
 ## Other rules
 - A swapped, ignored or double-counted position is taken to misdirect valid votes. So a mark in a contest with too many marks doesn't count as testing its position.
@@ -34,6 +35,9 @@ None.
 - Matching totals are called a PASS only if the deck has no blind spots. One wrong total is a FAIL, even while others are missing.
 - Typed totals aren't saved, so that one machine's can't pass for the next one's. They're cleared when the list of candidates changes, or when an empty contest above some candidates is deleted or comes back, and otherwise are compared with the deck as it is now.
 - The machine is taken to have been fed the deck as it was when the first total was typed. While the deck differs from that in any way, even by a name, the machine's page says so and gives no PASS.
+- The list is checked when the machine's page is opened, and again before any key there if its file has changed. A warning stays until the page is next opened. With no ballots, any list is out of date.
+- A list's file that can't be read might be an old list, so it has a warning of its own, which stops a PASS in the same way. A folder, a pipe or a link that leads nowhere isn't a list.
+- A digit or a Backspace under a warning about the list stops a PASS until no total is left, whether `n`, Backspace or a change of candidates cleared them. Totals that were all typed before the list went out of date may still pass.
 - A new or copied ballot goes at the end. A new one has the selected ballot's style.
 - Changing a ballot's style, or taking a contest off a style, erases the marks that no longer belong, and says so.
 - In a row of `t` presses on one ballot, each press keeps all the marks from before the first that the new style allows, and gives the notice if any are missing. Another change to the deck, an undo, or selecting another ballot ends the row. Moving up or down, or looking at another page, doesn't. Each press is one step of undo.

@@ -22,6 +22,8 @@ Tab goes to the next page, `u` undoes a change to the deck (except on the machin
 
 The marking list is a text file for staff to print and mark the paper ballots from. It says what to mark on each ballot, and ends with the expected totals. It's written beside the deck, as my-deck.txt for my-deck.json. It doesn't follow later changes, so press `x` again after those, which replaces the older list without asking. It replaces only an empty file or a marking list, which is a file that begins `Marking list for `, and the same goes for a link's target. It never replaces a deck, so a deck whose own name ends in .txt has to be renamed first.
 
+If that file holds a marking list other than the one that `x` would write now, even from an earlier run, the machine's page says that it's out of date. Totals that are typed under that warning get no PASS, even after `x`. Write the list again, mark the ballots from it, feed them to the machine, and press `n`. The program still can't know which printout was used, so throw the older ones away.
+
 | Mistake | It's a blind spot while |
 |-|-|
 | Two positions are swapped | the two candidates have equal totals |
@@ -56,8 +58,9 @@ These hold for an election and a deck of any size. They say nothing about a run 
 - Accepting the proposal adds just its ballots, and nothing that a ballot could expose is still flagged. If every contest is on some style, no blind spot is left.
 
 **A machine's totals**
-- The verdict says PASS exactly when every total is typed in and equals the expected one, the deck has no blind spots, and it's the same deck as when the first total was typed. It says FAIL exactly when some typed total differs. The remark for a line is "ok" or "WRONG" exactly when its typed total is right or wrong.
-- So a machine with any one mistake from the table never gets a PASS, if its totals are typed in as it printed them for that deck. That goes for the one-style mistakes too, even in a contest that no other style has. But the program can't know what the machine was fed. If the ballots were marked from an outdated list, or the deck changed before the first total was typed, a faulty machine may pass.
+- The verdict says PASS exactly when every total is typed in and equals the expected one, the deck has no blind spots, it's the same deck as when the first total was typed, and the totals aren't held to be from an old list. It says FAIL exactly when some typed total differs. The remark for a line is "ok" or "WRONG" exactly when its typed total is right or wrong.
+- So a machine with any one mistake from the table never gets a PASS, if its totals are typed in as it printed them for that deck. That goes for the one-style mistakes too, even in a contest that no other style has. But the program can't know what the machine was fed. If the ballots were marked from an old printout, or the deck changed before the first total was typed, a faulty machine may pass.
+- Totals are held to be from an old list if one was changed under a warning about the list, and never without such a warning. That lasts until they're all cleared. When the warning is given is only tested.
 - `w` finds the first wrong total after the selected line, going round at the end. It finds none only if no total is wrong.
 - There's a place to type in each line of the report, and typing changes only the selected one. They're all cleared whenever the voting positions change, by an edit or by undo.
 
@@ -72,7 +75,7 @@ These hold for an election and a deck of any size. They say nothing about a run 
 - The rest is only tested: that each line is made from the right ballot and contest, that staff can tell the names apart, and the totals at the end.
 
 **Saving.** Since a deck may be in any folder, package.stet lets the program change any file. That it picks the right files for the deck and the list is only tested.
-- The program touches files only to open and save the deck and to write the list, and opening a deck only reads.
+- The program touches files only to open and save the deck and to write and check the list. Opening a deck and checking the list only read.
 - Saving the deck changes just the file that it was opened from.
 - Writing the list changes just one file, and only if it finds that missing, empty or beginning `Marking list for `.
 - When a file is refused, the check of its ballots finds just those that don't match the election's contests and candidates, have an unknown style, or have a mark outside their style. That holds if the file's styles are sound. Which ballot the message names, and its wording, are only tested.
@@ -97,5 +100,6 @@ These hold for an election and a deck of any size. They say nothing about a run 
 - That a run leaves no file but the deck and its list.
 - That ballots marked as the list says give its totals. Generated decks are marked again from the list's words alone, and fed to the simulated machine.
 - The list's layout and names, that `x` writes it before the next key is handled, and the messages. It's also tried with a failing disk, with two copies of the program at once, and with a deck that has the list's name or is linked to it.
+- That an old list gets its warning and stops a PASS, even if another program or another copy puts it there while the machine's page is open.
 - That long names are shown whole where there's room, and that styles which would read alike are numbered.
 - Elections of 300 candidates, with up to 5,000 ballots and 50 styles, through the built program. How long a mark, a proposal and the list take there was only measured by hand.

@@ -49,11 +49,17 @@ pub type App {
   // The deck that the machine was fed, taken to be the one at the sheet's first total. It's none
   // while the sheet is blank.
   pub readonly fed: Frozen<Deck>? = none,
+  // What main has found wrong with the list beside the deck, since the machine's page was opened.
+  pub readonly list_warning: Text? = none,
+  // Some of the sheet was typed under such a warning, so the machine may have had other ballots.
+  pub readonly is_from_old_list: Bool = false,
   // An index into the election's outline.
   pub selected_entry: Size = 0,
   pub naming: Naming? = none,
   // The tester has just asked for the marking list, which main writes before the next key.
   pub wants_list: Bool = false,
+  // The machine's page has just been opened, so main checks the list before the next key.
+  pub wants_list_check: Bool = false,
   // A message for the tester, which lasts until the next key.
   pub notice: Text = "",
 }
@@ -74,6 +80,20 @@ pub type App {
   // Typed totals stay with the deck that they were begun on, whatever happens to the deck later.
   claim (@fed is none) == @sheet.is_blank()
   claim every method { @fed is none or @fed == ((old @fed) else old @deck) }
+  // What's typed under a warning about the list counts against the sheet until that's blank again.
+  claim not (@is_from_old_list and @sheet.is_blank())
+  claim every method {
+    if old @list_warning is not none and @sheet.totals != (old @sheet).totals {
+      @is_from_old_list or @sheet.is_blank()
+    }
+  }
+
+  claim every method {
+    if old @is_from_old_list { @is_from_old_list or @sheet.is_blank() }
+  }
+  claim every method {
+    if @is_from_old_list { old @is_from_old_list or old @list_warning is not none }
+  }
 
 pub fn App.new(take deck: Deck) -> App {
   claim result.deck.value == deck and result.sheet.is_blank()
@@ -91,6 +111,8 @@ pub fn App.new(take deck: Deck) -> App {
 pub fn App.open(edit self, page: Page) {
   @page = page
   @report_style = none
+  @list_warning = none
+  @wants_list_check = page is :machine
   @proposal = proposal_for(page, @deck.value)
   @proposal_cursor = Cursor {}
 }
@@ -130,6 +152,7 @@ fn App.show_deck(edit self, take deck: Frozen<Deck>) {
   if positions != @deck.value.positions() {
     @sheet = TallySheet.new(positions.size)
     @fed = none
+    @is_from_old_list = false
   }
 
   if deck.contests != @deck.contests or deck.styles != @deck.styles { @report_style = none }
@@ -156,17 +179,24 @@ pub fn App.notify(edit self, message: Str) { @notice = message }
 // even if they match, since a ballot with too many marks tests it without changing any total.
 pub fn App.has_outdated_totals(self) -> Bool { @fed is some(fed) and fed != @deck }
 
+pub fn App.warn_of_list(edit self, take warning: Text) { @list_warning = warning }
+
 pub fn App.select_total(edit self, line: Int) { @sheet.select(line) }
 
 pub fn App.type_digit(edit self, digit: u8) {
   if not @sheet.type_digit(digit) { return @notify("That number is too large.") }
 
   if @fed is none { @fed = @deck }
+  if @list_warning is not none { @is_from_old_list = true }
 }
 
 pub fn App.erase_digit(edit self) {
   @sheet.erase_digit()
-  if @sheet.totals.all(total => total is none) { @fed = none }
+  if @list_warning is not none { @is_from_old_list = true }
+  if @sheet.totals.all(total => total is none) {
+    @fed = none
+    @is_from_old_list = false
+  }
 }
 
 pub fn App.start_next_machine(edit self) {
@@ -174,6 +204,7 @@ pub fn App.start_next_machine(edit self) {
 
   @sheet = TallySheet.new(@report.value.size)
   @fed = none
+  @is_from_old_list = false
 }
 
 pub fn App.move_cursor(edit self, cursor: Cursor) {

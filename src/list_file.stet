@@ -1,13 +1,20 @@
-// Writes the marking list in a text file beside the deck, and only over an older list.
+// Writes the marking list in a text file beside the deck, and only over an older list. It also says
+// whether the list that's there is out of date.
 import io
 import json
 import system { Setting }
+import ./app { App }
 import ./deck { Deck }
 import ./deck_file
 import ./marking_list
 
-// `path` is none if the deck's path doesn't end in a name.
-pub type ListFile { deck_path: Path, path: Path? }
+pub type ListFile {
+  deck_path: Path,
+  // This is none if the deck's path doesn't end in a name.
+  path: Path?,
+  // The file as it was at the last check, or none if it was missing.
+  checked: io.Stat? = none,
+}
 
 pub table Refusal | message: LogLine {
   no_name         | "the deck's path doesn't end in a name"
@@ -54,6 +61,43 @@ pub fn ListFile.write(self, list: Str) -> Text {
   })
 
   "{name}"
+}
+
+// Returns a warning if the file holds a marking list other than the one for this deck, or might.
+pub fn ListFile.check(edit self, app: App) -> Text? {
+  claim never uses files except [files.read]
+
+  path = try @path
+  name = try path.name()
+  found = {
+    @checked = stat_of(path)
+    if @checked?.kind == :file { list_in(io.open(path)) } else { none }
+  } catch e {
+    return "{name} can't be read, so it may be out of date: {e.reason}"
+  }
+
+  if (try found) == marking_list.text(app).bytes { return none }
+
+  "{name} is out of date. Write it again, and mark the ballots from it."
+}
+
+// Whether another check could find something new. This is quick, however long the list is.
+pub fn ListFile.has_changed(self) -> Bool {
+  claim never uses files except [files.read]
+
+  path = @path else return false
+  (stat_of(path) != @checked) catch _ { true }
+}
+
+// No file is there if the name is too long, or is a loop of links.
+fn stat_of(path: Path) -> io.Stat? {
+  io.stat(path) catch io.Error { reason: :invalid, .. } { none }
+}
+
+fn list_in(file: io.File) -> List<u8>? {
+  if file.read_exact(0, marking_list.opening.size) != marking_list.opening.bytes { return none }
+
+  file.read_all()
 }
 
 fn is_deck(contents: [u8]) -> Bool {

@@ -24,7 +24,13 @@ data Options {
 Options is cli.Cli { file as "FILE" }
 
 // The deck's file and the list's are the only ones that are touched, and only in these ways.
-claim never uses files except [deck_file.open, deck_file.DeckFile.save, list_file.ListFile.write]
+claim never uses files except [
+  deck_file.open,
+  deck_file.DeckFile.save,
+  list_file.ListFile.write,
+  list_file.ListFile.check,
+  list_file.ListFile.has_changed,
+]
 
 // How long the program has to finish after a signal such as SIGTERM.
 const time_to_stop = 5s
@@ -95,6 +101,20 @@ fn State.write_list(edit self) {
   @app.notify("Wrote {name}.")
 }
 
+fn State.check_list(edit self) {
+  @app.wants_list_check = false
+  if @list_file.check(@app) is some(warning) { @app.warn_of_list(warning) }
+}
+
+// Another program may replace the list while the machine's page is open. So this looks again before
+// each key there, which may be part of a total.
+fn watch_list(edit state: State) {
+  ui.intercept_keys(_ => {
+    if state.app.page is :machine and state.list_file.has_changed() { state.check_list() }
+    false
+  })
+}
+
 fn autosave(edit state: State) {
   if ui.every("save", save_interval) { state.try_to_save() }
   if not state.save_problem.is_empty() { ui.text(state.save_problem, style: look.bad) }
@@ -104,7 +124,9 @@ fn autosave(edit state: State) {
 fn run_on_screen(edit state: State) -> ui.Ending {
   (ending, received) = terminal.full_screen(time_to_stop, screen => with ScreenIo = screen.io() {
     ui.run(edit state, (edit draft, edit provider) => with ui.View = edit provider {
+      watch_list(edit draft)
       view.show(edit draft.app)
+      if draft.app.wants_list_check { draft.check_list() }
       if draft.app.wants_list { draft.write_list() }
       autosave(edit draft)
     })

@@ -1,5 +1,8 @@
 // These tests type totals into the real main while a marking list lies beside the deck.
-import server/scenarios { HostProcess, read_file, remove_file, start_command, wait, write_file }
+import file_details
+import server/scenarios {
+  HostProcess, main_host, read_file, remove_file, start_command, wait, write_file,
+}
 import ./app { App }
 import ./helpers { three_ballots, town, with_ballots }
 import ./listing { launch_with }
@@ -82,5 +85,49 @@ test "right totals pass unless one was typed beside an old list, or a warning" w
     }
 
     expect messages(program, "bxm") == if may_pass { [pass] } else { [no_pass, feed_again] }
+  })
+}
+
+test "a list that another copy puts back stops a pass, even on a page that's open" with scenarios {
+  with_program(() => {
+    (idle, program) = (launch_with(three_ballots()), launch_with(three_ballots()))
+    expect messages(program, "p\rxm1\r") == ["Type in the machine's totals: 1 to go."]
+    press(idle, "x", "Wrote y.txt.")
+    expect messages(program, "2\r") == [no_pass, warning]
+  })
+}
+
+test "totals that were typed before the list went out of date still pass" with scenarios {
+  with_program(() => {
+    expect messages(launch_with(three_ballots()), "p\rxm1\r2\rbnxum") == [pass, warning]
+  })
+}
+
+test "a list that can't be read stops a pass" with scenarios {
+  with_program(() => {
+    program = launch_with(three_ballots())
+    press(program, "xp\r", "Added")
+    main_host().edit_disk(disk => disk.denied = ["y.txt"])
+    expect messages(program, "m1\r2\r")
+      == [no_pass, "y.txt can't be read, so it may be out of date: access is denied"]
+  })
+}
+
+test "a folder, or a link that leads nowhere, isn't a list" with scenarios {
+  target: Path = each("folder", "missing", "y.txt")
+  with_program(() => {
+    write_file("folder/inside", "")
+    main_host().run_function(() => file_details.make_symlink(target, "y.txt"))
+    expect messages(launch_with(three_ballots()), "p\rm1\r2\r") == [pass]
+  })
+}
+
+test "the warning is whole after a long name, and is given with no candidates too" with scenarios {
+  with_program(() => {
+    program = launch_with(three_ballots(), "the-general-election-of-2027.json")
+    expect messages(program, "xnm")[1..].join(" ")
+      == warning.replace("y.txt", "the-general-election-of-2027.txt")
+    press(program, "edm", "The election has no candidates.")
+    expect screen(program).contains("is out of date.")
   })
 }

@@ -17,7 +17,8 @@ pub fn show(edit app: App) {
 
   line_count = app.report.value.size
   if line_count == 0 {
-    return ui.label("The election has no candidates.", style: look.warning)
+    ui.label("The election has no candidates.", style: look.warning)
+    return show_list_warning(app)
   }
 
   (verdict, style) = verdict_line(app)
@@ -27,8 +28,14 @@ pub fn show(edit app: App) {
       "The deck has changed. Feed it to the machine again, and press n.",
       style: look.warning,
     )
+  } else if app.is_from_old_list and app.list_warning is none {
+    ui.label(
+      "These totals may be from an old list. Feed the deck again, and press n.",
+      style: look.warning,
+    )
   }
 
+  show_list_warning(app)
   ui.with_size((columns, height) => {
     name_width = look.name_width(app.deck.value, columns)
     headings = "Expected".pad_start(look.number_width) + "Machine".pad_start(look.number_width)
@@ -42,6 +49,11 @@ pub fn show(edit app: App) {
   })
 
   handle_keys(edit app, line_count)
+}
+
+// It wraps, since it begins with a file's name, which may be long.
+fn show_list_warning(app: App) {
+  if app.list_warning is some(text) { ui.styled_text([Run { text, style: look.warning }]) }
 }
 
 fn handle_keys(edit app: App, line_count: Size) {
@@ -70,7 +82,10 @@ fn handle_keys(edit app: App, line_count: Size) {
 
 fn verdict_line(app: App) -> (Text, Style) {
   spec matches = comparison.all_match(app.report.value, app.sheet.totals)
-  spec passes = matches and app.blind_spots.value.is_empty() and (app.fed else app.deck) == app.deck
+  spec passes = matches
+    and app.blind_spots.value.is_empty()
+    and (app.fed else app.deck) == app.deck
+    and not app.is_from_old_list
   claim result.0.starts_with("PASS") == passes and (result.1 == look.good) == passes
   claim result.0.starts_with("Every total matches") == (matches and not passes)
   claim result.0.starts_with("FAIL") == comparison.any_differs(app.report.value, app.sheet.totals)
@@ -100,7 +115,7 @@ fn verdict_line(app: App) -> (Text, Style) {
     :incomplete(missing) => ("Type in the machine's totals: {missing} to go.", look.plain)
     :differs(1) => ("FAIL: 1 total differs.", look.bad)
     :differs(wrong) => ("FAIL: {wrong} totals differ.", look.bad)
-    :passes if app.has_outdated_totals() =>
+    :passes if app.has_outdated_totals() or app.is_from_old_list =>
       ("Every total matches, but that isn't a pass.", look.warning)
     :passes if spot_count == 0 => ("PASS: every total matches.", look.good)
     :passes => (
