@@ -6,7 +6,7 @@ import server/scenarios {
   start_command, wait, write_file,
 }
 import ./deck { Deck }
-import ./helpers { farm, marked_initials, sample_with, town }
+import ./helpers { farm, marked_initials, sample_with, three_ballots, town }
 import ./main
 
 pub fn with_program(scene: fn()) { scenarios.run(main.main, autostart: false, scene) }
@@ -131,6 +131,39 @@ test "a deck that's overwritten after its last save is printed at the end" with 
     write_file("deck.json", "someone else's")
     expect quit(program) == 1 and read_file("deck.json") == "someone else's"
     expect program.terminal_output().contains(`"marks":[[true,false,false]`)
+  })
+}
+
+const older_deck = json.encode(three_ballots())
+
+// Adds blank ballots to that deck and lets them be saved. Then another program puts it back.
+fn with_work_overwritten(keys: Str) -> HostProcess {
+  write_file("y.json", older_deck)
+  program = start_command("y.json", has_terminal: true)
+  press(program, keys, "of {3 + keys.size}, style")
+  wait(1s)
+  write_file("y.json", older_deck)
+  program
+}
+
+test "work that's overwritten is kept beside the deck, even if the window closes" with scenarios {
+  with_program(() => {
+    closed = with_work_overwritten("nn")
+    closed.signal(:hup)
+    expect closed.wait_for_exit(10s) is not none
+    expect read_file("y.json") == older_deck and saved_marks("y.json.unsaved").size == 5
+    kept = read_file("y.json.unsaved")
+    press(start_command("y.json.unsaved", has_terminal: true), "", "Ballot 1 of 5")
+
+    looking = start_command("y.json", has_terminal: true)
+    press(looking, "", "y.json.unsaved holds work that couldn't be saved.")
+    expect quit(looking) == 0
+    expect read_file("y.json") == older_deck and read_file("y.json.unsaved") == kept
+
+    program = with_work_overwritten("n")
+    expect quit(program) == 1 and not program.terminal_output().contains(`"marks"`)
+    expect program.terminal_output().contains("y.json.unsaved-2")
+    expect saved_marks("y.json.unsaved-2").size == 4 and read_file("y.json.unsaved") == kept
   })
 }
 
