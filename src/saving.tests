@@ -169,7 +169,25 @@ test "work that's overwritten is kept beside the deck, even if the window closes
 
 type Event = add_ballot | pause | overwrite | delete
 
-test "whatever happens to the file, the tester's work ends up in it or is printed" with scenarios {
+// Each way to end a run, with its exit code if the deck is in its file, and if it isn't.
+table Ending | saved: Int | unsaved: Int {
+  quit       | 0          | 1
+  interrupt  | 130        | 1
+  hang_up    | 129        | 129
+}
+
+fn end(program: HostProcess, ending: Ending) -> Int? {
+  match ending {
+    :quit => program.type_text("q")
+    :interrupt => program.type_text("\x03")
+    :hang_up => program.signal(:hup)
+  }
+
+  program.wait_for_exit(10s)
+}
+
+test "whatever happens to the file, and however a run ends, the work is on disk" with scenarios {
+  ending = each(Ending.all)
   events = [each(Event.all), each(Event.all), each(Event.all), each(Event.all)]
   with_program(() => {
     program = launch()
@@ -189,12 +207,14 @@ test "whatever happens to the file, the tester's work ends up in it or is printe
     }
 
     has_work = not deck.ballots.is_empty()
-    must_print = has_work and is_overwritten
-    expect quit(program) == Int(must_print)
-    expect program.terminal_output().contains(json.encode(deck)) == must_print
+    needs_copy = has_work and is_overwritten
+    expect end(program, ending) == if needs_copy { ending.unsaved } else { ending.saved }
+    expect read_file("deck.json.unsaved") == if needs_copy { json.encode(deck) } else { none }
+    expect program.terminal_output().contains("deck.json.unsaved") == needs_copy
+    expect not program.terminal_output().contains(json.encode(deck))
     expect read_file("deck.json")
       == if is_overwritten { "someone else's" } else if has_work { json.encode(deck) } else { none }
-    expect file_names().filter(name => name != "deck.json").is_empty()
+    expect file_names().all(name => name == "deck.json" or name == "deck.json.unsaved")
   })
 }
 
