@@ -13,7 +13,7 @@ None.
 7. My saved deck is never lost or overwritten without my knowing.
 8. The marking list is of the deck as it stands when `x` is pressed.
 9. Ballots that are marked as the list says give exactly the totals at its end.
-10. The program writes only my deck and its marking list.
+10. The program writes only my deck, its marking list and new unsaved copies.
 11. No totals get a PASS if they were typed while the list beside the deck was out of date.
 
 ## Other rules
@@ -51,7 +51,9 @@ None.
 - The file is made at the first change, and saved within about half a second of each, before a list is written, and at the end. A file that isn't a valid deck is refused and left alone. If a ballot is at fault, the message gives the number of the first such ballot, counting from 1, and what's wrong with it.
 - The file isn't watched. Another program's change is noticed at the next save, or at the end.
 - If a save fails, or finds that another program has changed the file, the screen says "Not saved".
-- A run that has saved anything looks at the file again at the end, and makes it again if it was deleted. If the deck isn't there and can't be saved, it's printed as JSON and the exit code is 1.
+- A run that has saved anything looks at the file again at the end, and makes it again if it was deleted. If the deck isn't there and can't be saved, it goes to an unsaved copy, or failing that is printed as JSON. Either way the exit code is 1, unless a signal ended the run.
+- An unsaved copy's name is taken if anything has it, even a folder or a broken link, or if another copy of the program is writing there. The program never changes or deletes such a file, unless it's opened as the deck.
+- Opening a deck names its lowest-numbered unsaved copy, until the first key. It does so even if the deck's own file is missing, and beside the error if that's refused.
 - The marking list's heading has the number of ballots, and of blind spots if there are any. Each ballot has its number, its style as the line above the table names it, and a line for each contest of that style, even one with no candidates. The totals come last, in the report's order.
 - The list has names as the screen shows them, but never cut. A contest's candidates are numbered there, as in `#2 Ann Lee`, if a line could be read in two ways: two rivals read alike, one's name is another's followed by `; `, or one is called `(leave blank)`.
 - The list's file has the deck's name, with `.txt` in place of what follows its last dot. A dot that begins the name doesn't count, so `.deck` gives `.deck.txt`.

@@ -7,6 +7,8 @@ A full-screen terminal program for testing a counting machine before an election
 
 The deck is saved in that file as it changes, or in ballot-deck.json if you name none. A new deck starts with an invented election, which you can change.
 
+If the deck can't be saved at the end of a run, as when another program has changed its file, it's written beside that as my-deck.json.unsaved, even if the window was closed. If that name is taken, it gets the first free one of my-deck.json.unsaved-2, my-deck.json.unsaved-3 and so on. It opens as a deck. While any such file is there, opening my-deck.json names the first, so rename or delete it once you have what you need. Only if that file can't be written either is the deck printed.
+
 To try it, press `n` for a ballot and Space to vote for Ada Alder. Press `s` to see what that one ballot would miss, `p` and Enter to add the ballots that expose it all, `r` for the expected report, and `m` to type in a machine's totals.
 
 | Key | Page | Keys there |
@@ -74,13 +76,14 @@ These hold for an election and a deck of any size. They say nothing about a run 
 - A contest's line has just the marked names, in order. It says to leave the contest blank if there are none, and that there are too many if they're over the limit.
 - The rest is only tested: that each line is made from the right ballot and contest, that staff can tell the names apart, and the totals at the end.
 
-**Saving.** Since a deck may be in any folder, package.stet lets the program change any file. That it picks the right files for the deck and the list is only tested.
-- The program touches files only to open and save the deck and to write and check the list. Opening a deck and checking the list only read.
+**Saving.** Since a deck may be in any folder, package.stet lets the program change any file. That it picks the right files for the deck, the list and the unsaved copies is only tested.
+- The program touches files only to open and save the deck, to write and check the list, and to write and find unsaved copies. Opening, checking and finding only read.
 - Saving the deck changes just the file that it was opened from.
 - Writing the list changes just one file, and only if it finds that missing, empty or beginning `Marking list for `.
+- An unsaved copy is always a new file, and never replaces anything.
 - When a file is refused, the check of its ballots finds just those that don't match the election's contests and candidates, have an unknown style, or have a mark outside their style. That holds if the file's styles are sound. Which ballot the message names, and its wording, are only tested.
 - A save replaces the file only if it finds there what this program last read or wrote, or no file. Keeping track of what that was is only tested.
-- At the end of a run that has saved anything, the program finds its deck still in the file, saves it again, or prints something and ends with an error. It's only tested that what's printed is the deck, and that a run whose changes were never saved ends in the same way.
+- At the end of a run that has saved anything, the program finds its deck still in the file, saves it again, or ends with an error. In that case it writes an unsaved copy, and prints only if that fails. It's only tested that what's copied or printed is the current deck, and that a run whose changes were never saved ends in the same way.
 
 ## What's checked as it runs
 - A file is refused if a ballot doesn't have the shape of the election, or has a mark outside its style. Each ballot that's added to the deck is checked for the same.
@@ -97,7 +100,8 @@ These hold for an election and a deck of any size. They say nothing about a run 
 - The keys, including which line a typed total lands on, that `w` selects the line that's found, the counts in a verdict, the guess at what caused a wrong total, the marks that a row of `t` presses keeps, and undo.
 - That marks stay with their candidates, and ballots with their styles, through generated edits to the election.
 - That changes are saved and read back, with a failing disk, a kill, a power cut after a save, another program overwriting or deleting the file, and two copies of the program at once.
-- That a run leaves no file but the deck and its list.
+- That a run leaves no file but the deck, its list and an unsaved copy.
+- That an unsaved copy gets the first free name and opens as a deck, and that the first is named at the start. It's also tried with a failing disk, with three copies of the program at once, and by closing the built program's terminal.
 - That ballots marked as the list says give its totals. Generated decks are marked again from the list's words alone, and fed to the simulated machine.
 - The list's layout and names, that `x` writes it before the next key is handled, and the messages. It's also tried with a failing disk, with two copies of the program at once, and with a deck that has the list's name or is linked to it.
 - That an old list gets its warning and stops a PASS, even if another program or another copy puts it there while the machine's page is open.

@@ -2,6 +2,6 @@ stet 55 sha384:26ddffcae810c9e652173bd82c143449b901fbec22662ef3d37be99e9c436ea6b
 
 // All that this program may access. If its code needs more, stet check says what to add.
 limits src/main.stet
-  // The list goes beside the deck, which may be in any folder. No narrower entry can say that.
+  // Other files go beside the deck, which may be in any folder. No narrower entry can say that.
   may edit anything
-  only src/deck_file, src/list_file may use files
+  only src/deck_file, src/list_file, src/unsaved_copies may use files

@@ -14,6 +14,7 @@ import ./deck_file { DeckFile }
 import ./list_file { ListFile }
 import ./marking_list
 import ./screens/look
+import ./unsaved_copies
 import ./view
 
 // Builds a deck of test ballots, and checks a counting machine's totals against it.
@@ -23,13 +24,16 @@ data Options {
 
 Options is cli.Cli { file as "FILE" }
 
-// The deck's file and the list's are the only ones that are touched, and only in these ways.
+// The deck, its list and its unsaved copies are the only files that are touched, and only like
+// this.
 claim never uses files except [
   deck_file.open,
   deck_file.DeckFile.save,
   list_file.ListFile.write,
   list_file.ListFile.check,
   list_file.ListFile.has_changed,
+  unsaved_copies.write,
+  unsaved_copies.reminder,
 ]
 
 // How long the program has to finish after a signal such as SIGTERM.
@@ -137,30 +141,48 @@ fn run_on_screen(edit state: State) -> ui.Ending {
   ending
 }
 
+// The window may have been closed, so printing is the last resort.
+fn rescue(name: Setting, deck: Deck, problem: io.Error) -> u8 {
+  claim result == 1
+  claim any unsaved_copies.write(beside, kept) returned _ {
+    identical(beside, name) and kept == deck
+  } or Console.print called
+
+  claim before Console.print(line) { unsaved_copies.write failed _ and line == json.encode(deck) }
+
+  path = unsaved_copies.write(name, deck) catch _ {
+    Console.print(json.encode(deck))
+    return io.report(1, "ballotdeck: can't save the deck, so it's printed above: {problem}")
+  }
+
+  io.report(1, "ballotdeck: can't save the deck, so it's kept in {path}: {problem}")
+}
+
 fn main() -> u8 {
-  // However the screen ends, the deck is saved, or else it's printed and the exit code is 1.
+  // However the screen ends, the deck is saved, or else it's rescued and the exit code is 1.
   claim after run_on_screen returned _ { State.save_at_end called }
   claim after run_on_screen failed _ { State.save_at_end called }
-  claim after State.save_at_end(_, _) failed _ { Console.print called and result == 1 }
+  claim after State.save_at_end(_, _) failed _ { rescue called and result == 1 }
+  claim before rescue(_, _, _) { State.save_at_end failed _ }
 
   options = cli.read<Options>("ballotdeck") catch e { return cli.report(e) }
   name: Setting = if options.file is some(named) { named.setting() } else { "ballot-deck.json" }
   path: Path = "{name}"
+  reminder = unsaved_copies.reminder(name)
   (file, deck) = deck_file.open(path) catch e {
+    if reminder is some(text) { io.print_error(text) }
     return io.report(1, "ballotdeck: can't open the deck: {e}")
   }
 
-  app = App.new(deck)
+  var app = App.new(deck)
+  if reminder is some(text) { app.notify(text) }
   var state = State { saved: app.deck, app, file, list_file: list_file.beside(name) }
   ending = run_on_screen(edit state) catch e {
     _ = io.report(1, "ballotdeck: can't use the terminal: {e}")
     none
   }
 
-  state.save_at_end(path) catch e {
-    Console.print(json.encode(state.app.deck.value))
-    return io.report(1, "ballotdeck: can't save the deck, so it's printed above: {e}")
-  }
+  state.save_at_end(path) catch e { return rescue(name, state.app.deck.value, e) }
 
   match ending {
     some(:quit) => 0

@@ -72,6 +72,7 @@ test "of two copies that change one file at once, one saves and the other says s
     codes = [copies[0].wait_for_exit(10s), copies[1].wait_for_exit(10s)]
     expect codes == [0, 1] or codes == [1, 0]
     expect saved_marks() == if codes[0] == 0 { ["A"] } else { ["", "A"] }
+    expect saved_marks("deck.json.unsaved") == if codes[0] == 0 { ["", "A"] } else { ["A"] }
   })
 }
 
@@ -86,8 +87,7 @@ test "a copy that's stopped in the middle of a save doesn't freeze another" with
 
     press(program, "n", "Not saved")
     press(program, " ", "[X]")
-    expect quit(program) == 1
-    expect program.terminal_output().contains(`"marks":[[true,false,false]`)
+    expect quit(program) == 1 and saved_marks("deck.json.unsaved") == ["A"]
   })
 }
 
@@ -113,24 +113,57 @@ test "an undo is saved too, even back to the deck that was opened" with scenario
   })
 }
 
-test "a deck that can't be saved is printed at the end" with scenarios {
+test "a deck that can't be saved is kept in a copy at the end" with scenarios {
   with_program(() => {
     program = launch()
     write_file("deck.json", "someone else's")
     press(program, "n ", "Not saved")
     expect quit(program) == 1 and read_file("deck.json") == "someone else's"
-    expect program.terminal_output().contains(`"marks":[[true,false,false]`)
+    expect saved_marks("deck.json.unsaved") == ["A"]
   })
 }
 
-test "a deck that's overwritten after its last save is printed at the end" with scenarios {
+test "a deck that's overwritten after its last save is kept in a copy at the end" with scenarios {
   with_program(() => {
     program = launch()
     press(program, "n ", "[X]")
     wait(1s)
     write_file("deck.json", "someone else's")
     expect quit(program) == 1 and read_file("deck.json") == "someone else's"
-    expect program.terminal_output().contains(`"marks":[[true,false,false]`)
+    expect saved_marks("deck.json.unsaved") == ["A"]
+  })
+}
+
+test "a deck that can't be copied either is printed" with scenarios {
+  with_program(() => {
+    program = launch()
+    set_disk_fault(:full)
+    press(program, "n ", "Not saved")
+    expect quit(program) == 1 and file_names().is_empty()
+    expect program.terminal_output().contains(json.encode(sample_with([(town, "A")])))
+    expect program.terminal_output().contains("it's printed above")
+  })
+}
+
+test "copies of the program that can't save, and end at once, each keep their work" with scenarios {
+  with_program(() => {
+    copies = [launch(), launch(), launch()]
+    write_file("deck.json", "someone else's")
+    if each(true, false) { set_disk_fault(:slow(200ms)) }
+    for index, program in copies { program.type_text("{"n".repeat(index + 1)}q") }
+    for program in copies { expect program.wait_for_exit(60s) == 1 }
+    expect file_names()[1..].map(name => saved_marks(name).size).sorted() == [1, 2, 3]
+  })
+}
+
+test "an unsaved copy is named even if the deck is missing or refused" with scenarios {
+  reminder = "deck.json.unsaved holds work that couldn't be saved."
+  with_program(() => {
+    write_file("deck.json.unsaved", older_deck)
+    expect screen(launch()).contains(reminder)
+    write_file("deck.json", "someone else's")
+    result = run_command("deck.json")
+    expect result.exit_code == 1 and result.stderr.contains(reminder)
   })
 }
 
