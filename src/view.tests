@@ -4,7 +4,7 @@ import extra/tui
 import ./deck { Contest, Deck, Name, Position }
 import ./helpers {
   Drawn, deck_x, deck_y, deck_z, north, south, farm, with_ballots, with_drawn_ballots,
-  marked_initials, port, position_of, sample_with, town, with_one_tie,
+  marked_initials, port, position_of, sample_with, three_ballots, town, with_one_tie,
 }
 import ./machine
 import ./proposal
@@ -625,6 +625,25 @@ test "w scrolls to a wrong total, and typing replaces it even if it was just typ
   expect not tester.press("m{end}7{home}").has("Kit Kapok 0 7 WRONG")
   expect tester.press("w").has("Kit Kapok 0 7 WRONG")
   expect tester.press("8w9").has("Kit Kapok 0 9 WRONG")
+}
+
+// tmux sends the keypad's Enter as a line feed.
+test "a line feed accepts the proposal, and ends a total" {
+  var tester = Tester(three_ballots())
+  expect tester.press("p\n").has("Ballot 4 of 4, style Town")
+  expect tester.press("m1\n2\n")[2] == "PASS: every total matches."
+}
+
+test "CR LF ends just one total" {
+  var tester = Tester(Deck.sample())
+  _ = tester.press("m1\r\n2\r\n")
+  expect tester.app.sheet.totals[..3] == [1, 2, none] and tester.app.sheet.selected == 2
+}
+
+test "a line feed starts a rename, and another accepts it" {
+  var tester = Tester(Deck.sample())
+  _ = tester.press("e\ns\n")
+  expect tester.app.deck.contests[0].name == "Mayors" and tester.app.naming is none
 }
 
 test "a contest is invented, and can be marked on the ballots that are already there" {
