@@ -646,6 +646,36 @@ test "a line feed starts a rename, and another accepts it" {
   expect tester.app.deck.contests[0].name == "Mayors" and tester.app.naming is none
 }
 
+// Presses Enter as CR for one tester and in this way for the other, and checks that they agree.
+fn check_enter(edit usual: Tester, edit other: Tester, enter: Str) {
+  expect other.press(enter) == usual.press("\r")
+  expect other.app.deck == usual.app.deck and other.app.sheet == usual.app.sheet
+}
+
+test "however Enter is sent, it does the same after any keys" (choices: List<u8>) {
+  enter = each("\n", "\r\n")
+  var usual = Tester(sample_with([(port, "ABD")])), other = Tester(usual.app.deck.value)
+  for choice in choices.first_items(40) {
+    _ = (usual.frame(), other.frame())
+    events = usual.session.active_events()
+      .filter(event => event is not :key(:char('q') | :enter, _) | :key(:char('j'), :ctrl))
+    usual.session.send_event(events[choice % events.size])
+    other.session.send_event(events[choice % events.size])
+    if choice >= 128 { check_enter(edit usual, edit other, enter) }
+  }
+}
+
+test "however Enter is sent, it does the same on every page, at every line" {
+  (enter, page, line) = (each("\n", "\r\n"), each(Page.all), each(0..10))
+  var usual = Tester(three_ballots()), other = Tester(three_ballots())
+  keys = "{page.key}{down.repeat(line)}"
+  _ = (usual.press(keys), other.press(keys))
+  for typed in ["7", "", ""] {
+    check_enter(edit usual, edit other, enter)
+    _ = (usual.press(typed), other.press(typed))
+  }
+}
+
 test "a contest is invented, and can be marked on the ballots that are already there" {
   var tester = Tester(sample_with([(town, "A")]))
   _ = tester.press("e{down.repeat(19)}\rSheriff\r{down}\r Quinn Quince \r{down}\rRue Rowan\r")
