@@ -47,6 +47,7 @@ None.
 - A contest's limit can't be raised above its number of candidates, but stays as it is when one is deleted.
 - A typed name can't be blank, or the same apart from case as another contest's, another style's or a rival candidate's, as those are shown. A file may repeat a name.
 - A column of names widens to fit the longest, but leaves room for the marks or totals beside it. A name that still doesn't fit is cut, with an ellipsis.
+- A line feed does what Enter does, unless the key before it was a CR, however long ago. Then the two are one Enter.
 - Undo goes back as far as the start of the run.
 - The file is made at the first change, and saved within about half a second of each, before a list is written, and at the end. A file that isn't a valid deck is refused and left alone. If a ballot is at fault, the message gives the number of the first such ballot, counting from 1, and what's wrong with it.
 - The file isn't watched. Another program's change is noticed at the next save, or at the end.

@@ -98,6 +98,7 @@ These hold for an election and a deck of any size. They say nothing about a run 
 - That the model agrees with a second, simulated machine. Generated decks of up to nine contests and eight styles are fed to that one with each mistake in turn, on every style and on each one, before and after the proposal is added.
 - The screens as they're drawn. The ballot table, the proposal's table, the report's totals and the blind spots page are compared with what they should show for generated decks of the sample election.
 - The keys, including which line a typed total lands on, that `w` selects the line that's found, the counts in a verdict, the guess at what caused a wrong total, the marks that a row of `t` presses keeps, and undo.
+- That Enter does the same whether it comes as CR, as a line feed or as CR LF.
 - That marks stay with their candidates, and ballots with their styles, through generated edits to the election.
 - That changes are saved and read back, with a failing disk, a kill, a power cut after a save, another program overwriting or deleting the file, and two copies of the program at once.
 - That a run leaves no file but the deck, its list and an unsaved copy.

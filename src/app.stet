@@ -60,6 +60,8 @@ pub type App {
   pub wants_list: Bool = false,
   // The machine's page has just been opened, so main checks the list before the next key.
   pub wants_list_check: Bool = false,
+  // The last key was Enter, sent as CR, so a line feed would be part of it.
+  pub follows_cr: Bool = false,
   // A message for the tester, which lasts until the next key.
   pub notice: Text = "",
 }

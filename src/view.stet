@@ -5,6 +5,7 @@ import ./app { App, Page }
 import ./screens/ballots_page
 import ./screens/blind_spots_page
 import ./screens/election_page
+import ./screens/enter_key
 import ./screens/look
 import ./screens/machine_page
 import ./screens/proposal_page
@@ -12,7 +13,9 @@ import ./screens/report_page
 
 // This runs again after every key, so the state changes only inside a handler.
 pub fn show(edit app: App) {
-  ui.intercept_keys(_ => {
+  ui.intercept_keys(event => {
+    if enter_key.is_second_half(event, edit app.follows_cr) { return true }
+
     app.notice.clear()
     false
   })

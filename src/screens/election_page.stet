@@ -5,6 +5,7 @@ import extra/tui { Style }
 import ../app { App }
 import ../deck { Deck, Name, shown }
 import ../outline { Entry, Naming }
+import ./enter_key
 import ./look
 
 pub fn show(edit app: App) {
@@ -50,7 +51,7 @@ fn handle_keys(edit app: App, entry: Entry) {
       if ui.is_pressed(:char('d'), help: "delete") { app.remove_style(style) }
     }
     :style_contest(style, contest) => if ui.is_pressed(:char(' '), help: "on or off")
-        or ui.is_pressed(:enter) {
+        or enter_key.is_pressed() {
       app.toggle_contest(style, contest)
     }
     :new_candidate(_) | :new_contest | :new_style => offer_naming(edit app, entry, "add")
@@ -58,7 +59,7 @@ fn handle_keys(edit app: App, entry: Entry) {
 }
 
 fn offer_naming(edit app: App, entry: Entry, help: Str) {
-  if ui.is_pressed(:enter, help: help) {
+  if enter_key.is_pressed(help: help) {
     app.naming = Naming { entry, text: entry.current_name(app.deck.value) }
   }
 }
@@ -87,7 +88,10 @@ fn name_dialog(edit app: App) {
   var naming = app.naming else return
   var is_done = false
   ui.dialog("naming", "Name", () => {
-    if ui.text_input("name", edit naming.text) { is_done = submit(edit app, edit naming) }
+    if ui.text_input("name", edit naming.text) or enter_key.is_pressed() {
+      is_done = submit(edit app, edit naming)
+    }
+
     naming.text = shown(naming.text)  // A tab can be pasted.
     if ui.is_pressed(:escape) { is_done = true }
     ui.label(naming.problem, style: look.bad)

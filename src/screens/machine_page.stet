@@ -7,6 +7,7 @@ import ../blind_spots
 import ../comparison
 import ../deck { Deck }
 import ../mistakes { Mistake, is_possible, is_possible_on, printed, printed_on }
+import ./enter_key
 import ./look
 import ./rows { Row, rows_of, rows_per_page, window }
 
@@ -62,7 +63,7 @@ fn handle_keys(edit app: App, line_count: Size) {
   }
 
   selected = app.sheet.selected
-  if ui.is_pressed(:enter, help: "next line") or ui.is_pressed(:down) {
+  if enter_key.is_pressed(help: "next line") or ui.is_pressed(:down) {
     app.select_total(selected + 1)
   }
 

@@ -3,6 +3,7 @@ import extra/term_ui as ui
 import ../app { App }
 import ../deck { Deck }
 import ./ballot_table
+import ./enter_key
 import ./look
 
 pub fn show(edit app: App) {
@@ -24,7 +25,7 @@ pub fn show(edit app: App) {
   first_number = app.deck.ballots.size + 1
   app.proposal_cursor =
     ballot_table.show(app.deck.value, ballots, first_number, app.proposal_cursor)
-  if ui.is_pressed(:enter, help: "add them all to the deck") { app.accept_proposal() }
+  if enter_key.is_pressed(help: "add them all to the deck") { app.accept_proposal() }
 }
 
 fn unmarkable_contests(deck: Deck) -> List<Text> {
