@@ -1,7 +1,7 @@
 import ./deck { Name, Position, VoteLimit }
 import ./helpers {
   Drawn, DrawnContest, deck_y, deck_y_list, deck_z, drawn_election, election_of, port, position_of,
-  sample_with, south, wide_deck, with_ballots, with_drawn_ballots,
+  sample_with, south, three_ballots, wide_deck, with_ballots, with_drawn_ballots,
 }
 import ./machine
 
@@ -124,6 +124,16 @@ test "rivals with one name are numbered, on the ballots and in the totals" {
 test "names that are only a little alike aren't numbered" {
   lines = lines_for(every_way_to_mark(["Ann", "Ann Lee; Bo", "ANN"], 3))
   expect lines.has("  Mayor: Ann; Ann Lee; Bo; ANN")
+}
+
+test "rivals whose names differ only in their spaces are numbered" {
+  other: Name = each("Ann\u{a0}Lee", "Ann\u{202f}Lee", "Ann  Lee", "Anne Lee")
+  var deck = three_ballots()
+  deck.rename_candidate(position_of(deck, 'A'), "Ann Lee")
+  deck.rename_candidate(position_of(deck, 'B'), other)
+  (first, second) = if other == "Anne Lee" { ("", "") } else { ("#1 ", "#2 ") }
+  expect lines_for(deck).filter(line => line.starts_with("  Mayor: "))
+    == ["  Mayor: {first}Ann Lee", "  Mayor: {second}{other}", "  Mayor: {second}{other}"]
 }
 
 const confusing_names: List<Name> = [

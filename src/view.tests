@@ -884,6 +884,11 @@ test "styles that would read alike are headed by their numbers" {
     == ["Ballot 1 of 3, style Town", "Ballot 1 2 3", "Style Town Port Farm"]
 }
 
+test "styles whose names differ only in their spaces are headed by their numbers" {
+  var tester = Tester(with_ballots(deck_with_styles(["St 1", "St\u{a0}1"]), [(0, ""), (1, "")]))
+  expect tester.press("")[4] == "Style #1 #2"
+}
+
 // Each name, with how it reads at the head of a column.
 const style_names = [
   ("Town", "Town"),
