@@ -214,3 +214,10 @@ pub fn with_sheriff_ballots(count: Size) -> Deck {
   deck.toggle_contest(1, 1)
   with_ballots(deck, List.filled(count, (1, "A")))
 }
+
+// Each of Unicode's spaces, alone and in a run.
+pub fn gaps() -> List<Text> {
+  typographic = "\u{2000}\u{2001}\u{2002}\u{2003}\u{2004}\u{2005}\u{2006}\u{2007}\u{2008}\u{2009}"
+  spaces = " \t\u{a0}\u{1680}{typographic}\u{200a}\u{202f}\u{205f}\u{3000}".char_list()
+  spaces.map(space => "{space}") + spaces.map(space => "{space} {space}")
+}

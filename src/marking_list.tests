@@ -1,7 +1,7 @@
 import ./deck { Name, Position, VoteLimit }
 import ./helpers {
-  Drawn, DrawnContest, deck_y, deck_y_list, deck_z, drawn_election, election_of, port, position_of,
-  sample_with, south, three_ballots, wide_deck, with_ballots, with_drawn_ballots,
+  Drawn, DrawnContest, deck_y, deck_y_list, deck_z, drawn_election, election_of, election_on, gaps,
+  port, position_of, sample_with, south, three_ballots, wide_deck, with_ballots, with_drawn_ballots,
 }
 import ./machine
 
@@ -152,4 +152,31 @@ test "whatever the names, two ways to mark a contest never read alike" {
   lines = lines_for(every_way_to_mark(names, 2)).filter(line => line.starts_with("  Mayor: "))
   readings = lines.map(line => unicode.nfc(line.replace(" ", "")))
   expect Set.of(readings).size == 8
+}
+
+test "any gap reads as a space, wherever it is in a rival's name" {
+  gap = each(gaps())
+  (plain, other, is_alike) = each(
+    ("Ann Lee", "Ann{gap}Lee", true),
+    ("Ann", "{gap}Ann{gap}", true),
+    ("Ann", "Ann;{gap}Bo", true),
+    ("Ann", "(leave{gap}blank)", true),
+    ("AnnLee", "Ann{gap}Lee", false),
+  )
+  lines = lines_for(every_way_to_mark([plain, other, "Bo"], 2))
+  expect lines[6] == if is_alike { "  Mayor: #1 {plain}" } else { "  Mayor: {plain}" }
+}
+
+// A gap's width decides where a column's heading is cut, but the list has the whole name.
+test "any gap reads as a space in a style's name, whole or cut" {
+  gap = each(gaps())
+  (plain, other, is_alike) = each(
+    ("St 1", "St{gap}1", true),
+    ("A B", "A{gap}B", true),
+    ("Town", "{gap}Town", true),
+    ("St  1", "St{gap} 2", true),
+    ("AB", "A{gap}B", false),
+  )
+  lines = lines_for(with_ballots(election_on([plain, other], []), [(0, "")]))
+  expect lines[2] == if is_alike { "Ballot 1, style #1 {plain}" } else { "Ballot 1, style {plain}" }
 }

@@ -3,7 +3,7 @@ import unicode
 import extra/tui
 import ./deck { Contest, Deck, Name, Position }
 import ./helpers {
-  Drawn, deck_x, deck_y, deck_z, north, south, farm, with_ballots, with_drawn_ballots,
+  Drawn, deck_x, deck_y, deck_z, north, south, farm, with_ballots, with_drawn_ballots, gaps,
   marked_initials, port, position_of, sample_with, three_ballots, town, with_one_tie,
 }
 import ./machine
@@ -802,6 +802,16 @@ test "a suspected swap says which of two candidates with one name it means" {
   var tester = Tester(deck)
   screen = tester.press("m{tester.printout(:swapped(position_of(deck, 'A'), jo))}")
   expect screen[5].ends_with("WRONG: swap with Yes (Farm Board)?")
+}
+
+test "a suspected swap says so too if the two names differ only in their spaces" {
+  var deck = complete_tester().app.deck.value
+  (hal, jo) = (position_of(deck, 'H'), position_of(deck, 'J'))
+  deck.rename_candidate(hal, "Al{each(gaps())}Li")
+  deck.rename_candidate(jo, "Al Li")
+  var tester = Tester(deck)
+  screen = tester.press("m{tester.printout(:swapped(position_of(deck, 'A'), jo))}")
+  expect screen[5].ends_with("WRONG: swap with Al Li (Farm Board)?")
 }
 
 test "every page shows whole names, with their marks or totals, where there's room" {
