@@ -41,7 +41,8 @@ None.
 - A new or copied ballot goes at the end. A new one has the selected ballot's style.
 - Changing a ballot's style, or taking a contest off a style, erases the marks that no longer belong, and says so.
 - In a row of `t` presses on one ballot, each press keeps all the marks from before the first that the new style allows, and gives the notice if any are missing. Another change to the deck, an undo, or selecting another ballot ends the row. Moving up or down, or looking at another page, doesn't. Each press is one step of undo.
-- Two styles read alike if their names, cut to four columns, are the same apart from spaces at the ends and how an accent is written. Capitals count as different. A style that no ballot has counts too.
+- Two names read alike if they're the same apart from spaces at the ends and how an accent is written, with any run of spaces, of any kind, counted as one plain space. Capitals count as different.
+- Styles are numbered if two of their names read alike when cut to four columns, whether their spaces are counted that way before the cut or after it. A style that no ballot has counts too. The guess at a swap gives a candidate's contest if another candidate's name reads like theirs.
 - Each tab or line break in a name is shown as one space, and CR LF is one line break. A name from a file is saved as it was, until it's renamed. A tab that's pasted into a name becomes a space.
 - A new contest is on every style, and a new style has every contest. A style can't be deleted while a ballot has it, or if it's the only one.
 - A contest's limit can't be raised above its number of candidates, but stays as it is when one is deleted.

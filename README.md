@@ -24,7 +24,9 @@ Tab goes to the next page, `u` undoes a change to the deck (except on the machin
 
 The marking list is a text file for staff to print and mark the paper ballots from. It says what to mark on each ballot, and ends with the expected totals. It's written beside the deck, as my-deck.txt for my-deck.json. It doesn't follow later changes, so press `x` again after those, which replaces the older list without asking. It replaces only an empty file or a marking list, which is a file that begins `Marking list for `, and the same goes for a link's target. It never replaces a deck, so a deck whose own name ends in .txt has to be renamed first.
 
-If that file holds a marking list other than the one that `x` would write now, even from an earlier run, the machine's page says that it's out of date. Totals that are typed under that warning get no PASS, even after `x`. Write the list again, mark the ballots from it, feed them to the machine, and press `n`. The program still can't know which printout was used, so throw the older ones away.
+Rivals whose names read alike are numbered in the list, as in `#2 Ann Lee`. For rivals and for styles, any run of spaces, of any kind, reads as one plain space. Other look-alikes, such as letters of two alphabets, aren't noticed.
+
+If the list's file holds a marking list other than the one that `x` would write now, even from an earlier run, the machine's page says that it's out of date. Totals that are typed under that warning get no PASS, even after `x`. Write the list again, mark the ballots from it, feed them to the machine, and press `n`. The program still can't know which printout was used, so throw the older ones away.
 
 | Mistake | It's a blind spot while |
 |-|-|
@@ -106,5 +108,5 @@ These hold for an election and a deck of any size. They say nothing about a run 
 - That ballots marked as the list says give its totals. Generated decks are marked again from the list's words alone, and fed to the simulated machine.
 - The list's layout and names, that `x` writes it before the next key is handled, and the messages. It's also tried with a failing disk, with two copies of the program at once, and with a deck that has the list's name or is linked to it.
 - That an old list gets its warning and stops a PASS, even if another program or another copy puts it there while the machine's page is open.
-- That long names are shown whole where there's room, and that styles which would read alike are numbered.
+- That long names are shown whole where there's room, and that styles and rivals who would read alike are numbered, whatever spaces they have.
 - Elections of 300 candidates, with up to 5,000 ballots and 50 styles, through the built program. How long a mark, a proposal and the list take there was only measured by hand.

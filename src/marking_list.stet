@@ -1,5 +1,4 @@
 // The text that staff print, and mark the paper ballots from.
-import unicode
 import ./app { App }
 import ./deck { Contest, Deck }
 import ./screens/ballot_table
@@ -56,7 +55,7 @@ fn candidate_names(contest: Contest) -> List<Text> {
 
 // Two different lines can only read alike if one choice, with its separator, begins another.
 fn can_be_misread(names: [Text]) -> Bool {
-  choices = names.map(name => unicode.nfc(unicode.trim(name)) + separator) + [blank + separator]
+  choices = names.map(name => look.reading(name) + separator) + [blank + separator]
   choices.any(choice => choices.count(other => other.starts_with(choice)) > 1)
 }
 

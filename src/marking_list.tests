@@ -1,3 +1,4 @@
+import unicode
 import ./deck { Name, Position, VoteLimit }
 import ./helpers {
   Drawn, DrawnContest, deck_y, deck_y_list, deck_z, drawn_election, election_of, election_on, gaps,
@@ -174,7 +175,8 @@ test "any gap reads as a space in a style's name, whole or cut" {
     ("St 1", "St{gap}1", true),
     ("A B", "A{gap}B", true),
     ("Town", "{gap}Town", true),
-    ("St  1", "St{gap} 2", true),
+    ("A Bcd", "A{gap}Bxy", true),
+    ("St  1", "St {gap}2", true),
     ("AB", "A{gap}B", false),
   )
   lines = lines_for(with_ballots(election_on([plain, other], []), [(0, "")]))

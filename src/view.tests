@@ -809,7 +809,7 @@ test "a suspected swap says so too if the two names differ only in their spaces"
   (hal, jo) = (position_of(deck, 'H'), position_of(deck, 'J'))
   deck.rename_candidate(hal, "Al{each(gaps())}Li")
   deck.rename_candidate(jo, "Al Li")
-  var tester = Tester(deck)
+  var tester = Tester(deck, (120, 24))
   screen = tester.press("m{tester.printout(:swapped(position_of(deck, 'A'), jo))}")
   expect screen[5].ends_with("WRONG: swap with Al Li (Farm Board)?")
 }

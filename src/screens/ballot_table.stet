@@ -82,10 +82,15 @@ pub fn style_title(deck: Deck, style: Size) -> Text {
   if numbers_styles(deck) { "{style_number(style)} {name}" } else { name }
 }
 
-// Whether columns are headed by numbers, because two styles' names would read alike there.
+// Whether columns are headed by numbers, because two styles' names would read alike there. A wide
+// gap moves the cut, so names are compared both as they're drawn and with one space for each gap.
 fn numbers_styles(deck: Deck) -> Bool {
-  readings = deck.styles.map(style => unicode.nfc(unicode.trim(short_name(style.name))))
-  Set.of(readings).size < readings.size
+  some_read_alike(deck.styles.map(style => short_name(style.name)))
+    or some_read_alike(deck.styles.map(style => short_name(look.reading(style.name))))
+}
+
+fn some_read_alike(names: [Text]) -> Bool {
+  Set.of(names.map(name => look.reading(name))).size < names.size
 }
 
 fn style_number(style: Size) -> Text { "#{style + 1}" }

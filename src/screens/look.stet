@@ -20,6 +20,10 @@ pub fn as_drawn(name: Str) -> Text {
   frame.text().cut_last('|').0
 }
 
+// Names read alike if this is the same for both. Nobody can see how an accent is written, or what a
+// gap is made of.
+pub fn reading(name: Str) -> Text { unicode.nfc(unicode.words(name).join(" ")) }
+
 pub fn contest_title(contest: Contest) -> Text {
   "{shown(contest.name)} (vote for {contest.vote_for})"
 }
@@ -33,7 +37,8 @@ pub fn full_name(deck: Deck, position: Position) -> Text {
 // The candidate's name, with their contest's if that's needed to tell who's meant.
 pub fn unambiguous_name(deck: Deck, position: Position) -> Text {
   name = deck.candidate_name(position)
-  namesakes = deck.positions().count(other => deck.candidate_name(other) == name)
+  own = reading(name)
+  namesakes = deck.contests.sum(contest => contest.candidates.count(other => reading(other) == own))
   if namesakes > 1 { full_name(deck, position) } else { name }
 }
 
