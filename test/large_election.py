@@ -3,7 +3,8 @@
 
 It accepts the proposal, recounts the saved deck here, and types that count in as a machine's. It does
 that with no ballots and with 5,000, and for 300 candidates and 5,000 ballots that hide thousands of
-crossed marks. Each time it also marks ballots from the marking list, and compares them with the deck.
+crossed marks. Each time it also marks ballots from the marking list, and compares them with the deck,
+and types the count in beside that list and beside a changed one.
 Last, it asks for the longest proposal that 300 candidates on 50 styles can need.
 """
 import fcntl
@@ -80,6 +81,14 @@ def check_list(contests, styles, ballots, printout):
         run_with_keys("x", b"Wrote", f"{folder}/nov.2027.json")
         with open(f"{folder}/nov.2027.txt") as file:
             heading, *sections, totals = file.read().split("\n\n")
+
+        # A machine passes beside that list, but not once its very last byte is wrong.
+        keys = "m" + "".join(f"{total}\r" for total in printout)
+        run_with_keys(keys, b"PASS", f"{folder}/nov.2027.json")
+        with open(f"{folder}/nov.2027.txt", "r+b") as file:
+            file.seek(-1, os.SEEK_END)
+            file.write(b"0")
+        run_with_keys(keys, b"isn't", f"{folder}/nov.2027.json")
 
     assert heading == f"Marking list for {len(ballots):,} ballots" and len(sections) == len(ballots)
     for number, (section, ballot) in enumerate(zip(sections, ballots), 1):
