@@ -80,7 +80,7 @@ These hold for an election and a deck of any size. They say nothing about a run 
 
 **Saving.** Since a deck may be in any folder, package.stet lets the program change any file. That it picks the right files for the deck, the list and the unsaved copies is only tested.
 - The program touches files only to open and save the deck, to write and check the list, and to write and find unsaved copies. Opening, checking and finding only read.
-- Saving the deck changes just the file that it was opened from.
+- Each save of the deck changes just one file.
 - Writing the list changes just one file, and only if it finds that missing, empty or beginning `Marking list for `.
 - An unsaved copy is always a new file, and never replaces anything.
 - When a file is refused, the check of its ballots finds just those that don't match the election's contests and candidates, have an unknown style, or have a mark outside their style. That holds if the file's styles are sound. Which ballot the message names, and its wording, are only tested.
@@ -109,4 +109,4 @@ These hold for an election and a deck of any size. They say nothing about a run 
 - The list's layout and names, that `x` writes it before the next key is handled, and the messages. It's also tried with a failing disk, with two copies of the program at once, and with a deck that has the list's name or is linked to it.
 - That an old list gets its warning and stops a PASS, even if another program or another copy puts it there while the machine's page is open.
 - That long names are shown whole where there's room, and that styles and rivals who would read alike are numbered, whatever spaces they have.
-- Elections of 300 candidates, with up to 5,000 ballots and 50 styles, through the built program. How long a mark, a proposal and the list take there was only measured by hand.
+- Elections of 300 candidates, with up to 5,000 ballots and 50 styles, through the built program. How long a mark, a proposal, the list and its check take there was only measured by hand.
