@@ -39,6 +39,32 @@ test "a machine isn't passed from an old list, in this run or the next" with sce
   })
 }
 
+test "totals from an old list stop a pass until every one of them is erased" with scenarios {
+  with_program(() => {
+    program = launch_with(three_ballots())
+    expect messages(program, "xp\rm1\r2bxm") == [no_pass, feed_again]
+    expect messages(program, "\x7f2") == [no_pass, feed_again]
+    expect messages(program, "\x7f\x1b[A\x7f1\r2") == [pass]
+  })
+}
+
+test "even a Backspace that erases nothing stops a pass, under the warning" with scenarios {
+  with_program(() => {
+    program = launch_with(three_ballots())
+    _ = messages(program, "p\rxm1\rbnxum\x7f")
+    expect messages(program, "bxm2") == [no_pass, feed_again]
+  })
+}
+
+test "with no ballots, a list is out of date, and x leaves it alone" with scenarios {
+  with_program(() => {
+    program = launch_with(three_ballots())
+    expect messages(program, "xdddm") == ["Type in the machine's totals: 2 to go.", warning]
+    press(program, "bx", "There are no ballots to list.")
+    expect read_file("y.txt") == marking_list.text(App.new(three_ballots()))
+  })
+}
+
 test "with no list, or one that's right again, a machine passes" with scenarios {
   with_program(() => {
     program = launch_with(three_ballots())

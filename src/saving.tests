@@ -167,6 +167,18 @@ test "an unsaved copy is named even if the deck is missing or refused" with scen
   })
 }
 
+test "an unsaved copy is named until the first key" with scenarios {
+  with_program(() => {
+    for name in ["y.json", "y.json.unsaved"] { write_file(name, older_deck) }
+    program = start_command("y.json", has_terminal: true)
+    wait(2s)
+    expect screen(program).contains("y.json.unsaved holds work that couldn't be saved.")
+    program.type_text("\x1b[B")
+    wait(100ms)
+    expect not screen(program).contains("y.json.unsaved")
+  })
+}
+
 const older_deck = json.encode(three_ballots())
 
 // Adds blank ballots to that deck and lets them be saved. Then another program puts it back.

@@ -4,7 +4,7 @@ import extra/tui
 import ./deck { Contest, Deck, Name, Position }
 import ./helpers {
   Drawn, deck_x, deck_y, deck_z, north, south, farm, with_ballots, with_drawn_ballots, gaps,
-  marked_initials, port, position_of, sample_with, three_ballots, town, with_one_tie,
+  election_of, marked_initials, port, position_of, sample_with, three_ballots, town, with_one_tie,
 }
 import ./machine
 import ./proposal
@@ -15,6 +15,8 @@ const right = "\x1b[C"
 const left = "\x1b[D"
 const home = "\x1b[H"
 const end = "\x1b[F"
+const page_up = "\x1b[5~"
+const page_down = "\x1b[6~"
 
 type Tester { app: App, session: ui.Session }
 
@@ -62,6 +64,23 @@ test "copying, restyling and deleting can each be undone" {
   _ = tester.press("uu")
   expect tester.marks() == ["AH", "A"]
   expect tester.press("uuu").has("There's nothing to undo.") and tester.marks() == ["AH"]
+}
+
+test "undo goes back to the cell that was selected before the change" {
+  var tester = Tester(Deck.sample())
+  expect tester.press("nnn{home}{down} {end}{down}u")[2] == "Ballot 1 of 3, style Town"
+  _ = tester.press(" ")
+  expect tester.marks() == ["B", "", ""]
+}
+
+test "a new ballot goes at the end, with the selected ballot's style" {
+  expect Tester(Deck.sample()).press("ntnt{home}n")[2] == "Ballot 3 of 3, style Port"
+}
+
+test "Page Down and Page Up move ten candidates in the table" {
+  var tester = Tester(Deck.sample())
+  _ = tester.press("ntt{page_down} {page_up} ")
+  expect tester.marks() == ["AK"]
 }
 
 const erased = "Marks in contests outside the new style were erased. Press u to undo."
@@ -603,6 +622,11 @@ test "a typed total can be erased or typed over, and is compared with the deck a
   expect tester.press("9".repeat(30)).has("That number is too large.")
 }
 
+test "Page Down and Page Up move ten totals" {
+  screen = Tester(Deck.sample()).press("m{page_down}7{page_up}8")
+  expect screen.has("Kit Kapok 0 7 WRONG") and screen.has("Ada Alder 0 8 WRONG")
+}
+
 test "w goes round the wrong totals, and stays if there are none" {
   var tester = Tester(Deck.sample())
   screen = tester.press("m0\r5\r{"0\r".repeat(6)}5\r0\r0\r")
@@ -706,6 +730,28 @@ test "typed totals are cleared when one candidate is added, or comes back by und
   expect tester.press("7e{home}{down}dm7").has("Ben Birch 0 7 WRONG")
   screen = tester.press("eum")
   expect screen.has("Type in the machine's totals: 12 to go.") and screen.has("Ada Alder 0 _")
+}
+
+test "deleting an empty contest clears typed totals only if it's above some candidates" {
+  var tester = Tester(election_of([
+    Contest { name: "Clerk" },
+    Contest { name: "Mayor", candidates: ["Ada", "Ben"] },
+    Contest { name: "Judge" },
+  ]))
+  one_to_go = "Type in the machine's totals: 1 to go."
+  expect tester.press("m0")[2] == one_to_go
+  expect tester.press("e{down.repeat(6)}d").any(line => line.starts_with("Judge was deleted"))
+  expect tester.press("m")[2] == one_to_go
+  expect tester.press("e{home}d").any(line => line.starts_with("Clerk was deleted"))
+  expect tester.press("m")[2] == "Type in the machine's totals: 2 to go."
+}
+
+test "a limit goes from 1 to the number of candidates, and stays when one is deleted" {
+  var tester = Tester(three_ballots())
+  expect tester.press("e-")[2] == "Mayor (vote for 1)"
+  expect tester.press("++")[2] == "Mayor (vote for 2)"
+  expect tester.press("{down}d")[2..4] == ["Mayor (vote for 2)", "Ben"]
+  expect tester.press("{up}-")[2] == "Mayor (vote for 1)"
 }
 
 test "a style that's in use can't be deleted, and losing marks is announced" {
