@@ -5,7 +5,7 @@ import ./mistakes { Mistake, is_on_paper, is_possible, is_within_reach }
 import ./outline { Naming }
 import ./proposal
 import ./report { Line }
-import ./tally_sheet { TallySheet }
+import ./tally_sheet { Objection, TallySheet }
 
 pub table Page | key: Char | title: Str {
   ballots      | 'b'       | "Ballots"
@@ -46,13 +46,8 @@ pub type App {
   // The style that the report page shows, or none for the whole deck.
   pub readonly report_style: Size? = none,
   pub readonly sheet: TallySheet,
-  // The deck that the machine was fed, taken to be the one at the sheet's first total. It's none
-  // while the sheet is blank.
-  pub readonly fed: Frozen<Deck>? = none,
   // What main has found wrong with the list beside the deck, since the machine's page was opened.
   pub readonly list_warning: Text? = none,
-  // Some of the sheet was typed under such a warning, so the machine may have had other ballots.
-  pub readonly is_from_old_list: Bool = false,
   // An index into the election's outline.
   pub selected_entry: Size = 0,
   pub naming: Naming? = none,
@@ -80,21 +75,21 @@ pub type App {
     @deck.value.positions() == (old @deck).value.positions() or @sheet.is_blank()
   }
   // Typed totals stay with the deck that they were begun on, whatever happens to the deck later.
-  claim (@fed is none) == @sheet.is_blank()
-  claim every method { @fed is none or @fed == ((old @fed) else old @deck) }
+  claim every method {
+    @sheet.fed is none or @sheet.fed == ((old @sheet.fed) else old @deck)
+  }
   // What's typed under a warning about the list counts against the sheet until that's blank again.
-  claim not (@is_from_old_list and @sheet.is_blank())
   claim every method {
     if old @list_warning is not none and @sheet.totals != (old @sheet).totals {
-      @is_from_old_list or @sheet.is_blank()
+      @sheet.is_from_old_list or @sheet.is_blank()
     }
   }
 
   claim every method {
-    if old @is_from_old_list { @is_from_old_list or @sheet.is_blank() }
+    if old @sheet.is_from_old_list { @sheet.is_from_old_list or @sheet.is_blank() }
   }
   claim every method {
-    if @is_from_old_list { old @is_from_old_list or old @list_warning is not none }
+    if @sheet.is_from_old_list { old @sheet.is_from_old_list or old @list_warning is not none }
   }
 
 pub fn App.new(take deck: Deck) -> App {
@@ -151,11 +146,7 @@ fn App.show_deck(edit self, take deck: Frozen<Deck>) {
 
   // Totals that were typed for another list of candidates would be on the wrong lines.
   positions = deck.value.positions()
-  if positions != @deck.value.positions() {
-    @sheet = TallySheet.new(positions.size)
-    @fed = none
-    @is_from_old_list = false
-  }
+  if positions != @deck.value.positions() { @sheet = TallySheet.new(positions.size) }
 
   if deck.contests != @deck.contests or deck.styles != @deck.styles { @report_style = none }
   @deck = deck
@@ -177,36 +168,26 @@ pub fn App.report_next_style(edit self) {
 
 pub fn App.notify(edit self, message: Str) { @notice = message }
 
-// Whether totals have been typed for a deck other than this one. They can't vouch for the machine
-// even if they match, since a ballot with too many marks tests it without changing any total.
-pub fn App.has_outdated_totals(self) -> Bool { @fed is some(fed) and fed != @deck }
+pub fn App.objection_to_pass(self) -> Objection? {
+  @sheet.objection(@deck, @blind_spots.value.size)
+}
 
 pub fn App.warn_of_list(edit self, take warning: Text) { @list_warning = warning }
 
 pub fn App.select_total(edit self, line: Int) { @sheet.select(line) }
 
 pub fn App.type_digit(edit self, digit: u8) {
-  if not @sheet.type_digit(digit) { return @notify("That number is too large.") }
-
-  if @fed is none { @fed = @deck }
-  if @list_warning is not none { @is_from_old_list = true }
-}
-
-pub fn App.erase_digit(edit self) {
-  @sheet.erase_digit()
-  if @list_warning is not none { @is_from_old_list = true }
-  if @sheet.totals.all(total => total is none) {
-    @fed = none
-    @is_from_old_list = false
+  if not @sheet.type_digit(digit, @deck, @list_warning is not none) {
+    @notify("That number is too large.")
   }
 }
+
+pub fn App.erase_digit(edit self) { @sheet.erase_digit(@list_warning is not none) }
 
 pub fn App.start_next_machine(edit self) {
   claim @sheet.is_blank()
 
   @sheet = TallySheet.new(@report.value.size)
-  @fed = none
-  @is_from_old_list = false
 }
 
 pub fn App.move_cursor(edit self, cursor: Cursor) {

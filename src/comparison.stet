@@ -3,8 +3,9 @@
 import ./deck { Position }
 import ./report { Line }
 
-// One wrong total fails the machine, even if others are still missing.
-pub type Verdict = passes | differs(wrong: Int) | incomplete(missing: Int)
+// One wrong total fails the machine, even if others are still missing. Whether a match is a pass
+// is up to `TallySheet.objection`.
+pub type Verdict = matches | differs(wrong: Int) | incomplete(missing: Int)
 
 pub spec fn all_match(expected: [Line], typed: [Size?]) -> Bool {
   every i, line in expected { typed.get(i) is some(entry) and entry == line.total }
@@ -16,7 +17,7 @@ pub spec fn any_differs(expected: [Line], typed: [Size?]) -> Bool {
 
 pub fn verdict(expected: [Line], typed: [Size?]) -> Verdict {
   require typed.size == expected.size
-  claim (result is :passes) == all_match(expected, typed)
+  claim (result is :matches) == all_match(expected, typed)
   claim (result is :differs(_)) == any_differs(expected, typed)
 
   var wrong = 0, missing = 0
@@ -24,7 +25,7 @@ pub fn verdict(expected: [Line], typed: [Size?]) -> Verdict {
     if typed[index] is none { missing += 1 } else if typed[index] != line.total { wrong += 1 }
   }
 
-  if wrong > 0 { :differs(wrong) } else if missing > 0 { :incomplete(missing) } else { :passes }
+  if wrong > 0 { :differs(wrong) } else if missing > 0 { :incomplete(missing) } else { :matches }
 }
 
 // Returns the first wrong line after `selected`, going round at the end.

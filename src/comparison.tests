@@ -9,7 +9,7 @@ const three_lines = [
   Line { position: Position { contest: 0, candidate: 2 }, total: 5 },
 ]
 
-expect verdict(three_lines, [0, 2, 5]) == :passes
+expect verdict(three_lines, [0, 2, 5]) == :matches
 expect verdict(three_lines, [none, 2, 5]) == :incomplete(1)
 expect verdict(three_lines, [none, 5, 2]) == :differs(2)
 expect suspect(three_lines, [0, 3, 5], 1) is none

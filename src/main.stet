@@ -88,9 +88,7 @@ fn State.try_to_save(edit self) {
 fn State.write_list(edit self) {
   // The list is of the current deck, and writing it leaves that and the typed totals alone.
   claim before list_file.ListFile.write(_, list) { list == marking_list.text(old @app) }
-  claim @app.deck == (old @app).deck
-    and @app.sheet == (old @app).sheet
-    and @app.fed == (old @app).fed
+  claim @app.deck == (old @app).deck and @app.sheet == (old @app).sheet
 
   @app.wants_list = false
   @try_to_save()  // Once the deck is in its file, the list is refused there under any name.

@@ -24,18 +24,7 @@ pub fn show(edit app: App) {
 
   (verdict, style) = verdict_line(app)
   ui.text(verdict, style: style)
-  if app.has_outdated_totals() {
-    ui.label(
-      "The deck has changed. Feed it to the machine again, and press n.",
-      style: look.warning,
-    )
-  } else if app.is_from_old_list and app.list_warning is none {
-    ui.label(
-      "These totals may be from an old list. Feed the deck again, and press n.",
-      style: look.warning,
-    )
-  }
-
+  show_advice(app)
   show_list_warning(app)
   ui.with_size((columns, height) => {
     name_width = look.name_width(app.deck.value, columns)
@@ -50,6 +39,19 @@ pub fn show(edit app: App) {
   })
 
   handle_keys(edit app, line_count)
+}
+
+// Says how to get past an objection, as soon as there is one.
+fn show_advice(app: App) {
+  advice = match app.objection_to_pass() {
+    some(:deck_changed) => "The deck has changed. Feed it to the machine again, and press n."
+    some(:old_list) if app.list_warning is none =>
+      "These totals may be from an old list. Feed the deck again, and press n."
+    // The list's own warning says what to do first, and blind spots are left to the verdict.
+    some(:old_list | :blind_spots(_)) | none => return
+  }
+
+  ui.label(advice, style: look.warning)
 }
 
 // It wraps, since it begins with a file's name, which may be long.
@@ -85,8 +87,8 @@ fn verdict_line(app: App) -> (Text, Style) {
   spec matches = comparison.all_match(app.report.value, app.sheet.totals)
   spec passes = matches
     and app.blind_spots.value.is_empty()
-    and (app.fed else app.deck) == app.deck
-    and not app.is_from_old_list
+    and (app.sheet.fed else app.deck) == app.deck
+    and not app.sheet.is_from_old_list
   claim result.0.starts_with("PASS") == passes and (result.1 == look.good) == passes
   claim result.0.starts_with("Every total matches") == (matches and not passes)
   claim result.0.starts_with("FAIL") == comparison.any_differs(app.report.value, app.sheet.totals)
@@ -94,7 +96,7 @@ fn verdict_line(app: App) -> (Text, Style) {
   // A machine that has a setup mistake is never passed, if its totals are typed in as it printed
   // them for the deck that it was fed.
   claim every mistake: Mistake {
-    if app.fed is some(fed)
+    if app.sheet.fed is some(fed)
         and is_possible(fed.value, mistake)
         and is_printout(app, fed.value, mistake) {
       not result.0.starts_with("PASS")
@@ -103,7 +105,7 @@ fn verdict_line(app: App) -> (Text, Style) {
 
   // Nor is one that has the mistake on just one style, even if no other style has that contest.
   claim every style: Size, mistake: Mistake {
-    if app.fed is some(fed)
+    if app.sheet.fed is some(fed)
         and is_possible_on(fed.value, style, mistake)
         and is_printout_on(app, fed.value, style, mistake) {
       not result.0.starts_with("PASS")
@@ -111,18 +113,19 @@ fn verdict_line(app: App) -> (Text, Style) {
   }
 
   proof blind_spots.none_hides_on_a_style(app.blind_spots.value, app.deck.value)
-  spot_count = app.blind_spots.value.size
   match comparison.verdict(app.report.value, app.sheet.totals) {
     :incomplete(missing) => ("Type in the machine's totals: {missing} to go.", look.plain)
     :differs(1) => ("FAIL: 1 total differs.", look.bad)
     :differs(wrong) => ("FAIL: {wrong} totals differ.", look.bad)
-    :passes if app.has_outdated_totals() or app.is_from_old_list =>
-      ("Every total matches, but that isn't a pass.", look.warning)
-    :passes if spot_count == 0 => ("PASS: every total matches.", look.good)
-    :passes => (
-      "Every total matches, but the deck has {spot_count.with_noun("blind spot", "blind spots")}. Press s.",
-      look.warning,
-    )
+    :matches => match app.objection_to_pass() {
+      none => ("PASS: every total matches.", look.good)
+      some(:deck_changed | :old_list) =>
+        ("Every total matches, but that isn't a pass.", look.warning)
+      some(:blind_spots(count)) => (
+        "Every total matches, but the deck has {count.with_noun("blind spot")}. Press s.",
+        look.warning,
+      )
+    }
   }
 }
 
