@@ -1,10 +1,12 @@
 import ./deck { Contest }
-import ./helpers {
-  deck_x, deck_y, deck_z, south, election_of, with_ballots, with_sheriff_ballots, Drawn,
-  DrawnContest, drawn_election, farm, port, position_of, sample_with, short_deck, town, wide_deck,
-  with_drawn_ballots,
-}
 import ./machine { Setup }
+import ./testing/decks {
+  crossable_deck, election_of, farm, full_south_deck, port, position_of, sample_with, south, town,
+  weak_south_deck, with_ballots, with_sheriff_ballots,
+}
+import ./testing/drawn_decks {
+  Drawn, DrawnContest, drawn_election, short_deck, wide_deck, with_drawn_ballots,
+}
 
 // The wrong setups that the blind spots stand for.
 fn flagged_setups(deck: Deck) -> List<Setup> { find(deck).flat_map(spot => setups_of(deck, spot)) }
@@ -95,7 +97,7 @@ fn crossed(deck: Deck, first: Char, second: Char) -> BlindSpot {
 }
 
 test "two candidates who are marked on the same ballots could be crossed" {
-  deck = deck_x()
+  deck = crossable_deck()
   expect machine.count(deck, :correct) == [2, 1, 4, 3] and find(deck) == [crossed(deck, 'A', 'B')]
 }
 
@@ -130,11 +132,12 @@ test "the flags are exact in a deck with long runs of ballots that are alike" {
   expect_exact_flags(deck)
 }
 
-test "a machine that's wrong on just South prints the right totals for deck Y, but not for Z" {
-  swap = Setup.swapped(position_of(deck_y(), 'A'), position_of(deck_y(), 'B'))
-  expect machine.count(deck_y(), :correct) == [2, 3] and machine.count(deck_z(), :correct) == [2, 4]
-  expect machine.unnoticed_mistakes(deck_y())
+test "a machine that's wrong on just South prints the right totals, until South is fully tested" {
+  swap = Setup.swapped(position_of(weak_south_deck(), 'A'), position_of(weak_south_deck(), 'B'))
+  expect machine.count(weak_south_deck(), :correct) == [2, 3]
+    and machine.count(full_south_deck(), :correct) == [2, 4]
+  expect machine.unnoticed_mistakes(weak_south_deck())
     == [:on_style(south, swap), :on_style(south, :allowing(0, 2))]
-  expect machine.count(deck_z(), :on_style(south, swap)) == [3, 3]
-  expect machine.unnoticed_mistakes(deck_z()).is_empty()
+  expect machine.count(full_south_deck(), :on_style(south, swap)) == [3, 3]
+  expect machine.unnoticed_mistakes(full_south_deck()).is_empty()
 }

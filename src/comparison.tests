@@ -1,7 +1,7 @@
 import ./deck { Deck }
 import ./machine { Setup }
-import ./proposal
 import ./report
+import ./testing/decks { completed }
 
 const three_lines = [
   Line { position: Position { contest: 0, candidate: 0 }, total: 0 },
@@ -20,21 +20,15 @@ expect next_wrong(three_lines, [0, 3, 5], 1) == 1
 expect next_wrong(three_lines, [none, 2, none], each(0..3)) is none
 
 fn suspects_for(setup: Setup) -> List<Suspect> {
-  deck = complete_deck()
+  deck = completed(Deck.sample())
   expected = report.expected_report(deck)
   typed: List<Size?> = machine.count(deck, setup).map(total => Size.of(total))
   expect verdict(expected, typed) is :differs(_)
   List.filled_by(typed.size, index => suspect(expected, typed, index)).filter_map(found => found)
 }
 
-fn complete_deck() -> Deck {
-  var deck = Deck.sample()
-  deck.add_ballots(proposal.propose(deck))
-  deck
-}
-
 test "with a complete deck, every wrong machine fails, and a wrong position is named" {
-  for setup in machine.mistakes(complete_deck()) {
+  for setup in machine.mistakes(completed(Deck.sample())) {
     suspects = suspects_for(setup)
     match setup {
       :swapped(a, b) => expect suspects == [:swapped_with(b), :swapped_with(a)]

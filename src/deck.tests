@@ -1,4 +1,4 @@
-import ./helpers { farm, marked_initials, port, position_of, sample_with, town }
+import ./testing/decks { farm, marked_initials, port, position_of, sample_with, town }
 
 test "a mark is made and erased on one ballot only" {
   var deck = sample_with([(town, "A"), (town, "A")])

@@ -1,6 +1,6 @@
-import sim
 import system { FakeDisk }
-import ./helpers { Drawn, DrawnContest, drawn_election, sample_with, town, with_drawn_ballots }
+import ./testing/decks { sample_with, town }
+import ./testing/drawn_decks { Drawn, DrawnContest, drawn_election, with_drawn_ballots }
 
 with Fs, Disk, FileInfo, FileControl = FakeDisk.new()
 

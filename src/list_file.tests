@@ -1,6 +1,6 @@
 import file_details
 import system { FakeDisk }
-import ./helpers { deck_y }
+import ./testing/decks { weak_south_deck }
 
 with Fs, Disk, FileInfo, FileControl = FakeDisk.new()
 
@@ -40,16 +40,16 @@ test "a saved deck isn't replaced through a link, in either direction" {
     file_details.make_symlink("y.txt", "y.json")
   }
 
-  io.save("y.json", json.encode(deck_y()))
+  io.save("y.json", json.encode(weak_south_deck()))
   expect beside("y.json").write("list") fails Refusal.replaces_deck
-  expect deck_file.open("y.json").1 == deck_y()
+  expect deck_file.open("y.json").1 == weak_south_deck()
 }
 
 test "another deck that has the list's name is kept" {
   run_as_written()
-  io.save("y.txt", json.encode(deck_y()))
+  io.save("y.txt", json.encode(weak_south_deck()))
   expect beside("y.json").write("list") fails Refusal.replaces_deck
-  expect deck_file.open("y.txt").1 == deck_y()
+  expect deck_file.open("y.txt").1 == weak_south_deck()
 }
 
 test "whatever fails, the file has the whole of the older list or of the new one" {

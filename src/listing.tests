@@ -5,8 +5,10 @@ import server/scenarios {
   HostProcess, main_host, read_file, set_disk_fault, start_command, wait, write_file,
 }
 import ./deck { Deck, Name }
-import ./helpers { deck_y, deck_y_list, deck_z, position_of, three_ballots }
 import ./saving { file_names, launch, press, quit, saved_marks, screen, with_program }
+import ./testing/decks {
+  full_south_deck, position_of, three_ballots, weak_south_deck, weak_south_list,
+}
 
 const last_ballot = "\x1b[F"
 
@@ -21,24 +23,24 @@ fn list() -> Text { read_file("y.txt") else panic("there's no list") }
 
 test "x is in the help, and writes the list" with scenarios {
   with_program(() => {
-    program = launch_with(deck_y())
+    program = launch_with(weak_south_deck())
     expect screen(program).contains("x write list") and screen(program).contains("q quit")
     press(program, "x", "Wrote y.txt.")
-    expect list() == deck_y_list
+    expect list() == weak_south_list
     press(program, "u", "There's nothing to undo.")
-    expect quit(program) == 0 and read_file("y.json") == json.encode(deck_y())
+    expect quit(program) == 0 and read_file("y.json") == json.encode(weak_south_deck())
   })
 }
 
 // Ada and Ben now tie, and South has no vote for Ben and still no ballot with too many marks.
-const five_ballots = deck_y_list
+const five_ballots = weak_south_list
   .replace("6 ballots (2 blind spots)", "5 ballots (4 blind spots)")
   .replace("Ballot 6, style South\n  Mayor: Ben\n\n", "")
   .replace("Ben (Mayor): 3", "Ben (Mayor): 2")
 
 test "the list is replaced at once, and then stays until the next x" with scenarios {
   with_program(() => {
-    program = launch_with(deck_y())
+    program = launch_with(weak_south_deck())
     press(program, "x", "Wrote y.txt.")
     press(program, "{last_ballot}dx", "Ballot 5 of 5")
     expect list() == five_ballots
@@ -46,13 +48,13 @@ test "the list is replaced at once, and then stays until the next x" with scenar
     wait(2s)
     expect list() == five_ballots
     press(program, "x", "Wrote y.txt.")
-    expect list() == deck_y_list
+    expect list() == weak_south_list
   })
 }
 
 test "keys that come right after x don't get into the list" with scenarios {
   with_program(() => {
-    program = launch_with(deck_y())
+    program = launch_with(weak_south_deck())
     program.type_text("{last_ballot}dxun q")
     expect program.wait_for_exit(10s) == 0 and list() == five_ballots
   })
@@ -60,7 +62,7 @@ test "keys that come right after x don't get into the list" with scenarios {
 
 test "x leaves a PASS as it is, and does nothing on the other pages" with scenarios {
   with_program(() => {
-    program = launch_with(deck_z())
+    program = launch_with(full_south_deck())
     press(program, "rxsxpxexmx2\r4\r", "PASS")
     expect read_file("y.txt") is none
     press(program, "bx", "Wrote y.txt.")
@@ -79,18 +81,18 @@ test "x doesn't end a row of style changes" with scenarios {
 
 test "a name that's too long for the screen is whole in the list" with scenarios {
   name: Name = "A".repeat(90)
-  var deck = deck_y()
+  var deck = weak_south_deck()
   deck.rename_candidate(position_of(deck, 'A'), name)
   with_program(() => {
     press(launch_with(deck), "x", "Wrote y.txt.")
-    expect list() == deck_y_list.replace("Ada", name)
+    expect list() == weak_south_list.replace("Ada", name)
   })
 }
 
 test "the list is named after the deck" with scenarios {
   with_program(() => {
-    press(launch_with(deck_y(), "decks/nov.2027.json"), "x", "Wrote nov.2027.txt.")
-    press(launch_with(deck_y(), "old.decks/north"), "x", "Wrote north.txt.")
+    press(launch_with(weak_south_deck(), "decks/nov.2027.json"), "x", "Wrote nov.2027.txt.")
+    press(launch_with(weak_south_deck(), "old.decks/north"), "x", "Wrote north.txt.")
     press(launch(""), "nx", "Wrote ballot-deck.txt.")
     expect file_names().filter(name => name.ends_with(".txt"))
       == ["ballot-deck.txt", "decks/nov.2027.txt", "old.decks/north.txt"]
@@ -100,7 +102,7 @@ test "the list is named after the deck" with scenarios {
 test "a run on every page writes only the deck and its list" with scenarios {
   folder = each("", "decks/")
   with_program(() => {
-    program = launch_with(deck_y(), "{folder}y.json")
+    program = launch_with(weak_south_deck(), "{folder}y.json")
     for keys in ["n", "x", "rsp\r", "x", "m1\r", "e\rs\r", "u"] {
       program.type_text(keys)
       wait(1s)
@@ -113,7 +115,7 @@ test "a run on every page writes only the deck and its list" with scenarios {
 test "if the list can't be written, the screen says why and the tester works on" with scenarios {
   with_program(() => {
     write_file("y.txt/inside", "kept")
-    program = launch_with(deck_y())
+    program = launch_with(weak_south_deck())
     press(program, "x", "List not written: it's a folder")
     program.type_text(" ")
     wait(1s)
@@ -148,26 +150,26 @@ test "x replaces an empty file or an older list" with scenarios {
   contents = each("", five_ballots)
   with_program(() => {
     write_file("y.txt", contents)
-    press(launch_with(deck_y()), "x", "Wrote y.txt.")
-    expect list() == deck_y_list
+    press(launch_with(weak_south_deck()), "x", "Wrote y.txt.")
+    expect list() == weak_south_list
   })
 }
 
 test "a full disk leaves the older list whole" with scenarios {
   with_program(() => {
-    program = launch_with(deck_y())
+    program = launch_with(weak_south_deck())
     press(program, "x", "Wrote y.txt.")
     set_disk_fault(:full)
     press(program, "{last_ballot}dx", "List not written:")
     set_disk_fault(:ok)
     wait(2s)
-    expect list() == deck_y_list
+    expect list() == weak_south_list
   })
 }
 
 test "a deck that can't be saved is still listed" with scenarios {
   with_program(() => {
-    program = launch_with(deck_y())
+    program = launch_with(weak_south_deck())
     write_file("y.json", "someone else's")
     press(program, "{last_ballot}dx", "Wrote y.txt.")
     expect list() == five_ballots and screen(program).contains("Not saved")
@@ -209,10 +211,10 @@ test "a new deck that shares the list's file is saved, and the list is refused" 
 
 test "two copies that list at once leave one whole list" with scenarios {
   with_program(() => {
-    copies = [launch_with(deck_y(), "y.json"), launch_with(deck_y(), "y.deck")]
+    copies = [launch_with(weak_south_deck(), "y.json"), launch_with(weak_south_deck(), "y.deck")]
     copies[0].type_text("xq")
     copies[1].type_text("{last_ballot}dxq")
     expect copies[0].wait_for_exit(10s) == 0 and copies[1].wait_for_exit(10s) == 0
-    expect list() == deck_y_list or list() == five_ballots
+    expect list() == weak_south_list or list() == five_ballots
   })
 }

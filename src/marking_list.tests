@@ -1,19 +1,20 @@
 import unicode
 import ./deck { Name, Position, VoteLimit }
-import ./helpers {
-  Drawn, DrawnContest, deck_y, deck_y_list, deck_z, drawn_election, election_of, election_on, gaps,
-  port, position_of, sample_with, south, three_ballots, wide_deck, with_ballots, with_drawn_ballots,
-}
 import ./machine
+import ./testing/decks {
+  election_of, full_south_deck, gaps, no_contests, port, position_of, sample_with, south,
+  three_ballots, weak_south_deck, weak_south_list, with_ballots, with_styles,
+}
+import ./testing/drawn_decks { Drawn, DrawnContest, drawn_election, wide_deck, with_drawn_ballots }
 
 fn lines_for(deck: Deck) -> List<Text> { text(App.new(deck)).lines().map(line => copy line) }
 
-expect text(App.new(deck_y())) == deck_y_list
+expect text(App.new(weak_south_deck())) == weak_south_list
 
 test "the heading counts blind spots only if there are any" {
-  expect lines_for(deck_z())[0] == "Marking list for 8 ballots"
-  expect lines_for(deck_z()).last_items(2) == ["  Ada (Mayor): 2", "  Ben (Mayor): 4"]
-  expect lines_for(with_ballots(deck_y(), [(south, "B")]))[0]
+  expect lines_for(full_south_deck())[0] == "Marking list for 8 ballots"
+  expect lines_for(full_south_deck()).last_items(2) == ["  Ada (Mayor): 2", "  Ben (Mayor): 4"]
+  expect lines_for(with_ballots(weak_south_deck(), [(south, "B")]))[0]
     == "Marking list for 7 ballots (1 blind spot)"
 }
 
@@ -34,7 +35,7 @@ test "a ballot has its style's contests, with the marks in the paper's order" {
 
 test "a style has its number where the table gives it one, and no name is cut" {
   name: Name = "A".repeat(90)
-  var deck = deck_y()
+  var deck = weak_south_deck()
   deck.rename_style(0, "Precinct 1")
   deck.rename_style(1, "Precinct 2")
   deck.rename_candidate(position_of(deck, 'A'), name)
@@ -99,12 +100,12 @@ const odd_names = [
 
 test "names of every kind are as the screen shows them" {
   (name, drawn) = each(odd_names)
-  var deck = deck_y()
+  var deck = weak_south_deck()
   deck.rename_style(0, name)
   deck.rename_contest(0, name)
   deck.rename_candidate(position_of(deck, 'A'), name)
   expect text(App.new(deck))
-    == deck_y_list.replace("North", drawn).replace("Mayor", drawn).replace("Ada", drawn)
+    == weak_south_list.replace("North", drawn).replace("Mayor", drawn).replace("Ada", drawn)
 }
 
 // A ballot for each way to mark a contest of three candidates.
@@ -179,6 +180,6 @@ test "any gap reads as a space in a style's name, whole or cut" {
     ("St  1", "St {gap}2", true),
     ("AB", "A{gap}B", false),
   )
-  lines = lines_for(with_ballots(election_on([plain, other], []), [(0, "")]))
+  lines = lines_for(with_ballots(with_styles(no_contests(), [plain, other]), [(0, "")]))
   expect lines[2] == if is_alike { "Ballot 1, style #1 {plain}" } else { "Ballot 1, style {plain}" }
 }

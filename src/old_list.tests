@@ -4,10 +4,10 @@ import server/scenarios {
   HostProcess, main_host, read_file, remove_file, start_command, wait, write_file,
 }
 import ./app { App }
-import ./helpers { three_ballots, town, with_ballots }
 import ./listing { launch_with }
 import ./marking_list
 import ./saving { press, quit, screen, with_program }
+import ./testing/decks { three_ballots, town, with_ballots }
 
 const warning = "y.txt is out of date. Write it again, and mark the ballots from it."
 const feed_again = "These totals may be from an old list. Feed the deck again, and press n."

@@ -1,14 +1,12 @@
 import ./deck { Contest }
-import ./helpers {
-  deck_x, deck_y, deck_z, election_on, marked_initials, south, election_of, sheriff_and_council,
-  with_sheriff_ballots, Drawn, DrawnContest, drawn_election, port, sample_with, short_deck, town,
-  wide_deck, with_drawn_ballots, with_one_tie,
-}
 import ./machine
-
-fn completed(take deck: Deck) -> Deck {
-  deck.add_ballots(propose(deck))
-  deck
+import ./testing/decks {
+  completed, crossable_deck, election_of, full_south_deck, marked_initials, port, sample_with,
+  sheriff_and_council, south, town, weak_south_deck, with_one_tie, with_sheriff_ballots,
+  with_styles,
+}
+import ./testing/drawn_decks {
+  Drawn, DrawnContest, Few, drawn_election, short_deck, wide_deck, with_drawn_ballots,
 }
 
 test "with the proposed ballots, no wrongly set up machine passes" (ballots: List<Drawn>) {
@@ -57,17 +55,17 @@ test "an empty deck gets the totals 1 to 11" {
   expect machine.count(deck, :correct).sorted() == [1, 2, 3, 4, 5, 6, 7, 8, 9, 10, 11]
 }
 
-test "deck Y needs two ballots of style South, and deck Z needs none" {
-  deck = completed(deck_y())
+test "a style that's weakly tested gets just the ballots that it lacks, and then no more" {
+  deck = completed(weak_south_deck())
   expect marked_initials(deck)[6..].sorted() == ["AB", "B"]
   expect deck.ballots[6..].all(ballot => ballot.style == south)
-  expect propose(deck_z()).is_empty()
+  expect propose(full_south_deck()).is_empty()
 }
 
 // Twelve styles, each with vote-for-1 contests of these sizes.
 fn twelve_styles(sizes: [Size]) -> Deck {
   contests = sizes.map(size => Contest { name: "Seat", candidates: List.filled(size, "Ann") })
-  election_on(List.filled_by(12, index => "Ward {index}"), contests)
+  with_styles(election_of(contests), List.filled_by(12, index => "Ward {index}"))
 }
 
 test "with no ballots, the proposal is short" {
@@ -85,7 +83,7 @@ test "votes that set totals apart use the room on every style's ballots" {
   expect propose(twelve_styles([6] + List.filled(140, 2))).size <= 360
 }
 
-test "votes are cast in as few choices as the limit allows" (needed: List<u8>, limit: helpers.Few) {
+test "votes are cast in as few choices as the limit allows" (needed: List<u8>, limit: Few) {
   votes = needed.first_items(40).map(count => Int(count))
   choices = valid_choices(votes, limit + 1)
   expect choices.size == max(votes.max() else 0, votes.sum().ceil_div(limit + 1))
@@ -104,12 +102,12 @@ test "ballots with too many marks don't count toward the totals that are needed"
 }
 
 test "crossed marks are exposed, and no new pair is left behind" {
-  deck = completed(each(sheriff_and_council(), deck_x(), with_sheriff_ballots(3)))
+  deck = completed(each(sheriff_and_council(), crossable_deck(), with_sheriff_ballots(3)))
   expect machine.unnoticed_mistakes(deck).is_empty() and blind_spots.find(deck).is_empty()
 }
 
 test "one crossed pair is exposed by one ballot, and none needs none" {
-  expect propose(each(deck_x(), with_sheriff_ballots(3))).size == 1
+  expect propose(each(crossable_deck(), with_sheriff_ballots(3))).size == 1
   expect propose(with_sheriff_ballots(4)).is_empty()
 }
 

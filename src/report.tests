@@ -1,4 +1,4 @@
-import ./helpers { farm, port, sample_with, town }
+import ./testing/decks { farm, port, sample_with, town }
 
 fn totals(ballots: [(Int, Str)]) -> List<Size> {
   expected_report(sample_with(ballots)).map(line => line.total)

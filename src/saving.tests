@@ -6,8 +6,8 @@ import server/scenarios {
   start_command, wait, write_file,
 }
 import ./deck { Deck }
-import ./helpers { farm, marked_initials, sample_with, three_ballots, town }
 import ./main
+import ./testing/decks { farm, marked_initials, sample_with, three_ballots, town }
 
 pub fn with_program(scene: fn()) { scenarios.run(main.main, autostart: false, scene) }
 

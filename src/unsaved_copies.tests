@@ -1,6 +1,6 @@
 import file_details
 import system { FakeDisk }
-import ./helpers { deck_y }
+import ./testing/decks { weak_south_deck }
 
 with Fs, Disk, FileInfo, FileControl = FakeDisk.new()
 
@@ -17,8 +17,8 @@ test "a copy takes the first free name, whatever has the others" {
 
   io.save("decks/y.json.unsaved-3", "kept")
   for name in ["decks/y.json.unsaved-2", "decks/y.json.unsaved-4"] {
-    path = write("decks/y.json", deck_y())
-    expect path.display() == name and deck_file.open(path).1 == deck_y()
+    path = write("decks/y.json", weak_south_deck())
+    expect path.display() == name and deck_file.open(path).1 == weak_south_deck()
   }
 
   expect io.read_text("decks/y.json.unsaved-3") == "kept" and not io.exists("decks/missing")
@@ -40,8 +40,8 @@ test "the reminder names the first copy that's still there" {
 test "whatever fails, a copy is whole and an earlier one is kept" {
   _ = write("y.json", Deck.sample())
   var written: Path? = none
-  simulate(() => written = write("y.json", deck_y()) catch _ { none })
+  simulate(() => written = write("y.json", weak_south_deck()) catch _ { none })
   Disk.restart(each(0..3))
   expect deck_file.open("y.json.unsaved").1 == Deck.sample()
-  if written is some(path) { expect deck_file.open(path).1 == deck_y() }
+  if written is some(path) { expect deck_file.open(path).1 == weak_south_deck() }
 }

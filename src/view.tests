@@ -2,12 +2,14 @@
 import unicode
 import extra/tui
 import ./deck { Contest, Deck, Name, Position }
-import ./helpers {
-  Drawn, deck_x, deck_y, deck_z, north, south, farm, with_ballots, with_drawn_ballots, gaps,
-  election_of, marked_initials, port, position_of, sample_with, three_ballots, town, with_one_tie,
-}
 import ./machine
 import ./proposal
+import ./testing/decks {
+  completed, crossable_deck, election_of, farm, full_south_deck, gaps, marked_initials, north, port,
+  position_of, sample_with, south, three_ballots, town, weak_south_deck, with_ballots, with_one_tie,
+  with_styles,
+}
+import ./testing/drawn_decks { Drawn, with_drawn_ballots }
 
 const up = "\x1b[A"
 const down = "\x1b[B"
@@ -232,7 +234,7 @@ test "the report page shows what a right machine prints" (ballots: List<Drawn>) 
 }
 
 test "t steps the report through the styles, and changes nothing in the deck" {
-  var tester = Tester(deck_y())
+  var tester = Tester(weak_south_deck())
   expect tester.press("r")[23].contains("t next style")
   for (keys, ballots, ada, ben, too_many) in [
     ("", "6 ballots", 2, 3, 1),
@@ -249,7 +251,8 @@ test "t steps the report through the styles, and changes nothing in the deck" {
     ]
   }
 
-  expect tester.press("tu").has("There's nothing to undo.") and tester.app.deck.value == deck_y()
+  expect tester.press("tu").has("There's nothing to undo.")
+    and tester.app.deck.value == weak_south_deck()
   expect tester.press("m").has("Ada 2 _")
 }
 
@@ -284,7 +287,7 @@ test "each style's report starts at its top" {
 }
 
 test "the report goes back to the whole deck when it's opened, or when the election changes" {
-  var tester = Tester(deck_y())
+  var tester = Tester(weak_south_deck())
   whole = "Expected report for 6 ballots"
   expect tester.press("rt{each("r", "br", "\t\x1b[Z")}")[2] == whole
   expect tester.press("bnrtu")[2] == "Expected report for 4 ballots of style North"
@@ -316,7 +319,7 @@ test "the blind spots are listed by name, and counted in their tab" {
 }
 
 test "a deck's only blind spot is listed" {
-  var tester = Tester(with_one_tie(complete_tester().app.deck.value), (100, 24))
+  var tester = Tester(with_one_tie(completed(Deck.sample())), (100, 24))
   screen = tester.press("s")
   expect screen[0].contains("Blind spots (1)") and not screen.has("This deck has no blind spots.")
   expect screen[3].starts_with("Undetectable swap Both have 11 votes: ")
@@ -412,7 +415,7 @@ test "the page lists just what a wrongly set up machine gets away with" (ballots
 }
 
 test "the page lists nothing if no wrongly set up machine passes" {
-  expect_exact_page(complete_tester().app.deck.value)
+  expect_exact_page(completed(Deck.sample()))
 }
 
 fn blind_spot_lines(deck: Deck) -> List<Text> {
@@ -423,19 +426,19 @@ fn blind_spot_lines(deck: Deck) -> List<Text> {
 
 const south_limit = "Limit too high On South: No ballot marks exactly 2 in Mayor (vote for 1)"
 
-test "deck Y's blind spots on South prevent a pass, until the proposal is accepted" {
-  expect blind_spot_lines(deck_y())
+test "blind spots on just one style prevent a pass, until the proposal is accepted" {
+  expect blind_spot_lines(weak_south_deck())
     == ["Undetectable swap On South: Both have 1 vote: Ada (Mayor), Ben (Mayor)", south_limit]
-  var tester = Tester(deck_y())
+  var tester = Tester(weak_south_deck())
   expect tester.press("m2\r3")[2] == "Every total matches, but the deck has 2 blind spots. Press s."
   expect tester.press("p\rs").has("This deck has no blind spots.")
 }
 
 test "one-style items follow the style's own counts, and come after the others" {
-  expect blind_spot_lines(with_ballots(deck_y(), [(south, "A")]))
+  expect blind_spot_lines(with_ballots(weak_south_deck(), [(south, "A")]))
     == ["Undetectable swap Both have 3 votes: Ada (Mayor), Ben (Mayor)", south_limit]
 
-  var deck = deck_y()
+  var deck = weak_south_deck()
   expect deck.toggle_mark(4, position_of(deck, 'B')) and machine.count(deck, :correct) == [1, 3]
   expect blind_spot_lines(deck) == [
     "Ignored On South: Ada (Mayor) has no valid vote",
@@ -443,15 +446,15 @@ test "one-style items follow the style's own counts, and come after the others" 
   ]
 }
 
-test "deck Z passes a right machine, and fails one with a swap on South" {
-  var tester = Tester(deck_z())
+test "a deck that tests each style passes a right machine, and fails a swap on just one" {
+  var tester = Tester(full_south_deck())
   expect tester.press("p").has("No more ballots are needed.")
   expect tester.press("m2\r4")[2] == "PASS: every total matches."
   expect tester.press("n3\r3")[2] == "FAIL: 2 totals differ."
 }
 
 test "a style with no ballots has one item, if it shares a candidate with another style" {
-  var deck = deck_z()
+  var deck = full_south_deck()
   deck.add_style("East")
   expect blind_spot_lines(deck) == ["Untested style East has no ballots"]
   deck.toggle_contest(2, 0)
@@ -461,7 +464,7 @@ test "a style with no ballots has one item, if it shares a candidate with anothe
 }
 
 test "a contest has one-style items only once a second style has it" {
-  var deck = deck_z()
+  var deck = full_south_deck()
   deck.add_contest("Clerk")
   deck.add_candidate(1, "Cy")
   deck.toggle_contest(north, 1)
@@ -475,7 +478,7 @@ test "a contest has one-style items only once a second style has it" {
 }
 
 test "an item has its style's number, where styles are numbered" {
-  var deck = deck_y()
+  var deck = weak_south_deck()
   deck.add_style("Southeast")
   expect blind_spot_lines(deck)[1..] == [
     "Limit too high On #2 South: No ballot marks exactly 2 in Mayor (vote for 1)",
@@ -532,14 +535,8 @@ test "matching totals aren't called a pass while the deck has blind spots" {
   expect screen.has("Every total matches, but the deck has 31 blind spots. Press s.")
 }
 
-fn complete_tester() -> Tester {
-  var tester = Tester(Deck.sample())
-  _ = tester.press("p\r")
-  tester
-}
-
 test "any one wrong or missing total stops a pass" {
-  var tester = complete_tester()
+  var tester = Tester(completed(Deck.sample()))
   line = each(0..11)
   total = machine.count(tester.app.deck.value, :correct)[line]
   _ = tester.press("m{tester.printout(:correct)}{home}{down.repeat(line)}")
@@ -549,13 +546,13 @@ test "any one wrong or missing total stops a pass" {
 }
 
 test "one blind spot stops a pass" {
-  var tester = Tester(with_one_tie(complete_tester().app.deck.value))
+  var tester = Tester(with_one_tie(completed(Deck.sample())))
   screen = tester.press("m{tester.printout(:correct)}")
   expect screen[2] == "Every total matches, but the deck has 1 blind spot. Press s."
 }
 
 test "a machine that reads Ann's and Bo's marks in each other's place isn't passed" {
-  var tester = Tester(deck_x())
+  var tester = Tester(crossable_deck())
   screen = tester.press("m2\r1\r4\r3\r")
   expect screen[2] == "Every total matches, but the deck has 1 blind spot. Press s."
   expect tester.press("s")[3..5] == ["Crossed marks Ann (Sheriff) and Bo (Council)", ""]
@@ -563,7 +560,7 @@ test "a machine that reads Ann's and Bo's marks in each other's place isn't pass
 
 // The proposal for this deck is a ballot of each style with too many marks, which changes no total.
 fn deck_with_untested_limit() -> Deck {
-  var deck = complete_tester().app.deck.value
+  var deck = completed(Deck.sample())
   for index in reverse 0..deck.ballots.size {
     if deck.ballots[index].value.mark_count(0) == 2 {
       for initial in "AB".chars { expect deck.toggle_mark(index, position_of(deck, initial)) }
@@ -842,7 +839,7 @@ test "long names that differ only at the end can be told apart" {
 }
 
 test "a suspected swap says which of two candidates with one name it means" {
-  var deck = complete_tester().app.deck.value
+  var deck = completed(Deck.sample())
   (hal, jo) = (position_of(deck, 'H'), position_of(deck, 'J'))
   for position in [hal, jo] { deck.rename_candidate(position, "Yes") }
   var tester = Tester(deck)
@@ -851,7 +848,7 @@ test "a suspected swap says which of two candidates with one name it means" {
 }
 
 test "a suspected swap says so too if the two names differ only in their spaces" {
-  var deck = complete_tester().app.deck.value
+  var deck = completed(Deck.sample())
   (hal, jo) = (position_of(deck, 'H'), position_of(deck, 'J'))
   deck.rename_candidate(hal, "Al{each(gaps())}Li")
   deck.rename_candidate(jo, "Al Li")
@@ -879,7 +876,7 @@ test "a name that's too long for the screen never hides a mark, a total or a WRO
 }
 
 test "no two suspected swaps read the same, whichever candidates share a name" {
-  var deck = complete_tester().app.deck.value
+  var deck = completed(Deck.sample())
   positions = deck.positions()
   shared_from = each(0..4)
   for at in positions {
@@ -922,16 +919,8 @@ test "however many contests are on no style, the proposal says so and shows its 
   expect screen.any(line => line.starts_with("Kit Kapok "))
 }
 
-// The sample's contests on styles with these names.
-fn deck_with_styles(names: [Text]) -> Deck {
-  var deck = Deck.sample()
-  for name in names { deck.add_style(name) }
-  for _ in 0..3 { deck.remove_style(0) }
-  deck
-}
-
 test "styles that would read alike are headed by their numbers" {
-  deck = deck_with_styles(List.filled_by(12, index => "Precinct {index + 1}"))
+  deck = with_styles(Deck.sample(), List.filled_by(12, index => "Precinct {index + 1}"))
   var tester = Tester(with_ballots(deck, [(0, ""), (11, "")]))
   expect tester.press(right)[2..5]
     == ["Ballot 2 of 2, style #12 Precinct 12", "Ballot 1 2", "Style #1 #12"]
@@ -941,7 +930,8 @@ test "styles that would read alike are headed by their numbers" {
 }
 
 test "styles whose names differ only in their spaces are headed by their numbers" {
-  var tester = Tester(with_ballots(deck_with_styles(["St 1", "St\u{a0}1"]), [(0, ""), (1, "")]))
+  var tester =
+    Tester(with_ballots(with_styles(Deck.sample(), ["St 1", "St\u{a0}1"]), [(0, ""), (1, "")]))
   expect tester.press("")[4] == "Style #1 #2"
 }
 
@@ -962,7 +952,7 @@ const style_names = [
 
 test "both tables number every style exactly when some two would read alike, even unused ones" {
   (first, last) = (each(style_names), each(style_names))
-  deck = deck_with_styles([first.0, "Hill", last.0])
+  deck = with_styles(Deck.sample(), [first.0, "Hill", last.0])
   var tester = Tester(with_ballots(deck, [(0, ""), (1, "")]))
   (heading, hill) = if first.1 == last.1 { ("#1", "#2") } else { (first.1, "Hill") }
   number = if first.1 == last.1 { "#1 " } else { "" }
@@ -982,10 +972,10 @@ test "a tab in a name is one space, and leaves its total in line" {
   expect lines[ben - 1] == lines[ben].replace("Ben Birch", "Ada Alder")
 }
 
-// Deck X, with this gap in the names of all kinds. It has a contest on no style, a namesake whose
-// own gap is a space, and a second style, which may read like the first.
+// The crossable deck, with this gap in the names of all kinds. It has a contest on no style, a
+// namesake whose own gap is a space, and a second style, which may read like the first.
 fn deck_with_gaps(gap: Str, second_style: Str) -> Deck {
-  var deck = deck_x()
+  var deck = crossable_deck()
   deck.add_style(second_style)
   deck.add_contest("Dog{gap}Catcher")
   deck.add_candidate(2, "Bo  Lee")
