@@ -9,8 +9,7 @@ import ./saving { file_names, launch, press, quit, saved_marks, screen, with_pro
 import ./testing/decks {
   full_south_deck, position_of, three_ballots, weak_south_deck, weak_south_list,
 }
-
-const last_ballot = "\x1b[F"
+import ./testing/keys { down, end }
 
 pub fn launch_with(deck: Deck, path: Str = "y.json") -> HostProcess {
   write_file(path, json.encode(deck))
@@ -42,7 +41,7 @@ test "the list is replaced at once, and then stays until the next x" with scenar
   with_program(() => {
     program = launch_with(weak_south_deck())
     press(program, "x", "Wrote y.txt.")
-    press(program, "{last_ballot}dx", "Ballot 5 of 5")
+    press(program, "{end}dx", "Ballot 5 of 5")
     expect list() == five_ballots
     press(program, "u", "Ballot 6 of 6")
     wait(2s)
@@ -55,7 +54,7 @@ test "the list is replaced at once, and then stays until the next x" with scenar
 test "keys that come right after x don't get into the list" with scenarios {
   with_program(() => {
     program = launch_with(weak_south_deck())
-    program.type_text("{last_ballot}dxun q")
+    program.type_text("{end}dxun q")
     expect program.wait_for_exit(10s) == 0 and list() == five_ballots
   })
 }
@@ -74,7 +73,7 @@ test "x leaves a PASS as it is, and does nothing on the other pages" with scenar
 test "x doesn't end a row of style changes" with scenarios {
   with_program(() => {
     program = launch()
-    program.type_text("n{"\x1b[B".repeat(3)} ttxt")
+    program.type_text("n{down.repeat(3)} ttxt")
     expect quit(program) == 0 and saved_marks() == ["D"]
   })
 }
@@ -160,7 +159,7 @@ test "a full disk leaves the older list whole" with scenarios {
     program = launch_with(weak_south_deck())
     press(program, "x", "Wrote y.txt.")
     set_disk_fault(:full)
-    press(program, "{last_ballot}dx", "List not written:")
+    press(program, "{end}dx", "List not written:")
     set_disk_fault(:ok)
     wait(2s)
     expect list() == weak_south_list
@@ -171,7 +170,7 @@ test "a deck that can't be saved is still listed" with scenarios {
   with_program(() => {
     program = launch_with(weak_south_deck())
     write_file("y.json", "someone else's")
-    press(program, "{last_ballot}dx", "Wrote y.txt.")
+    press(program, "{end}dx", "Wrote y.txt.")
     expect list() == five_ballots and screen(program).contains("Not saved")
   })
 }
@@ -213,7 +212,7 @@ test "two copies that list at once leave one whole list" with scenarios {
   with_program(() => {
     copies = [launch_with(weak_south_deck(), "y.json"), launch_with(weak_south_deck(), "y.deck")]
     copies[0].type_text("xq")
-    copies[1].type_text("{last_ballot}dxq")
+    copies[1].type_text("{end}dxq")
     expect copies[0].wait_for_exit(10s) == 0 and copies[1].wait_for_exit(10s) == 0
     expect list() == weak_south_list or list() == five_ballots
   })

@@ -8,6 +8,7 @@ import ./listing { launch_with }
 import ./marking_list
 import ./saving { press, quit, screen, with_program }
 import ./testing/decks { three_ballots, town, with_ballots }
+import ./testing/keys { backspace, home, up }
 
 const warning = "y.txt is out of date. Write it again, and mark the ballots from it."
 const feed_again = "These totals may be from an old list. Feed the deck again, and press n."
@@ -34,7 +35,7 @@ test "a machine isn't passed from an old list, in this run or the next" with sce
     press(second, "", "Ballot 1 of 4")
     expect messages(second, "m1\r2\r") == [no_pass, warning]
     expect messages(second, "bxm") == [no_pass, feed_again]
-    expect messages(second, "\x1b[H1\r2\r") == [no_pass, feed_again]
+    expect messages(second, "{home}1\r2\r") == [no_pass, feed_again]
     expect messages(second, "n1\r2\r") == [pass]
   })
 }
@@ -43,15 +44,15 @@ test "totals from an old list stop a pass until every one of them is erased" wit
   with_program(() => {
     program = launch_with(three_ballots())
     expect messages(program, "xp\rm1\r2bxm") == [no_pass, feed_again]
-    expect messages(program, "\x7f2") == [no_pass, feed_again]
-    expect messages(program, "\x7f\x1b[A\x7f1\r2") == [pass]
+    expect messages(program, "{backspace}2") == [no_pass, feed_again]
+    expect messages(program, "{backspace}{up}{backspace}1\r2") == [pass]
   })
 }
 
 test "even a Backspace that erases nothing stops a pass, under the warning" with scenarios {
   with_program(() => {
     program = launch_with(three_ballots())
-    _ = messages(program, "p\rxm1\rbnxum\x7f")
+    _ = messages(program, "p\rxm1\rbnxum{backspace}")
     expect messages(program, "bxm2") == [no_pass, feed_again]
   })
 }
@@ -90,7 +91,7 @@ table Event       | keys: Str {
 test "right totals pass unless one was typed beside an old list, or a warning" with scenarios {
   deck = with_ballots(three_ballots(), [(town, "AB")])
   right = marking_list.text(App.new(deck))
-  steps = [(each(Event.all), "1\r"), (each(Event.all), "23"), (each(Event.all), "\x7f")]
+  steps = [(each(Event.all), "1\r"), (each(Event.all), "23"), (each(Event.all), backspace)]
   with_program(() => {
     program = launch_with(deck)
     _ = messages(program, "m")

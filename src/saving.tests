@@ -8,6 +8,7 @@ import server/scenarios {
 import ./deck { Deck }
 import ./main
 import ./testing/decks { farm, marked_initials, sample_with, three_ballots, town }
+import ./testing/keys { ctrl_c, down }
 
 pub fn with_program(scene: fn()) { scenarios.run(main.main, autostart: false, scene) }
 
@@ -173,7 +174,7 @@ test "an unsaved copy is named until the first key" with scenarios {
     program = start_command("y.json", has_terminal: true)
     wait(2s)
     expect screen(program).contains("y.json.unsaved holds work that couldn't be saved.")
-    program.type_text("\x1b[B")
+    program.type_text(down)
     wait(100ms)
     expect not screen(program).contains("y.json.unsaved")
   })
@@ -221,10 +222,10 @@ table Ending | saved: Int | unsaved: Int {
   hang_up    | 129        | 129
 }
 
-fn end(program: HostProcess, ending: Ending) -> Int? {
+fn end_run(program: HostProcess, ending: Ending) -> Int? {
   match ending {
     :quit => program.type_text("q")
-    :interrupt => program.type_text("\x03")
+    :interrupt => program.type_text(ctrl_c)
     :hang_up => program.signal(:hup)
   }
 
@@ -253,7 +254,7 @@ test "whatever happens to the file, and however a run ends, the work is on disk"
 
     has_work = not deck.ballots.is_empty()
     needs_copy = has_work and is_overwritten
-    expect end(program, ending) == if needs_copy { ending.unsaved } else { ending.saved }
+    expect end_run(program, ending) == if needs_copy { ending.unsaved } else { ending.saved }
     expect read_file("deck.json.unsaved") == if needs_copy { json.encode(deck) } else { none }
     expect program.terminal_output().contains("deck.json.unsaved") == needs_copy
     expect not program.terminal_output().contains(json.encode(deck))

@@ -10,15 +10,10 @@ import ./testing/decks {
   with_styles,
 }
 import ./testing/drawn_decks { Drawn, with_drawn_ballots }
-
-const up = "\x1b[A"
-const down = "\x1b[B"
-const right = "\x1b[C"
-const left = "\x1b[D"
-const home = "\x1b[H"
-const end = "\x1b[F"
-const page_up = "\x1b[5~"
-const page_down = "\x1b[6~"
+import ./testing/keys {
+  backspace, ctrl_u, down, end, escape, home, left, page_down, page_up, pasted, right, shift_tab,
+  up,
+}
 
 type Tester { app: App, session: ui.Session }
 
@@ -104,18 +99,18 @@ test "a row of style changes keeps the marks from before it, until an undo" {
 
 // What a tester might do between two presses of t, on the last of two ballots. Each leaves that
 // ballot selected.
-table Interlude     | keys: Str      | ends_row: Bool {
-  nothing           | ""             | false
-  move_down         | "\x1b[B"       | false
-  move_past_the_end | "\x1b[C"       | false
-  visit_pages       | "rsp\x1b[Cm7b" | false
-  rename_to_same    | "e\r\rb"       | false
-  visit_other       | "\x1b[D\x1b[C" | true
-  visit_first       | "\x1b[H\x1b[F" | true
-  mark              | "\x1b[5~ "     | true
-  add_and_delete    | "nd"           | true
-  rename            | "e\rs\rb"      | true
-  undo              | "u"            | true
+table Interlude     | keys: Str       | ends_row: Bool {
+  nothing           | ""              | false
+  move_down         | down            | false
+  move_past_the_end | right           | false
+  visit_pages       | "rsp{right}m7b" | false
+  rename_to_same    | "e\r\rb"        | false
+  visit_other       | "{left}{right}" | true
+  visit_first       | "{home}{end}"   | true
+  mark              | "{page_up} "    | true
+  add_and_delete    | "nd"            | true
+  rename            | "e\rs\rb"       | true
+  undo              | "u"             | true
 }
 
 test "each change of style keeps the marks from before its row that the style allows" {
@@ -289,7 +284,7 @@ test "each style's report starts at its top" {
 test "the report goes back to the whole deck when it's opened, or when the election changes" {
   var tester = Tester(weak_south_deck())
   whole = "Expected report for 6 ballots"
-  expect tester.press("rt{each("r", "br", "\t\x1b[Z")}")[2] == whole
+  expect tester.press("rt{each("r", "br", "\t{shift_tab}")}")[2] == whole
   expect tester.press("bnrtu")[2] == "Expected report for 4 ballots of style North"
   expect tester.press("e{end}\rEast\rrttt")[2] == "Expected report for 0 ballots of style East"
   expect tester.press("u")[2] == whole
@@ -303,7 +298,7 @@ test "Tab and Shift-Tab go round the pages" {
     _ = tester.press("\t")
   }
 
-  _ = tester.press("\x1b[Z")
+  _ = tester.press(shift_tab)
   expect Page.all.last() == tester.app.page
 }
 
@@ -541,7 +536,7 @@ test "any one wrong or missing total stops a pass" {
   total = machine.count(tester.app.deck.value, :correct)[line]
   _ = tester.press("m{tester.printout(:correct)}{home}{down.repeat(line)}")
   expect tester.press("{total + 1}")[2] == "FAIL: 1 total differs."
-  expect tester.press("\x7f\x7f")[2] == "Type in the machine's totals: 1 to go."
+  expect tester.press("{backspace}{backspace}")[2] == "Type in the machine's totals: 1 to go."
   expect tester.press("{total}")[2] == "PASS: every total matches."
 }
 
@@ -588,10 +583,10 @@ table Change      | keys: Str {
   nothing         | ""
   accept_proposal | "p\r"
   add_blank       | "bn"
-  delete_last     | "b\x1b[Fd"
+  delete_last     | "b{end}d"
   toggle_mark     | "b "
-  raise_limit     | "e\x1b[H+"
-  rename          | "e\x1b[H\x1b[B\r Jr\r"
+  raise_limit     | "e{home}+"
+  rename          | "e{home}{down}\r Jr\r"
   undo            | "bu"
 }
 
@@ -612,8 +607,8 @@ test "a right machine passes exactly when the deck is the one it was fed, with n
 test "a typed total can be erased or typed over, and is compared with the deck as it is now" {
   var tester = Tester(sample_with([(town, "A")]))
   expect tester.press("m23").has("Ada Alder 1 23 WRONG")
-  expect tester.press("\x7f").has("Ada Alder 1 2 WRONG: double-counted?")
-  expect tester.press("\x7f").has("Ada Alder 1 _")
+  expect tester.press(backspace).has("Ada Alder 1 2 WRONG: double-counted?")
+  expect tester.press(backspace).has("Ada Alder 1 _")
   expect tester.press("7{down}{up}0").has("Ada Alder 1 0 WRONG: ignored?")
   expect tester.press("b mu").has("Ada Alder 0 0 ok")
   expect tester.press("9".repeat(30)).has("That number is too large.")
@@ -708,9 +703,9 @@ test "a contest is invented, and can be marked on the ballots that are already t
 
 test "a blank or repeated name is refused, and Escape keeps the old one" {
   var tester = Tester(Deck.sample())
-  expect tester.press("e{down}\r\x15 \r").any(line => line.contains("A name can't be blank."))
+  expect tester.press("e{down}\r{ctrl_u} \r").any(line => line.contains("A name can't be blank."))
   expect tester.press("ben birch\r").any(line => line.contains("That name is taken."))
-  _ = tester.press("\x1b")
+  _ = tester.press(escape)
   expect tester.app.naming is none and tester.app.deck.value == Deck.sample()
 }
 
@@ -761,7 +756,7 @@ test "a style that's in use can't be deleted, and losing marks is announced" {
 test "a style is added with every contest, renamed and deleted" {
   var tester = Tester(Deck.sample())
   expect tester.press("e{end}\rtown\r").any(line => line.contains("That name is taken."))
-  expect tester.press("\x15Hill\r").has("Ballot style Hill")
+  expect tester.press("{ctrl_u}Hill\r").has("Ballot style Hill")
   expect tester.app.deck.styles[3].has_contest == [true, true, true, true]
   expect tester.press("\rside\r").has("Ballot style Hillside")
   _ = tester.press("d")
@@ -1003,10 +998,10 @@ test "every screen is the same with a tab or a line break in the names as with a
     "e\r",
     "\r",  // Accepting a name as it's shown changes nothing.
     "u",
-    "{down}\r\x15\x1b[200~Al{gap}Ash\x1b[201~",
+    "{down}\r{ctrl_u}{pasted("Al{gap}Ash")}",
     "\r",
-    "{down.repeat(2)}\r\x15the sheriff\r",  // That name is taken.
-    "\x1b",
+    "{down.repeat(2)}\r{ctrl_u}the sheriff\r",  // That name is taken.
+    escape,
     "{home}d",
   ] {
     _ = odd.press(keys)
