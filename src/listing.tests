@@ -1,33 +1,26 @@
 // These tests press x in the real main, on a simulated machine.
 import file_details
 import json
-import server/scenarios {
-  HostProcess, main_host, read_file, set_disk_fault, start_command, wait, write_file,
-}
-import ./deck { Deck, Name }
-import ./saving { file_names, launch, press, quit, saved_marks, screen, with_program }
+import server/scenarios { main_host, read_file, set_disk_fault, wait, write_file }
+import ./deck { Name }
 import ./testing/decks {
   full_south_deck, position_of, three_ballots, weak_south_deck, weak_south_list,
 }
 import ./testing/keys { down, end }
-
-pub fn launch_with(deck: Deck, path: Str = "y.json") -> HostProcess {
-  write_file(path, json.encode(deck))
-  program = start_command(path, has_terminal: true)
-  press(program, "", "Ballot 1 of")
-  program
+import ./testing/program {
+  file_names, launch, launch_with, press, quit, saved_marks, screen, with_program,
 }
 
-fn list() -> Text { read_file("y.txt") else panic("there's no list") }
+fn list() -> Text { read_file("deck.txt") else panic("there's no list") }
 
 test "x is in the help, and writes the list" with scenarios {
   with_program(() => {
     program = launch_with(weak_south_deck())
     expect screen(program).contains("x write list") and screen(program).contains("q quit")
-    press(program, "x", "Wrote y.txt.")
+    press(program, "x", "Wrote deck.txt.")
     expect list() == weak_south_list
     press(program, "u", "There's nothing to undo.")
-    expect quit(program) == 0 and read_file("y.json") == json.encode(weak_south_deck())
+    expect quit(program) == 0 and read_file("deck.json") == json.encode(weak_south_deck())
   })
 }
 
@@ -40,13 +33,13 @@ const five_ballots = weak_south_list
 test "the list is replaced at once, and then stays until the next x" with scenarios {
   with_program(() => {
     program = launch_with(weak_south_deck())
-    press(program, "x", "Wrote y.txt.")
+    press(program, "x", "Wrote deck.txt.")
     press(program, "{end}dx", "Ballot 5 of 5")
     expect list() == five_ballots
     press(program, "u", "Ballot 6 of 6")
     wait(2s)
     expect list() == five_ballots
-    press(program, "x", "Wrote y.txt.")
+    press(program, "x", "Wrote deck.txt.")
     expect list() == weak_south_list
   })
 }
@@ -63,8 +56,8 @@ test "x leaves a PASS as it is, and does nothing on the other pages" with scenar
   with_program(() => {
     program = launch_with(full_south_deck())
     press(program, "rxsxpxexmx2\r4\r", "PASS")
-    expect read_file("y.txt") is none
-    press(program, "bx", "Wrote y.txt.")
+    expect read_file("deck.txt") is none
+    press(program, "bx", "Wrote deck.txt.")
     expect list().starts_with("Marking list for 8 ballots\n")
     press(program, "m", "PASS")
   })
@@ -83,7 +76,7 @@ test "a name that's too long for the screen is whole in the list" with scenarios
   var deck = weak_south_deck()
   deck.rename_candidate(position_of(deck, 'A'), name)
   with_program(() => {
-    press(launch_with(deck), "x", "Wrote y.txt.")
+    press(launch_with(deck), "x", "Wrote deck.txt.")
     expect list() == weak_south_list.replace("Ada", name)
   })
 }
@@ -101,25 +94,25 @@ test "the list is named after the deck" with scenarios {
 test "a run on every page writes only the deck and its list" with scenarios {
   folder = each("", "decks/")
   with_program(() => {
-    program = launch_with(weak_south_deck(), "{folder}y.json")
+    program = launch_with(weak_south_deck(), "{folder}deck.json")
     for keys in ["n", "x", "rsp\r", "x", "m1\r", "e\rs\r", "u"] {
       program.type_text(keys)
       wait(1s)
     }
 
-    expect quit(program) == 0 and file_names() == ["{folder}y.json", "{folder}y.txt"]
+    expect quit(program) == 0 and file_names() == ["{folder}deck.json", "{folder}deck.txt"]
   })
 }
 
 test "if the list can't be written, the screen says why and the tester works on" with scenarios {
   with_program(() => {
-    write_file("y.txt/inside", "kept")
+    write_file("deck.txt/inside", "kept")
     program = launch_with(weak_south_deck())
     press(program, "x", "List not written: it's a folder")
     program.type_text(" ")
     wait(1s)
-    expect saved_marks("y.json")[0] == ""
-    expect quit(program) == 0 and read_file("y.txt/inside") == "kept"
+    expect saved_marks()[0] == ""
+    expect quit(program) == 0 and read_file("deck.txt/inside") == "kept"
   })
 }
 
@@ -130,16 +123,16 @@ test "x leaves a damaged deck or the tester's notes alone" with scenarios {
   contents =
     each(copy saved[..saved.size - 3], saved.replace(`"style":0`, `"style":7`), "my own notes")
   with_program(() => {
-    write_file("y.txt", contents)
+    write_file("deck.txt", contents)
     press(launch_with(three_ballots()), "x", not_a_list)
-    expect read_file("y.txt") == contents and read_file("y.json") == saved
+    expect read_file("deck.txt") == contents and read_file("deck.json") == saved
   })
 }
 
 test "x leaves a file that the list's name links to alone" with scenarios {
   with_program(() => {
     write_file("precious.csv", "other")
-    main_host().run_function(() => file_details.make_symlink("precious.csv", "y.txt"))
+    main_host().run_function(() => file_details.make_symlink("precious.csv", "deck.txt"))
     press(launch_with(three_ballots()), "x", not_a_list)
     expect read_file("precious.csv") == "other"
   })
@@ -148,8 +141,8 @@ test "x leaves a file that the list's name links to alone" with scenarios {
 test "x replaces an empty file or an older list" with scenarios {
   contents = each("", five_ballots)
   with_program(() => {
-    write_file("y.txt", contents)
-    press(launch_with(weak_south_deck()), "x", "Wrote y.txt.")
+    write_file("deck.txt", contents)
+    press(launch_with(weak_south_deck()), "x", "Wrote deck.txt.")
     expect list() == weak_south_list
   })
 }
@@ -157,7 +150,7 @@ test "x replaces an empty file or an older list" with scenarios {
 test "a full disk leaves the older list whole" with scenarios {
   with_program(() => {
     program = launch_with(weak_south_deck())
-    press(program, "x", "Wrote y.txt.")
+    press(program, "x", "Wrote deck.txt.")
     set_disk_fault(:full)
     press(program, "{end}dx", "List not written:")
     set_disk_fault(:ok)
@@ -169,8 +162,8 @@ test "a full disk leaves the older list whole" with scenarios {
 test "a deck that can't be saved is still listed" with scenarios {
   with_program(() => {
     program = launch_with(weak_south_deck())
-    write_file("y.json", "someone else's")
-    press(program, "{end}dx", "Wrote y.txt.")
+    write_file("deck.json", "someone else's")
+    press(program, "{end}dx", "Wrote deck.txt.")
     expect list() == five_ballots and screen(program).contains("Not saved")
   })
 }
@@ -189,15 +182,15 @@ type Alias = same_name | list_is_link | deck_is_link | other_case
 test "a new deck that shares the list's file is saved, and the list is refused" with scenarios {
   alias = each(Alias.all)
   path = match alias {
-    :same_name => "y.txt"
-    :other_case => "y.TXT"
-    else => "y.json"
+    :same_name => "deck.txt"
+    :other_case => "deck.TXT"
+    else => "deck.json"
   }
 
   with_program(() => {
     main_host().run_function(() => {
-      if alias is :list_is_link { file_details.make_symlink("y.json", "y.txt") }
-      if alias is :deck_is_link { file_details.make_symlink("y.txt", "y.json") }
+      if alias is :list_is_link { file_details.make_symlink("deck.json", "deck.txt") }
+      if alias is :deck_is_link { file_details.make_symlink("deck.txt", "deck.json") }
     })
 
     main_host().edit_disk(disk => disk.ignores_case = alias is :other_case)
@@ -210,7 +203,7 @@ test "a new deck that shares the list's file is saved, and the list is refused" 
 
 test "two copies that list at once leave one whole list" with scenarios {
   with_program(() => {
-    copies = [launch_with(weak_south_deck(), "y.json"), launch_with(weak_south_deck(), "y.deck")]
+    copies = [launch_with(weak_south_deck()), launch_with(weak_south_deck(), "deck.other")]
     copies[0].type_text("xq")
     copies[1].type_text("{end}dxq")
     expect copies[0].wait_for_exit(10s) == 0 and copies[1].wait_for_exit(10s) == 0

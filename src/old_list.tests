@@ -1,16 +1,13 @@
 // These tests type totals into the real main while a marking list lies beside the deck.
 import file_details
-import server/scenarios {
-  HostProcess, main_host, read_file, remove_file, start_command, wait, write_file,
-}
+import server/scenarios { HostProcess, main_host, read_file, remove_file, wait, write_file }
 import ./app { App }
-import ./listing { launch_with }
 import ./marking_list
-import ./saving { press, quit, screen, with_program }
 import ./testing/decks { three_ballots, town, with_ballots }
 import ./testing/keys { backspace, home, up }
+import ./testing/program { launch, launch_with, press, quit, screen, with_program }
 
-const warning = "y.txt is out of date. Write it again, and mark the ballots from it."
+const warning = "deck.txt is out of date. Write it again, and mark the ballots from it."
 const feed_again = "These totals may be from an old list. Feed the deck again, and press n."
 const no_pass = "Every total matches, but that isn't a pass."
 const pass = "PASS: every total matches."
@@ -31,8 +28,7 @@ test "a machine isn't passed from an old list, in this run or the next" with sce
     expect messages(first, "n2\r3\r") == ["FAIL: 2 totals differ.", warning]
     expect quit(first) == 0
 
-    second = start_command("y.json", has_terminal: true)
-    press(second, "", "Ballot 1 of 4")
+    second = launch(showing: "Ballot 1 of 4")
     expect messages(second, "m1\r2\r") == [no_pass, warning]
     expect messages(second, "bxm") == [no_pass, feed_again]
     expect messages(second, "{home}1\r2\r") == [no_pass, feed_again]
@@ -62,7 +58,7 @@ test "with no ballots, a list is out of date, and x leaves it alone" with scenar
     program = launch_with(three_ballots())
     expect messages(program, "xdddm") == ["Type in the machine's totals: 2 to go.", warning]
     press(program, "bx", "There are no ballots to list.")
-    expect read_file("y.txt") == marking_list.text(App.new(three_ballots()))
+    expect read_file("deck.txt") == marking_list.text(App.new(three_ballots()))
   })
 }
 
@@ -70,9 +66,9 @@ test "with no list, or one that's right again, a machine passes" with scenarios 
   with_program(() => {
     program = launch_with(three_ballots())
     expect messages(program, "p\rm1\r2\r") == [pass]
-    write_file("y.txt", "my own notes")
+    write_file("deck.txt", "my own notes")
     expect messages(program, "mn1\r2\r") == [pass]
-    remove_file("y.txt")
+    remove_file("deck.txt")
     expect messages(program, "nbxnum1\r2\r") == [pass]
   })
 }
@@ -97,13 +93,16 @@ test "right totals pass unless one was typed beside an old list, or a warning" w
     _ = messages(program, "m")
     var may_pass = true
     for (event, digits) in steps {
-      if event is :put_old_list { write_file("y.txt", right.replace("Ada; Ben", "Ben; Ada")) }
-      if event is :put_right_list { write_file("y.txt", right) }
-      if event is :put_notes { write_file("y.txt", "Marking list to do") }
-      if event is :delete { remove_file("y.txt") }
+      if event is :put_old_list {
+        write_file("deck.txt", right.replace("Ada; Ben", "Ben; Ada"))
+      }
+
+      if event is :put_right_list { write_file("deck.txt", right) }
+      if event is :put_notes { write_file("deck.txt", "Marking list to do") }
+      if event is :delete { remove_file("deck.txt") }
 
       is_warned = messages(program, event.keys).has(warning)
-      is_old = read_file("y.txt") is some(found)
+      is_old = read_file("deck.txt") is some(found)
         and found.starts_with("Marking list for ")
         and found != right
       if not event.keys.is_empty() { expect is_warned == is_old }
@@ -119,7 +118,7 @@ test "a list that another copy puts back stops a pass, even on a page that's ope
   with_program(() => {
     (idle, program) = (launch_with(three_ballots()), launch_with(three_ballots()))
     expect messages(program, "p\rxm1\r") == ["Type in the machine's totals: 1 to go."]
-    press(idle, "x", "Wrote y.txt.")
+    press(idle, "x", "Wrote deck.txt.")
     expect messages(program, "2\r") == [no_pass, warning]
   })
 }
@@ -134,17 +133,17 @@ test "a list that can't be read stops a pass" with scenarios {
   with_program(() => {
     program = launch_with(three_ballots())
     press(program, "xp\r", "Added")
-    main_host().edit_disk(disk => disk.denied = ["y.txt"])
+    main_host().edit_disk(disk => disk.denied = ["deck.txt"])
     expect messages(program, "m1\r2\r")
-      == [no_pass, "y.txt can't be read, so it may be out of date: access is denied"]
+      == [no_pass, "deck.txt can't be read, so it may be out of date: access is denied"]
   })
 }
 
 test "a folder, or a link that leads nowhere, isn't a list" with scenarios {
-  target: Path = each("folder", "missing", "y.txt")
+  target: Path = each("folder", "missing", "deck.txt")
   with_program(() => {
     write_file("folder/inside", "")
-    main_host().run_function(() => file_details.make_symlink(target, "y.txt"))
+    main_host().run_function(() => file_details.make_symlink(target, "deck.txt"))
     expect messages(launch_with(three_ballots()), "p\rm1\r2\r") == [pass]
   })
 }
@@ -153,7 +152,7 @@ test "the warning is whole after a long name, and is given with no candidates to
   with_program(() => {
     program = launch_with(three_ballots(), "the-general-election-of-2027.json")
     expect messages(program, "xnm")[1..].join(" ")
-      == warning.replace("y.txt", "the-general-election-of-2027.txt")
+      == warning.replace("deck.txt", "the-general-election-of-2027.txt")
     press(program, "edm", "The election has no candidates.")
     expect screen(program).contains("is out of date.")
   })
