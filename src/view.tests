@@ -1,295 +1,17 @@
 // A Session runs the view with no terminal.
 import unicode
-import extra/tui
 import ./deck { Contest, Deck, Name, Position }
 import ./machine
 import ./proposal
 import ./testing/decks {
-  completed, crossable_deck, election_of, farm, full_south_deck, gaps, marked_initials, north, port,
-  position_of, sample_with, south, three_ballots, town, weak_south_deck, with_ballots, with_one_tie,
-  with_styles,
+  completed, crossable_deck, election_of, farm, full_south_deck, gaps, north, port, position_of,
+  sample_with, south, three_ballots, town, weak_south_deck, with_ballots, with_one_tie, with_styles,
 }
 import ./testing/drawn_decks { Drawn, with_drawn_ballots }
 import ./testing/keys {
-  backspace, ctrl_u, down, end, escape, home, left, page_down, page_up, pasted, right, shift_tab,
-  up,
+  backspace, ctrl_u, down, end, escape, home, page_down, page_up, pasted, right, shift_tab, up,
 }
-
-type Tester { app: App, session: ui.Session }
-
-fn Tester.new(take deck: Deck, size: (Int, Int) = (80, 24)) -> Tester {
-  Tester { app: App.new(deck), session: ui.Session.new(size) }
-}
-
-fn Tester.frame(edit self) -> tui.Frame {
-  @session.render((edit provider) => with ui.View = edit provider { show(edit @app) })
-}
-
-// Returns the rows of the screen after these keys, with single spaces and no scrollbar.
-fn Tester.press(edit self, keys: Str) -> List<Text> {
-  @session.send_keys(keys)
-  @frame().text().lines().map(line => line.trim_suffix("┃").words().list().join(" "))
-}
-
-fn Tester.marks(self) -> List<Text> { marked_initials(@app.deck.value) }
-
-test "votes are marked in the table" {
-  var tester = Tester(Deck.sample())
-  expect tester.press("").has("The deck is empty. Press n for a blank ballot.")
-  screen = tester.press("n nt{down} {up}{left}{right}")
-  expect tester.marks() == ["A", "B"]
-  expect screen.has("Ballot 2 of 2, style Port") and screen.has("Style Town Port")
-  expect screen.has("Ada Alder [X] [ ]") and screen.has("Ben Birch [ ] [X]")
-  expect screen.has("Hal Hazel · [ ]")
-}
-
-test "a mark outside the ballot's style is refused, with a notice that lasts for one key" {
-  var tester = Tester(sample_with([(town, "")]))
-  notice = "Harbor Warden isn't on a Town ballot."
-  expect tester.press("{down.repeat(7)} ").has(notice) and tester.marks() == [""]
-  expect not tester.press(up).has(notice)
-}
-
-test "copying, restyling and deleting can each be undone" {
-  var tester = Tester(sample_with([(port, "AH")]))
-  _ = tester.press("c")
-  expect tester.marks() == ["AH", "AH"]
-  expect tester.press("t").any(line => line.contains("were erased"))
-  expect tester.marks() == ["AH", "A"]
-  _ = tester.press("{left}dd")
-  expect tester.marks().is_empty()
-  _ = tester.press("uu")
-  expect tester.marks() == ["AH", "A"]
-  expect tester.press("uuu").has("There's nothing to undo.") and tester.marks() == ["AH"]
-}
-
-test "undo goes back to the cell that was selected before the change" {
-  var tester = Tester(Deck.sample())
-  expect tester.press("nnn{home}{down} {end}{down}u")[2] == "Ballot 1 of 3, style Town"
-  _ = tester.press(" ")
-  expect tester.marks() == ["B", "", ""]
-}
-
-test "a new ballot goes at the end, with the selected ballot's style" {
-  expect Tester(Deck.sample()).press("ntnt{home}n")[2] == "Ballot 3 of 3, style Port"
-}
-
-test "Page Down and Page Up move ten candidates in the table" {
-  var tester = Tester(Deck.sample())
-  _ = tester.press("ntt{page_down} {page_up} ")
-  expect tester.marks() == ["AK"]
-}
-
-const erased = "Marks in contests outside the new style were erased. Press u to undo."
-
-test "a row of style changes keeps the marks from before it, until an undo" {
-  var tester = Tester(sample_with([(port, "ADH")]))
-  for (key, style, marks, has_notice) in [
-    ("t", "Farm", "A", true),
-    ("t", "Town", "AD", true),
-    ("t", "Port", "ADH", false),
-    ("u", "Town", "AD", false),
-    ("t", "Port", "AD", false),
-  ] {
-    screen = tester.press(key)
-    expect screen.has("Ballot 1 of 1, style {style}") and tester.marks() == [marks]
-    expect screen.has(erased) == has_notice
-  }
-}
-
-// What a tester might do between two presses of t, on the last of two ballots. Each leaves that
-// ballot selected.
-table Interlude     | keys: Str       | ends_row: Bool {
-  nothing           | ""              | false
-  move_down         | down            | false
-  move_past_the_end | right           | false
-  visit_pages       | "rsp{right}m7b" | false
-  rename_to_same    | "e\r\rb"        | false
-  visit_other       | "{left}{right}" | true
-  visit_first       | "{home}{end}"   | true
-  mark              | "{page_up} "    | true
-  add_and_delete    | "nd"            | true
-  rename            | "e\rs\rb"       | true
-  undo              | "u"             | true
-}
-
-test "each change of style keeps the marks from before its row that the style allows" {
-  var tester = Tester(sample_with([(town, "B"), (port, "ADH")]))
-  var before_row = tester.app.deck.ballots[1]
-  _ = tester.press(end)
-  for interlude in [each(Interlude.all), each(Interlude.all), Interlude.nothing] {
-    earlier = tester.app.deck.value
-    screen = tester.press("t")
-    ballot = tester.app.deck.ballots[1]
-    expect ballot.style == (earlier.ballots[1].style + 1) % 3 and tester.marks()[0] == "B"
-    for contest, is_allowed in earlier.styles[ballot.style].has_contest {
-      expect ballot.marks[contest] == before_row.marks[contest].map(mark => mark and is_allowed)
-    }
-
-    expect screen.has(erased) == (ballot.marks != before_row.marks)
-    var undone = copy tester.app
-    undone.undo()
-    expect undone.deck.value == earlier
-
-    _ = tester.press(interlude.keys)
-    if interlude.ends_row { before_row = tester.app.deck.ballots[1] }
-  }
-}
-
-test "the table scrolls to the cursor" {
-  var tester = Tester(Deck.sample(), (45, 12))
-  screen = tester.press("{"n".repeat(30)}{home}{down.repeat(20)}")
-  expect screen.has("Ballot 1 2 3 >") and screen.has("Kit Kapok · · ·")
-  expect tester.press(end).has("Ballot < 28 29 30")
-}
-
-test "blank contests and those with too many marks are labeled, and the report follows the deck" {
-  var tester = Tester(sample_with([(port, "ABD"), (town, "A")]))
-  table_rows = tester.press("")
-  expect table_rows.has("Mayor (vote for 1) OVER") and table_rows.has("Council (vote for 2) none")
-  screen = tester.press("r")
-  expect screen[2..8] == [
-    "Expected report for 2 ballots",
-    "Mayor (vote for 1)",
-    "Ada Alder 1",
-    "Ben Birch 0",
-    "Cleo Cedar 0",
-    "Left blank on 0, too many marks on 1",
-  ]
-  expect screen.has("Dev Dogwood 1")
-  expect tester.press("b r").has("Ben Birch 1")
-  expect tester.press("u").has("Ben Birch 0")
-}
-
-test "the marks of a contest with too many are drawn" {
-  screen = Tester(sample_with([(town, "AC")])).press("")
-  expect screen[5..9]
-    == ["Mayor (vote for 1) OVER", "Ada Alder [X]", "Ben Birch [ ]", "Cleo Cedar [X]"]
-}
-
-// The table of these ballots, as the tester should copy it onto paper.
-fn expected_table(deck: Deck, first: Int, end_at: Int) -> List<Text> {
-  var lines: List<Text> = ["Ballot", "Style"]
-  for contest in deck.contests {
-    lines.push("{contest.name} (vote for {contest.vote_for})")
-    lines.extend(contest.candidates.map(name => "{name}"))
-  }
-
-  for index in first..end_at {
-    ballot = deck.ballots[index].value
-    style = deck.styles[ballot.style]
-    var column: List<Text> = ["{index + 1}", style.name]
-    for contest, marks in ballot.marks {
-      count = marks.count(mark => mark)
-      is_blank = count == 0 and style.has_contest[contest]
-      is_over = count > deck.contests[contest].vote_for
-      column.push(if is_over { "OVER" } else if is_blank { "none" } else { "" })
-      for mark in marks {
-        column.push(if mark { "[X]" } else if style.has_contest[contest] { "[ ]" } else { "·" })
-      }
-    }
-
-    for line, text in column { lines[line] = "{lines[line]} {text}".trim() }
-  }
-
-  lines
-}
-
-test "the table draws every ballot as it's marked" (ballots: List<Drawn>) {
-  deck = with_drawn_ballots(Deck.sample(), ballots.first_items(10))
-  expect Tester(deck).press("")[3..20] == expected_table(deck, 0, deck.ballots.size)
-}
-
-test "a scrolled table keeps each mark under its ballot and beside its candidate" {
-  var tester = Tester(Deck.sample(), (45, 12))
-  _ = tester.press("p\r")
-  deck = tester.app.deck.value
-  screen = tester.press("{end}{down.repeat(10)}")
-  whole = expected_table(deck, deck.ballots.size - 3, deck.ballots.size)
-  shown = screen[3..9].map(line => line.replace(" <", "").replace(" ^", ""))
-  expect shown == whole[..2] + whole.last_items(4)
-}
-
-test "the proposal's table draws the ballots that Enter adds" (ballots: List<Drawn>) {
-  own = ballots.first_items(10)
-  var tester = Tester(with_drawn_ballots(Deck.sample(), own), (300, 24))
-  screen = tester.press("p")
-  _ = tester.press("\r")
-  deck = tester.app.deck.value
-  expect screen[3..20] == expected_table(deck, own.size, deck.ballots.size)
-}
-
-test "the report page shows what a right machine prints" (ballots: List<Drawn>) {
-  deck = with_drawn_ballots(Deck.sample(), ballots)
-  totals = machine.count(deck, :correct)
-  names = deck.contests.flat_map(contest => contest.candidates)
-  screen = Tester(deck).press("r")
-  shown = screen.filter(line => names.any(name => line.starts_with(name)))
-  expect shown == List.filled_by(names.size, index => "{names[index]} {totals[index]}")
-}
-
-test "t steps the report through the styles, and changes nothing in the deck" {
-  var tester = Tester(weak_south_deck())
-  expect tester.press("r")[23].contains("t next style")
-  for (keys, ballots, ada, ben, too_many) in [
-    ("", "6 ballots", 2, 3, 1),
-    ("t", "4 ballots of style North", 1, 2, 1),
-    ("t", "2 ballots of style South", 1, 1, 0),
-    ("t", "6 ballots", 2, 3, 1),
-  ] {
-    expect tester.press(keys)[2..7] == [
-      "Expected report for {ballots}",
-      "Mayor (vote for 1)",
-      "Ada {ada}",
-      "Ben {ben}",
-      "Left blank on 0, too many marks on {too_many}",
-    ]
-  }
-
-  expect tester.press("tu").has("There's nothing to undo.")
-    and tester.app.deck.value == weak_south_deck()
-  expect tester.press("m").has("Ada 2 _")
-}
-
-test "a style's report has just its contests, and counts just its ballots" (ballots: List<Drawn>) {
-  deck = with_drawn_ballots(Deck.sample(), ballots)
-  var tester = Tester(deck)
-  _ = tester.press("r")
-  for index, style in deck.styles {
-    own = deck.ballots.filter(ballot => ballot.style == index)
-    var lines: List<Text> = [
-      "Expected report for {own.size.with_noun("ballot", "ballots")} of style {style.name}",
-    ]
-    for at, contest in deck.contests {
-      if not style.has_contest[at] { continue }
-      lines.push("{contest.name} (vote for {contest.vote_for})")
-      valid = own.filter(ballot => ballot.marks[at].count(mark => mark) <= contest.vote_for)
-      for candidate, name in contest.candidates {
-        lines.push("{name} {valid.count(ballot => ballot.marks[at][candidate])}")
-      }
-
-      blank = own.count(ballot => not ballot.marks[at].has(true))
-      lines.push("Left blank on {blank}, too many marks on {own.size - valid.size}")
-    }
-
-    expect tester.press("t")[2..22].filter(line => not line.is_empty()) == lines
-  }
-}
-
-test "each style's report starts at its top" {
-  screen = Tester(Deck.sample(), (80, 10)).press("r{end}t")
-  expect screen[2..4] == ["Expected report for 0 ballots of style Town", "Mayor (vote for 1)"]
-}
-
-test "the report goes back to the whole deck when it's opened, or when the election changes" {
-  var tester = Tester(weak_south_deck())
-  whole = "Expected report for 6 ballots"
-  expect tester.press("rt{each("r", "br", "\t{shift_tab}")}")[2] == whole
-  expect tester.press("bnrtu")[2] == "Expected report for 4 ballots of style North"
-  expect tester.press("e{end}\rEast\rrttt")[2] == "Expected report for 0 ballots of style East"
-  expect tester.press("u")[2] == whole
-  expect tester.press("e{home}+rtu")[2] == whole
-}
+import ./testing/tester { Tester }
 
 test "Tab and Shift-Tab go round the pages" {
   var tester = Tester(Deck.sample())
@@ -505,11 +227,6 @@ test "the proposal is added after the tester's own ballots, in one step of undo"
 
   expect not tester.press("u").has("No more ballots are needed.")
   expect tester.marks() == ["AB"] and tester.app.proposal.value.size == proposed
-}
-
-// The keys that type in what a machine with this setup prints.
-fn Tester.printout(self, setup: machine.Setup) -> Text {
-  machine.count(@app.deck.value, setup).map(total => "{total}\r").join("")
 }
 
 test "a right machine passes, and the next one starts afresh and fails" {
