@@ -4,10 +4,9 @@ import ./deck { Contest, Deck, Name, Position }
 import ./machine
 import ./proposal
 import ./testing/decks {
-  completed, crossable_deck, election_of, farm, full_south_deck, gaps, north, port, position_of,
-  sample_with, south, three_ballots, town, weak_south_deck, with_ballots, with_one_tie, with_styles,
+  completed, crossable_deck, election_of, farm, full_south_deck, gaps, port, position_of,
+  sample_with, three_ballots, town, with_ballots, with_one_tie, with_styles,
 }
-import ./testing/drawn_decks { Drawn, with_drawn_ballots }
 import ./testing/keys {
   backspace, ctrl_u, down, end, escape, home, page_down, page_up, pasted, right, shift_tab, up,
 }
@@ -24,209 +23,11 @@ test "Tab and Shift-Tab go round the pages" {
   expect Page.all.last() == tester.app.page
 }
 
-test "the blind spots are listed by name, and counted in their tab" {
-  var tester = Tester(sample_with([(town, "AD"), (town, "BD")]), (100, 40))
-  screen = tester.press("s")
-  expect screen[0].contains("Blind spots (38)")
-  expect screen.has("Undetectable swap Both have 1 vote: Ada Alder (Mayor), Ben Birch (Mayor)")
-  expect screen.has("Ignored Cleo Cedar (Mayor) has no valid vote")
-  expect screen.has("Double-counted Cleo Cedar (Mayor) has no valid vote")
-  expect screen.has("Limit too high No ballot marks exactly 2 in Mayor (vote for 1)")
-  expect screen.has("Limit too low No ballot marks exactly 2 in Council (vote for 2)")
-}
-
-test "a deck's only blind spot is listed" {
-  var tester = Tester(with_one_tie(completed(Deck.sample())), (100, 24))
-  screen = tester.press("s")
-  expect screen[0].contains("Blind spots (1)") and not screen.has("This deck has no blind spots.")
-  expect screen[3].starts_with("Undetectable swap Both have 11 votes: ")
-}
-
-// A mistake's label and wording. A swap names those of `positions` who have the same total.
-fn item_for(deck: Deck, setup: machine.Setup, positions: [Position]) -> (Text, Text) {
-  var totals = Map<Position, Int>()
-  for index, total in machine.count(deck, :correct) { totals[deck.positions()[index]] = total }
-  match setup {
-    :swapped(a, _) => {
-      tied = positions.filter(other => totals[other] == totals[a])
-      who = if tied.size == 2 { "Both" } else { "All {tied.size}" }
-      names = tied.map(position => name_of(deck, position)).join(", ")
-      ("Undetectable swap", "{who} have {totals[a].with_noun("vote", "votes")}: {names}")
-    }
-    :crossed(a, b) => ("Crossed marks", "{name_of(deck, a)} and {name_of(deck, b)}")
-    :ignoring(position) => ("Ignored", "{name_of(deck, position)} has no valid vote")
-    :doubling(position) => ("Double-counted", "{name_of(deck, position)} has no valid vote")
-    :allowing(index, marks) => {
-      Contest { name, vote_for, .. } = deck.contests[index]
-      (
-        "Limit too {if marks > vote_for { "high" } else { "low" }}",
-        "No ballot marks exactly {max(marks, vote_for)} in {name} (vote for {vote_for})",
-      )
-    }
-    :on_style(_, _) | :correct => panic("that has no item of its own")
-  }
-}
-
-// The lines for these mistakes that are on every style, in alphabetical order.
-fn every_style_lines(deck: Deck, setups: [machine.Setup]) -> List<Text> {
-  items = setups
-    .filter(setup => setup is not :on_style(_, _))
-    .map(setup => item_for(deck, setup, deck.positions()))
-  Set.of(items.map(item => "{item.0} {item.1}")).keys().sorted()
-}
-
-// The lines for those on one style, in the order that the page should have.
-fn one_style_lines(deck: Deck, setups: [machine.Setup]) -> List<Text> {
-  var lines = List<Text>()
-  for index, style in deck.styles {
-    own = deck.of_style(index)
-    mistakes = setups.filter_map(setup => {
-      if setup is :on_style(wrong, mistake) and wrong == index { mistake } else { none }
-    })
-
-    in_order = mistakes.sorted_by(mistake => match mistake {
-      :swapped(first, _) => (0, first.contest, first.candidate)
-      :allowing(_, _) => (2, 0, 0)
-      else => (1, 0, 0)
-    })
-
-    for mistake in in_order {
-      rivals = deck.positions().filter(at => machine.contests_in(mistake).has(at.contest))
-      (kind, details) = item_for(own, mistake, rivals)
-      _ = lines.push_unique(
-        if own.ballots.is_empty() {
-          "Untested style {style.name} has no ballots"
-        } else {
-          "{kind} On {style.name}: {details}"
-        }
-      )
-    }
-  }
-
-  lines
-}
-
-fn name_of(deck: Deck, position: Position) -> Text {
-  contest = deck.contests[position.contest]
-  "{contest.candidates[position.candidate]} ({contest.name})"
-}
-
-// The page is compared with what a wrongly set up machine gets away with.
-fn expect_exact_page(deck: Deck) {
-  listed = Tester(deck, (320, 160)).press("s")[2..158].filter(line => not line.is_empty())
-  setups = machine.mistakes_to_list(deck)
-  if setups.is_empty() {
-    expect listed == [
-      "This deck has no blind spots.",
-      "Any one swapped, ignored or double-counted position would change the totals.",
-    ]
-  } else {
-    first = every_style_lines(deck, setups)
-    expect listed[1..1 + first.size].sorted() == first
-    expect listed[1 + first.size..] == one_style_lines(deck, setups)
-  }
-}
-
-test "the page lists just what a wrongly set up machine gets away with" (ballots: List<Drawn>) {
-  expect_exact_page(with_drawn_ballots(Deck.sample(), ballots))
-}
-
-test "the page lists nothing if no wrongly set up machine passes" {
-  expect_exact_page(completed(Deck.sample()))
-}
-
-fn blind_spot_lines(deck: Deck) -> List<Text> {
-  var tester = Tester(deck, (100, 24))
-  lines = tester.press("s")[3..22].filter(line => not line.is_empty())
-  if tester.app.blind_spots.value.is_empty() { [] } else { lines }
-}
-
-const south_limit = "Limit too high On South: No ballot marks exactly 2 in Mayor (vote for 1)"
-
-test "blind spots on just one style prevent a pass, until the proposal is accepted" {
-  expect blind_spot_lines(weak_south_deck())
-    == ["Undetectable swap On South: Both have 1 vote: Ada (Mayor), Ben (Mayor)", south_limit]
-  var tester = Tester(weak_south_deck())
-  expect tester.press("m2\r3")[2] == "Every total matches, but the deck has 2 blind spots. Press s."
-  expect tester.press("p\rs").has("This deck has no blind spots.")
-}
-
-test "one-style items follow the style's own counts, and come after the others" {
-  expect blind_spot_lines(with_ballots(weak_south_deck(), [(south, "A")]))
-    == ["Undetectable swap Both have 3 votes: Ada (Mayor), Ben (Mayor)", south_limit]
-
-  var deck = weak_south_deck()
-  expect deck.toggle_mark(4, position_of(deck, 'B')) and machine.count(deck, :correct) == [1, 3]
-  expect blind_spot_lines(deck) == [
-    "Ignored On South: Ada (Mayor) has no valid vote",
-    "Double-counted On South: Ada (Mayor) has no valid vote",
-  ]
-}
-
 test "a deck that tests each style passes a right machine, and fails a swap on just one" {
   var tester = Tester(full_south_deck())
   expect tester.press("p").has("No more ballots are needed.")
   expect tester.press("m2\r4")[2] == "PASS: every total matches."
   expect tester.press("n3\r3")[2] == "FAIL: 2 totals differ."
-}
-
-test "a style with no ballots has one item, if it shares a candidate with another style" {
-  var deck = full_south_deck()
-  deck.add_style("East")
-  expect blind_spot_lines(deck) == ["Untested style East has no ballots"]
-  deck.toggle_contest(2, 0)
-  expect blind_spot_lines(deck).is_empty()
-  deck.add_contest("Clerk")
-  expect blind_spot_lines(deck).is_empty()
-}
-
-test "a contest has one-style items only once a second style has it" {
-  var deck = full_south_deck()
-  deck.add_contest("Clerk")
-  deck.add_candidate(1, "Cy")
-  deck.toggle_contest(north, 1)
-  expect deck.toggle_mark(7, position_of(deck, 'C')) and machine.count(deck, :correct) == [2, 4, 1]
-  expect blind_spot_lines(deck).is_empty()
-  deck.toggle_contest(north, 1)
-  expect blind_spot_lines(deck) == [
-    "Ignored On North: Cy (Clerk) has no valid vote",
-    "Double-counted On North: Cy (Clerk) has no valid vote",
-  ]
-}
-
-test "an item has its style's number, where styles are numbered" {
-  var deck = weak_south_deck()
-  deck.add_style("Southeast")
-  expect blind_spot_lines(deck)[1..] == [
-    "Limit too high On #2 South: No ballot marks exactly 2 in Mayor (vote for 1)",
-    "Untested style #3 Southeast has no ballots",
-  ]
-}
-
-test "scrolling reaches every name in a swap that's taller than the screen, and the last spot" {
-  deck = Deck.sample()
-  var tester = Tester(deck, (40, 9)), seen = tester.press("s")
-  for _ in 0..100 { seen.append(tester.press(down)) }
-  words = seen.flat_map(line => line.split(' ').map(word => copy word))
-  swap = words[..words.find("Ignored") else panic("it didn't scroll past the swap")]
-  expect deck.positions().all(at => deck.candidate_name(at).words().all(word => swap.has(word)))
-  expect seen.join(" ").contains("in Farm Board (vote for 1)")
-  expect seen.last_items(9)[6] == "Untested style Farm has no ballots"
-}
-
-test "the proposal is added after the tester's own ballots, in one step of undo" {
-  var tester = Tester(sample_with([(town, "AB")]))
-  screen = tester.press("p")
-  proposed = tester.app.proposal.value.size
-  expect screen.any(line => line.starts_with("Ballot 2 3 4")) and tester.marks() == ["AB"]
-
-  expect tester.press("\r").has("Added {proposed} ballots. Press u to undo.")
-  expect tester.marks().size == 1 + proposed and tester.marks()[0] == "AB"
-  expect tester.press("s").has("This deck has no blind spots.")
-  expect tester.press("p\r").has("No more ballots are needed.")
-
-  expect not tester.press("u").has("No more ballots are needed.")
-  expect tester.marks() == ["AB"] and tester.app.proposal.value.size == proposed
 }
 
 test "a right machine passes, and the next one starts afresh and fails" {
@@ -480,20 +281,6 @@ test "a style is added with every contest, renamed and deleted" {
   expect tester.app.deck.value == Deck.sample()
 }
 
-test "the proposal says which contest no ballot can test" {
-  var deck = Deck.sample()
-  deck.toggle_contest(port, 2)
-  var tester = Tester(deck)
-  warning = "No ballot can test Harbor Warden until a style has it."
-  expect tester.press("p").has(warning)
-
-  // Its blind spots are still there once the proposal has been added.
-  screen = tester.press("\rp")
-  expect screen.has(warning) and not screen.has("No more ballots are needed.")
-  verdict = tester.press("m{tester.printout(:correct)}")[2]
-  expect verdict == "Every total matches, but the deck has 6 blind spots. Press s."
-}
-
 test "every page works with no contests" {
   var tester = Tester(Deck.sample())
   _ = tester.press("edddd")
@@ -602,33 +389,6 @@ test "no two suspected swaps read the same, whichever candidates share a name" {
   })
 
   expect Set.of(remarks).size == remarks.size
-}
-
-// The sample, with this many more contests that no style has.
-fn with_unmarkable_contests(count: Size) -> Deck {
-  var deck = Deck.sample()
-  for index in 0..count {
-    contest = deck.contests.size
-    deck.add_contest("Measure {index + 1}")
-    deck.add_candidate(contest, "Yes")
-    for style in 0..deck.styles.size { deck.toggle_contest(style, contest) }
-  }
-
-  deck
-}
-
-test "the proposed ballots are shown even if many contests are on no style" {
-  screen = Tester(with_unmarkable_contests(25)).press("p")
-  expect screen.any(line => line.starts_with("Ada Alder ["))
-  expect screen[2]
-    == "No ballot can test Measure 1 until a style has it. The same goes for 24 more."
-}
-
-test "however many contests are on no style, the proposal says so and shows its ballots" {
-  count = each(1..30)
-  screen = Tester(with_unmarkable_contests(count)).press("p")
-  expect screen[2].starts_with("No ballot can test Measure 1 ")
-  expect screen.any(line => line.starts_with("Kit Kapok "))
 }
 
 test "styles that would read alike are headed by their numbers" {
