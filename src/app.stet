@@ -2,6 +2,7 @@
 import ./blind_spots { BlindSpot }
 import ./deck { Ballot, Deck }
 import ./mistakes { Mistake, is_on_paper, is_possible, is_within_reach }
+import ./names { contest_name, style_name }
 import ./outline { Naming }
 import ./proposal
 import ./report { Line }
@@ -220,8 +221,8 @@ pub fn App.toggle_mark(edit self) {
   var is_allowed = false
   @change(deck => is_allowed = deck.toggle_mark(index, position))
   if not is_allowed {
-    style = @deck.value.style_name(@deck.ballots[index].style)
-    @notify("{@deck.value.contest_name(position.contest)} isn't on a {style} ballot.")
+    style = style_name(@deck.value, @deck.ballots[index].style)
+    @notify("{contest_name(@deck.value, position.contest)} isn't on a {style} ballot.")
   }
 }
 

@@ -3,17 +3,8 @@ part election_edits
 
 import json { Json }
 
+// A name as it was given. src/names.stet says how to show one.
 pub type Name = Text where not it.is_blank(), "can't be blank"
-
-// A name is saved as it was given, but shown with a space for each tab or line break.
-pub fn shown(name: Str) -> Text {
-  var text = name.replace("\r\n", " ")
-  for gap in ["\t", "\n", "\x0b", "\x0c", "\r", "\u{85}", "\u{2028}", "\u{2029}"] {
-    text = text.replace(gap, " ")
-  }
-
-  text
-}
 
 // How many candidates a voter may mark in one contest.
 pub type VoteLimit = Size where it >= 1
@@ -109,15 +100,6 @@ pub fn Deck.positions(self) -> List<Position> {
 
   positions
 }
-
-// These three return a name as it's shown.
-pub fn Deck.candidate_name(self, position: Position) -> Text {
-  shown(@contests[position.contest].candidates[position.candidate])
-}
-
-pub fn Deck.contest_name(self, contest: Size) -> Text { shown(@contests[contest].name) }
-
-pub fn Deck.style_name(self, style: Size) -> Text { shown(@styles[style].name) }
 
 // A contest that no style has can't be marked on any ballot.
 pub fn Deck.is_on_a_style(self, contest: Size) -> Bool {

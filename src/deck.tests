@@ -1,3 +1,4 @@
+import ./names { candidate_name }
 import ./testing/decks { farm, marked_initials, port, position_of, sample_with, town }
 
 test "a mark is made and erased on one ballot only" {
@@ -75,7 +76,7 @@ fn papers_of(deck: Deck) -> List<Paper> {
     marked = deck.positions().filter(at => ballot.value.is_marked(at))
     Paper {
       style: deck.styles[ballot.style].name,
-      marked: Set.of(marked.map(at => copy deck.candidate_name(at))),
+      marked: Set.of(marked.map(at => copy candidate_name(deck, at))),
     }
   })
 }
@@ -95,7 +96,7 @@ fn apply(edit deck: Deck, edit papers: List<Paper>, change: Edit, new_name: Name
     :add_candidate(n) => if contests > 0 { deck.add_candidate(n % contests, new_name) }
     :remove_candidate(n) => if not positions.is_empty() {
       position = positions[n % positions.size]
-      for edit paper in papers { _ = paper.marked.swap_remove(deck.candidate_name(position)) }
+      for edit paper in papers { _ = paper.marked.swap_remove(candidate_name(deck, position)) }
       deck.remove_candidate(position)
     }
     :add_style => deck.add_style(new_name)
@@ -128,7 +129,7 @@ fn apply(edit deck: Deck, edit papers: List<Paper>, change: Edit, new_name: Name
     }
     :toggle_mark(b, n) => if not positions.is_empty() {
       position = positions[n % positions.size]
-      name = copy deck.candidate_name(position)
+      name = copy candidate_name(deck, position)
       edit paper = papers[b % papers.size]
       is_allowed =
         deck.styles.any(style => style.name == paper.style and style.has_contest[position.contest])

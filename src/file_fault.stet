@@ -1,7 +1,8 @@
 // Works out what to correct in a file that was refused as a deck.
 import json { Json, RawJson }
 import system
-import ./deck { Ballot, Contest, Style, fits, shown }
+import ./deck { Ballot, Contest, Style, fits }
+import ./names { shown }
 
 pub type FileFault { message: Text }
 

@@ -1,8 +1,6 @@
 // The text that staff print, and mark the paper ballots from.
 import ./app { App }
-import ./deck { Contest, Deck }
-import ./screens/ballot_table
-import ./screens/look
+import ./names { printable, printable_rivals, style_title }
 
 // A file that begins with this is a marking list.
 pub const opening = "Marking list for "
@@ -15,10 +13,9 @@ pub fn text(app: App) -> Text {
   deck = app.deck.value
 
   // A long list repeats each name many times, so they're worked out just once.
-  styles =
-    List.filled_by(deck.styles.size, style => look.as_drawn(ballot_table.style_title(deck, style)))
-  contests = deck.contests.map(contest => look.as_drawn(contest.name))
-  candidates = deck.contests.map(contest => candidate_names(contest))
+  styles = List.filled_by(deck.styles.size, style => printable(style_title(deck, style)))
+  contests = deck.contests.map(contest => printable(contest.name))
+  candidates = deck.contests.map(contest => printable_rivals(contest, separator, blank))
 
   var list = "{heading(deck.ballots.size, app.blind_spots.value.size)}\n"
   for index, ballot in deck.ballots {
@@ -43,20 +40,6 @@ pub fn text(app: App) -> Text {
 fn heading(ballots: Size, blind_spots: Size) -> Text {
   title = "{opening}{ballots.with_noun("ballot")}"
   if blind_spots == 0 { title } else { "{title} ({blind_spots.with_noun("blind spot")})" }
-}
-
-// The table tells rivals apart by their rows. Here they get numbers, if their names wouldn't do.
-fn candidate_names(contest: Contest) -> List<Text> {
-  names = contest.candidates.map(name => look.as_drawn(name))
-  if not can_be_misread(names) { return names }
-
-  List.filled_by(names.size, index => "#{index + 1} {names[index]}")
-}
-
-// Two different lines can only read alike if one choice, with its separator, begins another.
-fn can_be_misread(names: [Text]) -> Bool {
-  choices = names.map(name => look.reading(name) + separator) + [blank + separator]
-  choices.any(choice => choices.count(other => other.starts_with(choice)) > 1)
 }
 
 fn what_to_mark(names: [Text], marks: [Bool], vote_for: Size) -> Text {

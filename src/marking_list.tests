@@ -1,5 +1,5 @@
 import unicode
-import ./deck { Name, Position, VoteLimit }
+import ./deck { Contest, Deck, Name, Position, VoteLimit }
 import ./machine
 import ./testing/decks {
   election_of, full_south_deck, gaps, no_contests, port, position_of, sample_with, south,

@@ -1,6 +1,6 @@
 // The election as a list of entries that the tester can name, add to or delete.
-import unicode
-import ./deck { Deck, Name, Position, shown }
+import ./deck { Deck, Name, Position }
+import ./names { candidate_name, clash, contest_name, shown, style_name }
 
 pub type Entry =
   | contest(Size)
@@ -35,9 +35,9 @@ pub fn entries(deck: Deck) -> List<Entry> {
 // An entry that adds something has no name yet.
 pub fn Entry.current_name(self, deck: Deck) -> Text {
   match self {
-    :contest(contest) | :style_contest(_, contest) => deck.contest_name(contest)
-    :candidate(position) => deck.candidate_name(position)
-    :style(style) => deck.style_name(style)
+    :contest(contest) | :style_contest(_, contest) => contest_name(deck, contest)
+    :candidate(position) => candidate_name(deck, position)
+    :style(style) => style_name(deck, style)
     :new_candidate(_) | :new_contest | :new_style => ""
   }
 }
@@ -52,9 +52,7 @@ pub fn Entry.clashes(self, deck: Deck, name: Str) -> Bool {
   }
 
   own = @current_name(deck)
-  siblings
-    .map(other => shown(other))
-    .any(other => other != own and unicode.name_key(other) == unicode.name_key(name))
+  siblings.map(other => shown(other)).any(other => other != own and clash(name, other))
 }
 
 // Renames what the entry stands for, or adds it under this name.

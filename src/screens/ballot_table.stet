@@ -3,12 +3,13 @@ import unicode
 import extra/term_ui as ui
 import extra/tui { Frame, Style }
 import ../app { Cursor }
-import ../deck { Ballot, Deck, Position, fits, shown }
+import ../deck { Ballot, Deck, Position, fits }
+import ../names { candidate_name, contest_title, style_heading_width, style_headings }
 import ../report
 import ./look
 import ./rows { Row, rows_of, rows_per_page, window }
 
-const cell_width = 5
+const cell_width = style_heading_width + 1
 const header_rows = 2
 
 // Draws the ballots, numbered from `first_number`, and returns where the keys moved the cursor.
@@ -55,19 +56,13 @@ fn draw(
   if top > 0 { frame.put(name_width - 1, header_rows, "^", look.warning) }
   if bottom < rows.size { frame.put(name_width - 1, frame.rows - 1, "v", look.warning) }
 
-  is_numbered = numbers_styles(deck)
+  headings = style_headings(deck)
   for index in left..right {
     ballot = ballots[index].value
     column = name_width + (index - left) * cell_width
-    style_name = if is_numbered {
-      style_number(ballot.style)
-    } else {
-      short_name(deck.styles[ballot.style].name)
-    }
-
     number_style = if index == cursor.ballot { look.selected } else { look.heading }
     frame.put(column, 0, unicode.center("{first_number + index}", 3), number_style)
-    frame.put(column, 1, unicode.center(style_name, 3), look.muted)
+    frame.put(column, 1, unicode.center(headings[ballot.style], 3), look.muted)
     for line, row in rows[top..bottom] {
       (text, style) = cell(deck, ballot, row)
       is_selected = index == cursor.ballot and selected_row == top + line
@@ -76,31 +71,10 @@ fn draw(
   }
 }
 
-// The style's whole name for the line above the table, with its number if the columns have those.
-pub fn style_title(deck: Deck, style: Size) -> Text {
-  name = deck.style_name(style)
-  if numbers_styles(deck) { "{style_number(style)} {name}" } else { name }
-}
-
-// Whether columns are headed by numbers, because two styles' names would read alike there. A wide
-// gap moves the cut, so names are compared both as they're drawn and with one space for each gap.
-fn numbers_styles(deck: Deck) -> Bool {
-  some_read_alike(deck.styles.map(style => short_name(style.name)))
-    or some_read_alike(deck.styles.map(style => short_name(look.reading(style.name))))
-}
-
-fn some_read_alike(names: [Text]) -> Bool {
-  Set.of(names.map(name => look.reading(name))).size < names.size
-}
-
-fn style_number(style: Size) -> Text { "#{style + 1}" }
-
-fn short_name(name: Str) -> Text { unicode.truncate(shown(name), cell_width - 1) }
-
 fn row_name(deck: Deck, row: Row) -> (Text, Style) {
   match row {
-    :contest(index) => (look.contest_title(deck.contests[index]), look.heading)
-    :candidate(position) => ("  {deck.candidate_name(position)}", look.plain)
+    :contest(index) => (contest_title(deck.contests[index]), look.heading)
+    :candidate(position) => ("  {candidate_name(deck, position)}", look.plain)
   }
 }
 

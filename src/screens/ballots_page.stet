@@ -1,6 +1,7 @@
 // The page on which the tester marks ballots.
 import extra/term_ui as ui
 import ../app { App }
+import ../names { style_title }
 import ./ballot_table
 import ./look
 
@@ -9,7 +10,7 @@ pub fn show(edit app: App) {
   if ballots.is_empty() {
     ui.label("The deck is empty. Press n for a blank ballot.", style: look.warning)
   } else {
-    style = ballot_table.style_title(app.deck.value, ballots[app.cursor.ballot].style)
+    style = style_title(app.deck.value, ballots[app.cursor.ballot].style)
     ui.label("Ballot {app.cursor.ballot + 1} of {ballots.size}, style {style}")
   }
 

@@ -3,7 +3,7 @@ import extra/term_ui as ui
 import ../app { App }
 import ../blind_spots { BlindSpot }
 import ../deck { Deck }
-import ./ballot_table { style_title }
+import ../names { contest_title, full_name, style_title }
 import ./look
 
 const all_clear = "This deck has no blind spots."
@@ -42,37 +42,34 @@ fn describe(deck: Deck, spot: BlindSpot) -> (Str, Text) {
   // A swap names everyone who shares the total.
   claim if spot is :swap(tie) {
     result.0 == "Undetectable swap"
-      and every position in tie.positions { result.1.contains(look.full_name(deck, position)) }
+      and every position in tie.positions { result.1.contains(full_name(deck, position)) }
   }
 
   claim if spot is :crossed(pair) {
     result.0 == "Crossed marks"
-      and result.1.starts_with(look.full_name(deck, pair.first))
-      and result.1.ends_with(look.full_name(deck, pair.second))
+      and result.1.starts_with(full_name(deck, pair.first))
+      and result.1.ends_with(full_name(deck, pair.second))
   }
 
   claim if spot is :ignored(position) | :double_counted(position) {
-    result.1.contains(look.full_name(deck, position))
+    result.1.contains(full_name(deck, position))
   }
 
   claim if spot is :on_style(_, :swap(tie)) {
     result.0 == "Undetectable swap"
-      and every position in tie.positions { result.1.contains(look.full_name(deck, position)) }
+      and every position in tie.positions { result.1.contains(full_name(deck, position)) }
   }
 
   match spot {
     :swap(tie) => {
-      names = tie.positions.map(position => look.full_name(deck, position)).join(", ")
+      names = tie.positions.map(position => full_name(deck, position)).join(", ")
       who = if tie.positions.size == 2 { "Both" } else { "All {tie.positions.size}" }
       ("Undetectable swap", "{who} have {tie.total.with_noun("vote", "votes")}: {names}")
     }
-    :crossed(pair) => (
-      "Crossed marks",
-      "{look.full_name(deck, pair.first)} and {look.full_name(deck, pair.second)}",
-    )
-    :ignored(position) => ("Ignored", "{look.full_name(deck, position)} has no valid vote")
-    :double_counted(position) =>
-      ("Double-counted", "{look.full_name(deck, position)} has no valid vote")
+    :crossed(pair) =>
+      ("Crossed marks", "{full_name(deck, pair.first)} and {full_name(deck, pair.second)}")
+    :ignored(position) => ("Ignored", "{full_name(deck, position)} has no valid vote")
+    :double_counted(position) => ("Double-counted", "{full_name(deck, position)} has no valid vote")
     :limit_too_high(contest) => ("Limit too high", missing_ballot(deck, contest, 1))
     :limit_too_low(contest) => ("Limit too low", missing_ballot(deck, contest, 0))
     :on_style(style, mistake) => {
@@ -85,5 +82,5 @@ fn describe(deck: Deck, spot: BlindSpot) -> (Str, Text) {
 
 fn missing_ballot(deck: Deck, index: Size, extra_marks: Int) -> Text {
   contest = deck.contests[index]
-  "No ballot marks exactly {contest.vote_for + extra_marks} in {look.contest_title(contest)}"
+  "No ballot marks exactly {contest.vote_for + extra_marks} in {contest_title(contest)}"
 }

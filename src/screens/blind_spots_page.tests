@@ -1,5 +1,6 @@
 import ../deck { Contest, Position }
 import ../machine
+import ../names { candidate_name }
 import ../testing/decks {
   completed, full_south_deck, north, position_of, sample_with, south, town, weak_south_deck,
   with_ballots, with_one_tie,
@@ -186,7 +187,7 @@ test "scrolling reaches every name in a swap that's taller than the screen, and 
   for _ in 0..100 { seen.append(tester.press(down)) }
   words = seen.flat_map(line => line.split(' ').map(word => copy word))
   swap = words[..words.find("Ignored") else panic("it didn't scroll past the swap")]
-  expect deck.positions().all(at => deck.candidate_name(at).words().all(word => swap.has(word)))
+  expect deck.positions().all(at => candidate_name(deck, at).words().all(word => swap.has(word)))
   expect seen.join(" ").contains("in Farm Board (vote for 1)")
   expect seen.last_items(9)[6] == "Untested style Farm has no ballots"
 }

@@ -3,7 +3,8 @@ import unicode
 import extra/term_ui as ui
 import extra/tui { Style }
 import ../app { App }
-import ../deck { Deck, Name, shown }
+import ../deck { Deck, Name }
+import ../names { contest_title, shown }
 import ../outline { Entry, Naming }
 import ./enter_key
 import ./look
@@ -22,7 +23,7 @@ pub fn show(edit app: App) {
 fn describe(deck: Deck, entry: Entry) -> (Text, Style) {
   name = entry.current_name(deck)
   match entry {
-    :contest(contest) => (look.contest_title(deck.contests[contest]), look.heading)
+    :contest(contest) => (contest_title(deck.contests[contest]), look.heading)
     :candidate(_) => ("  {name}", look.plain)
     :new_candidate(_) => ("  + Add a candidate", look.muted)
     :new_contest => ("+ Add a contest", look.muted)

@@ -7,6 +7,7 @@ import ../blind_spots
 import ../comparison
 import ../deck { Deck }
 import ../mistakes { Mistake, is_possible, is_possible_on, printed, printed_on }
+import ../names { candidate_name, contest_name, unambiguous_name }
 import ./enter_key
 import ./look
 import ./rows { Row, rows_of, rows_per_page, window }
@@ -145,7 +146,7 @@ spec fn is_printout_on(app: App, fed: Deck, style: Size, mistake: Mistake) -> Bo
 
 fn show_row(app: App, row: Row, name_width: Int) {
   match row {
-    :contest(index) => ui.label(app.deck.value.contest_name(index), style: look.heading)
+    :contest(index) => ui.label(contest_name(app.deck.value, index), style: look.heading)
     :candidate(position) => {
       index = app.report.value.find_where(line => line.position == position)
       show_total(app, index else panic("each candidate has a line in the report"), name_width)
@@ -155,7 +156,7 @@ fn show_row(app: App, row: Row, name_width: Int) {
 
 fn show_total(app: App, index: Size, name_width: Int) {
   line = app.report.value[index]
-  name = unicode.fit(app.deck.value.candidate_name(line.position), name_width)
+  name = unicode.fit(candidate_name(app.deck.value, line.position), name_width)
   typed = if app.sheet.totals[index] is some(total) { "{total}" } else { "_" }
   (remark, remark_style) = remark_for(app, index)
   ui.styled_text(
@@ -182,7 +183,7 @@ fn remark_for(app: App, index: Size) -> (Text, Style) {
   suspect =
     comparison.suspect(app.report.value, app.sheet.totals, index) else return ("WRONG", look.bad)
   guess = match suspect {
-    :swapped_with(other) => "swap with {look.unambiguous_name(app.deck.value, other)}"
+    :swapped_with(other) => "swap with {unambiguous_name(app.deck.value, other)}"
     :ignored => "ignored"
     :double_counted => "double-counted"
   }

@@ -2,6 +2,7 @@
 import extra/term_ui as ui
 import ../app { App }
 import ../deck { Deck }
+import ../names { contest_name, style_title }
 import ./ballot_table
 import ./enter_key
 import ./look
@@ -20,7 +21,7 @@ pub fn show(edit app: App) {
   }
 
   if ballots.is_empty() { return }
-  style = ballot_table.style_title(app.deck.value, ballots[app.proposal_cursor.ballot].style)
+  style = style_title(app.deck.value, ballots[app.proposal_cursor.ballot].style)
   ui.label("Proposed ballot {app.proposal_cursor.ballot + 1} of {ballots.size}, style {style}")
   first_number = app.deck.ballots.size + 1
   app.proposal_cursor =
@@ -32,7 +33,7 @@ fn unmarkable_contests(deck: Deck) -> List<Text> {
   var names = List<Text>()
   for index, contest in deck.contests {
     if not contest.candidates.is_empty() and not deck.is_on_a_style(index) {
-      names.push(deck.contest_name(index))
+      names.push(contest_name(deck, index))
     }
   }
 

@@ -3,14 +3,14 @@ import unicode
 import extra/term_ui as ui
 import ../app { App }
 import ../deck { Deck }
+import ../names { candidate_name, contest_title, style_title }
 import ../report { Line }
-import ./ballot_table
 import ./look
 
 pub fn show(edit app: App) {
   if app.report_style is some(style) {
     deck = app.deck.value.of_style(style)
-    ui.label("{heading(deck)} of style {ballot_table.style_title(deck, style)}")
+    ui.label("{heading(deck)} of style {style_title(deck, style)}")
     show_contests(deck, report.expected_report(deck), deck.styles[style].has_contest)
   } else {
     ui.label(heading(app.deck.value))
@@ -40,10 +40,10 @@ fn show_contests(deck: Deck, lines: [Line], is_shown: [Bool]) {
 }
 
 fn show_contest(deck: Deck, lines: [Line], contest: Size, name_width: Int) {
-  ui.label(look.contest_title(deck.contests[contest]), style: look.heading)
+  ui.label(contest_title(deck.contests[contest]), style: look.heading)
   for line in lines {
     if line.position.contest == contest {
-      ui.label(count_line(deck.candidate_name(line.position), line.total, name_width))
+      ui.label(count_line(candidate_name(deck, line.position), line.total, name_width))
     }
   }
 

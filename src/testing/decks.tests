@@ -1,5 +1,6 @@
 // The decks that several tests use, and short ways to write others.
 import ../deck { Contest, Deck, Position }
+import ../names { candidate_name }
 import ../proposal
 import ../report
 
@@ -10,7 +11,7 @@ pub const farm = 2
 
 // The candidate whose name starts with this letter. The sample's run from A to K.
 pub fn position_of(deck: Deck, initial: Char) -> Position {
-  found = deck.positions().first_where(at => deck.candidate_name(at).starts_with("{initial}"))
+  found = deck.positions().first_where(at => candidate_name(deck, at).starts_with("{initial}"))
   found else panic("no candidate's name starts with {initial}")
 }
 
@@ -18,7 +19,7 @@ pub fn position_of(deck: Deck, initial: Char) -> Position {
 pub fn marked_initials(deck: Deck) -> List<Text> {
   deck.ballots.map(ballot => {
     marked = deck.positions().filter(at => ballot.value.is_marked(at))
-    marked.map(at => copy deck.candidate_name(at)[..1]).join("")
+    marked.map(at => copy candidate_name(deck, at)[..1]).join("")
   })
 }
 
