@@ -59,7 +59,7 @@ fn overvoting_round(
     }
   })
 
-  ballots = deal(deck, choices)
+  ballots = deal_on_any_styles(deck, choices)
   prove every pair in pairs {
     if is_chosen[pair.second.contest] and not is_chosen[pair.first.contest] {
       gains_anew(deck, earlier, ballots, pair.first, pair.second)

@@ -26,12 +26,34 @@ fn planned_ballots(deck: Deck) -> List<Frozen<Ballot>> {
   ballots
 }
 
+fn style_ballots(deck: Deck, plan: [List<Need>], style: Size) -> List<Frozen<Ballot>> {
+  proved require vote_plan.is_for(plan, deck) and style < deck.styles.size
+  claim every ballot in result {
+    ballot.style == style and fits(ballot.value, deck.contests, deck.styles)
+  }
+
+  claim meets_all(deck, result, plan, style)
+
+  choices = List.filled_by(plan.size, contest => contest_choices(plan[contest][style], contest))
+  deal_on_one_style(deck, style, choices)
+}
+
 proof fn added_to_one_style(earlier: [Frozen<Ballot>], added: [Frozen<Ballot>], style: Int) {
   require every ballot in earlier { ballot.style < style }
   require every ballot in added { ballot.style == style }
   claim identical(with_style(earlier + added, style), added)
   claim every done in 0..style {
     identical(with_style(earlier + added, done), with_style(earlier, done))
+  }
+}
+
+spec fn tests_all_but_crossed(deck: Deck, ballots: [Frozen<Ballot>]) -> Bool {
+  every mistake: Mistake {
+    if is_possible(deck, mistake)
+        and is_within_reach(deck, mistake)
+        and mistake is not :crossed(_, _) {
+      is_tested(deck, ballots, mistake)
+    }
   }
 }
 
@@ -173,129 +195,4 @@ proof fn styles_add_up(deck: Deck, ballots: [Frozen<Ballot>], needs: [Need], at:
     == vote_plan.sum_of(needs, at.candidate)
 
   if not needs.is_empty() { styles_add_up(deck, ballots, needs[..needs.size - 1], at) }
-}
-
-fn style_ballots(deck: Deck, plan: [List<Need>], style: Size) -> List<Frozen<Ballot>> {
-  proved require vote_plan.is_for(plan, deck) and style < deck.styles.size
-  claim every ballot in result {
-    ballot.style == style and fits(ballot.value, deck.contests, deck.styles)
-  }
-
-  claim meets_all(deck, result, plan, style)
-
-  choices = List.filled_by(plan.size, contest => contest_choices(plan[contest][style], contest))
-  deal_on(deck, style, choices)
-}
-
-// Returns the choices that cast the extra votes, and those that test the contest's limit.
-fn contest_choices(need: Need, contest: Size) -> List<Choice> {
-  claim every choice in result { choice.size == need.counts.size }
-  claim need.is_on_style or need.needs_full or need.needs_excess or result.is_empty()
-  claim not need.needs_full or any choice in result { choice.count(mark => mark) == need.vote_for }
-  claim not need.needs_excess
-    or any choice in result { choice.count(mark => mark) == need.vote_for + 1 }
-  claim every candidate in 0..need.counts.size {
-    votes_cast(result, candidate, need.vote_for) == need.added_votes(candidate)
-  }
-
-  var choices = List<Choice>()
-  if need.needs_full { choices.push(marking_first(need.vote_for, need.counts.size)) }
-  choices.append(valid_choices(need.extra_votes(), need.vote_for))
-  if need.needs_excess {
-    // Each contest's excess goes at a different depth, so that it tends to sit beside valid votes.
-    choices.insert(min(contest, choices.size), marking_first(need.vote_for + 1, need.counts.size))
-  }
-
-  choices
-}
-
-fn marking_first(count: Size, candidate_count: Size) -> Choice {
-  claim result.size == candidate_count and result.count(mark => mark) == count
-  claim every candidate, is_marked in result { is_marked == (candidate < count) }
-
-  List.filled(count, true) + List.filled(candidate_count - count, false)
-}
-
-// Puts each contest's choices onto ballots of this style, in order. A long contest needs a great
-// many ballots, so those that are alike share their memory.
-fn deal_on(deck: Deck, style: Size, choices: [List<Choice>]) -> List<Frozen<Ballot>> {
-  proved require can_deal_on(deck, style, choices)
-  claim every ballot in result {
-    ballot.style == style and fits(ballot.value, deck.contests, deck.styles)
-  }
-
-  claim every contest, needed in choices { is_dealt(deck, result, contest, needed) }
-
-  var ballots = List<Frozen<Ballot>>()
-  for row in 0..(choices.map(needed => needed.size).max() else 0) {
-    invariant ballots.size == row
-    invariant every done, ballot in ballots { is_row(deck, ballot.value, style, choices, done) }
-
-    if row > 0 and choices.all(needed => repeats_at(needed, row)) {
-      ballots.push(ballots[row - 1])
-    } else {
-      ballots.push(Frozen.of(ballot_in_row(deck, style, choices, row)))
-    }
-  }
-
-  prove every contest, needed in choices { is_dealt(deck, ballots, contest, needed) } by {
-    rows_are_dealt(deck, ballots, contest, needed)
-  }
-
-  ballots
-}
-
-spec fn can_deal_on(deck: Deck, style: Size, choices: [List<Choice>]) -> Bool {
-  style < deck.styles.size
-    and choices.size == deck.contests.size
-    and every contest, needed in choices {
-      every choice in needed {
-        choice.size == deck.contests[contest].candidates.size
-          and mistakes.is_on_style(deck, style, contest)
-      }
-    }
-}
-
-spec fn is_row(deck: Deck, ballot: Ballot, style: Size, choices: [List<Choice>], row: Int) -> Bool {
-  ballot.style == style
-    and fits(ballot, deck.contests, deck.styles)
-    and every contest, needed in choices { has_choice(ballot, contest, needed, row) }
-}
-
-// A contest is left blank once its choices have run out.
-spec fn has_choice(ballot: Ballot, contest: Int, choices: [Choice], row: Int) -> Bool {
-  ballot.marks.get(contest) is some(marks)
-    and if choices.get(row) is some(choice) { marks == choice } else { not marks.has(true) }
-}
-
-proof fn rows_are_dealt(deck: Deck, ballots: [Frozen<Ballot>], contest: Size, choices: [Choice]) {
-  require choices.size <= ballots.size
-  require every row, ballot in ballots { has_choice(ballot.value, contest, choices, row) }
-  claim is_dealt(deck, ballots, contest, choices)
-
-  if not ballots.is_empty() {
-    rows_are_dealt(
-      deck,
-      ballots[..ballots.size - 1],
-      contest,
-      choices.first_items(ballots.size - 1),
-    )
-  }
-}
-
-// Whether this row marks the contest just as the one before it does.
-fn repeats_at(choices: [Choice], row: Size) -> Bool {
-  row > choices.size or row < choices.size and choices[row] == choices[row - 1]
-}
-
-fn ballot_in_row(deck: Deck, style: Size, choices: [List<Choice>], row: Size) -> Ballot {
-  proved require can_deal_on(deck, style, choices)
-  claim is_row(deck, result, style, choices, row)
-
-  var ballot = deck.blank_ballot(style)
-  for contest, needed in choices {
-    if row < needed.size { ballot.marks[contest] = needed[row] }
-  }
-
-  ballot
 }

@@ -5,7 +5,7 @@
 // the marks that each contest needs to reach them, and deals those out onto each style's ballots.
 // Any crossed marks that are still hidden then get ballots of their own. It aims for a short stack,
 // but not for the shortest.
-part overvotes, planned_ballots
+part choices, dealing, overvotes, planned_ballots
 
 import ./blind_spots { BlindSpot }
 import ./crossings { Crossings, Pair, is_hidden }
@@ -17,9 +17,6 @@ import ./mistakes {
 import ./need { Need, fewest_choices, lacks_test }
 import ./report { limit_of, valid_votes }
 import ./vote_plan
-
-// One ballot's marks in one contest, with an entry for each candidate.
-type Choice = List<Bool>
 
 pub fn propose(deck: Deck) -> List<Frozen<Ballot>> {
   claim every ballot in result { fits(ballot.value, deck.contests, deck.styles) }
@@ -93,17 +90,7 @@ fn raising_ballots(deck: Deck) -> List<Frozen<Ballot>> {
     }
   })
 
-  deal(deck, choices)
-}
-
-spec fn tests_all_but_crossed(deck: Deck, ballots: [Frozen<Ballot>]) -> Bool {
-  every mistake: Mistake {
-    if is_possible(deck, mistake)
-        and is_within_reach(deck, mistake)
-        and mistake is not :crossed(_, _) {
-      is_tested(deck, ballots, mistake)
-    }
-  }
+  deal_on_any_styles(deck, choices)
 }
 
 // The overvoting ballots change no total, so they undo nothing that the planned ones did.
@@ -199,179 +186,8 @@ pub proof fn leaves_no_blind_spot(
   blind_spots.each_is_a_hidden_mistake(spots, after)
 }
 
-// Whether each choice has the shape of its contest, and some style that it can be marked on.
-spec fn can_deal(deck: Deck, choices: [List<Choice>]) -> Bool {
-  choices.size == deck.contests.size and every contest, needed in choices {
-    every choice in needed {
-      choice.size == deck.contests[contest].candidates.size and is_on_paper(deck, contest)
-    }
-  }
-}
-
 spec fn has_shape(deck: Deck, votes: [List<Int>]) -> Bool {
   votes.size == deck.contests.size and every contest, needed in votes {
     needed.size == deck.contests[contest].candidates.size and every count in needed { count >= 0 }
   }
-}
-
-// How many valid votes these choices give one of their contest's candidates.
-spec fn votes_cast(choices: [Choice], candidate: Int, limit: Int) -> Int {
-  choices.count(choice => choice.get(candidate) == true and choice.count(mark => mark) <= limit)
-}
-
-// Casts these votes in as few choices as the limit allows, by marking who needs the most, and
-// repeating that choice for as long as it can.
-fn valid_choices(take votes: List<Int>, vote_for: Size) -> List<Choice> {
-  proved require vote_for >= 1 and every needed in votes { needed >= 0 }
-  claim every choice in result { choice.size == old votes.size }
-  claim every candidate, needed in old votes { votes_cast(result, candidate, vote_for) == needed }
-  claim result.is_empty() or any needed in old votes { needed > 0 }
-  claim terminates
-
-  var choices = List<Choice>()
-  while votes.any(needed => needed > 0) {
-    invariant votes.size == old votes.size and every needed in votes { needed >= 0 }
-    invariant every candidate, needed in old votes {
-      votes_cast(choices, candidate, vote_for) + votes[candidate] == needed
-    }
-
-    decreases votes.sum()
-
-    choice = marking_neediest(votes, vote_for)
-    times = repeats(votes, vote_for, choice)
-    spec before = votes
-    for candidate, is_marked in choice {
-      invariant votes.size == before.size
-      invariant every other in 0..votes.size {
-        votes[other] == before[other] - if other < candidate and choice[other] { times } else { 0 }
-      }
-
-      if is_marked { votes[candidate] -= times }
-    }
-
-    choices.grow_by(times, choice)
-  }
-
-  choices
-}
-
-// A choice can be made until someone that it marks has enough votes, or someone else needs a mark
-// in all the choices that are left.
-fn repeats(votes: [Int], vote_for: Size, choice: Choice) -> Size {
-  proved require choice.size == votes.size
-    and every candidate, is_marked in choice { not is_marked or votes[candidate] > 0 }
-
-  claim result >= 1
-  claim every candidate, is_marked in choice { not is_marked or result <= votes[candidate] }
-
-  left = fewest_choices(votes, vote_for)
-  limits = List.filled_by(votes.size, at => if choice[at] { votes[at] } else { left - votes[at] })
-  times = limits.min() else panic("a choice marks somebody")
-  if times < 1 {
-    panic("anyone who needs a mark in every choice is among the neediest")
-  }
-
-  times
-}
-
-fn marking_neediest(votes: [Int], vote_for: Size) -> Choice {
-  claim result.size == votes.size and result.count(mark => mark) <= vote_for
-  claim every candidate, is_marked in result {
-    if is_marked { votes[candidate] > 0 }
-  }
-
-  claim if vote_for >= 1 and votes.any(needed => needed > 0) { result.has(true) }
-
-  var needy = List.filled_by(votes.size, index => index).filter(candidate => votes[candidate] > 0)
-  needy.sort_by(candidate => -votes[candidate])
-  var choice = List.filled(votes.size, false)
-  for done, candidate in needy.first_items(vote_for) {
-    invariant choice.count(mark => mark) <= done and (done == 0 or choice.has(true))
-
-    choice[candidate] = true
-  }
-
-  choice
-}
-
-// Puts each contest's choices onto ballots, in order. Each ballot gets the style whose contests
-// have the most choices left.
-fn deal(deck: Deck, choices: [List<Choice>]) -> List<Frozen<Ballot>> {
-  proved require can_deal(deck, choices)
-  claim terminates
-  claim every contest, needed in choices { is_dealt(deck, result, contest, needed) }
-  claim every ballot in result {
-    every contest, needed in choices {
-      not needed.is_empty() or not ballot.marks[contest].has(true)
-    }
-  }
-
-  claim every ballot in result { fits(ballot.value, deck.contests, deck.styles) }
-
-  var ballots = List<Frozen<Ballot>>(), left = choices.map(needed => needed.size)
-  while left.any(count => count > 0) {
-    invariant left.size == choices.size
-      and every contest, count in left { 0 <= count <= choices[contest].size }
-    invariant every contest, needed in choices {
-      is_dealt(deck, ballots, contest, needed[..needed.size - left[contest]])
-    }
-
-    decreases left.sum()
-
-    spec before = left
-    style = deck.styles.find_max_by(style => choices_left(style.has_contest, left))
-      else panic("there's always a style")
-    spec has_contest = deck.styles[style].has_contest
-    prove any contest, count in left { count > 0 and has_contest[contest] }
-    var ballot = deck.blank_ballot(style)
-    for contest in 0..deck.contests.size {
-      invariant ballot.style == style and fits(ballot, deck.contests, deck.styles)
-      invariant left.size == before.size and every other, needed in choices {
-        if other < contest and has_contest[other] and before[other] > 0 {
-          left[other] == before[other] - 1
-            and ballot.marks[other] == needed[needed.size - before[other]]
-        } else {
-          left[other] == before[other] and not ballot.marks[other].has(true)
-        }
-      }
-
-      invariant left.sum() <= before.sum()
-      invariant if any other in 0..contest { before[other] > 0 and has_contest[other] } {
-        left.sum() < before.sum()
-      }
-
-      if deck.styles[style].has_contest[contest] and left[contest] > 0 {
-        ballot.marks[contest] = choices[contest][choices[contest].size - left[contest]]
-        left[contest] -= 1
-      }
-    }
-
-    ballots.push(Frozen.of(ballot))
-  }
-
-  ballots
-}
-
-// Whether the ballots make each of these choices in the contest, and cast no other votes there.
-spec fn is_dealt(deck: Deck, ballots: [Frozen<Ballot>], contest: Int, choices: [Choice]) -> Bool {
-  every choice in choices {
-    any ballot in ballots { ballot.marks.get(contest) == choice }
-  }
-    and every at: Position {
-      if at.contest == contest {
-        valid_votes(deck, ballots, at) == votes_cast(choices, at.candidate, limit_of(deck, contest))
-      }
-    }
-}
-
-fn choices_left(has_contest: [Bool], left: [Int]) -> Int {
-  proved require has_contest.size == left.size and every count in left { count >= 0 }
-  claim (result > 0) == any contest, count in left { count > 0 and has_contest[contest] }
-
-  var count = 0
-  for contest, is_included in has_contest {
-    if is_included { count += left[contest] }
-  }
-
-  count
 }
