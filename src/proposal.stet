@@ -1,11 +1,18 @@
 // Proposes extra ballots that expose a deck's blind spots.
 //
 // Swapped, ignored and double-counted positions all show once every candidate has a total of their
-// own above 0, and a count on each style that no rival shares. So this plans such counts, works out
-// the marks that each contest needs to reach them, and deals those out onto each style's ballots.
-// Any crossed marks that are still hidden then get ballots of their own. It aims for a short stack,
-// but not for the shortest.
-part choices, dealing, overvotes, planned_ballots
+// own above 0, and a count on each style that no rival shares. These are the steps, and their
+// files:
+//
+// 1. Plan such counts (vote_plan), as what each style has to add in each contest (need).
+// 2. Work out the ways to mark each contest that reach them (choices).
+// 3. Deal those onto each style's ballots (dealing).
+// 4. Add ballots for any crossed marks that are still hidden. Too many marks always expose them
+//    (overvoting_ballots), but more votes are sometimes shorter (raising_ballots).
+//
+// planned_ballots takes the first three steps, and proves that they expose all but crossed marks.
+// The proposal aims for a short stack, but not for the shortest.
+part choices, dealing, planned_ballots, overvoting_ballots, raising_ballots
 
 import ./blind_spots { BlindSpot }
 import ./crossings { Crossings, Pair, is_hidden }
@@ -63,34 +70,6 @@ fn is_enough(deck: Deck, ballots: [Frozen<Ballot>]) -> Bool {
   spots = blind_spots.find(after)
   proof blind_spots.none_hides_on_a_style(spots, after)
   spots.is_empty()
-}
-
-// Returns ballots with one more vote for the leader of the first crossed pair. Anyone whom that
-// would tie gets one too, and so on up.
-fn raising_ballots(deck: Deck) -> List<Frozen<Ballot>> {
-  claim every ballot in result { fits(ballot.value, deck.contests, deck.styles) }
-
-  pair = Crossings.new(deck).hidden().first() else return []
-  var total = max(report.expected_total(deck, pair.first), report.expected_total(deck, pair.second))
-  var votes = deck.contests.map(contest => List.filled(contest.candidates.size, 0))
-  for line in report.expected_report(deck).sorted_by(line => line.total) {
-    invariant has_shape(deck, votes)
-
-    if line.total == total {
-      votes[line.position.contest][line.position.candidate] = 1
-      total += 1
-    }
-  }
-
-  choices: List<List<Choice>> = List.filled_by(deck.contests.size, index => {
-    if deck.is_on_a_style(index) {
-      valid_choices(votes[index], deck.contests[index].vote_for)
-    } else {
-      []
-    }
-  })
-
-  deal_on_any_styles(deck, choices)
 }
 
 // The overvoting ballots change no total, so they undo nothing that the planned ones did.
@@ -184,10 +163,4 @@ pub proof fn leaves_no_blind_spot(
   }
 
   blind_spots.each_is_a_hidden_mistake(spots, after)
-}
-
-spec fn has_shape(deck: Deck, votes: [List<Int>]) -> Bool {
-  votes.size == deck.contests.size and every contest, needed in votes {
-    needed.size == deck.contests[contest].candidates.size and every count in needed { count >= 0 }
-  }
 }

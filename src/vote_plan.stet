@@ -188,7 +188,7 @@ fn raise(deck: Deck, edit plan: Plan, at: Position, votes: Size, edit ballots: L
 fn spread(edit needs: List<Need>, candidate: Size, votes: Size, ballots: [Int]) {
   proved require has_room(needs, candidate, votes)
   proved require every need in needs { candidate < need.counts.size }
-  claim gains(needs, old needs, candidate, votes)
+  claim has_added_just(needs, old needs, candidate, votes)
 
   // This style could take them all, and always has room for those that are left.
   home = List.filled_by(needs.size, style => style).find_max_by(style => {
@@ -198,7 +198,7 @@ fn spread(edit needs: List<Need>, candidate: Size, votes: Size, ballots: [Int]) 
 
   var left = votes
   for style in 0..needs.size {
-    invariant gains(needs, old needs, candidate, votes - left)
+    invariant has_added_just(needs, old needs, candidate, votes - left)
     invariant needs[home].has_room(candidate, left)
 
     share = min(needs[style].spare_votes(candidate, ballots[style]), left)
@@ -214,8 +214,8 @@ fn spread(edit needs: List<Need>, candidate: Size, votes: Size, ballots: [Int]) 
   needs[home].add(candidate, left)
 }
 
-// Whether the candidate has gained just these votes, and nobody else has gained any.
-spec fn gains(needs: [Need], earlier: [Need], candidate: Size, votes: Int) -> Bool {
+// Whether just these votes have been added for the candidate, and none for anyone else.
+spec fn has_added_just(needs: [Need], earlier: [Need], candidate: Size, votes: Int) -> Bool {
   needs.size == earlier.size
     and every style, need in needs { need.follows(earlier[style]) }
     and every other: Size {

@@ -1,4 +1,4 @@
-// Proposed ballots that expose crossed marks.
+// The sure way to expose crossed marks, by ballots with too many marks.
 //
 // A ballot that marks everyone in one contest, and nobody in another, changes no expected total.
 // But a machine that crosses a mark from the first into the second counts a vote there. Such
@@ -20,13 +20,13 @@ fn overvoting_ballots(deck: Deck, planned: [Frozen<Ballot>]) -> List<Frozen<Ball
   // A pair that was exposed by lost votes can get them back, so it may take several rounds.
   loop {
     invariant crossings.ballots == deck.ballots + planned + added
-    decreases pairs_without_gain(deck, positions, crossings.ballots)
+    decreases pairs_not_overcounted(deck, positions, crossings.ballots)
 
     pairs = crossings.hidden()
     if pairs.is_empty() { return added }
 
     ballots = overvoting_round(deck, pairs, proof_only(crossings.ballots))
-    proof fewer_without_gain(deck, positions, crossings.ballots, ballots)
+    proof more_are_overcounted(deck, positions, crossings.ballots, ballots)
     crossings.add_ballots(deck, ballots)
     added.append(ballots)
   }
@@ -42,7 +42,9 @@ fn overvoting_round(
   proved require not pairs.is_empty() and every pair in pairs { is_hidden(deck, earlier, pair) }
   claim every ballot in result { fits(ballot.value, deck.contests, deck.styles) }
   claim casts_no_votes(deck, result)
-  claim any place: Position, source: Position { gains_anew(deck, earlier, result, place, source) }
+  claim any place: Position, source: Position {
+    is_newly_overcounted(deck, earlier, result, place, source)
+  }
 
   prove every pair in pairs {
     can_overvote(deck, pair.first.contest) or can_overvote(deck, pair.second.contest)
@@ -62,18 +64,18 @@ fn overvoting_round(
   ballots = deal_on_any_styles(deck, choices)
   prove every pair in pairs {
     if is_chosen[pair.second.contest] and not is_chosen[pair.first.contest] {
-      gains_anew(deck, earlier, ballots, pair.first, pair.second)
+      is_newly_overcounted(deck, earlier, ballots, pair.first, pair.second)
     }
   } by {
-    overvote_gains(deck, earlier, ballots, pair.first, pair.second)
+    overvote_is_overcounted(deck, earlier, ballots, pair.first, pair.second)
   }
 
   prove every pair in pairs {
     if is_chosen[pair.first.contest] and not is_chosen[pair.second.contest] {
-      gains_anew(deck, earlier, ballots, pair.second, pair.first)
+      is_newly_overcounted(deck, earlier, ballots, pair.second, pair.first)
     }
   } by {
-    overvote_gains(deck, earlier, ballots, pair.second, pair.first)
+    overvote_is_overcounted(deck, earlier, ballots, pair.second, pair.first)
   }
 
   ballots
@@ -129,11 +131,16 @@ spec fn casts_no_votes(deck: Deck, ballots: [Frozen<Ballot>]) -> Bool {
 }
 
 // Whether `place` gets too many votes, if the mark of `source` is read there.
-spec fn gains(deck: Deck, ballots: [Frozen<Ballot>], place: Position, source: Position) -> Bool {
+spec fn is_overcounted(
+  deck: Deck,
+  ballots: [Frozen<Ballot>],
+  place: Position,
+  source: Position,
+) -> Bool {
   misread_votes(deck, ballots, place, source, place) > valid_votes(deck, ballots, place)
 }
 
-spec fn gains_anew(
+spec fn is_newly_overcounted(
   deck: Deck,
   earlier: [Frozen<Ballot>],
   added: [Frozen<Ballot>],
@@ -142,21 +149,21 @@ spec fn gains_anew(
 ) -> Bool {
   deck.has_position(place)
     and deck.has_position(source)
-    and not gains(deck, earlier, place, source)
-    and gains(deck, earlier + added, place, source)
+    and not is_overcounted(deck, earlier, place, source)
+    and is_overcounted(deck, earlier + added, place, source)
 }
 
-spec fn pairs_without_gain(deck: Deck, positions: [Position], ballots: [Frozen<Ballot>]) -> Int {
-  positions.sum(place => sources_without_gain(deck, positions, ballots, place))
+spec fn pairs_not_overcounted(deck: Deck, positions: [Position], ballots: [Frozen<Ballot>]) -> Int {
+  positions.sum(place => sources_not_overcounted(deck, positions, ballots, place))
 }
 
-spec fn sources_without_gain(
+spec fn sources_not_overcounted(
   deck: Deck,
   positions: [Position],
   ballots: [Frozen<Ballot>],
   place: Position,
 ) -> Int {
-  positions.count(source => not gains(deck, ballots, place, source))
+  positions.count(source => not is_overcounted(deck, ballots, place, source))
 }
 
 // If neither contest could have too many marks, crossed marks would just exchange the two totals.
@@ -181,7 +188,7 @@ proof fn keeps_source_votes(
     or misread_votes(deck, ballots, place, source, place) >= valid_votes(deck, ballots, source)
 }
 
-proof fn overvote_gains(
+proof fn overvote_is_overcounted(
   deck: Deck,
   earlier: [Frozen<Ballot>],
   added: [Frozen<Ballot>],
@@ -195,13 +202,13 @@ proof fn overvote_gains(
   }
 
   require any ballot in added { has_mark(ballot.value, source) }
-  claim gains_anew(deck, earlier, added, place, source)
+  claim is_newly_overcounted(deck, earlier, added, place, source)
 
   prove misread_votes(deck, added, place, source, place) > 0
 }
 
-// This is why the rounds end. Each gives some pair a gain, and no pair ever loses one.
-proof fn fewer_without_gain(
+// This is why the rounds end. Each makes some pair overcounted, and a pair then stays so.
+proof fn more_are_overcounted(
   deck: Deck,
   positions: [Position],
   earlier: [Frozen<Ballot>],
@@ -209,19 +216,24 @@ proof fn fewer_without_gain(
 ) {
   require every at: Position { positions.has(at) == deck.has_position(at) }
   require casts_no_votes(deck, added)
-  require any place: Position, source: Position { gains_anew(deck, earlier, added, place, source) }
+  require any place: Position, source: Position {
+    is_newly_overcounted(deck, earlier, added, place, source)
+  }
+
   claim 0
-    <= pairs_without_gain(deck, positions, earlier + added)
-    < pairs_without_gain(deck, positions, earlier)
+    <= pairs_not_overcounted(deck, positions, earlier + added)
+    < pairs_not_overcounted(deck, positions, earlier)
 
   prove every place in positions, source in positions {
-    if gains(deck, earlier, place, source) { gains(deck, earlier + added, place, source) }
+    if is_overcounted(deck, earlier, place, source) {
+      is_overcounted(deck, earlier + added, place, source)
+    }
   }
 
   prove every place in positions, source in positions {
-    if gains_anew(deck, earlier, added, place, source) {
-      sources_without_gain(deck, positions, earlier + added, place)
-        < sources_without_gain(deck, positions, earlier, place)
+    if is_newly_overcounted(deck, earlier, added, place, source) {
+      sources_not_overcounted(deck, positions, earlier + added, place)
+        < sources_not_overcounted(deck, positions, earlier, place)
     }
   }
 }
