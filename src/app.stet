@@ -4,7 +4,7 @@ import ./deck { Ballot, Deck }
 import ./mistakes { Mistake, is_on_paper, is_possible, is_within_reach }
 import ./names { contest_name, style_name }
 import ./outline { Naming }
-import ./proposal
+import ./proposal/proposal
 import ./report { Line }
 import ./tally_sheet { Objection, TallySheet }
 

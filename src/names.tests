@@ -1,6 +1,6 @@
 // Names as the pages show them. Those in the marking list are tested in src/marking_list.tests.
 import ./deck { Name }
-import ./proposal
+import ./proposal/proposal
 import ./testing/decks {
   completed, crossable_deck, farm, gaps, port, position_of, sample_with, town, with_ballots,
   with_styles,

@@ -1,7 +1,7 @@
 // The decks that several tests use, and short ways to write others.
 import ../deck { Contest, Deck, Position }
 import ../names { candidate_name }
-import ../proposal
+import ../proposal/proposal
 import ../report
 
 // The sample's styles.

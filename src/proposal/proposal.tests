@@ -1,11 +1,11 @@
-import ./deck { Contest }
-import ./machine
-import ./testing/decks {
+import ../deck { Contest }
+import ../machine
+import ../testing/decks {
   completed, crossable_deck, election_of, full_south_deck, marked_initials, port, sample_with,
   sheriff_and_council, south, town, weak_south_deck, with_one_tie, with_sheriff_ballots,
   with_styles,
 }
-import ./testing/drawn_decks {
+import ../testing/drawn_decks {
   Drawn, DrawnContest, Few, drawn_election, short_deck, wide_deck, with_drawn_ballots,
 }
 

@@ -1,8 +1,7 @@
 // Proposes extra ballots that expose a deck's blind spots.
 //
 // Swapped, ignored and double-counted positions all show once every candidate has a total of their
-// own above 0, and a count on each style that no rival shares. These are the steps, and their
-// files:
+// own above 0, and a count on each style that no rival shares. Each step has its own file:
 //
 // 1. Plan such counts (vote_plan), as what each style has to add in each contest (need).
 // 2. Work out the ways to mark each contest that reach them (choices).
@@ -14,15 +13,15 @@
 // The proposal aims for a short stack, but not for the shortest.
 part choices, dealing, planned_ballots, overvoting_ballots, raising_ballots
 
-import ./blind_spots { BlindSpot }
-import ./crossings { Crossings, Pair, is_hidden }
-import ./deck { Ballot, Deck, Position, fits, with_style }
-import ./mistakes {
+import ../blind_spots { BlindSpot }
+import ../crossings { Crossings, Pair, is_hidden }
+import ../deck { Ballot, Deck, Position, fits, with_style }
+import ../mistakes {
   Mistake, can_be_marked, exposes, has_mark, is_on_paper, is_possible, is_tested, is_within_reach,
   misread_votes, has_ballot_with, is_possible_on, exposes_on,
 }
+import ../report { limit_of, valid_votes }
 import ./need { Need, fewest_choices, lacks_test }
-import ./report { limit_of, valid_votes }
 import ./vote_plan
 
 pub fn propose(deck: Deck) -> List<Frozen<Ballot>> {

@@ -2,10 +2,10 @@
 //
 // First rivals get different counts above 0 on each style. Then all the candidates get different
 // totals, by votes that bring nobody level with a rival again.
-import ./deck { Deck, Position, with_style }
-import ./mistakes { can_be_marked, is_shared }
+import ../deck { Deck, Position, with_style }
+import ../mistakes { can_be_marked, is_shared }
 import ./need { Need }
-import ./report { Line }
+import ../report { Line }
 
 // Has a list for each contest, with an entry for each style.
 pub type Plan = List<List<Need>>

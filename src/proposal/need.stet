@@ -1,8 +1,8 @@
 // What the proposed ballots of one style have to add in one contest.
-import ./blind_spots
-import ./deck { Ballot, Deck, Position, VoteLimit }
-import ./mistakes { Mistake, is_possible, is_tested }
-import ./report { limit_of, valid_votes }
+import ../blind_spots
+import ../deck { Ballot, Deck, Position, VoteLimit }
+import ../mistakes { Mistake, is_possible, is_tested }
+import ../report { limit_of, valid_votes }
 
 pub type Need {
   pub readonly is_on_style: Bool,
