@@ -1,9 +1,7 @@
-// Writes the marking list in a text file beside the deck, and only over an older list. It also says
-// whether the list that's there is out of date.
+// The text file beside the deck that holds its marking list. It's only written over an older list.
 import io
 import json
-import system { Setting }
-import ./app { App }
+import system { FsError, Setting }
 import ./deck { Deck }
 import ./deck_file
 import ./marking_list
@@ -11,10 +9,19 @@ import ./marking_list
 pub type ListFile {
   deck_path: Path,
   // This is none if the deck's path doesn't end in a name.
-  path: Path?,
-  // The file as it was at the last check, or none if it was missing.
-  checked: io.Stat? = none,
+  place: Place?,
+  // The file as it was when it was last read, or none if it was missing.
+  seen: io.Stat? = none,
 }
+
+// Messages give the name, which is without its folder.
+data Place { path: Path, name: Text }
+
+pub type Found =
+  // The file is missing, or is something else.
+  | no_list
+  | list(name: Text, contents: List<u8>)
+  | unreadable(name: Text, reason: FsError)
 
 pub table Refusal | message: LogLine {
   no_name         | "the deck's path doesn't end in a name"
@@ -23,10 +30,12 @@ pub table Refusal | message: LogLine {
 }
 
 pub fn beside(deck_name: Setting) -> ListFile {
-  ListFile {
-    deck_path: "{deck_name}",
-    path: if deck_name.with_extension("txt") is some(name) { some("{name}") } else { none },
-  }
+  ListFile { deck_path: "{deck_name}", place: place_beside(deck_name) }
+}
+
+fn place_beside(deck_name: Setting) -> Place? {
+  path: Path = "{try deck_name.with_extension("txt")}"
+  Place { path, name: "{try path.name()}" }
 }
 
 // Replaces any older list, and returns the file's name without its folder. Save the deck first,
@@ -34,11 +43,10 @@ pub fn beside(deck_name: Setting) -> ListFile {
 pub fn ListFile.write(self, list: Str) -> Text {
   // The limits allow any file, so it's these claims that keep it to the list's.
   claim never uses files except [files.read, io.update]
-  claim before io.update(written, _, _, _) { @path is some(own) and identical(written, own) }
+  claim before io.update(written, _, _, _) { @place is some(own) and identical(written, own.path) }
   claim if succeeds { io.update returned _ }
 
-  path = @path else fail Refusal.no_name
-  name = path.name() else fail Refusal.no_name
+  Place { path, name } = @place else fail Refusal.no_name
 
   // The open deck may have this very name, and not have been saved yet.
   if io.is_within(path, @deck_path) { fail Refusal.replaces_deck }
@@ -51,6 +59,8 @@ pub fn ListFile.write(self, list: Str) -> Text {
     claim if succeeds { result == list.bytes }
 
     if current is some(contents) {
+      // A deck is neither empty nor a list, so the second test would refuse it too. The first only
+      // chooses the clearer message.
       if is_deck(contents) { fail Refusal.replaces_deck }
       if not contents.is_empty() and not contents.starts_with(marking_list.opening) {
         fail Refusal.replaces_other
@@ -60,33 +70,29 @@ pub fn ListFile.write(self, list: Str) -> Text {
     copy list.bytes
   })
 
-  "{name}"
+  name
 }
 
-// Returns a warning if the file holds a marking list other than the one for this deck, or might.
-pub fn ListFile.check(edit self, app: App) -> Text? {
+pub fn ListFile.read(edit self) -> Found {
   claim never uses files except [files.read]
 
-  path = try @path
-  name = try path.name()
-  found = {
-    @checked = stat_of(path)
-    if @checked?.kind == :file { list_in(io.open(path)) } else { none }
+  Place { path, name } = @place else return :no_list
+  list = {
+    @seen = stat_of(path)
+    if @seen?.kind == :file { list_in(io.open(path)) } else { none }
   } catch e {
-    return "{name} can't be read, so it may be out of date: {e.reason}"
+    return :unreadable(name, e.reason)
   }
 
-  if (try found) == marking_list.text(app).bytes { return none }
-
-  "{name} is out of date. Write it again, and mark the ballots from it."
+  if take list is some(contents) { :list(name, contents) } else { :no_list }
 }
 
-// Whether another check could find something new. This is quick, however long the list is.
+// Whether another read could find something new. This is quick, however long the list is.
 pub fn ListFile.has_changed(self) -> Bool {
   claim never uses files except [files.read]
 
-  path = @path else return false
-  (stat_of(path) != @checked) catch _ { true }
+  place = @place else return false
+  (stat_of(place.path) != @seen) catch _ { true }
 }
 
 // No file is there if the name is too long, or is a loop of links.

@@ -30,7 +30,7 @@ claim never uses files except [
   deck_file.open,
   deck_file.DeckFile.save,
   list_file.ListFile.write,
-  list_file.ListFile.check,
+  list_file.ListFile.read,
   list_file.ListFile.has_changed,
   unsaved_copies.write,
   unsaved_copies.reminder,
@@ -87,12 +87,19 @@ fn State.try_to_save(edit self) {
 
 fn State.write_list(edit self) {
   // The list is of the current deck, and writing it leaves that and the typed totals alone.
-  claim before list_file.ListFile.write(_, list) { list == marking_list.text(old @app) }
+  claim before list_file.ListFile.write(_, list) {
+    list == marking_list.text(
+      (old @app).deck.value,
+      (old @app).report.value,
+      (old @app).blind_spots.value.size,
+    )
+  }
+
   claim @app.deck == (old @app).deck and @app.sheet == (old @app).sheet
 
   @app.wants_list = false
   @try_to_save()  // Once the deck is in its file, the list is refused there under any name.
-  name = @list_file.write(marking_list.text(@app)) catch e {
+  name = @list_file.write(current_list(@app)) catch e {
     // The path is left out, since a long one would push the reason off the screen.
     return @app.notify(match e {
       list_file.Refusal(refusal) => "List not written: {refusal.message}"
@@ -105,7 +112,18 @@ fn State.write_list(edit self) {
 
 fn State.check_list(edit self) {
   @app.wants_list_check = false
-  if @list_file.check(@app) is some(warning) { @app.warn_of_list(warning) }
+  match @list_file.read() {
+    :no_list => {}
+    :list(name, contents) => if contents != current_list(@app).bytes {
+      @app.warn_of_list("{name} is out of date. Write it again, and mark the ballots from it.")
+    }
+    :unreadable(name, reason) =>
+      @app.warn_of_list("{name} can't be read, so it may be out of date: {reason}")
+  }
+}
+
+fn current_list(app: App) -> Text {
+  marking_list.text(app.deck.value, app.report.value, app.blind_spots.value.size)
 }
 
 // Another program may replace the list while the machine's page is open. So this looks again before

@@ -1,6 +1,7 @@
 // The text that staff print, and mark the paper ballots from.
-import ./app { App }
+import ./deck { Deck }
 import ./names { printable, printable_rivals, style_title }
+import ./report { Line }
 
 // A file that begins with this is a marking list.
 pub const opening = "Marking list for "
@@ -9,15 +10,14 @@ const blank = "(leave blank)"
 const too_many = " (too many, on purpose)"
 const separator = "; "
 
-pub fn text(app: App) -> Text {
-  deck = app.deck.value
-
+// `totals` is the deck's expected report.
+pub fn text(deck: Deck, totals: [Line], blind_spot_count: Size) -> Text {
   // A long list repeats each name many times, so they're worked out just once.
   styles = List.filled_by(deck.styles.size, style => printable(style_title(deck, style)))
   contests = deck.contests.map(contest => printable(contest.name))
   candidates = deck.contests.map(contest => printable_rivals(contest, separator, blank))
 
-  var list = "{heading(deck.ballots.size, app.blind_spots.value.size)}\n"
+  var list = "{heading(deck.ballots.size, blind_spot_count)}\n"
   for index, ballot in deck.ballots {
     list.add("\nBallot {index + 1}, style {styles[ballot.style]}\n")
     for contest, marks in ballot.marks {
@@ -29,7 +29,7 @@ pub fn text(app: App) -> Text {
   }
 
   list.add("\nExpected totals\n")
-  for line in app.report.value {
+  for line in totals {
     at = line.position
     list.add("  {candidates[at.contest][at.candidate]} ({contests[at.contest]}): {line.total}\n")
   }

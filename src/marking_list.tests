@@ -1,15 +1,15 @@
 import unicode
-import ./deck { Contest, Deck, Name, Position, VoteLimit }
+import ./deck { Contest, Name, Position, VoteLimit }
 import ./machine
 import ./testing/decks {
-  election_of, full_south_deck, gaps, no_contests, port, position_of, sample_with, south,
+  election_of, full_south_deck, gaps, list_for, no_contests, port, position_of, sample_with, south,
   three_ballots, weak_south_deck, weak_south_list, with_ballots, with_styles,
 }
 import ./testing/drawn_decks { Drawn, DrawnContest, drawn_election, wide_deck, with_drawn_ballots }
 
-fn lines_for(deck: Deck) -> List<Text> { text(App.new(deck)).lines().map(line => copy line) }
+fn lines_for(deck: Deck) -> List<Text> { list_for(deck).lines().map(line => copy line) }
 
-expect text(App.new(weak_south_deck())) == weak_south_list
+expect list_for(weak_south_deck()) == weak_south_list
 
 test "the heading counts blind spots only if there are any" {
   expect lines_for(full_south_deck())[0] == "Marking list for 8 ballots"
@@ -49,7 +49,7 @@ test "a style has its number where the table gives it one, and no name is cut" {
 fn check_by_following(deck: Deck) {
   var paper = copy deck
   while not paper.ballots.is_empty() { paper.remove_ballot(0) }
-  sections = text(App.new(deck)).split_text("\n\n").map(section => section.lines())
+  sections = list_for(deck).split_text("\n\n").map(section => section.lines())
   for index, lines in sections[1..sections.size - 1] {
     style = paper.styles.find_where(it => lines[0].ends_with(" {it.name}")) else panic("no style")
     expect lines[0].starts_with("Ballot {index + 1}, style ")
@@ -104,7 +104,7 @@ test "names of every kind are as the screen shows them" {
   deck.rename_style(0, name)
   deck.rename_contest(0, name)
   deck.rename_candidate(position_of(deck, 'A'), name)
-  expect text(App.new(deck))
+  expect list_for(deck)
     == weak_south_list.replace("North", drawn).replace("Mayor", drawn).replace("Ada", drawn)
 }
 

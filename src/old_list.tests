@@ -1,9 +1,7 @@
 // These tests type totals into the real main while a marking list lies beside the deck.
 import file_details
 import server/scenarios { HostProcess, main_host, read_file, remove_file, wait, write_file }
-import ./app { App }
-import ./marking_list
-import ./testing/decks { three_ballots, town, with_ballots }
+import ./testing/decks { list_for, three_ballots, town, with_ballots }
 import ./testing/keys { backspace, home, up }
 import ./testing/program { launch, launch_with, press, quit, screen, with_program }
 
@@ -58,7 +56,7 @@ test "with no ballots, a list is out of date, and x leaves it alone" with scenar
     program = launch_with(three_ballots())
     expect messages(program, "xdddm") == ["Type in the machine's totals: 2 to go.", warning]
     press(program, "bx", "There are no ballots to list.")
-    expect read_file("deck.txt") == marking_list.text(App.new(three_ballots()))
+    expect read_file("deck.txt") == list_for(three_ballots())
   })
 }
 
@@ -86,7 +84,7 @@ table Event       | keys: Str {
 
 test "right totals pass unless one was typed beside an old list, or a warning" with scenarios {
   deck = with_ballots(three_ballots(), [(town, "AB")])
-  right = marking_list.text(App.new(deck))
+  right = list_for(deck)
   steps = [(each(Event.all), "1\r"), (each(Event.all), "23"), (each(Event.all), backspace)]
   with_program(() => {
     program = launch_with(deck)

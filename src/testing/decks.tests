@@ -1,5 +1,7 @@
 // The decks that several tests use, and short ways to write others.
+import ../blind_spots
 import ../deck { Contest, Deck, Position }
+import ../marking_list
 import ../names { candidate_name }
 import ../proposal/proposal
 import ../report
@@ -80,6 +82,11 @@ pub fn with_one_tie(take deck: Deck) -> Deck {
   deck.add_ballot(deck.blank_ballot(style))
   expect deck.toggle_mark(deck.ballots.size - 1, runner_up)
   deck
+}
+
+// The marking list that x would write.
+pub fn list_for(deck: Deck) -> Text {
+  marking_list.text(deck, report.expected_report(deck), blind_spots.find(deck).size)
 }
 
 pub fn sheriff_and_council() -> Deck {
