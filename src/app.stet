@@ -28,6 +28,9 @@ pub fn Cursor.moved(self, right: Int, down: Int, ballot_count: Size, row_count: 
   }
 }
 
+// What the interface needs done with the marking list's file, which it can't touch itself.
+pub type ListRequest = write | check
+
 // An earlier state, which undo goes back to.
 data Version { deck: Frozen<Deck>, cursor: Cursor }
 
@@ -47,15 +50,13 @@ pub type App {
   // The style that the report page shows, or none for the whole deck.
   pub readonly report_style: Size? = none,
   pub readonly sheet: TallySheet,
-  // What main has found wrong with the list beside the deck, since the machine's page was opened.
+  // What's been found wrong with the list beside the deck, since the machine's page was opened.
   pub readonly list_warning: Text? = none,
   // An index into the election's outline.
   pub selected_entry: Size = 0,
   pub naming: Naming? = none,
-  // The tester has just asked for the marking list, which main writes before the next key.
-  pub wants_list: Bool = false,
-  // The machine's page has just been opened, so main checks the list before the next key.
-  pub wants_list_check: Bool = false,
+  // Main takes this and carries it out, before the next key.
+  pub list_request: ListRequest? = none,
   // The last key was Enter, sent as CR, so a line feed would be part of it.
   pub follows_cr: Bool = false,
   // A message for the tester, which lasts until the next key.
@@ -110,7 +111,7 @@ pub fn App.open(edit self, page: Page) {
   @page = page
   @report_style = none
   @list_warning = none
-  @wants_list_check = page is :machine
+  if page is :machine { @list_request = :check }
   @proposal = proposal_for(page, @deck.value)
   @proposal_cursor = Cursor {}
 }
@@ -241,7 +242,7 @@ pub fn App.use_next_style(edit self) {
 pub fn App.ask_for_list(edit self) {
   if @deck.ballots.is_empty() { return @notify("There are no ballots to list.") }
 
-  @wants_list = true
+  @list_request = :write
 }
 
 // Adds the proposed ballots, and shows the first of them in the table.

@@ -12,7 +12,7 @@ import ./app { App }
 import ./deck { Deck }
 import ./deck_file { DeckFile }
 import ./list_file { ListFile }
-import ./marking_list
+import ./list_keeper
 import ./screens/look
 import ./unsaved_copies
 import ./view
@@ -85,57 +85,24 @@ fn State.try_to_save(edit self) {
   @save_changes() catch e { @save_problem = "Not saved: {e}" }
 }
 
-fn State.write_list(edit self) {
-  // The list is of the current deck, and writing it leaves that and the typed totals alone.
-  claim before list_file.ListFile.write(_, list) {
-    list == marking_list.text(
-      (old @app).deck.value,
-      (old @app).report.value,
-      (old @app).blind_spots.value.size,
-    )
-  }
-
-  claim @app.deck == (old @app).deck and @app.sheet == (old @app).sheet
-
-  @app.wants_list = false
-  @try_to_save()  // Once the deck is in its file, the list is refused there under any name.
-  name = @list_file.write(current_list(@app)) catch e {
-    // The path is left out, since a long one would push the reason off the screen.
-    return @app.notify(match e {
-      list_file.Refusal(refusal) => "List not written: {refusal.message}"
-      io.Error(error) => "List not written: {error.reason}"
-    })
-  }
-
-  @app.notify("Wrote {name}.")
-}
-
-fn State.check_list(edit self) {
-  @app.wants_list_check = false
-  match @list_file.read() {
-    :no_list => {}
-    :list(name, contents) => if contents != current_list(@app).bytes {
-      @app.warn_of_list("{name} is out of date. Write it again, and mark the ballots from it.")
-    }
-    :unreadable(name, reason) =>
-      @app.warn_of_list("{name} can't be read, so it may be out of date: {reason}")
-  }
-}
-
-fn current_list(app: App) -> Text {
-  marking_list.text(app.deck.value, app.report.value, app.blind_spots.value.size)
-}
-
-// Another program may replace the list while the machine's page is open. So this looks again before
-// each key there, which may be part of a total.
-fn watch_list(edit state: State) {
+// The view, with the work on files that goes before and after it.
+fn show(edit state: State) {
   ui.intercept_keys(_ => {
-    if state.app.page is :machine and state.list_file.has_changed() { state.check_list() }
+    list_keeper.watch(edit state.list_file, edit state.app)
     false
   })
-}
 
-fn autosave(edit state: State) {
+  view.show(edit state.app)
+  match state.app.list_request.take() {
+    some(:check) => list_keeper.check(edit state.list_file, edit state.app)
+    some(:write) => {
+      // Once the deck is in its file, the list is refused there under any name.
+      state.try_to_save()
+      list_keeper.write(state.list_file, edit state.app)
+    }
+    none => {}
+  }
+
   if ui.every("save", save_interval) { state.try_to_save() }
   if not state.save_problem.is_empty() { ui.text(state.save_problem, style: look.bad) }
 }
@@ -144,11 +111,7 @@ fn autosave(edit state: State) {
 fn run_on_screen(edit state: State) -> ui.Ending {
   (ending, received) = terminal.full_screen(time_to_stop, screen => with ScreenIo = screen.io() {
     ui.run(edit state, (edit draft, edit provider) => with ui.View = edit provider {
-      watch_list(edit draft)
-      view.show(edit draft.app)
-      if draft.app.wants_list_check { draft.check_list() }
-      if draft.app.wants_list { draft.write_list() }
-      autosave(edit draft)
+      show(edit draft)
     })
   })
 
