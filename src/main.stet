@@ -10,7 +10,8 @@ import terminal
 import extra/term_ui as ui
 import ./app { App }
 import ./deck { Deck }
-import ./deck_file { DeckFile }
+import ./deck_file
+import ./deck_saver { DeckSaver }
 import ./list_file { ListFile }
 import ./list_keeper
 import ./screens/look
@@ -40,49 +41,17 @@ claim never uses files except [
 const time_to_stop = 5s
 const save_interval = 500ms
 
-// `saved` is the deck that the file was last known to give, or none if that's in doubt.
-type State {
-  app: App,
-  file: DeckFile,
-  list_file: ListFile,
-  saved: Frozen<Deck>?,
-  save_problem: Text = "",
-}
+type State { app: App, saver: DeckSaver, list_file: ListFile }
 
-fn State.save_changes(edit self) {
-  claim before deck_file.DeckFile.save(file, _) { identical(file.path, (old @file).path) }
-  claim @saved == if succeeds { @app.deck } else { none }
-  claim if succeeds and old @saved != @app.deck {
-    any deck_file.DeckFile.save(_, deck) returned _ { deck == @app.deck.value }
-  }
-
-  if @saved == @app.deck { return }
-
-  @saved = none
-  @file.save(@app.deck.value)
-  @saved = @app.deck
-  @save_problem.clear()
-}
-
-// Another program may have replaced or deleted the file since the last save, and then the only copy
-// of the tester's work is about to go.
 fn State.save_at_end(edit self, path: Path) {
-  claim if succeeds and (old @file).is_written() {
+  // It's the deck on the screen that's found in the file, or is saved there.
+  claim if succeeds and (old @saver).file.is_written() {
     any deck_file.open(name) returned opened {
       identical(name, path) and opened.1 == @app.deck.value
     } or any deck_file.DeckFile.save(_, deck) returned _ { deck == @app.deck.value }
   }
 
-  if @file.is_written() and @saved == @app.deck {
-    @saved = Frozen.of(deck_file.open(path).1) catch _ { none }
-  }
-
-  @save_changes()
-}
-
-// The tester can work on after a failure, and the save is tried again.
-fn State.try_to_save(edit self) {
-  @save_changes() catch e { @save_problem = "Not saved: {e}" }
+  @saver.save_at_end(path, @app.deck)
 }
 
 // The view, with the work on files that goes before and after it.
@@ -97,14 +66,14 @@ fn show(edit state: State) {
     some(:check) => list_keeper.check(edit state.list_file, edit state.app)
     some(:write) => {
       // Once the deck is in its file, the list is refused there under any name.
-      state.try_to_save()
+      state.saver.try_to_save(state.app.deck)
       list_keeper.write(state.list_file, edit state.app)
     }
     none => {}
   }
 
-  if ui.every("save", save_interval) { state.try_to_save() }
-  if not state.save_problem.is_empty() { ui.text(state.save_problem, style: look.bad) }
+  if ui.every("save", save_interval) { state.saver.try_to_save(state.app.deck) }
+  if not state.saver.problem.is_empty() { ui.text(state.saver.problem, style: look.bad) }
 }
 
 // Takes over the terminal, runs the view until it ends, and then puts the terminal back.
@@ -155,7 +124,7 @@ fn main() -> u8 {
 
   var app = App.new(deck)
   if reminder is some(text) { app.notify(text) }
-  var state = State { saved: app.deck, app, file, list_file: list_file.beside(name) }
+  var state = State { saver: DeckSaver(file, app.deck), app, list_file: list_file.beside(name) }
   ending = run_on_screen(edit state) catch e {
     _ = io.report(1, "ballotdeck: can't use the terminal: {e}")
     none
