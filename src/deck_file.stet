@@ -3,9 +3,7 @@ import io
 import json
 import ./deck { Deck }
 import ./file_fault
-
-// How long a save waits for another copy of the program to finish one. The screen waits too.
-pub const turn_wait = 100ms
+import ./file_turns
 
 pub type DeckFile {
   pub readonly path: Path,
@@ -42,7 +40,7 @@ pub fn DeckFile.save(edit self, deck: Deck) {
   claim if succeeds or (old self).is_written() { @is_written() }
 
   path = @path
-  io.update(path, wait: turn_wait, current => {
+  io.update(path, wait: file_turns.max_wait, current => {
     // It only replaces what this program has read or written, and only with this deck.
     claim if succeeds and current is some(contents) {
       (old @seen)?.value == contents or (old @written)?.value == contents

@@ -3,7 +3,7 @@ import io
 import json
 import system { FsError, Setting }
 import ./deck { Deck }
-import ./deck_file
+import ./file_turns
 import ./marking_list
 
 pub type ListFile {
@@ -50,7 +50,7 @@ pub fn ListFile.write(self, list: Str) -> Text {
 
   // The open deck may have this very name, and not have been saved yet.
   if io.is_within(path, @deck_path) { fail Refusal.replaces_deck }
-  io.update(path, wait: deck_file.turn_wait, current => {
+  io.update(path, wait: file_turns.max_wait, current => {
     // Nothing is lost but an older list, and it's only replaced with this one.
     claim if succeeds and current is some(contents) {
       (contents.is_empty() or contents.starts_with("Marking list for ")) and not is_deck(contents)

@@ -1,6 +1,7 @@
 import file_details
 import system { FakeDisk }
 import ./testing/decks { weak_south_deck }
+import ./deck_file
 
 with Fs, Disk, FileInfo, FileControl = FakeDisk.new()
 

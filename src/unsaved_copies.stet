@@ -3,7 +3,7 @@ import io
 import json
 import system { Setting }
 import ./deck { Deck }
-import ./deck_file
+import ./file_turns
 
 // Writes the deck under the first name that's free, and returns that.
 pub fn write(deck_name: Setting, deck: Deck) -> Path {
@@ -23,7 +23,7 @@ pub fn write(deck_name: Setting, deck: Deck) -> Path {
   var number = 1
   loop {
     path = path_of(deck_name, number)
-    io.save_new(path, contents, wait: deck_file.turn_wait) catch e {
+    io.save_new(path, contents, wait: file_turns.max_wait) catch e {
       // A name is busy while another copy of the program is taking it.
       if e.reason is not :exists | :busy { fail e }
       number += 1
