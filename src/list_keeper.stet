@@ -1,12 +1,18 @@
 // Writes and checks the marking list for the interface, and tells the tester what came of it.
 import io
 import ./app { App }
+import ./blind_spots
 import ./list_file { ListFile, Refusal }
 import ./marking_list
+import ./report
 
 pub fn write(file: ListFile, edit app: App) {
   // The list is of the current deck, and writing it leaves that and the typed totals alone.
-  claim before ListFile.write(_, list) { list == current_list(old app) }
+  spec deck = (old app).deck.value
+  claim before ListFile.write(_, list) {
+    list == marking_list.text(deck, report.expected_report(deck), blind_spots.find(deck).size)
+  }
+
   claim app.deck == (old app).deck and app.sheet == (old app).sheet
 
   name = file.write(current_list(app)) catch e {
