@@ -49,7 +49,7 @@ These are the ones that neither SPEC.md nor README.md gives.
 - A contest's candidates are numbered in the list if a line could be read in two ways: two rivals read alike, one's name is another's followed by `; `, or one is called `(leave blank)`. The guess at a swap gives a candidate's contest if another candidate's name reads like theirs.
 
 **Files**
-- The deck's file is made at the first change, and saved within about half a second of each, before a list is written, and at the end. Another program's change is noticed at the next save. Then, or if a save fails, the screen says "Not saved".
+- The deck's file is made at the first change, and saved within about half a second of each (unless a held key stalls it), before a list is written, and at the end. Another program's change is noticed at the next save. Then, or if a save fails, the screen says "Not saved".
 - A run that has saved anything looks at the file again at the end, and makes it again if it was deleted. If the deck has to go to an unsaved copy, or be printed as JSON, the exit code is 1, unless a signal ended the run.
 - A file that isn't a valid deck is refused and left alone. If a ballot is at fault, the message gives the number of the first such ballot, counting from 1, and what's wrong with it.
 - An unsaved copy's name is taken if anything has it, even a folder or a broken link, or if another copy of the program is writing there. The program never changes or deletes such a file, unless it's opened as the deck. Opening a deck names its lowest-numbered copy until the first key, even if the deck's own file is missing, and beside the error if that's refused.
