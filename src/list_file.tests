@@ -1,7 +1,7 @@
 import file_details
 import system { FakeDisk }
-import ./testing/decks { weak_south_deck }
 import ./deck_file
+import ./testing/decks { weak_south_deck }
 
 with Fs, Disk, FileInfo, FileControl = FakeDisk.new()
 
